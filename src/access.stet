@@ -1,0 +1,71 @@
+// Who is calling, and which tables they may write. A statement takes each table from one of these
+// functions.
+
+import error
+import json { Json }
+import keys
+import sql { Row }
+import server/auth
+import server/http { SignedIn }
+import server/tables
+import server/verbs
+
+// ## Callers
+
+// The library knows a role by its position, so add new ones at the end. They aren't ranks, and an
+// account has just one, so whoever requests a move can't also confirm it.
+pub type Role = auditor | assayer | custodian | officer | admin
+pub Role is Json
+pub Role is Row
+
+// The first migration adds this account.
+const admin_id: Str = "1"
+
+data TokenOwner is Row { id: Int, role: Role }
+
+// The admin's token is a setting. Every other is stored, as its hash.
+pub fn sign_in(request: http.SignInRequest, admin_token: keys.Key) -> auth.SignIn<Text> {
+  proof = auth.verify_key("ADMIN_TOKEN", request.bearer(), admin_token) catch e {
+    return auth.key_unavailable(e)
+  }
+
+  if proof is not none {
+    return auth.by_proof_lookup(proof, _ => :found(copy admin_id, Int(Role.admin)))
+  }
+
+  auth.by_hash(request.bearer(), hash => {
+    owner = Accounts.whole().find_by_token<TokenOwner>("token_hash", hash) else return :unknown
+    :found("{owner.id}", Int(owner.role))
+  })
+}
+
+pub trait Group { const roles: List<Role> }
+
+// A handler's first parameter. Anyone whose role isn't in the group gets 403.
+pub check Caller<G: Group> { pub readonly id: Int, pub readonly role: Role }
+
+pub Caller<G: Group> is verbs.Caller<Text> {
+  checks = Role.all.filter(role => not G.roles.has(role)).map(role => role.name)
+
+  fn admit(take by: SignedIn<Text>, _given: (), edit _tx: verbs.NoDatabase) -> Caller<G> {
+    role = Role.all[by.role]
+    if not G.roles.has(role) { fail error.forbidden("Your role may not do that.") }
+    Caller<G> { id: by.id.to_int() else panic("sign_in gives an account's id"), role }
+  }
+}
+
+pub type Admins {}
+pub Admins is Group { roles = [:admin] }
+
+// ## Tables
+
+pub type Accounts {}
+
+Accounts is tables.Shared {
+  name = "account"
+  fixed = ["role"]
+}
+
+pub fn accounts_to_write(_: Caller<Admins>) -> sql.Writable<Accounts, sql.Everyone> {
+  Accounts.rows().restrict_to("role <> 'admin'")
+}
