@@ -1,0 +1,144 @@
+// Decides which compartments to open. Of the selections that are within tolerance, it prefers the
+// fewest compartments, then the smallest difference, and then the fewest bars.
+//
+// Its work is limited by a count of steps and not by the clock, so the same stock always gets the
+// same answer. In a small vault it tries everything, and in a large one it keeps the best it finds.
+import ./gold { Demand }
+import ./subset
+
+// A bar that may be chosen. `at` is how the caller knows it.
+pub data Item { at: Int, compartment_id: Int, weight: Int }
+
+pub type Plan = found(List<Int>) | impossible | gave_up
+
+// Each of these takes a few tenths of a second at most.
+const whole_vault_steps = 3_000_000
+const narrowing_steps = 4_000_000
+const pool_steps = 6_000_000
+
+pub fn plan(items: [Item], demand: Demand, max_bars: Int) -> Plan {
+  var planner = Planner { compartments: by_compartment(items), demand, max_bars }
+
+  // With every compartment open, a selection is easiest to find, and can often be ruled out.
+  everything = List.filled_by(planner.compartments.size, i => i)
+  outcome = planner.search(everything, whole_vault_steps)
+  if planner.best is none and outcome.is_exhaustive { return :impossible }
+
+  planner.narrow(narrowing_steps)
+  planner.try_smallest_pools(pool_steps)
+  best = planner.best else return :gave_up
+  :found(best.items.map(item => item.at))
+}
+
+data Compartment { id: Int, items: List<Item>, total: Int }
+
+// The fullest compartment comes first.
+fn by_compartment(items: [Item]) -> List<Compartment> {
+  var groups = Map<Int, List<Item>>()
+  for item in items { groups.get_or_insert(item.compartment_id, []).push(item) }
+  groups
+    .map((id, group) => Compartment { id, items: group, total: group.sum(item => item.weight) })
+    .sorted_by(compartment => (-compartment.total, compartment.id))
+}
+
+data Candidate { items: List<Item>, opened: Set<Int>, difference: Int }
+
+fn Candidate.cost(self) -> (Int, Int, Int) { (@opened.size, @difference, @items.size) }
+
+// A pool is some compartments whose bars are searched together, as positions in `compartments`.
+type Planner { compartments: List<Compartment>, demand: Demand, max_bars: Int, best: Candidate? = none }
+
+// What a selection that opens `size` compartments has to do to be worth finding.
+fn Planner.goal(self, size: Int) -> subset.Goal {
+  target = @demand.pure_mg
+  if @best is some(best) and best.opened.size <= size {
+    max_count = if best.difference == 0 { best.items.size - 1 } else { @max_bars }
+    return subset.Goal { target, max_difference: best.difference, max_count }
+  }
+
+  subset.Goal { target, max_difference: @demand.tolerance_mg, max_count: @max_bars }
+}
+
+// Searches one pool, and keeps its selection if that's the best yet. Gathering a bar is a step too.
+fn Planner.search(edit self, pool: [Int], max_steps: Int) -> subset.Outcome {
+  var items = pool.flat_map(at => @compartments[at].items)
+  items.sort_by_int(item => item.weight)
+  outcome = subset.closest(items.map(item => item.weight), @goal(pool.size), max(max_steps, 1))
+  if outcome.positions is some(positions) {
+    chosen = positions.map(at => items[at])
+    candidate = Candidate {
+      items: chosen,
+      opened: Set.of(chosen.map(item => item.compartment_id)),
+      difference: (chosen.sum(item => item.weight) - @demand.pure_mg).abs(),
+    }
+    if not (@best is some(best) and best.cost() <= candidate.cost()) { @best = candidate }
+  }
+
+  subset.Outcome { ..outcome, steps: outcome.steps + items.size }
+}
+
+fn Planner.best_pool(self) -> List<Int> {
+  best = @best else return []
+  List.filled_by(@compartments.size, i => i).filter(at => best.opened.has(@compartments[at].id))
+}
+
+// Tries to do without half of the best selection's compartments, then a quarter, and so on. This
+// finds the few that matter when there are too many pools to try them all.
+fn Planner.narrow(edit self, max_steps: Int) {
+  var pool = @best_pool(), steps = 0
+  var width = pool.size / 2, end = pool.size
+  while width > 0 and steps < max_steps {
+    start = max(end - width, 0)
+    steps += @search(pool[..start] + pool[end..], max_steps / 64).steps
+    if @best is some(best) and best.opened.size < pool.size {
+      pool = @best_pool()
+      steps += @compartments.size
+      width = min(width, pool.size / 2)
+      end = pool.size
+    } else if start == 0 {
+      width /= 2
+      end = pool.size
+    } else {
+      end = start
+    }
+  }
+}
+
+// Tries every pool of one compartment that holds enough gold, then of two, and so on. One size gets
+// at most half of the steps that are left.
+fn Planner.try_smallest_pools(edit self, max_steps: Int) {
+  var totals: List<Int> = [0]  // totals[i] is the gold in the first i compartments.
+  for i, compartment in @compartments { totals.push(totals[i] + compartment.total) }
+  needed = @demand.pure_mg - @demand.tolerance_mg
+
+  var steps_left = max_steps
+  for size in totals.partition_point(total => total < needed)..totals.size {
+    if steps_left <= 0 or (@best is some(best) and best.opened.size < size) { return }
+    allowed = steps_left / 2
+    var pool = List.filled_by(size, i => i), steps = 0
+    loop {
+      steps += @search(pool, allowed / 8).steps
+      if steps >= allowed or not advance(edit pool, totals, needed) { break }
+    }
+
+    steps_left -= steps
+  }
+}
+
+// Moves on to the next pool of the same size that holds `needed`, or returns false if there's none.
+fn advance(edit pool: List<Int>, totals: [Int], needed: Int) -> Bool {
+  var kept = pool.sum(at => totals[at + 1] - totals[at])
+  for slot in reverse 0..pool.size {
+    kept -= totals[pool[slot] + 1] - totals[pool[slot]]
+
+    // The fullest way to go on from this slot is with the compartments that come straight after it.
+    start = pool[slot] + 1
+    end = start + pool.size - slot
+    if end < totals.size and kept + totals[end] - totals[start] >= needed {
+      for i in slot..pool.size { pool[i] = start + i - slot }
+      return true
+    }
+  }
+
+  false
+}

@@ -1,0 +1,116 @@
+import random
+import ./gold { ToleranceMg, WantedMg }
+
+fn free_bar(id: Int, compartment_id: Int, pure_mg: PureMg) -> StockBar {
+  StockBar { id, compartment_id, pure_mg, is_reserved: false, is_disputed: false }
+}
+
+// Makes a vault from each compartment's weights. Bars and compartments are numbered from 1.
+fn vault(compartments: [List<Int>]) -> List<StockBar> {
+  var stock = List<StockBar>()
+  for at, weights in compartments {
+    for weight in weights { stock.push(free_bar(stock.size + 1, at + 1, weight)) }
+  }
+
+  stock
+}
+
+fn chosen_ids(stock: [StockBar], pure_mg: WantedMg, tolerance_mg: ToleranceMg) -> List<Int> {
+  choose(stock, Demand { pure_mg, tolerance_mg }).map(bar => bar.id)
+}
+
+test "one compartment beats a closer match from two, unless the tolerance rules it out" {
+  stock = vault([[50, 53], [47], [30]])
+  expect chosen_ids(stock, 100, 3) == [1, 2]
+  expect chosen_ids(stock, 100, 2) == [2, 3]
+}
+
+test "a closer match beats fewer bars, and fewer bars break a tie" {
+  expect chosen_ids(vault([[99], [60, 40]]), 100, 5) == [2, 3]
+  expect chosen_ids(vault([[60, 40, 70], [100]]), 100, 5) == [4]
+}
+
+test "it says why there's no selection" {
+  expect chosen_ids([], 100, 5) fails :not_enough_gold
+  expect chosen_ids(vault([[40, 54]]), 100, 5) fails :not_enough_gold
+  expect chosen_ids(vault([[70, 70, 70]]), 100, 5) fails :no_selection
+}
+
+test "a selection has at most max_bars" {
+  stock = vault([List.filled(max_bars + 1, 10)])
+  expect chosen_ids(stock, max_bars * 10, 0).size == max_bars
+  expect chosen_ids(stock, max_bars * 10 + 10, 0) fails :no_selection
+}
+
+test "the check refuses each kind of bad selection" {
+  (a, b, demand) =
+    (free_bar(1, 1, 50), free_bar(2, 1, 50), Demand { pure_mg: 100, tolerance_mg: 0 })
+  expect is_acceptable([a, b], demand)
+  expect not is_acceptable([a], demand) and not is_acceptable([a, a], demand)
+  expect not is_acceptable([a, StockBar { ..b, is_reserved: true }], demand)
+  expect not is_acceptable([a, StockBar { ..b, is_disputed: true }], demand)
+}
+
+// The compartments opened, the difference and the number of bars.
+fn cost(bars: [StockBar], demand: Demand) -> (Int, Int, Int) {
+  opened = Set.of(bars.map(bar => bar.compartment_id))
+  (opened.size, (bars.sum(bar => bar.pure_mg) - demand.pure_mg).abs(), bars.size)
+}
+
+fn least_cost_of_all(stock: [StockBar], demand: Demand) -> (Int, Int, Int)? {
+  var costs = List<(Int, Int, Int)>()
+  for mask in 1..1 << stock.size {
+    bars = stock.filter(bar => (mask >> bar.id) % 2 == 1)
+    if bars.any(bar => bar.is_reserved or bar.is_disputed) { continue }
+    if cost(bars, demand).1 <= demand.tolerance_mg { costs.push(cost(bars, demand)) }
+  }
+
+  costs.min()
+}
+
+test "in a small vault, it does as well as trying every set of bars" (seed: u32) {
+  var rng = random.new(seed)
+  (lightest, spread) = if seed % 2 == 0 { (0, 60) } else { (1_090, 250) }
+  stock = List.filled_by(rng.below(12), id => StockBar {
+    id,
+    compartment_id: rng.below(5),
+    pure_mg: lightest + rng.below(spread),
+    is_reserved: rng.below(10) == 0,
+    is_disputed: rng.below(10) == 0,
+  })
+
+  tolerance_mg = rng.below(spread / 6)
+  some_bars = stock.filter(_ => rng.below(2) == 0).sum(bar => bar.pure_mg)
+  demand = Demand { pure_mg: some_bars + tolerance_mg + 1 + rng.below(2), tolerance_mg }
+
+  if least_cost_of_all(stock, demand) is some(least) {
+    expect cost(choose(stock, demand), demand) == least
+  } else {
+    expect choose(stock, demand) fails :not_enough_gold | :no_selection
+  }
+}
+
+// `count` compartments of `size` bars, which each weigh `lightest` plus less than `spread`.
+fn filled(count: Int, size: Int, lightest: Int, spread: Int) -> List<List<Int>> {
+  var rng = random.new(lightest)
+  List.filled_by(count, _ => List.filled_by(size, _ => lightest + rng.below(spread)))
+}
+
+test "in a large vault, it's exact and opens no more than the gold takes up" {
+  (pure_mg, opened) = each((50_000_000, 1), (1_000_000_000, 1), (20_000_000_000, 4))
+  demand = Demand { pure_mg, tolerance_mg: 10_000 }
+  found = cost(choose(vault(filled(40, 500, 10_900_000, 2_500_000)), demand), demand)
+  expect (found.0, found.1) == (opened, 0)
+}
+
+test "it finds the three kinds of bar that a demand needs, among many compartments" {
+  stock =
+    vault(filled(60, 300, 12_500_000, 10) + filled(30, 5, 999_900, 10) + filled(30, 5, 99_990, 2))
+  demand = Demand { pure_mg: 1_003_300_000, tolerance_mg: 2_000 }
+  expect cost(choose(stock, demand), demand).0 == 3
+}
+
+test "a search that runs out of steps doesn't say that there's no selection" {
+  even = filled(3, 100, 5_450_000, 1_250_000).map(weights => weights.map(weight => weight * 2))
+  expect chosen_ids(vault(even), 1_200_000_001, 0) fails :search_gave_up
+}
