@@ -6,7 +6,9 @@ import json { Json }
 import keys
 import sql { Row }
 import server/auth
+import server/db { Tx }
 import server/http { SignedIn }
+import server/row
 import server/tables
 import server/verbs
 
@@ -57,7 +59,38 @@ pub Caller<G: Group> is verbs.Caller<Text> {
 pub type Admins {}
 pub Admins is Group { roles = [:admin] }
 
+pub type AdminsAndAuditors {}
+pub AdminsAndAuditors is Group { roles = [:admin, :auditor] }
+
+// ## Turns
+// Every write takes the vault's one lock first, and holds it until it commits. So what a handler
+// has checked is still true when it saves, and changes happen in the order of their times. A
+// statement can only get a table to write from a Turn, so a route can't leave the lock out.
+
+pub check Turn { pub readonly account_id: Int, pub readonly now: Moment }
+
+type Vault {}
+Vault is tables.Shared { name = "vault" }
+
+pub fn take_turn<G: Group>(edit tx: Tx, caller: Caller<G>) -> Turn {
+  // The vault's clock never runs backward, even if the machine's does.
+  now = row.required(
+    tx.execute_one<Moment>(
+      "update {Vault.rows()} set clock = greatest(clock, clock_timestamp()) returning clock"
+    )
+  )
+
+  // The account may have been closed while this request waited for its turn.
+  if tx.one<Int>("select id from {accounts()} where id = {caller.id} and is_open") is none {
+    fail error.new(401, "This account has been closed.", code: "account_closed")
+  }
+
+  Turn { account_id: caller.id, now }
+}
+
 // ## Tables
+
+type Writable<T> = sql.Writable<T, sql.Everyone>
 
 pub type Accounts {}
 
@@ -66,6 +99,8 @@ Accounts is tables.Shared {
   fixed = ["role"]
 }
 
-pub fn accounts_to_write(_: Caller<Admins>) -> sql.Writable<Accounts, sql.Everyone> {
+pub fn accounts() -> sql.Rows<Accounts> { Accounts.rows().read_only() }
+
+pub fn Turn.accounts(self, _: Caller<Admins>) -> Writable<Accounts> {
   Accounts.rows().restrict_to("role <> 'admin'")
 }

@@ -3,13 +3,16 @@ import error
 import json { Json }
 import sql { Row }
 import server/auth
-import server/db { Tx }
+import server/db { Page, Tx }
 import server/http { Created }
+import server/owned
 import server/verbs { Verbs }
-import ./access { Admins, Caller, Role }
+import ./access { Admins, AdminsAndAuditors, Caller, Role }
 
 pub fn add_routes(edit router: http.Router<Text>) {
   router.change("POST /accounts", add_account)
+  router.read("GET /accounts", list_accounts)
+  router.change("DELETE /accounts/:id", close_account)
 
   // A token is never stored, so a retry can't be sent the same one. It gets a new one.
   router.change("POST /accounts/:id/token", replace_token, key: :ignored)
@@ -22,8 +25,9 @@ data Added is Json, Row { id: Int }
 
 fn add_account(admin: Caller<Admins>, edit tx: Tx, new: NewAccount) -> Created<Added> {
   if new.role == :admin { fail error.bad_request("There is only one admin.") }
+  turn = access.take_turn(edit tx, admin)
   added = tx.execute_one<Added>("""
-    insert into {access.accounts_to_write(admin)} (name, role) values ({new.name}, {new.role})
+    insert into {turn.accounts(admin)} (name, role) values ({new.name}, {new.role})
     on conflict (name) do nothing returning id
     """)
   Created(added else fail error.conflict("An account has that name.", code: "name_taken"))
@@ -31,9 +35,24 @@ fn add_account(admin: Caller<Admins>, edit tx: Tx, new: NewAccount) -> Created<A
 
 // The account's last token stops working.
 fn replace_token(admin: Caller<Admins>, edit tx: Tx, id: Int) -> http.Response {
+  turn = access.take_turn(edit tx, admin)
   token = auth.new_token()
   tx.must_change(
-    "update {access.accounts_to_write(admin)} set token_hash = {token.hash} where id = {id}"
+    "update {turn.accounts(admin)} set token_hash = {token.hash} where id = {id} and is_open"
   )
   http.json_with_token(201, "token", token)
+}
+
+// The account is kept, since the history names it.
+fn close_account(admin: Caller<Admins>, edit tx: Tx, id: Int) {
+  turn = access.take_turn(edit tx, admin)
+  tx.must_change(
+    "update {turn.accounts(admin)} set is_open = false, token_hash = null where id = {id}"
+  )
+}
+
+data Account is Json, Row { id: Int, name: Text, role: Role, is_open: Bool }
+
+fn list_accounts(_: Caller<AdminsAndAuditors>, paging: owned.Wanted<1000>) -> Page<Account> {
+  db.page<Account>(access.accounts(), "id", paging.page())
 }

@@ -22,3 +22,15 @@ test "a name has one account, and there's no second admin" {
     expect admin().post("/accounts/1/token", "").status() == 404
   })
 }
+
+test "a closed account stays in the list, and can't be used again" {
+  with_server(() => {
+    (ann, bo) = (hire("ann", "auditor"), hire("bo", "auditor"))
+    expect admin().delete("/accounts/2").status() == 204
+    expect ann.get("/accounts").status() == 401
+    expect admin().post("/accounts/2/token", "").status() == 404
+    expect admin().delete("/accounts/1").status() == 404
+    listed = bo.get("/accounts").json_at("items.1")
+    expect listed == `{"id":2,"name":"ann","role":"auditor","is_open":false}`
+  })
+}

@@ -23,5 +23,20 @@ pub Migrations is db.Schema {
         insert into account (name, role) values ('admin', 'admin')
         """,
     ),
+    db.step(
+      "create_vault",
+      """
+        create table vault (is_only_row boolean primary key check (is_only_row), clock timestamptz not null);
+        insert into vault values (true, now())
+        """,
+    ),
+    db.step(
+      "close_accounts",
+      """
+        alter table account
+          add column is_open boolean not null default true,
+          add constraint closed_has_no_token check (is_open or token_hash is null)
+        """,
+    ),
   ]
 }

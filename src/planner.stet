@@ -46,7 +46,12 @@ data Candidate { items: List<Item>, opened: Set<Int>, difference: Int }
 fn Candidate.cost(self) -> (Int, Int, Int) { (@opened.size, @difference, @items.size) }
 
 // A pool is some compartments whose bars are searched together, as positions in `compartments`.
-type Planner { compartments: List<Compartment>, demand: Demand, max_bars: Int, best: Candidate? = none }
+type Planner {
+  compartments: List<Compartment>,
+  demand: Demand,
+  max_bars: Int,
+  best: Candidate? = none,
+}
 
 // What a selection that opens `size` compartments has to do to be worth finding.
 fn Planner.goal(self, size: Int) -> subset.Goal {
@@ -71,6 +76,7 @@ fn Planner.search(edit self, pool: [Int], max_steps: Int) -> subset.Outcome {
       opened: Set.of(chosen.map(item => item.compartment_id)),
       difference: (chosen.sum(item => item.weight) - @demand.pure_mg).abs(),
     }
+
     if not (@best is some(best) and best.cost() <= candidate.cost()) { @best = candidate }
   }
 
