@@ -9,6 +9,7 @@ import server/auth
 import server/db { Tx }
 import server/http { SignedIn }
 import server/row
+import server/row_ids
 import server/tables
 import server/verbs
 
@@ -62,6 +63,12 @@ pub Admins is Group { roles = [:admin] }
 pub type AdminsAndAuditors {}
 pub AdminsAndAuditors is Group { roles = [:admin, :auditor] }
 
+pub type Custodians {}
+pub Custodians is Group { roles = [:custodian] }
+
+pub type VaultStaff {}
+pub VaultStaff is Group { roles = [:auditor, :assayer, :custodian, :officer] }
+
 // ## Turns
 // Every write takes the vault's one lock first, and holds it until it commits. So what a handler
 // has checked is still true when it saves, and changes happen in the order of their times. A
@@ -103,4 +110,14 @@ pub fn accounts() -> sql.Rows<Accounts> { Accounts.rows().read_only() }
 
 pub fn Turn.accounts(self, _: Caller<Admins>) -> Writable<Accounts> {
   Accounts.rows().restrict_to("role <> 'admin'")
+}
+
+pub type Compartments {}
+Compartments is tables.Shared { name = "compartment" }
+pub fn compartments() -> sql.Rows<Compartments> { Compartments.rows().read_only() }
+pub fn Turn.compartments(self) -> Writable<Compartments> { Compartments.rows() }
+
+pub Compartments is row_ids.Table {
+  Key = Int
+  fn column() -> row_ids.Column { Compartments.whole().ids_in("id") }
 }

@@ -38,5 +38,14 @@ pub Migrations is db.Schema {
           add constraint closed_has_no_token check (is_open or token_hash is null)
         """,
     ),
+    db.step(
+      "create_compartment",
+      """
+        create table compartment (
+          id bigserial primary key,
+          name text not null unique,
+          added_at timestamptz not null)
+        """,
+    ),
   ]
 }

@@ -1,0 +1,41 @@
+// The vault's compartments.
+import error
+import json { Json }
+import sql { Row }
+import server/db { Page, Tx }
+import server/http { Created }
+import server/owned
+import server/row_ids { Id }
+import server/verbs { Verbs }
+import ./access { Caller, Compartments, Custodians, VaultStaff }
+import ./marks { Mark }
+
+pub fn add_routes(edit router: http.Router<Text>) {
+  router.change("POST /compartments", add_compartment)
+  router.query("GET /compartments", list_compartments)
+}
+
+data NewCompartment is Json { name: Mark }
+data Compartment is Json, Row { id: Id<Compartments>, name: Text }
+
+// It starts empty, and gets its first seal from the first move that opens it.
+fn add_compartment(
+  custodian: Caller<Custodians>,
+  edit tx: Tx,
+  new: NewCompartment,
+) -> Created<Compartment> {
+  turn = access.take_turn(edit tx, custodian)
+  added = tx.execute_one<Compartment>("""
+    insert into {turn.compartments()} (name, added_at) values ({new.name}, {turn.now})
+    on conflict (name) do nothing returning id, name
+    """)
+  Created(added else fail error.conflict("A compartment has that name.", code: "name_taken"))
+}
+
+fn list_compartments(
+  _: Caller<VaultStaff>,
+  edit tx: Tx,
+  paging: owned.Wanted<1000>,
+) -> Page<Compartment> {
+  tx.page<Compartment>(access.compartments(), "id", paging.page())
+}
