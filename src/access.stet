@@ -69,6 +69,12 @@ pub Custodians is Group { roles = [:custodian] }
 pub type VaultStaff {}
 pub VaultStaff is Group { roles = [:auditor, :assayer, :custodian, :officer] }
 
+pub type Officers {}
+pub Officers is Group { roles = [:officer] }
+
+pub type OfficersAndCustodians {}
+pub OfficersAndCustodians is Group { roles = [:officer, :custodian] }
+
 // ## Turns
 // Every write takes the vault's one lock first, and holds it until it commits. So what a handler
 // has checked is still true when it saves, and changes happen in the order of their times. A
@@ -121,3 +127,29 @@ pub Compartments is row_ids.Table {
   Key = Int
   fn column() -> row_ids.Column { Compartments.whole().ids_in("id") }
 }
+
+pub type Bars {}
+Bars is tables.Shared { name = "bar" }
+pub fn bars() -> sql.Rows<Bars> { Bars.rows().read_only() }
+pub fn Turn.bars(self) -> Writable<Bars> { Bars.rows() }
+
+pub Bars is row_ids.Table {
+  Key = Int
+  fn column() -> row_ids.Column { Bars.whole().ids_in("id") }
+}
+
+pub type Moves {}
+Moves is tables.Shared { name = "move" }
+pub fn moves() -> sql.Rows<Moves> { Moves.rows().read_only() }
+pub fn Turn.moves(self) -> Writable<Moves> { Moves.rows() }
+
+pub Moves is row_ids.Table {
+  Key = Int
+  fn column() -> row_ids.Column { Moves.whole().ids_in("id") }
+}
+
+pub type MoveBars {}
+MoveBars is tables.Shared { name = "move_bar" }
+pub fn move_bars() -> sql.Rows<MoveBars> { MoveBars.rows().read_only() }
+pub fn Turn.move_bars(self) -> Writable<MoveBars> { MoveBars.rows() }
+pub fn reservations() -> sql.Rows<MoveBars> { move_bars().where("move_status = 'pending'") }

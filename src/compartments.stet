@@ -39,3 +39,7 @@ fn list_compartments(
 ) -> Page<Compartment> {
   tx.page<Compartment>(access.compartments(), "id", paging.page())
 }
+
+pub fn exists(edit tx: Tx, id: Int) -> Bool {
+  tx.one<Int>("select id from {access.compartments()} where id = {id}") is not none
+}

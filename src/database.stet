@@ -1,5 +1,6 @@
 // The tables, and the rules that the database enforces whichever route or program writes to them.
 import server/db
+import server/db_rules
 import server/idempotency_sql
 
 pub type Migrations {}
@@ -47,5 +48,44 @@ pub Migrations is db.Schema {
           added_at timestamptz not null)
         """,
     ),
+    db.step(
+      "create_move",
+      """
+        create table bar (
+          id bigserial primary key,
+          refiner text not null,
+          serial text not null,
+          unique (serial, refiner));
+
+        create table move (
+          id bigserial primary key,
+          kind text not null check (kind in ('deposit', 'withdrawal', 'transfer', 'reseal')),
+          status text not null default 'pending' check (status in ('pending', 'completed', 'canceled')),
+          compartment_id bigint references compartment,
+          requested_by bigint not null references account,
+          requested_at timestamptz not null,
+          ended_at timestamptz,
+          canceled_by bigint references account,
+          cancel_reason text,
+          unique (id, status),
+          check ((kind = 'withdrawal') = (compartment_id is null)),
+          check ((status = 'pending') = (ended_at is null)));
+        create index move_by_status on move (status, id);
+
+        -- move_status follows the move's, so that an index can refuse a second reservation.
+        create table move_bar (
+          move_id bigint not null,
+          move_status text not null default 'pending',
+          bar_id bigint not null references bar,
+          from_compartment_id bigint references compartment,
+          gross_mg bigint not null,
+          fineness_ppm bigint not null,
+          pure_mg bigint not null check (pure_mg = gross_mg * fineness_ppm / 1000000),
+          primary key (move_id, bar_id),
+          foreign key (move_id, move_status) references move (id, status) on update cascade);
+        create unique index reserved_once on move_bar (bar_id) where move_status = 'pending'
+        """,
+    ),
+    db_rules.on_update("ended_move_is_final", "move", "old.status = 'pending'"),
   ]
 }

@@ -34,6 +34,21 @@ pub fn Assay.new(gross_mg: GrossMg, fineness_ppm: FinenessPpm) -> Assay {
   Assay { gross_mg, fineness_ppm, pure_mg: pure_mg(gross_mg, fineness_ppm) }
 }
 
+pub data Totals { bar_count: Int, gross_mg: Int, pure_mg: Int }
+pub Totals is Json
+pub Totals is Row
+
+pub fn Totals.of(assays: [Assay]) -> Totals {
+  // Each bar is rounded by itself, and the total isn't rounded again.
+  claim result.pure_mg == assays.sum(assay => assay.pure_mg)
+
+  Totals {
+    bar_count: assays.size,
+    gross_mg: assays.sum(assay => assay.gross_mg),
+    pure_mg: assays.sum(assay => assay.pure_mg),
+  }
+}
+
 pub type WantedMg = Int where 1 <= it <= 1_000_000_000_000_000
 pub type ToleranceMg = Int where 0 <= it <= 1_000_000_000_000_000
 

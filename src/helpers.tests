@@ -28,3 +28,43 @@ pub fn hire(name: Str, role: Str) -> TestClient {
   id = admin().post("/accounts", body).int_at("id")
   with_token(name, admin().post("/accounts/{id}/token", "").text_at("token"))
 }
+
+// One person in each role, with three custodians.
+pub data Vault {
+  officer: TestClient,
+  cy: TestClient,
+  di: TestClient,
+  ed: TestClient,
+  assayer: TestClient,
+  auditor: TestClient,
+}
+
+// Starts a vault that has the empty compartments 1, 2 and 3. Its people's ids are 2 to 7, in order.
+pub fn with_vault(scene: fn(Vault)) {
+  with_server(() => {
+    vault = Vault {
+      officer: hire("olga", "officer"),
+      cy: hire("cy", "custodian"),
+      di: hire("di", "custodian"),
+      ed: hire("ed", "custodian"),
+      assayer: hire("asa", "assayer"),
+      auditor: hire("audrey", "auditor"),
+    }
+
+    for name in ["A", "B", "C"] {
+      expect vault.cy.post("/compartments", json.object().put("name", name).finish()).status()
+        == 201
+    }
+
+    scene(vault)
+  })
+}
+
+data NewBar is json.Json { refiner: Text = "RAND", serial: Text, gross_mg: Int, fineness_ppm: Int }
+
+// Each bar is its serial number, gross weight and fineness.
+pub fn Vault.request_deposit(self, compartment_id: Int, bars: [(Str, Int, Int)]) -> Reply {
+  listed = bars.map(((serial, gross_mg, fineness_ppm)) => NewBar { serial, gross_mg, fineness_ppm })
+  body = json.object().put("compartment_id", compartment_id).put("bars", listed)
+  @officer.post("/deposits", body.finish())
+}

@@ -11,11 +11,15 @@ import server/http
 import ./access
 import ./accounts
 import ./database
+import ./deposits
+import ./moves
 import ./compartments
 
 fn add_routes(edit router: http.Router<Text>) {
   accounts.add_routes(edit router)
   compartments.add_routes(edit router)
+  moves.add_routes(edit router)
+  deposits.add_routes(edit router)
   router.health("/healthz", () => true)
 }
 

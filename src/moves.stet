@@ -1,0 +1,146 @@
+// What all moves have in common. A move is pending from when an officer requests it until it's
+// completed or canceled, and its bars are reserved for that long.
+import error
+import format { Flat }
+import json { Json }
+import sql { Row }
+import server/db { Page, Tx }
+import server/http
+import server/owned
+import server/row
+import server/row_ids { Id }
+import server/verbs { Verbs }
+import ./access { Bars, Caller, Moves, OfficersAndCustodians, Turn, VaultStaff }
+import ./compartments
+import ./gold { Assay, Totals }
+
+pub fn add_routes(edit router: http.Router<Text>) {
+  router.query("GET /moves", list_moves)
+  router.query("GET /moves/:id", show_move)
+  router.change("POST /moves/:id/cancel", cancel_move)
+}
+
+pub type Kind = deposit | withdrawal | transfer | reseal
+pub Kind is Json
+pub Kind is Row
+
+pub type Status = pending | completed | canceled
+pub Status is Json
+pub Status is Row
+
+pub type CancelReason = by_request | bar_disputed | out_of_tolerance
+pub CancelReason is Json
+pub CancelReason is Row
+
+pub data Move {
+  id: Id<Moves>,
+  kind: Kind,
+  status: Status,
+  compartment_id: Int?,  // Where its bars go, or what's resealed. A withdrawal has none.
+  requested_by: Int,
+  requested_at: Moment,
+  ended_at: Moment?,
+  canceled_by: Int?,
+  cancel_reason: CancelReason?,
+}
+
+pub Move is Json
+pub Move is Row
+
+// One of a move's bars. `from_compartment_id` is none if it's coming into the vault.
+pub data Line { id: Id<Bars>, refiner: Text, serial: Text, from_compartment_id: Int?, assay: Assay }
+pub Line is Json
+pub Line is Row
+
+pub data MoveView { move: Flat<Move>, totals: Totals, opens: List<Int>, bars: List<Line> }
+pub MoveView is Json
+
+pub data NewMove { kind: Kind, compartment_id: Int? }
+pub data NewLine { bar_id: Int, from_compartment_id: Int?, assay: Assay }
+
+data StoredLine is Row { move_id: Int, bar_id: Int, from_compartment_id: Int?, assay: Assay }
+
+// Saves a pending move, which reserves its bars.
+pub fn request(edit tx: Tx, turn: Turn, new: NewMove, lines: [NewLine]) -> MoveView {
+  if new.compartment_id is some(id) and not compartments.exists(edit tx, id) {
+    fail error.new(422, "There's no compartment {id}.", code: "unknown_compartment")
+  }
+
+  move_id = row.required(tx.execute_one<Int>("""
+    insert into {turn.moves()} (kind, compartment_id, requested_by, requested_at)
+    values ({new.kind}, {new.compartment_id}, {turn.account_id}, {turn.now})
+    returning id
+    """))
+  stored = lines.map(line => StoredLine {
+    move_id,
+    bar_id: line.bar_id,
+    from_compartment_id: line.from_compartment_id,
+    assay: line.assay,
+  })
+
+  _ = tx.insert_all(turn.move_bars(), stored)
+  view(edit tx, move_id)
+}
+
+pub fn view(edit tx: Tx, id: Int) -> MoveView {
+  move = error.found(tx.find<Move>(access.moves(), id))
+  bars = tx.all<Line>("""
+    select bar.id, refiner, serial, from_compartment_id, gross_mg, fineness_ppm, pure_mg
+    from {access.move_bars()} join {access.bars()} on bar.id = bar_id
+    where move_id = {id} order by bar.id
+    """)
+  totals = Totals.of(bars.map(bar => bar.assay))
+  MoveView { move: Flat(move), totals, opens: opened_compartments(move, bars), bars }
+}
+
+fn opened_compartments(move: Move, bars: [Line]) -> List<Int> {
+  var opened = Set.of(bars.filter_map(bar => bar.from_compartment_id))
+  if move.compartment_id is some(id) { opened.add(id) }
+  opened.keys().sorted()
+}
+
+pub fn pending_view(edit tx: Tx, id: Int) -> MoveView {
+  found = view(edit tx, id)
+  status = found.move.value.status
+  if status != :pending {
+    fail error.conflict("That move is {status}.", code: "not_pending")
+  }
+
+  found
+}
+
+// Ends a pending move, which frees its bars.
+pub fn cancel(edit tx: Tx, turn: Turn, id: Int, reason: CancelReason) {
+  tx.must_change("""
+    update {turn.moves()}
+    set status = 'canceled', ended_at = {turn.now}, canceled_by = {turn.account_id},
+      cancel_reason = {reason}
+    where id = {id} and status = 'pending'
+    """)
+}
+
+fn cancel_move(caller: Caller<OfficersAndCustodians>, edit tx: Tx, id: Int) -> MoveView {
+  turn = access.take_turn(edit tx, caller)
+  _ = pending_view(edit tx, id)
+  cancel(edit tx, turn, id, :by_request)
+  view(edit tx, id)
+}
+
+fn show_move(_: Caller<VaultStaff>, edit tx: Tx, id: Int) -> MoveView { view(edit tx, id) }
+
+data Filter is http.Query { status: Status? = none }
+
+fn list_moves(
+  _: Caller<VaultStaff>,
+  edit tx: Tx,
+  filter: Filter,
+  paging: owned.Wanted<1000>,
+) -> Page<Move> {
+  var rows = access.moves()
+  if filter.status is some(status) { rows = rows.where("status = {status}") }
+  tx.page<Move>(rows, "id", paging.page())
+}
+
+pub fn reserved(bar_id: Int) -> error.Error {
+  error.conflict("Bar {bar_id} is reserved for another move.", code: "bar_reserved")
+}
