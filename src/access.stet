@@ -75,6 +75,9 @@ pub Officers is Group { roles = [:officer] }
 pub type OfficersAndCustodians {}
 pub OfficersAndCustodians is Group { roles = [:officer, :custodian] }
 
+pub type Auditors {}
+pub Auditors is Group { roles = [:auditor] }
+
 // ## Turns
 // Every write takes the vault's one lock first, and holds it until it commits. So what a handler
 // has checked is still true when it saves, and changes happen in the order of their times. A
@@ -153,3 +156,19 @@ MoveBars is tables.Shared { name = "move_bar" }
 pub fn move_bars() -> sql.Rows<MoveBars> { MoveBars.rows().read_only() }
 pub fn Turn.move_bars(self) -> Writable<MoveBars> { MoveBars.rows() }
 pub fn reservations() -> sql.Rows<MoveBars> { move_bars().where("move_status = 'pending'") }
+
+pub type Confirmations {}
+Confirmations is tables.Shared { name = "confirmation" }
+pub fn confirmations() -> sql.Rows<Confirmations> { Confirmations.rows().read_only() }
+pub fn Turn.confirmations(self) -> Writable<Confirmations> { Confirmations.rows() }
+
+pub type Seals {}
+Seals is tables.Shared { name = "seal" }
+pub fn seals() -> sql.Rows<Seals> { Seals.rows().read_only() }
+pub fn Turn.seals(self) -> Writable<Seals> { Seals.rows() }
+
+pub type Holdings {}
+Holdings is tables.Shared { name = "holding" }
+pub fn holdings() -> sql.Rows<Holdings> { Holdings.rows().read_only() }
+pub fn Turn.holdings(self) -> Writable<Holdings> { Holdings.rows() }
+pub fn current_holdings() -> sql.Rows<Holdings> { holdings().where("until is null") }

@@ -87,5 +87,49 @@ pub Migrations is db.Schema {
         """,
     ),
     db_rules.on_update("ended_move_is_final", "move", "old.status = 'pending'"),
+    db.step(
+      "create_holding",
+      """
+        alter table move
+          add column first_custodian_id bigint references account,
+          add column second_custodian_id bigint references account,
+          add constraint two_custodians check (
+            (status = 'completed') = coalesce(first_custodian_id <> second_custodian_id, false));
+
+        create table confirmation (
+          id bigserial primary key,
+          move_id bigint not null references move,
+          custodian_id bigint not null references account,
+          confirmed_at timestamptz not null,
+          seals jsonb not null);
+        create index confirmation_by_move on confirmation (move_id, id);
+
+        create table seal (
+          id bigserial primary key,
+          number text not null unique,
+          compartment_id bigint not null references compartment,
+          move_id bigint not null references move,
+          applied_at timestamptz not null,
+          unique (move_id, compartment_id));
+        create index seal_by_compartment on seal (compartment_id, id);
+
+        -- A stretch of time that a bar spent in one compartment with one set of figures. The present
+        -- and the past are both read from here, and no running total is kept anywhere.
+        create table holding (
+          id bigserial primary key,
+          bar_id bigint not null references bar,
+          compartment_id bigint not null references compartment,
+          gross_mg bigint not null,
+          fineness_ppm bigint not null,
+          pure_mg bigint not null check (pure_mg = gross_mg * fineness_ppm / 1000000),
+          since timestamptz not null,
+          until timestamptz check (until >= since),
+          begun_by_move bigint references move,
+          ended_by_move bigint references move);
+        create unique index in_one_place on holding (bar_id) where until is null;
+        create index holding_by_bar on holding (bar_id, id);
+        create index holding_by_compartment on holding (compartment_id, bar_id)
+        """,
+    ),
   ]
 }

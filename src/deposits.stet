@@ -21,7 +21,7 @@ data NewDeposit is Json { compartment_id: Int, bars: NewBars }
 
 // A bar is known by its refiner and serial number, so one that comes back keeps its id and history.
 data Stamp is Row { refiner: Text, serial: Text }
-data KnownBar is Row { id: Int, stamp: Stamp, is_reserved: Bool }
+data KnownBar is Row { id: Int, stamp: Stamp, is_in_vault: Bool, is_reserved: Bool }
 
 fn NewBar.stamp(self) -> Stamp { Stamp { refiner: @refiner, serial: @serial } }
 
@@ -34,6 +34,10 @@ fn request_deposit(officer: Caller<Officers>, edit tx: Tx, new: NewDeposit) -> C
   known = Map.of(known_bars(edit tx, stamps), bar => (bar.stamp, bar))
   lines = new.bars.map(bar => {
     found = known.get(bar.stamp()) else panic("each stamp has just been saved")
+    if found.is_in_vault {
+      fail error.conflict("Bar {found.id} is already in the vault.", code: "bar_in_vault")
+    }
+
     if found.is_reserved { fail moves.reserved(found.id) }
     assay = Assay(bar.gross_mg, bar.fineness_ppm)
     NewLine { bar_id: found.id, from_compartment_id: none, assay }
@@ -53,6 +57,7 @@ fn known_bars(edit tx: Tx, stamps: [Stamp]) -> List<KnownBar> {
   (serials, refiners) = (stamps.map(stamp => stamp.serial), stamps.map(stamp => stamp.refiner))
   tx.all<KnownBar>("""
     select id, refiner, serial,
+      exists (select 1 from {access.current_holdings()} where bar_id = bar.id) as is_in_vault,
       exists (select 1 from {access.reservations()} where bar_id = bar.id) as is_reserved
     from {access.bars()}
     where (serial, refiner) in (select * from unnest({serials}::text[], {refiners}::text[]))

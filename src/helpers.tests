@@ -68,3 +68,12 @@ pub fn Vault.request_deposit(self, compartment_id: Int, bars: [(Str, Int, Int)])
   body = json.object().put("compartment_id", compartment_id).put("bars", listed)
   @officer.post("/deposits", body.finish())
 }
+
+data Seal is json.Json { compartment_id: Int, old_seal: Text?, new_seal: Text }
+
+// Confirms a move. Each seal is its compartment, its old number and its new one.
+pub fn report(custodian: TestClient, move_id: Int, seals: [(Int, Str?, Str)]) -> Reply {
+  listed =
+    seals.map(((compartment_id, old_seal, new_seal)) => Seal { compartment_id, old_seal, new_seal })
+  custodian.post("/moves/{move_id}/confirmations", json.object().put("seals", listed).finish())
+}

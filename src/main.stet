@@ -11,6 +11,7 @@ import server/http
 import ./access
 import ./accounts
 import ./database
+import ./confirmations
 import ./deposits
 import ./moves
 import ./compartments
@@ -20,6 +21,7 @@ fn add_routes(edit router: http.Router<Text>) {
   compartments.add_routes(edit router)
   moves.add_routes(edit router)
   deposits.add_routes(edit router)
+  confirmations.add_routes(edit router)
   router.health("/healthz", () => true)
 }
 

@@ -10,7 +10,7 @@ import server/owned
 import server/row
 import server/row_ids { Id }
 import server/verbs { Verbs }
-import ./access { Bars, Caller, Moves, OfficersAndCustodians, Turn, VaultStaff }
+import ./access { Bars, Caller, Compartments, Moves, OfficersAndCustodians, Turn, VaultStaff }
 import ./compartments
 import ./gold { Assay, Totals }
 
@@ -40,6 +40,8 @@ pub data Move {
   requested_by: Int,
   requested_at: Moment,
   ended_at: Moment?,
+  first_custodian_id: Int?,
+  second_custodian_id: Int?,
   canceled_by: Int?,
   cancel_reason: CancelReason?,
 }
@@ -52,7 +54,18 @@ pub data Line { id: Id<Bars>, refiner: Text, serial: Text, from_compartment_id: 
 pub Line is Json
 pub Line is Row
 
-pub data MoveView { move: Flat<Move>, totals: Totals, opens: List<Int>, bars: List<Line> }
+pub data AppliedSeal { compartment_id: Id<Compartments>, number: Text }
+pub AppliedSeal is Json
+pub AppliedSeal is Row
+
+pub data MoveView {
+  move: Flat<Move>,
+  totals: Totals,
+  opens: List<Int>,
+  new_seals: List<AppliedSeal>,  // There are none until it's completed.
+  bars: List<Line>,
+}
+
 pub MoveView is Json
 
 pub data NewMove { kind: Kind, compartment_id: Int? }
@@ -89,8 +102,11 @@ pub fn view(edit tx: Tx, id: Int) -> MoveView {
     from {access.move_bars()} join {access.bars()} on bar.id = bar_id
     where move_id = {id} order by bar.id
     """)
+  new_seals = tx.all<AppliedSeal>(
+    "select compartment_id, number from {access.seals()} where move_id = {id} order by compartment_id"
+  )
   totals = Totals.of(bars.map(bar => bar.assay))
-  MoveView { move: Flat(move), totals, opens: opened_compartments(move, bars), bars }
+  MoveView { move: Flat(move), totals, opens: opened_compartments(move, bars), new_seals, bars }
 }
 
 fn opened_compartments(move: Move, bars: [Line]) -> List<Int> {

@@ -1,0 +1,153 @@
+// Custodians confirm a move, and it takes effect when two of them have reported the same seals.
+import error
+import json { AsText, Json }
+import sql { Row }
+import server/db { Page, Tx }
+import server/http
+import server/owned
+import server/verbs { Verbs }
+import ./access { Auditors, Caller, Custodians, Turn }
+import ./custody { Confirmation, Door, DualControl, SealChange }
+import ./gold { Assay }
+import ./moves { MoveView }
+
+pub fn add_routes(edit router: http.Router<Text>) {
+  router.change("POST /moves/:id/confirmations", confirm)
+
+  // Custodians can't read these, so each has to read the seals and not copy a colleague's.
+  router.query("GET /moves/:id/confirmations", list_confirmations)
+}
+
+data Report is Json { seals: List<SealChange> }
+type Outcome = completed | awaiting_second_custodian | seals_disagree
+data Confirmed is Json { outcome: Outcome, move: MoveView }
+
+fn confirm(custodian: Caller<Custodians>, edit tx: Tx, id: Int, report: Report) -> Confirmed {
+  turn = access.take_turn(edit tx, custodian)
+  move = moves.pending_view(edit tx, id)
+  seals = report.seals.sorted_by(seal => seal.compartment_id)
+  check_seals(edit tx, move.opens, seals)
+
+  earlier = standing_confirmations(edit tx, id)
+  tx.execute("""
+    insert into {turn.confirmations()} (move_id, custodian_id, confirmed_at, seals)
+    values ({id}, {custodian.id}, {turn.now}, {AsText(copy seals)})
+    """)
+  if custody.dual_control(earlier, Confirmation { custodian_id: custodian.id, seals })
+      is some(both) {
+    complete(edit tx, turn, move, both)
+    return Confirmed { outcome: :completed, move: moves.view(edit tx, id) }
+  }
+
+  is_alone = earlier.all(other => other.custodian_id == custodian.id)
+  Confirmed { outcome: if is_alone { :awaiting_second_custodian } else { :seals_disagree }, move }
+}
+
+fn check_seals(edit tx: Tx, opens: [Int], seals: [SealChange]) {
+  doors = tx.all<Door>("""
+    select id as compartment_id,
+      (select number from {access.seals()} where compartment_id = compartment.id
+        order by seal.id desc limit 1) as seal
+    from {access.compartments()} where id = any({opens}) order by id
+    """)
+  if custody.seal_problem(doors, seals) is some(problem) {
+    fail match problem {
+      :wrong_compartments => error.new(
+        422,
+        "List each compartment that the move opens, once.",
+        code: "wrong_compartments",
+      )
+      :wrong_old_seal(id) => error.conflict(
+        "That isn't the seal on record for compartment {id}.",
+        code: "wrong_old_seal",
+      )
+      :repeated_seal =>
+        error.new(422, "Each compartment needs its own seal.", code: "repeated_seal")
+    }
+  }
+
+  numbers: List<Text> = seals.map(seal => Text(seal.new_seal))
+  if tx.one<Int>("select id from {access.seals()} where number = any({numbers}) limit 1")
+      is not none {
+    fail error.conflict("One of those seals has been used before.", code: "seal_used")
+  }
+}
+
+data Recorded is Row {
+  id: Int,
+  custodian_id: Int,
+  confirmed_at: Moment,
+  seals: AsText<List<SealChange>>,
+}
+
+Recorded is Json
+
+// Each custodian's latest word, unless their account has since been closed.
+fn standing_confirmations(edit tx: Tx, move_id: Int) -> List<Confirmation> {
+  latest = tx.all<Recorded>("""
+    select distinct on (custodian_id) id, custodian_id, confirmed_at, seals
+    from {access.confirmations()}
+    where move_id = {move_id} and custodian_id in (select id from {access.accounts()} where is_open)
+    order by custodian_id, id desc
+    """)
+  latest.map(each => Confirmation { custodian_id: each.custodian_id, seals: each.seals.value })
+}
+
+data NewHolding is Row {
+  bar_id: Int,
+  compartment_id: Int,
+  assay: Assay,
+  since: Moment,
+  begun_by_move: Int,
+}
+
+data NewSeal is Row { number: Text, compartment_id: Int, move_id: Int, applied_at: Moment }
+
+// This is the only place where bars move or seals change.
+fn complete(edit tx: Tx, turn: Turn, view: MoveView, both: DualControl) {
+  move_id = view.move.value.id.value
+  tx.must_change("""
+    update {turn.moves()}
+    set status = 'completed', ended_at = {turn.now},
+      first_custodian_id = {both.first_id}, second_custodian_id = {both.second_id}
+    where id = {move_id} and status = 'pending'
+    """)
+
+  bar_ids = view.bars.map(bar => bar.id.value)
+  tx.execute("""
+    update {turn.holdings()} set until = {turn.now}, ended_by_move = {move_id}
+    where bar_id = any({bar_ids}) and until is null
+    """)
+  if view.move.value.compartment_id is some(compartment_id) {
+    _ = tx.insert_all(
+      turn.holdings(),
+      view.bars.map(bar => NewHolding {
+        bar_id: bar.id.value,
+        compartment_id,
+        assay: bar.assay,
+        since: turn.now,
+        begun_by_move: move_id,
+      }),
+    )
+  }
+
+  _ = tx.insert_all(
+    turn.seals(),
+    both.seals.map(seal => NewSeal {
+      number: seal.new_seal,
+      compartment_id: seal.compartment_id,
+      move_id,
+      applied_at: turn.now,
+    }),
+  )
+}
+
+fn list_confirmations(
+  _: Caller<Auditors>,
+  edit tx: Tx,
+  id: Int,
+  paging: owned.Wanted<100>,
+) -> Page<Recorded> {
+  _ = error.found(tx.find<moves.Move>(access.moves(), id))
+  tx.page<Recorded>(access.confirmations().where("move_id = {id}"), "id", paging.page())
+}

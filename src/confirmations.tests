@@ -1,0 +1,94 @@
+import keys
+import tasks
+import server/scenarios
+import server/test_db
+import ./helpers { Vault, admin, report, with_vault }
+
+with scenarios, Keys, keys.KeyChecks = helpers.test_keys()
+
+// Move 1 is a pending deposit into compartment 1.
+fn with_deposit(scene: fn(Vault)) {
+  with_vault(vault => {
+    expect vault.request_deposit(1, [("S1", 1_000, 995_000)]).status() == 201
+    scene(vault)
+  })
+}
+
+fn has_taken_effect() -> Bool {
+  not test_db.rows("select id from holding union all select id from seal").is_empty()
+}
+
+test "a move takes effect with its second custodian, and not before" {
+  with_deposit(vault => {
+    for _ in 0..2 {
+      expect report(vault.cy, 1, [(1, none, "X1")]).text_at("outcome")
+        == "awaiting_second_custodian"
+    }
+
+    expect report(vault.officer, 1, [(1, none, "X1")]).status() == 403
+    expect not has_taken_effect()
+
+    done = report(vault.di, 1, [(1, none, "X1")])
+    expect done.text_at("outcome") == "completed" and has_taken_effect()
+    expect (done.int_at("move.first_custodian_id"), done.int_at("move.second_custodian_id"))
+      == (3, 4)
+    expect done.json_at("move.new_seals") == `[{"compartment_id":1,"number":"X1"}]`
+    expect report(vault.ed, 1, [(1, none, "X1")]).contains("not_pending")
+    expect vault.officer.post("/moves/1/cancel", "").contains("not_pending")
+    expect vault.request_deposit(2, [("S1", 1_000, 995_000)]).contains("bar_in_vault")
+  })
+}
+
+test "custodians have to agree, and only each one's latest report counts" {
+  with_deposit(vault => {
+    _ = report(vault.cy, 1, [(1, none, "X1")])
+    _ = report(vault.cy, 1, [(1, none, "X7")])
+    disagreed = report(vault.di, 1, [(1, none, "X1")])
+    expect disagreed.text_at("outcome") == "seals_disagree" and not disagreed.contains("X7")
+    expect not has_taken_effect()
+    expect report(vault.cy, 1, [(1, none, "X1")]).text_at("outcome") == "completed"
+    expect vault.auditor.get("/moves/1/confirmations").text_at("items.1.seals.0.new_seal") == "X7"
+  })
+}
+
+test "a closed account's report no longer counts, and a canceled move can't be completed" {
+  with_deposit(vault => {
+    _ = report(vault.cy, 1, [(1, none, "X1")])
+    expect admin().delete("/accounts/3").status() == 204
+    expect report(vault.di, 1, [(1, none, "X1")]).text_at("outcome") == "awaiting_second_custodian"
+    expect vault.officer.post("/moves/1/cancel", "").status() == 200
+    expect report(vault.ed, 1, [(1, none, "X1")]).contains("not_pending")
+    expect not has_taken_effect()
+  })
+}
+
+test "a compartment's seals form a chain, and none is used twice" {
+  with_deposit(vault => {
+    _ = vault.request_deposit(1, [("S2", 1_000, 995_000)])
+    _ = report(vault.cy, 2, [(1, none, "X2")])
+    for custodian in [vault.cy, vault.di] { _ = report(custodian, 1, [(1, none, "X1")]) }
+
+    // The first report of move 2 is out of date, now that move 1 has changed the seal.
+    expect report(vault.di, 2, [(1, none, "X2")]).contains("wrong_old_seal")
+    expect report(vault.di, 2, [(1, "X1", "X1")]).contains("seal_used")
+    expect report(vault.di, 2, []).contains("wrong_compartments")
+    expect report(vault.di, 2, [(1, "X1", "X2")]).text_at("outcome") == "seals_disagree"
+    expect report(vault.cy, 2, [(1, "X1", "X2")]).text_at("outcome") == "completed"
+  })
+}
+
+test "when three custodians confirm at once, the move happens once" {
+  with_deposit(vault => {
+    custodians = [vault.cy, vault.di, vault.ed]
+    statuses = tasks.map_index(3, i => report(custodians[i], 1, [(1, none, "X1")]).status())
+    expect statuses.sorted() == [200, 200, 409]
+    expect test_db.rows("select id from holding").size == 1
+  })
+}
+
+test "one custodian who confirms twice at once is still one custodian" {
+  with_deposit(vault => {
+    _ = tasks.map_index(2, _ => report(vault.cy, 1, [(1, none, "X1")]))
+    expect not has_taken_effect()
+  })
+}
