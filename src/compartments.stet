@@ -1,18 +1,16 @@
-// The vault's compartments.
+// Adds the vault's compartments. books.stet shows what's in them.
 import error
 import json { Json }
 import sql { Row }
-import server/db { Page, Tx }
+import server/db { Tx }
 import server/http { Created }
-import server/owned
 import server/row_ids { Id }
 import server/verbs { Verbs }
-import ./access { Caller, Compartments, Custodians, VaultStaff }
+import ./access { Caller, Compartments, Custodians }
 import ./marks { Mark }
 
 pub fn add_routes(edit router: http.Router<Text>) {
   router.change("POST /compartments", add_compartment)
-  router.query("GET /compartments", list_compartments)
 }
 
 data NewCompartment is Json { name: Mark }
@@ -30,14 +28,6 @@ fn add_compartment(
     on conflict (name) do nothing returning id, name
     """)
   Created(added else fail error.conflict("A compartment has that name.", code: "name_taken"))
-}
-
-fn list_compartments(
-  _: Caller<VaultStaff>,
-  edit tx: Tx,
-  paging: owned.Wanted<1000>,
-) -> Page<Compartment> {
-  tx.page<Compartment>(access.compartments(), "id", paging.page())
 }
 
 pub fn exists(edit tx: Tx, id: Int) -> Bool {

@@ -77,3 +77,30 @@ pub fn report(custodian: TestClient, move_id: Int, seals: [(Int, Str?, Str)]) ->
     seals.map(((compartment_id, old_seal, new_seal)) => Seal { compartment_id, old_seal, new_seal })
   custodian.post("/moves/{move_id}/confirmations", json.object().put("seals", listed).finish())
 }
+
+// Has two custodians confirm a move. The seal that move 4 puts on compartment 2 is M4-C2.
+pub fn Vault.complete(self, requested: Reply) {
+  expect requested.status() == 201
+  id = requested.int_at("id")
+  seals = json.decode<List<Int>>(requested.json_at("opens")).map(compartment_id => {
+    compartment = json.parse(@cy.get("/compartments/{compartment_id}").body)
+    old_seal = compartment.at("seal").opt_text()
+    Seal { compartment_id, old_seal, new_seal: "M{id}-C{compartment_id}" }
+  })
+
+  body = json.object().put("seals", seals).finish()
+  _ = @cy.post("/moves/{id}/confirmations", body)
+  expect @di.post("/moves/{id}/confirmations", body).text_at("outcome") == "completed"
+}
+
+// Puts bars of pure gold in a compartment. They're given the next ids, in order.
+pub fn Vault.deposit(self, compartment_id: Int, weights: [Int]) {
+  bars = List.filled_by(weights.size, i => NewBar {
+    serial: "C{compartment_id}-{i}-{weights[i]}",
+    gross_mg: weights[i],
+    fineness_ppm: 1_000_000,
+  })
+
+  body = json.object().put("compartment_id", compartment_id).put("bars", bars)
+  @complete(@officer.post("/deposits", body.finish()))
+}

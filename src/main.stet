@@ -11,6 +11,7 @@ import server/http
 import ./access
 import ./accounts
 import ./database
+import ./books
 import ./confirmations
 import ./deposits
 import ./moves
@@ -22,6 +23,7 @@ fn add_routes(edit router: http.Router<Text>) {
   moves.add_routes(edit router)
   deposits.add_routes(edit router)
   confirmations.add_routes(edit router)
+  books.add_routes(edit router)
   router.health("/healthz", () => true)
 }
 

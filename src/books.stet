@@ -1,0 +1,104 @@
+// What the vault holds now, and what it held at the end of a past date.
+import error
+import json { Json }
+import sql { Row }
+import time { Date }
+import server/db { Page, Tx }
+import server/http
+import server/owned
+import server/row
+import server/verbs { Verbs }
+import ./access { Caller, Holdings, VaultStaff }
+import ./gold { Assay, Totals }
+
+pub fn add_routes(edit router: http.Router<Text>) {
+  router.query("GET /vault", show_vault)
+  router.query("GET /compartments", list_compartments)
+  router.query("GET /compartments/:id", show_compartment)
+  router.query("GET /compartments/:id/bars", list_contents)
+}
+
+// An empty `on` is refused, so that the present can't be mistaken for a past date.
+data When { on: Date? = none }
+When is http.Query { null_is_none = false }
+
+// The first moment after the date that was asked for, or none for the present.
+fn When.cutoff(self, caller: Caller<VaultStaff>) -> Moment? {
+  date = try @on
+  if caller.role != :auditor {
+    fail error.forbidden("Only an auditor may look at a past date.")
+  }
+
+  if date > time.date(Clock.now()) { fail error.bad_request("That date hasn't come yet.") }
+  date.start_of_day() + 24h
+}
+
+fn holdings_at(cutoff: Moment?) -> sql.Rows<Holdings> {
+  end = cutoff else return access.current_holdings()
+  access.holdings().where("since < {end} and (until is null or until >= {end})")
+}
+
+const sums: Sql = """
+  count(*) as bar_count, coalesce(sum(gross_mg), 0)::bigint as gross_mg,
+  coalesce(sum(pure_mg), 0)::bigint as pure_mg
+  """
+
+pub fn totals(edit tx: Tx, holdings: sql.Rows<Holdings>) -> Totals {
+  row.required(tx.one<Totals>("select {sums} from {holdings}"))
+}
+
+fn show_vault(caller: Caller<VaultStaff>, edit tx: Tx, when: When) -> Totals {
+  totals(edit tx, holdings_at(when.cutoff(caller)))
+}
+
+data Compartment is Json, Row { id: Int, name: Text, seal: Text?, totals: Totals }
+
+fn compartments_at(cutoff: Moment?) -> sql.Rows<Compartment> {
+  var compartments = access.compartments(), seals = access.seals()
+  if cutoff is some(end) {
+    compartments = compartments.where("added_at < {end}")
+    seals = seals.where("applied_at < {end}")
+  }
+
+  """
+    select id, name, bar_count, gross_mg, pure_mg,
+      (select number from {seals} where compartment_id = compartment.id
+        order by seal.id desc limit 1) as seal
+    from {compartments} cross join lateral (
+      select {sums} from {holdings_at(cutoff)} where compartment_id = compartment.id) totals
+    """
+}
+
+type Paging = owned.Wanted<1000>
+
+fn list_compartments(
+  caller: Caller<VaultStaff>,
+  edit tx: Tx,
+  when: When,
+  paging: Paging,
+) -> Page<Compartment> {
+  tx.page<Compartment>(compartments_at(when.cutoff(caller)), "id", paging.page())
+}
+
+fn show_compartment(caller: Caller<VaultStaff>, edit tx: Tx, id: Int, when: When) -> Compartment {
+  error.found(tx.find<Compartment>(compartments_at(when.cutoff(caller)), id))
+}
+
+data HeldBar is Json, Row { id: Int, refiner: Text, serial: Text, assay: Assay }
+
+fn list_contents(
+  caller: Caller<VaultStaff>,
+  edit tx: Tx,
+  id: Int,
+  when: When,
+  paging: Paging,
+) -> Page<HeldBar> {
+  cutoff = when.cutoff(caller)
+  _ = error.found(tx.find<Compartment>(compartments_at(cutoff), id))
+  bars: sql.Rows<HeldBar> = """
+    select bar_id as id, refiner, serial, gross_mg, fineness_ppm, pure_mg
+    from {holdings_at(cutoff)} join {access.bars()} on bar.id = bar_id
+    where compartment_id = {id}
+    """
+  tx.page<HeldBar>(bars, "id", paging.page())
+}

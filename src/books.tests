@@ -1,0 +1,57 @@
+import keys
+import server/scenarios { day, hour, move_clock }
+import ./helpers { with_vault }
+
+with scenarios, Keys, keys.KeyChecks = helpers.test_keys()
+
+test "the totals count completed deposits, and not pending ones" {
+  with_vault(vault => {
+    vault.deposit(1, [1_000, 2_000])
+    vault.deposit(2, [4_000])
+    _ = vault.request_deposit(1, [("S1", 8_000, 995_000)])
+    expect vault.officer.get("/vault").body == `{"bar_count":3,"gross_mg":7000,"pure_mg":7000}`
+
+    listed = vault.officer.get("/compartments")
+    expect [0, 1, 2].map(i => listed.int_at("items.{i}.totals.pure_mg")) == [3_000, 4_000, 0]
+    expect listed.text_at("items.0.seal") == "M1-C1"
+
+    first = vault.officer.get("/compartments/1/bars?limit=1")
+    rest = vault.officer.get("/compartments/1/bars?after={first.text_at("next")}")
+    expect rest.int_at("items.size") == 1 and rest.int_at("items.0.assay.pure_mg") == 2_000
+    expect vault.officer.get("/compartments/9/bars").status() == 404
+  })
+}
+
+test "a past date shows the bars and the seal as they were at midnight UTC" {
+  with_vault(vault => {
+    move_clock(hour * 14 + 58m)
+    vault.deposit(1, [1_000])
+    move_clock(3m)
+    vault.deposit(1, [2_000])
+    move_clock(day)
+
+    for (date, count, seal) in [
+      ("2027-03-01", 1, "M1-C1"),
+      ("2027-03-02", 2, "M2-C1"),
+      ("2027-03-03", 2, "M2-C1"),
+    ] {
+      expect vault.auditor.get("/compartments/1/bars?on={date}").int_at("items.size") == count
+      expect vault.auditor.get("/compartments/1?on={date}").text_at("seal") == seal
+      expect vault.auditor.get("/vault?on={date}").int_at("bar_count") == count
+    }
+
+    expect vault.auditor.get("/compartments/1/bars?on=2027-02-28").status() == 404
+    expect vault.auditor.get("/compartments?on=0000-01-01").int_at("items.size") == 0
+  })
+}
+
+test "only an auditor looks at a date, and it has to have come" {
+  with_vault(vault => {
+    for path in ["/vault", "/compartments", "/compartments/1", "/compartments/1/bars"] {
+      expect vault.officer.get("{path}?on=2027-03-01").status() == 403
+      for date in ["2027-03-02", "9999-12-31", "2027-02-30", ""] {
+        expect vault.auditor.get("{path}?on={date}").status() == 400
+      }
+    }
+  })
+}
