@@ -104,3 +104,8 @@ pub fn Vault.deposit(self, compartment_id: Int, weights: [Int]) {
   body = json.object().put("compartment_id", compartment_id).put("bars", bars)
   @complete(@officer.post("/deposits", body.finish()))
 }
+
+pub fn Vault.request_transfer(self, compartment_id: Int, bar_ids: [Int]) -> Reply {
+  body = json.object().put("compartment_id", compartment_id).put("bar_ids", bar_ids)
+  @officer.post("/transfers", body.finish())
+}

@@ -11,6 +11,8 @@ import server/http
 import ./access
 import ./accounts
 import ./database
+import ./transfers
+import ./bars
 import ./books
 import ./confirmations
 import ./deposits
@@ -24,6 +26,8 @@ fn add_routes(edit router: http.Router<Text>) {
   deposits.add_routes(edit router)
   confirmations.add_routes(edit router)
   books.add_routes(edit router)
+  bars.add_routes(edit router)
+  transfers.add_routes(edit router)
   router.health("/healthz", () => true)
 }
 

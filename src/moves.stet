@@ -156,7 +156,3 @@ fn list_moves(
   if filter.status is some(status) { rows = rows.where("status = {status}") }
   tx.page<Move>(rows, "id", paging.page())
 }
-
-pub fn reserved(bar_id: Int) -> error.Error {
-  error.conflict("Bar {bar_id} is reserved for another move.", code: "bar_reserved")
-}

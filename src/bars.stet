@@ -1,0 +1,109 @@
+// Looks up bars, and says where each is and whether it's free.
+import error
+import json { Json }
+import sql { Row }
+import server/db { Page, Tx }
+import server/http
+import server/owned
+import server/verbs { Verbs }
+import ./access { Caller, VaultStaff }
+import ./gold { Assay, FinenessPpm, GrossMg }
+
+pub fn add_routes(edit router: http.Router<Text>) {
+  router.query("GET /bars", list_bars)
+  router.query("GET /bars/:id", show_bar)
+}
+
+pub data Held { compartment_id: Int, assay: Assay }
+pub Held is Json
+
+pub data Bar {
+  id: Int,
+  refiner: Text,
+  serial: Text,
+  held: Held?,  // It's none if the bar has left the vault, or hasn't come in.
+  reserved_by_move: Int?,
+}
+
+pub Bar is Json
+
+pub fn Bar.in_vault(self) -> Held {
+  @held else fail error.conflict("Bar {@id} isn't in the vault.", code: "bar_not_in_vault")
+}
+
+pub fn Bar.check_not_reserved(self) {
+  if @reserved_by_move is some(move_id) {
+    fail error.conflict("Bar {@id} is reserved for move {move_id}.", code: "bar_reserved")
+  }
+}
+
+data BarRow is Row {
+  id: Int,
+  refiner: Text,
+  serial: Text,
+  compartment_id: Int?,
+  gross_mg: GrossMg?,
+  fineness_ppm: FinenessPpm?,
+  reserved_by_move: Int?,
+}
+
+fn rows() -> sql.Rows<BarRow> {
+  """
+    select bar.id, refiner, serial, compartment_id, holding.gross_mg, holding.fineness_ppm,
+      move_bar.move_id as reserved_by_move
+    from {access.bars()}
+      left join {access.current_holdings()} on holding.bar_id = bar.id
+      left join {access.reservations()} on move_bar.bar_id = bar.id
+    """
+}
+
+fn BarRow.held(self) -> Held? {
+  Held { compartment_id: try @compartment_id, assay: Assay(try @gross_mg, try @fineness_ppm) }
+}
+
+fn BarRow.bar(self) -> Bar {
+  Bar {
+    id: @id,
+    refiner: @refiner,
+    serial: @serial,
+    held: @held(),
+    reserved_by_move: @reserved_by_move,
+  }
+}
+
+// A bar that doesn't exist is a 404.
+pub fn find(edit tx: Tx, id: Int) -> Bar { error.found(tx.find<BarRow>(rows(), id)).bar() }
+
+pub fn with_ids(edit tx: Tx, ids: [Int]) -> List<Bar> {
+  tx.all<BarRow>("select * from {rows()} listed where id = any({ids})").map(found => found.bar())
+}
+
+// A bar is known by its refiner and serial number, so one that comes back keeps its id and history.
+pub data Stamp { refiner: Text, serial: Text }
+pub Stamp is Row
+
+pub fn with_stamps(edit tx: Tx, stamps: [Stamp]) -> List<Bar> {
+  (serials, refiners) = (stamps.map(stamp => stamp.serial), stamps.map(stamp => stamp.refiner))
+  found = tx.all<BarRow>("""
+    select * from {rows()} listed
+    where (serial, refiner) in (select * from unnest({serials}::text[], {refiners}::text[]))
+    """)
+  found.map(each => each.bar())
+}
+
+fn show_bar(_: Caller<VaultStaff>, edit tx: Tx, id: Int) -> Bar { find(edit tx, id) }
+
+data Filter is http.Query { serial: Text? = none, compartment_id: Int? = none }
+
+fn list_bars(
+  _: Caller<VaultStaff>,
+  edit tx: Tx,
+  filter: Filter,
+  paging: owned.Wanted<1000>,
+) -> Page<Bar> {
+  var found = rows()
+  if filter.serial is some(serial) { found = found.where("serial = {serial}") }
+  if filter.compartment_id is some(id) { found = found.where("compartment_id = {id}") }
+  page = tx.page<BarRow>(found, "id", paging.page())
+  Page { items: page.items.map(each => each.bar()), next: page.next }
+}
