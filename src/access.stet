@@ -172,3 +172,14 @@ Holdings is tables.Shared { name = "holding" }
 pub fn holdings() -> sql.Rows<Holdings> { Holdings.rows().read_only() }
 pub fn Turn.holdings(self) -> Writable<Holdings> { Holdings.rows() }
 pub fn current_holdings() -> sql.Rows<Holdings> { holdings().where("until is null") }
+
+pub type Disputes {}
+Disputes is tables.Shared { name = "dispute" }
+pub fn disputes() -> sql.Rows<Disputes> { Disputes.rows().read_only() }
+pub fn Turn.disputes(self) -> Writable<Disputes> { Disputes.rows() }
+pub fn open_disputes() -> sql.Rows<Disputes> { disputes().where("resolved_at is null") }
+
+pub Disputes is row_ids.Table {
+  Key = Int
+  fn column() -> row_ids.Column { Disputes.whole().ids_in("id") }
+}

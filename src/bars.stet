@@ -23,6 +23,7 @@ pub data Bar {
   serial: Text,
   held: Held?,  // It's none if the bar has left the vault, or hasn't come in.
   reserved_by_move: Int?,
+  is_disputed: Bool,
 }
 
 pub Bar is Json
@@ -45,12 +46,14 @@ data BarRow is Row {
   gross_mg: GrossMg?,
   fineness_ppm: FinenessPpm?,
   reserved_by_move: Int?,
+  is_disputed: Bool,
 }
 
 fn rows() -> sql.Rows<BarRow> {
   """
     select bar.id, refiner, serial, compartment_id, holding.gross_mg, holding.fineness_ppm,
-      move_bar.move_id as reserved_by_move
+      move_bar.move_id as reserved_by_move,
+      exists (select 1 from {access.open_disputes()} where dispute.bar_id = bar.id) as is_disputed
     from {access.bars()}
       left join {access.current_holdings()} on holding.bar_id = bar.id
       left join {access.reservations()} on move_bar.bar_id = bar.id
@@ -68,6 +71,7 @@ fn BarRow.bar(self) -> Bar {
     serial: @serial,
     held: @held(),
     reserved_by_move: @reserved_by_move,
+    is_disputed: @is_disputed,
   }
 }
 

@@ -131,5 +131,20 @@ pub Migrations is db.Schema {
         create index holding_by_compartment on holding (compartment_id, bar_id)
         """,
     ),
+    db.step(
+      "create_dispute",
+      """
+        create table dispute (
+          id bigserial primary key,
+          bar_id bigint not null references bar,
+          reason text not null,
+          raised_by bigint not null references account,
+          raised_at timestamptz not null,
+          resolution text,
+          resolved_by bigint references account,
+          resolved_at timestamptz);
+        create index dispute_by_bar on dispute (bar_id, id)
+        """,
+    ),
   ]
 }

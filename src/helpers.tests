@@ -109,3 +109,11 @@ pub fn Vault.request_transfer(self, compartment_id: Int, bar_ids: [Int]) -> Repl
   body = json.object().put("compartment_id", compartment_id).put("bar_ids", bar_ids)
   @officer.post("/transfers", body.finish())
 }
+
+pub fn Vault.dispute(self, bar_id: Int) -> Reply {
+  @cy.post("/bars/{bar_id}/disputes", `{"reason":"The stamp looks wrong"}`)
+}
+
+pub fn Vault.resolve(self, dispute_id: Int) -> Reply {
+  @auditor.post("/disputes/{dispute_id}/resolve", `{"resolution":"The refiner confirmed it"}`)
+}

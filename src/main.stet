@@ -11,6 +11,7 @@ import server/http
 import ./access
 import ./accounts
 import ./database
+import ./disputes
 import ./transfers
 import ./bars
 import ./books
@@ -28,6 +29,7 @@ fn add_routes(edit router: http.Router<Text>) {
   books.add_routes(edit router)
   bars.add_routes(edit router)
   transfers.add_routes(edit router)
+  disputes.add_routes(edit router)
   router.health("/healthz", () => true)
 }
 

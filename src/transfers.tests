@@ -37,7 +37,7 @@ test "a transfer takes only free bars that are somewhere else in the vault" {
     expect vault.request_transfer(9, [2]).contains("unknown_compartment")
     expect vault.request_transfer(2, [2, 2]).status() == 400
     expect vault.cy.get("/bars?serial=S3").json_at("items")
-      == `[{"id":3,"refiner":"RAND","serial":"S3","reserved_by_move":2}]`
+      == `[{"id":3,"refiner":"RAND","serial":"S3","reserved_by_move":2,"is_disputed":false}]`
   })
 }
 
