@@ -148,6 +148,6 @@ fn list_confirmations(
   id: Int,
   paging: owned.Wanted<100>,
 ) -> Page<Recorded> {
-  _ = error.found(tx.find<moves.Move>(access.moves(), id))
+  _ = moves.find(edit tx, id)
   tx.page<Recorded>(access.confirmations().where("move_id = {id}"), "id", paging.page())
 }

@@ -146,5 +146,16 @@ pub Migrations is db.Schema {
         create index dispute_by_bar on dispute (bar_id, id)
         """,
     ),
+    db.step(
+      "add_withdrawals",
+      """
+        alter table move
+          add column recipient text,
+          add column requested_mg bigint,
+          add column tolerance_mg bigint,
+          add constraint withdrawal_has_a_demand check (
+            (kind = 'withdrawal') = coalesce(tolerance_mg between 0 and requested_mg - 1, false))
+        """,
+    ),
   ]
 }

@@ -10,6 +10,7 @@ import server/row_ids { Id }
 import server/verbs { Verbs }
 import ./access { Auditors, Caller, Disputes, VaultStaff }
 import ./bars
+import ./moves
 
 pub fn add_routes(edit router: http.Router<Text>) {
   router.change("POST /bars/:id/disputes", raise)
@@ -39,6 +40,12 @@ fn raise(caller: Caller<VaultStaff>, edit tx: Tx, id: Int, new: NewDispute) -> C
   turn = access.take_turn(edit tx, caller)
   bar = bars.find(edit tx, id)
   _ = bar.in_vault()
+
+  // A transfer goes ahead, since that's how a doubtful bar is set aside.
+  if bar.reserved_by_move is some(move_id) and moves.find(edit tx, move_id).kind == :withdrawal {
+    moves.cancel(edit tx, turn, move_id, :bar_disputed)
+  }
+
   Created(row.required(tx.execute_one<Dispute>("""
     insert into {turn.disputes()} (bar_id, reason, raised_by, raised_at)
     values ({id}, {new.reason}, {caller.id}, {turn.now}) returning *

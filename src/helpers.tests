@@ -105,8 +105,8 @@ pub fn Vault.deposit(self, compartment_id: Int, weights: [Int]) {
   @complete(@officer.post("/deposits", body.finish()))
 }
 
-pub fn Vault.request_transfer(self, compartment_id: Int, bar_ids: [Int]) -> Reply {
-  body = json.object().put("compartment_id", compartment_id).put("bar_ids", bar_ids)
+pub fn Vault.request_transfer(self, compartment_id: Int, ids: [Int]) -> Reply {
+  body = json.object().put("compartment_id", compartment_id).put("bar_ids", ids)
   @officer.post("/transfers", body.finish())
 }
 
@@ -116,4 +116,13 @@ pub fn Vault.dispute(self, bar_id: Int) -> Reply {
 
 pub fn Vault.resolve(self, dispute_id: Int) -> Reply {
   @auditor.post("/disputes/{dispute_id}/resolve", `{"resolution":"The refiner confirmed it"}`)
+}
+
+pub fn Vault.request_withdrawal(self, requested_mg: Int, tolerance_mg: Int) -> Reply {
+  body = json.object().put("recipient", "Bank of Ruritania").put("requested_mg", requested_mg)
+  @officer.post("/withdrawals", body.put("tolerance_mg", tolerance_mg).finish())
+}
+
+pub fn bar_ids(move: Reply) -> List<Int> {
+  List.filled_by(move.int_at("bars.size"), i => move.int_at("bars.{i}.id"))
 }

@@ -11,6 +11,7 @@ import server/http
 import ./access
 import ./accounts
 import ./database
+import ./withdrawals
 import ./disputes
 import ./transfers
 import ./bars
@@ -30,6 +31,7 @@ fn add_routes(edit router: http.Router<Text>) {
   bars.add_routes(edit router)
   transfers.add_routes(edit router)
   disputes.add_routes(edit router)
+  withdrawals.add_routes(edit router)
   router.health("/healthz", () => true)
 }
 

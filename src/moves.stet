@@ -12,7 +12,7 @@ import server/row_ids { Id }
 import server/verbs { Verbs }
 import ./access { Bars, Caller, Compartments, Moves, OfficersAndCustodians, Turn, VaultStaff }
 import ./compartments
-import ./gold { Assay, Totals }
+import ./gold { Assay, Demand, ToleranceMg, Totals, WantedMg }
 
 pub fn add_routes(edit router: http.Router<Text>) {
   router.query("GET /moves", list_moves)
@@ -37,6 +37,9 @@ pub data Move {
   kind: Kind,
   status: Status,
   compartment_id: Int?,  // Where its bars go, or what's resealed. A withdrawal has none.
+  recipient: Text?,      // Only a withdrawal has these three.
+  requested_mg: WantedMg?,
+  tolerance_mg: ToleranceMg?,
   requested_by: Int,
   requested_at: Moment,
   ended_at: Moment?,
@@ -48,6 +51,10 @@ pub data Move {
 
 pub Move is Json
 pub Move is Row
+
+pub fn Move.demand(self) -> Demand? {
+  Demand { pure_mg: try @requested_mg, tolerance_mg: try @tolerance_mg }
+}
 
 // One of a move's bars. `from_compartment_id` is none if it's coming into the vault.
 pub data Line { id: Id<Bars>, refiner: Text, serial: Text, from_compartment_id: Int?, assay: Assay }
@@ -61,6 +68,7 @@ pub AppliedSeal is Row
 pub data MoveView {
   move: Flat<Move>,
   totals: Totals,
+  difference_mg: Int?,  // How far a withdrawal is over what was requested. It may be negative.
   opens: List<Int>,
   new_seals: List<AppliedSeal>,  // There are none until it's completed.
   bars: List<Line>,
@@ -68,7 +76,13 @@ pub data MoveView {
 
 pub MoveView is Json
 
-pub data NewMove { kind: Kind, compartment_id: Int? }
+pub data NewMove {
+  kind: Kind,
+  compartment_id: Int? = none,
+  recipient: Text? = none,
+  demand: Demand? = none,
+}
+
 pub data NewLine { bar_id: Int, from_compartment_id: Int?, assay: Assay }
 
 data StoredLine is Row { move_id: Int, bar_id: Int, from_compartment_id: Int?, assay: Assay }
@@ -80,8 +94,10 @@ pub fn request(edit tx: Tx, turn: Turn, new: NewMove, lines: [NewLine]) -> MoveV
   }
 
   move_id = row.required(tx.execute_one<Int>("""
-    insert into {turn.moves()} (kind, compartment_id, requested_by, requested_at)
-    values ({new.kind}, {new.compartment_id}, {turn.account_id}, {turn.now})
+    insert into {turn.moves()}
+      (kind, compartment_id, recipient, requested_mg, tolerance_mg, requested_by, requested_at)
+    values ({new.kind}, {new.compartment_id}, {new.recipient}, {new.demand?.pure_mg},
+      {new.demand?.tolerance_mg}, {turn.account_id}, {turn.now})
     returning id
     """))
   stored = lines.map(line => StoredLine {
@@ -95,8 +111,11 @@ pub fn request(edit tx: Tx, turn: Turn, new: NewMove, lines: [NewLine]) -> MoveV
   view(edit tx, move_id)
 }
 
+// A move that doesn't exist is a 404.
+pub fn find(edit tx: Tx, id: Int) -> Move { error.found(tx.find<Move>(access.moves(), id)) }
+
 pub fn view(edit tx: Tx, id: Int) -> MoveView {
-  move = error.found(tx.find<Move>(access.moves(), id))
+  move = find(edit tx, id)
   bars = tx.all<Line>("""
     select bar.id, refiner, serial, from_compartment_id, gross_mg, fineness_ppm, pure_mg
     from {access.move_bars()} join {access.bars()} on bar.id = bar_id
@@ -106,7 +125,9 @@ pub fn view(edit tx: Tx, id: Int) -> MoveView {
     "select compartment_id, number from {access.seals()} where move_id = {id} order by compartment_id"
   )
   totals = Totals.of(bars.map(bar => bar.assay))
-  MoveView { move: Flat(move), totals, opens: opened_compartments(move, bars), new_seals, bars }
+  difference_mg = move.demand().map(demand => totals.pure_mg - demand.pure_mg)
+  opens = opened_compartments(move, bars)
+  MoveView { move: Flat(move), totals, difference_mg, opens, new_seals, bars }
 }
 
 fn opened_compartments(move: Move, bars: [Line]) -> List<Int> {

@@ -1,0 +1,71 @@
+// An officer asks for an amount of pure gold, and gets a pending move with the bars to deliver.
+import error
+import json { Json }
+import server/db { Tx }
+import server/http { Created }
+import server/verbs { Verbs }
+import ./access { Caller, Officers }
+import ./bars
+import ./gold { Demand, ToleranceMg, WantedMg }
+import ./moves { MoveView, NewLine, NewMove }
+import ./selection { Refusal, StockBar, max_bars }
+
+pub fn add_routes(edit router: http.Router<Text>) {
+  router.change("POST /withdrawals", request_withdrawal)
+}
+
+type Recipient = Text
+  where not it.is_blank() and it.char_count() <= 200, "must be 1 to 200 characters, and not blank"
+
+data NewWithdrawal is Json {
+  recipient: Recipient,
+  requested_mg: WantedMg,
+  tolerance_mg: ToleranceMg,
+}
+
+fn request_withdrawal(
+  officer: Caller<Officers>,
+  edit tx: Tx,
+  new: NewWithdrawal,
+) -> Created<MoveView> {
+  if new.tolerance_mg >= new.requested_mg {
+    fail error.bad_request("tolerance_mg has to be less than requested_mg.")
+  }
+
+  demand = Demand { pure_mg: new.requested_mg, tolerance_mg: new.tolerance_mg }
+
+  // The search runs during the turn, so its bars are still free when they're reserved.
+  turn = access.take_turn(edit tx, officer)
+  chosen = selection.choose(stock(edit tx), demand) catch Refusal(refusal) { fail explain(refusal) }
+  lines = bars.with_ids(edit tx, chosen.map(bar => bar.id)).map(bar => {
+    held = bar.held else panic("the stock has only bars that are in the vault")
+    NewLine { bar_id: bar.id, from_compartment_id: held.compartment_id, assay: held.assay }
+  })
+
+  move = NewMove { kind: :withdrawal, recipient: Text(new.recipient), demand }
+  Created(moves.request(edit tx, turn, move, lines))
+}
+
+fn stock(edit tx: Tx) -> List<StockBar> {
+  tx.all<StockBar>("""
+    select bar_id as id, compartment_id, pure_mg,
+      bar_id in (select bar_id from {access.reservations()}) as is_reserved,
+      bar_id in (select bar_id from {access.open_disputes()}) as is_disputed
+    from {access.current_holdings()} order by bar_id
+    """)
+}
+
+fn explain(refusal: Refusal) -> error.Error {
+  match refusal {
+    :not_enough_gold =>
+      error.conflict("The free bars don't hold that much gold.", code: "not_enough_gold")
+    :no_selection => error.conflict(
+      "No set of up to {max_bars} free bars is within that tolerance.",
+      code: "no_selection",
+    )
+    :search_gave_up => error.conflict(
+      "The search found no bars in time. Try a wider tolerance.",
+      code: "search_gave_up",
+    )
+  }
+}

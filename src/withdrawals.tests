@@ -1,0 +1,118 @@
+import keys
+import tasks
+import server/scenarios
+import server/test_db
+import ./helpers { Vault, bar_ids, report, with_vault }
+
+with scenarios, Keys, keys.KeyChecks = helpers.test_keys()
+
+// Moves 1 and 2 bring in bars 1 and 2, and then 3 and 4.
+fn with_stock(scene: fn(Vault)) {
+  with_vault(vault => {
+    vault.deposit(1, [5_000, 5_300])
+    vault.deposit(2, [4_700, 3_000])
+    scene(vault)
+  })
+}
+
+test "a withdrawal is proposed from one compartment, and leaves when it's confirmed" {
+  with_stock(vault => {
+    proposed = vault.request_withdrawal(10_000, 300)
+    expect bar_ids(proposed) == [1, 2] and proposed.json_at("opens") == "[1]"
+    expect proposed.int_at("totals.pure_mg") == 10_300 and proposed.int_at("difference_mg") == 300
+    expect vault.cy.get("/vault").int_at("pure_mg") == 18_000
+
+    vault.complete(proposed)
+    expect vault.cy.get("/vault").int_at("pure_mg") == 7_700
+    expect not vault.cy.get("/bars/1").contains("held")
+    expect vault.request_withdrawal(10_000, 300).contains("not_enough_gold")
+
+    // A bar that comes back is the same bar.
+    expect bar_ids(vault.request_deposit(3, [("C1-0-5000", 4_999, 1_000_000)])) == [1]
+  })
+}
+
+test "the search goes by pure content, and not by weight" {
+  with_vault(vault => {
+    vault.complete(vault.request_deposit(1, [("S1", 10_000, 900_000), ("S2", 11_000, 909_091)]))
+    expect bar_ids(vault.request_withdrawal(10_000, 0)) == [2]
+  })
+}
+
+test "a request that can't be met says why, and saves nothing" {
+  with_stock(vault => {
+    expect vault.request_withdrawal(6_500, 100).contains("no_selection")
+    expect vault.request_withdrawal(1_000_000_000_000_000, 0).contains("not_enough_gold")
+    for (requested_mg, tolerance_mg) in [
+      (0, 0),
+      (5_000, -1),
+      (5_000, 5_000),
+      (Int.max_value(), 1),
+    ] {
+      expect vault.request_withdrawal(requested_mg, tolerance_mg).status() == 400
+    }
+
+    expect vault.cy.get("/moves").int_at("items.size") == 2
+  })
+}
+
+test "reserved and disputed bars are passed over until they're free again" {
+  with_stock(vault => {
+    _ = vault.request_transfer(3, [1])
+    _ = vault.dispute(2)
+    expect bar_ids(vault.request_withdrawal(5_100, 500)) == [3]
+    expect vault.request_withdrawal(5_100, 500).status() == 409
+    _ = vault.resolve(1)
+    expect bar_ids(vault.request_withdrawal(5_100, 500)) == [2]
+    _ = vault.officer.post("/moves/3/cancel", "")
+    expect bar_ids(vault.request_withdrawal(5_100, 500)) == [1]
+  })
+}
+
+test "disputing a proposed bar cancels the withdrawal, and frees its other bars" {
+  with_stock(vault => {
+    expect bar_ids(vault.request_withdrawal(10_300, 0)) == [1, 2]
+    _ = report(vault.cy, 3, [(1, "M1-C1", "X1")])
+    expect vault.dispute(1).status() == 201
+    expect vault.cy.get("/moves/3").text_at("cancel_reason") == "bar_disputed"
+    expect report(vault.di, 3, [(1, "M1-C1", "X1")]).contains("not_pending")
+    expect bar_ids(vault.request_withdrawal(5_300, 0)) == [2]
+  })
+}
+
+test "withdrawals that are requested at once never share a bar" {
+  with_stock(vault => {
+    replies = tasks.map_index(4, _ => vault.request_withdrawal(5_000, 300))
+    expect replies.map(reply => reply.status()).sorted() == [201, 201, 201, 409]
+    expect replies.filter(reply => reply.status() == 201).flat_map(bar_ids).sorted() == [1, 2, 3]
+  })
+}
+
+test "a dispute and a last confirmation race, and just one of them wins" {
+  with_stock(vault => {
+    _ = vault.request_withdrawal(5_000, 0)
+    _ = report(vault.cy, 3, [(1, "M1-C1", "X1")])
+    disputer = each(0, 1)
+    statuses = tasks.map_index(2, i => {
+      if i == disputer {
+        vault.dispute(1).status()
+      } else {
+        report(vault.di, 3, [(1, "M1-C1", "X1")]).status()
+      }
+    })
+
+    has_left = not vault.cy.get("/bars/1").contains("held")
+    expect (statuses[disputer], statuses[1 - disputer])
+      == if has_left { (409, 200) } else { (201, 409) }
+  })
+}
+
+test "a retry doesn't reserve more gold, even if a reply is lost" {
+  set_time_limit(120s)
+  with_stock(vault => {
+    retrying = Vault { ..vault, officer: vault.officer.with_header("idempotency-key", "k") }
+    _ = simulate(only: [:lost_reply], () => retrying.request_withdrawal(5_000, 300))
+    expect bar_ids(retrying.request_withdrawal(5_000, 300)) == [1]
+    expect test_db.rows("select id from move where kind = 'withdrawal'").size == 1
+  })
+}
