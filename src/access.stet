@@ -78,6 +78,9 @@ pub OfficersAndCustodians is Group { roles = [:officer, :custodian] }
 pub type Auditors {}
 pub Auditors is Group { roles = [:auditor] }
 
+pub type Assayers {}
+pub Assayers is Group { roles = [:assayer] }
+
 // ## Turns
 // Every write takes the vault's one lock first, and holds it until it commits. So what a handler
 // has checked is still true when it saves, and changes happen in the order of their times. A
@@ -183,3 +186,8 @@ pub Disputes is row_ids.Table {
   Key = Int
   fn column() -> row_ids.Column { Disputes.whole().ids_in("id") }
 }
+
+pub type Retests {}
+Retests is tables.Shared { name = "retest" }
+pub fn retests() -> sql.Rows<Retests> { Retests.rows().read_only() }
+pub fn Turn.retests(self) -> Writable<Retests> { Retests.rows() }

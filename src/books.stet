@@ -8,7 +8,8 @@ import server/http
 import server/owned
 import server/row
 import server/verbs { Verbs }
-import ./access { Caller, Holdings, VaultStaff }
+import ./access { Auditors, Caller, Holdings, VaultStaff }
+import ./bars
 import ./gold { Assay, Totals }
 
 pub fn add_routes(edit router: http.Router<Text>) {
@@ -16,6 +17,7 @@ pub fn add_routes(edit router: http.Router<Text>) {
   router.query("GET /compartments", list_compartments)
   router.query("GET /compartments/:id", show_compartment)
   router.query("GET /compartments/:id/bars", list_contents)
+  router.query("GET /bars/:id/history", list_history)
 }
 
 // An empty `on` is refused, so that the present can't be mistaken for a past date.
@@ -95,10 +97,28 @@ fn list_contents(
 ) -> Page<HeldBar> {
   cutoff = when.cutoff(caller)
   _ = error.found(tx.find<Compartment>(compartments_at(cutoff), id))
-  bars: sql.Rows<HeldBar> = """
+  held: sql.Rows<HeldBar> = """
     select bar_id as id, refiner, serial, gross_mg, fineness_ppm, pure_mg
     from {holdings_at(cutoff)} join {access.bars()} on bar.id = bar_id
     where compartment_id = {id}
     """
-  tx.page<HeldBar>(bars, "id", paging.page())
+  tx.page<HeldBar>(held, "id", paging.page())
+}
+
+// A stretch of time that a bar spent in one compartment with one set of figures.
+data Holding is Json, Row {
+  id: Int,
+  compartment_id: Int,
+  assay: Assay,
+  since: Moment,
+  until: Moment?,
+  begun_by_move: Int?,
+  begun_by_retest: Int?,
+  ended_by_move: Int?,
+  ended_by_retest: Int?,
+}
+
+fn list_history(_: Caller<Auditors>, edit tx: Tx, id: Int, paging: Paging) -> Page<Holding> {
+  _ = bars.find(edit tx, id)
+  tx.page<Holding>(access.holdings().where("bar_id = {id}"), "id", paging.page())
 }

@@ -157,5 +157,37 @@ pub Migrations is db.Schema {
             (kind = 'withdrawal') = coalesce(tolerance_mg between 0 and requested_mg - 1, false))
         """,
     ),
+    db.step(
+      "create_retest",
+      """
+        create table retest (
+          id bigserial primary key,
+          bar_id bigint not null references bar,
+          compartment_id bigint not null references compartment,
+          assayer_id bigint not null references account,
+          tested_at timestamptz not null,
+          gross_before_mg bigint not null,
+          gross_after_mg bigint not null,
+          fineness_before_ppm bigint not null,
+          fineness_after_ppm bigint not null,
+          pure_before_mg bigint not null,
+          pure_after_mg bigint not null,
+          change_mg bigint not null generated always as (pure_after_mg - pure_before_mg) stored,
+          compartment_before_mg bigint not null,
+          compartment_after_mg bigint not null
+            generated always as (compartment_before_mg + pure_after_mg - pure_before_mg) stored,
+          vault_before_mg bigint not null,
+          vault_after_mg bigint not null
+            generated always as (vault_before_mg + pure_after_mg - pure_before_mg) stored);
+        create index retest_by_bar on retest (bar_id, id);
+
+        alter table holding
+          add column begun_by_retest bigint references retest,
+          add column ended_by_retest bigint references retest,
+          add constraint begun_for_a_reason check (num_nonnulls(begun_by_move, begun_by_retest) = 1),
+          add constraint ended_for_a_reason check (
+            num_nonnulls(ended_by_move, ended_by_retest) = num_nonnulls(until))
+        """,
+    ),
   ]
 }

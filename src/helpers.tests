@@ -126,3 +126,8 @@ pub fn Vault.request_withdrawal(self, requested_mg: Int, tolerance_mg: Int) -> R
 pub fn bar_ids(move: Reply) -> List<Int> {
   List.filled_by(move.int_at("bars.size"), i => move.int_at("bars.{i}.id"))
 }
+
+pub fn Vault.retest(self, bar_id: Int, gross_mg: Int, fineness_ppm: Int) -> Reply {
+  body = json.object().put("gross_mg", gross_mg).put("fineness_ppm", fineness_ppm)
+  @assayer.post("/bars/{bar_id}/retests", body.finish())
+}

@@ -11,6 +11,7 @@ import server/http
 import ./access
 import ./accounts
 import ./database
+import ./retests
 import ./withdrawals
 import ./disputes
 import ./transfers
@@ -32,6 +33,7 @@ fn add_routes(edit router: http.Router<Text>) {
   transfers.add_routes(edit router)
   disputes.add_routes(edit router)
   withdrawals.add_routes(edit router)
+  retests.add_routes(edit router)
   router.health("/healthz", () => true)
 }
 
