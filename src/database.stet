@@ -189,5 +189,89 @@ pub Migrations is db.Schema {
             num_nonnulls(ended_by_move, ended_by_retest) = num_nonnulls(until))
         """,
     ),
+
+    // The routes never try to break these, so one that does is a bug, and is rolled back with
+    // a 500.
+    db_rules.always(
+      "withdrawal_within_tolerance",
+      "move",
+      """
+        kind <> 'withdrawal' or status = 'canceled' or tolerance_mg >= abs(requested_mg
+          - (select coalesce(sum(pure_mg), 0) from move_bar where move_id = move.id))
+        """,
+    ),
+    db_rules.always(
+      "disputed_bar_is_not_offered",
+      "dispute",
+      """
+        resolved_at is not null or not exists (
+          select 1 from move_bar join move on move.id = move_bar.move_id
+          where move_bar.bar_id = dispute.bar_id and move_bar.move_status = 'pending'
+            and move.kind = 'withdrawal')
+        """,
+    ),
+    db_rules.on_insert(
+      "only_custodians_confirm",
+      "confirmation",
+      """
+        exists (select 1 from account where id = new.custodian_id and role = 'custodian')
+        """,
+    ),
+    db_rules.always(
+      "custodians_agreed",
+      "move",
+      """
+        status <> 'completed' or exists (
+          select 1 from confirmation one join confirmation other on other.move_id = one.move_id
+          where one.move_id = move.id and one.custodian_id = move.first_custodian_id
+            and other.custodian_id = move.second_custodian_id and one.seals = other.seals)
+        """,
+    ),
+    db_rules.on_insert(
+      "seal_follows_a_move",
+      "seal",
+      """
+        exists (select 1 from move
+          where id = new.move_id and status = 'completed' and ended_at = new.applied_at)
+        """,
+    ),
+    db_rules.on_insert(
+      "bar_arrives_for_a_reason",
+      "holding",
+      """
+        exists (select 1 from move join move_bar on move_bar.move_id = move.id
+          where move.id = new.begun_by_move and move.status = 'completed'
+            and move.ended_at = new.since and move.compartment_id = new.compartment_id
+            and move_bar.bar_id = new.bar_id and move_bar.pure_mg = new.pure_mg)
+        or exists (select 1 from retest
+          where id = new.begun_by_retest and tested_at = new.since and bar_id = new.bar_id
+            and compartment_id = new.compartment_id and pure_after_mg = new.pure_mg)
+        """,
+    ),
+    db_rules.on_update(
+      "holding_only_ends",
+      "holding",
+      """
+        old.until is null
+          and (new.bar_id, new.compartment_id, new.gross_mg, new.fineness_ppm, new.since)
+            = (old.bar_id, old.compartment_id, old.gross_mg, old.fineness_ppm, old.since)
+        """,
+    ),
+    db_rules.on_update(
+      "bar_leaves_for_a_reason",
+      "holding",
+      """
+        exists (select 1 from move join move_bar on move_bar.move_id = move.id
+          where move.id = new.ended_by_move and move.status = 'completed'
+            and move.ended_at = new.until and move_bar.from_compartment_id = new.compartment_id
+            and move_bar.bar_id = new.bar_id and move_bar.pure_mg = new.pure_mg)
+        or exists (select 1 from retest
+          where id = new.ended_by_retest and tested_at = new.until and bar_id = new.bar_id
+            and pure_before_mg = new.pure_mg)
+        """,
+    ),
+    db_rules.on_delete("holding_is_kept", "holding", "false"),
+    db_rules.on_update("seal_is_final", "seal", "false"),
+    db_rules.on_delete("seal_is_kept", "seal", "false"),
   ]
 }
