@@ -10,30 +10,36 @@ import server/db { Db, Tx }
 import server/http
 import ./access
 import ./accounts
-import ./database
-import ./retests
-import ./withdrawals
-import ./disputes
-import ./transfers
 import ./bars
 import ./books
-import ./confirmations
-import ./deposits
-import ./moves
 import ./compartments
+import ./confirmations
+import ./database
+import ./deposits
+import ./disputes
+import ./moves
+import ./retests
+import ./transfers
+import ./withdrawals
+
+// The largest move has 10,000 bars or seals, and a search reads every bar in the vault.
+const for_moves = http.Options { max_body: 4 << 20, cpu: 10s, memory: 1 << 30 }
 
 fn add_routes(edit router: http.Router<Text>) {
   accounts.add_routes(edit router)
   compartments.add_routes(edit router)
-  moves.add_routes(edit router)
-  deposits.add_routes(edit router)
-  confirmations.add_routes(edit router)
-  books.add_routes(edit router)
   bars.add_routes(edit router)
-  transfers.add_routes(edit router)
+  books.add_routes(edit router)
   disputes.add_routes(edit router)
-  withdrawals.add_routes(edit router)
   retests.add_routes(edit router)
+  router.with(for_moves, group => {
+    deposits.add_routes(edit group)
+    transfers.add_routes(edit group)
+    withdrawals.add_routes(edit group)
+    moves.add_routes(edit group)
+    confirmations.add_routes(edit group)
+  })
+
   router.health("/healthz", () => true)
 }
 

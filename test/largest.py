@@ -1,0 +1,132 @@
+#!/usr/bin/env python3
+"""Sends the largest moves to two copies of the built server, and checks their sums independently.
+
+COMPARTMENTS says how many compartments to fill, with 10,000 standard bars each.
+"""
+import json, os, random, subprocess, time, urllib.error, urllib.request
+from concurrent.futures import ThreadPoolExecutor
+
+MAX_BARS = 10_000
+COMPARTMENTS = int(os.environ.get("COMPARTMENTS", 2))
+ADMIN = "the-admin-token-for-this-test"
+PORTS = [int(os.environ["PORT"]), int(os.environ["PORT"]) + 1]
+pure_by_serial = {}  # What the vault ought to hold.
+
+
+def call(token, path, body=None, status=200, server=0):
+    request = urllib.request.Request(
+        f"http://127.0.0.1:{PORTS[server]}{path}",
+        None if body is None else json.dumps(body).encode(),
+        {"authorization": f"Bearer {token}", "content-type": "application/json"},
+    )
+    began = time.time()
+    try:
+        reply = urllib.request.urlopen(request, timeout=120)
+    except urllib.error.HTTPError as refusal:
+        reply = refusal
+    text = reply.read()
+    if time.time() - began > 0.1:
+        print(f"{time.time() - began:5.2f} s {path}", flush=True)
+    assert reply.status == status, (path, reply.status, text[:300])
+    return json.loads(text)
+
+
+def wait_until_up(port):
+    for _ in range(600):
+        try:
+            return urllib.request.urlopen(f"http://127.0.0.1:{port}/healthz")
+        except OSError:
+            time.sleep(0.1)
+    raise TimeoutError("the server didn't start")
+
+
+def hire(name, role):
+    account = call(ADMIN, "/accounts", {"name": name, "role": role}, 201)
+    return call(ADMIN, f"/accounts/{account['id']}/token", {}, 201)["token"]
+
+
+def run():
+    rng = random.Random(1)
+    officer, assayer, auditor = (hire(role, role) for role in ["officer", "assayer", "auditor"])
+    custodians = [hire(name, "custodian") for name in ["cy", "di"]]
+
+    def complete(move):
+        seals = [
+            {"compartment_id": id, "new_seal": f"M{move['id']}-C{id}",
+             "old_seal": call(officer, f"/compartments/{id}").get("seal")}
+            for id in move["opens"]
+        ]
+        for server, custodian in enumerate(custodians):
+            reply = call(custodian, f"/moves/{move['id']}/confirmations", {"seals": seals}, 200, server)
+        assert reply["outcome"] == "completed"
+
+    def withdraw(requested_mg, tolerance_mg, status=201, server=0):
+        body = {"recipient": "A bank", "requested_mg": requested_mg, "tolerance_mg": tolerance_mg}
+        move = call(officer, "/withdrawals", body, status, server)
+        if status == 201:
+            total = sum(pure_by_serial[bar["serial"]] for bar in move["bars"])
+            assert total == move["totals"]["pure_mg"] and abs(total - requested_mg) <= tolerance_mg
+        return move
+
+    for id in range(1, COMPARTMENTS + 2):
+        call(custodians[0], "/compartments", {"name": f"C{id}"}, 201)
+    for id in range(1, COMPARTMENTS + 1):
+        bars = [
+            {"refiner": "R" * 40, "serial": f"{id:020}{i:020}",
+             "gross_mg": rng.randint(10_900_000, 13_400_000),
+             "fineness_ppm": rng.randint(995_000, 999_900)}
+            for i in range(MAX_BARS)
+        ]
+        for bar in bars:
+            pure_by_serial[bar["serial"]] = bar["gross_mg"] * bar["fineness_ppm"] // 1_000_000
+        deposit = call(officer, "/deposits", {"compartment_id": id, "bars": bars}, 201)
+        complete(deposit)
+
+    call(officer, "/deposits", {"compartment_id": 1, "bars": bars + bars[:1]}, 400)
+    bar_ids = [bar["id"] for bar in deposit["bars"]]
+    complete(call(officer, "/transfers", {"compartment_id": COMPARTMENTS + 1, "bar_ids": bar_ids}, 201))
+
+    # 18 kg is more than any one bar, and less than any two.
+    assert "no_selection" in json.dumps(withdraw(18_000_000, 1_000_000, 409))
+
+    # 125 tonnes is more than a compartment holds, and takes nearly the most bars that a move may have.
+    for requested_mg, opened in [(12_000_000, 1), (1_000_000_000, 1), (125_000_000_000, 2)]:
+        move = withdraw(requested_mg, 10_000)
+        print(f"{len(move['bars'])} bars, {move['difference_mg']} mg over, from {move['opens']}")
+        assert len(move["opens"]) == opened
+
+    first = move["bars"][0]
+    pure_by_serial[first["serial"]] -= 1
+    figures = {"gross_mg": pure_by_serial[first["serial"]], "fineness_ppm": 1_000_000}
+    retest = call(assayer, f"/bars/{first['id']}/retests", figures, 201)
+    assert retest["vault_after_mg"] == sum(pure_by_serial.values())
+    complete(move)
+    for bar in move["bars"]:
+        del pure_by_serial[bar["serial"]]
+
+    # Officers at both servers ask for the same amount at once.
+    with ThreadPoolExecutor(8) as pool:
+        moves = list(pool.map(lambda i: withdraw(500_000_000, 0, 201, i % 2), range(8)))
+    promised = [bar["id"] for move in moves for bar in move["bars"]]
+    assert len(set(promised)) == len(promised)
+
+    expected = sum(pure_by_serial.values())
+    today = time.strftime("%Y-%m-%d", time.gmtime())
+    assert call(auditor, f"/vault?on={today}")["pure_mg"] == expected
+    assert sum(item["totals"]["pure_mg"] for item in call(auditor, "/compartments")["items"]) == expected
+    assert len(call(auditor, f"/compartments/{COMPARTMENTS + 1}/bars?on={today}")["items"]) == 1000
+    assert len(call(auditor, "/bars")["items"]) == 1000
+
+
+servers = [
+    subprocess.Popen([os.environ["PROGRAM"]], env={**os.environ, "PORT": str(port), "ADMIN_TOKEN": ADMIN})
+    for port in PORTS
+]
+try:
+    for port in PORTS:
+        wait_until_up(port)
+    run()
+finally:
+    for server in servers:
+        server.terminate()
+        server.wait()
