@@ -114,3 +114,8 @@ test "a search that runs out of steps doesn't say that there's no selection" {
   even = filled(3, 100, 5_450_000, 1_250_000).map(weights => weights.map(weight => weight * 2))
   expect chosen_ids(vault(even), 1_200_000_001, 0) fails :search_gave_up
 }
+
+test "a demand for thousands of bars is met to the milligram" {
+  demand = Demand { pure_mg: 6_000 * 12_150_000 + 1_234, tolerance_mg: 0 }
+  expect cost(choose(vault(filled(5, 10_000, 10_900_000, 2_500_000)), demand), demand).0 == 1
+}

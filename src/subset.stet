@@ -18,14 +18,15 @@ pub data Outcome {
 pub fn closest(weights: [Int], goal: Goal, max_steps: Int) -> Outcome {
   var search = Search.new(weights, goal)
   var counts = List.filled_by(min(weights.size, goal.max_count), i => i + 1)
-  var steps = 0, allowance = 16
+  var steps = 0, allowance = 2
 
   // Each count gets a few steps before any gets many, so a hopeless one can't use them all up.
+  // It takes a step for each weight to reach the first subset, so a larger count gets more.
   while not counts.is_empty() and steps < max_steps {
     var unfinished = List<Int>()
     for count in counts {
       if not search.may_improve(count, goal.target) { continue }
-      granted = min(allowance, max(max_steps - steps, 0))
+      granted = min(allowance * (count + 8), max(max_steps - steps, 0))
       search.steps_left = granted
       search.explore(count, weights.size, goal.target)
       steps += granted - search.steps_left
@@ -102,8 +103,10 @@ fn Search.last_equal(self, at: Int, end: Int) -> Int {
 }
 
 // Tries the ways to add `count` more weights from before `end`, choosing the heaviest of them
-// first. It recurses at most `count` deep.
+// first.
 fn Search.explore(edit self, count: Int, end: Int, wanted: Int) {
+  decreases count
+
   first = @first_reaching(count, end, wanted)
   var next = first
   while next < end and @steps_left > 0 and @is_better(0, @picked.size + count) {
@@ -118,6 +121,7 @@ fn Search.explore(edit self, count: Int, end: Int, wanted: Int) {
       @offer(count - 1, count - 1, rest)
       next = end
     } else {
+      // allow(deep-input): each level takes one weight, so the goal's max_count limits the depth.
       @explore(count - 1, heaviest, rest)
       next = heaviest + 1
     }
