@@ -39,18 +39,21 @@ pub data Vault {
   auditor: TestClient,
 }
 
+pub fn hire_staff(prefix: Str) -> Vault {
+  Vault {
+    officer: hire("{prefix}olga", "officer"),
+    cy: hire("{prefix}cy", "custodian"),
+    di: hire("{prefix}di", "custodian"),
+    ed: hire("{prefix}ed", "custodian"),
+    assayer: hire("{prefix}asa", "assayer"),
+    auditor: hire("{prefix}audrey", "auditor"),
+  }
+}
+
 // Starts a vault that has the empty compartments 1, 2 and 3. Its people's ids are 2 to 7, in order.
 pub fn with_vault(scene: fn(Vault)) {
   with_server(() => {
-    vault = Vault {
-      officer: hire("olga", "officer"),
-      cy: hire("cy", "custodian"),
-      di: hire("di", "custodian"),
-      ed: hire("ed", "custodian"),
-      assayer: hire("asa", "assayer"),
-      auditor: hire("audrey", "auditor"),
-    }
-
+    vault = hire_staff("")
     for name in ["A", "B", "C"] {
       expect vault.cy.post("/compartments", json.object().put("name", name).finish()).status()
         == 201
@@ -72,7 +75,7 @@ pub fn Vault.request_deposit(self, compartment_id: Int, bars: [(Str, Int, Int)])
 data Seal is json.Json { compartment_id: Int, old_seal: Text?, new_seal: Text }
 
 // Confirms a move. Each seal is its compartment, its old number and its new one.
-pub fn report(custodian: TestClient, move_id: Int, seals: [(Int, Str?, Str)]) -> Reply {
+pub fn report(custodian: TestClient, move_id: Int, seals: [(Int, Text?, Text)]) -> Reply {
   listed =
     seals.map(((compartment_id, old_seal, new_seal)) => Seal { compartment_id, old_seal, new_seal })
   custodian.post("/moves/{move_id}/confirmations", json.object().put("seals", listed).finish())
@@ -82,9 +85,15 @@ pub fn report(custodian: TestClient, move_id: Int, seals: [(Int, Str?, Str)]) ->
 pub fn Vault.complete(self, requested: Reply) {
   expect requested.status() == 201
   id = requested.int_at("id")
-  seals = json.decode<List<Int>>(requested.json_at("opens")).map(compartment_id => {
-    compartment = json.parse(@cy.get("/compartments/{compartment_id}").body)
-    old_seal = compartment.at("seal").opt_text()
+  seals = List.filled_by(requested.int_at("opens.size"), i => {
+    compartment_id = requested.int_at("opens.{i}")
+    compartment = @cy.get("/compartments/{compartment_id}")
+    old_seal = if compartment.contains(`"seal":`) {
+      some(compartment.text_at("seal"))
+    } else {
+      none
+    }
+
     Seal { compartment_id, old_seal, new_seal: "M{id}-C{compartment_id}" }
   })
 
