@@ -189,7 +189,11 @@ fn set_up(name: Str) -> Customer {
   _ = vault.resolve(vault.dispute(bar_id).int_at("id"))
   _ = vault.retest(bar_id, 1_000, 999_000)
   vault.complete(vault.request_transfer(to, [bar_id]))
-  _ = vault.request_withdrawal(1_000, 10)
+
+  // This leaves a withdrawal that one more custodian can complete.
+  withdrawal = vault.request_withdrawal(1_000, 10)
+  seal = vault.cy.get("/compartments/{to}").text_at("seal")
+  _ = report(vault.cy, withdrawal.int_at("id"), [(to, seal, "{name.upper_ascii()}-LAST")])
   Customer { people: [vault.officer, vault.cy, vault.di, vault.assayer, vault.auditor] }
 }
 
