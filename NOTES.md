@@ -21,3 +21,22 @@
 4. No bar moves and no seal changes until two different custodians have confirmed the same seal numbers.
 5. A bar is in one place at a time, and gold only comes or goes by a confirmed move or a recorded retest.
 6. What the books say about a past date never changes.
+
+## Other rules
+- A move has at most 10,000 bars, a bar weighs at most a tonne, and a tolerance is less than the amount requested.
+- Refiners, serial numbers, seal numbers and compartments' names are 1 to 40 of A-Z, 0-9, `-`, `.` and `/`.
+- A bar is known by its refiner and serial number. One that leaves and comes back keeps its id and history.
+- A pending move never expires. Any officer or custodian can cancel it.
+- A compartment has no seal until its first move, so that move's report has no `old_seal`.
+- Each custodian's latest report of a move counts, and a closed account's doesn't. Replacing a token
+  withdraws nothing, so if one is stolen, cancel the moves that it confirmed or close the account.
+- Pending moves may share a compartment. When one completes, the others' custodians report again, with the new seal as the old.
+- Custodians can't see each other's reports of a pending move.
+- Only a bar that's in the vault can be disputed or retested. A disputed bar still counts in the totals, and can be transferred.
+- A bar is disputed until each of its disputes is resolved, which a retest doesn't do.
+- A retest changes the figures in the bar's pending move, and never in one that has ended.
+- `?on=` shows the end of that date. Today shows the present, a later date is refused, and a compartment
+  that hadn't been added yet is a 404.
+- A change is dated when it starts. So for the seconds that one takes to save across midnight, the day
+  that has just ended can still gain it.
+- A retry of a write whose reply was over 1 MiB gets 409 `already_done` in place of that reply.
