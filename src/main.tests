@@ -197,7 +197,10 @@ fn set_up(name: Str) -> Customer {
   Customer { people: [vault.officer, vault.cy, vault.di, vault.assayer, vault.auditor] }
 }
 
-test "no generated request breaks a rule or gets a 500" (seed: request_search.Seed) {
+// Each seed takes about a minute on Postgres.
+type Seed = u8 where it < 8
+
+test "no generated request breaks a rule or gets a 500" (seed: Seed) {
   set_time_limit(5m)
 
   // The admin takes no part, since closing the others' accounts would end the search.
