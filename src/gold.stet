@@ -39,8 +39,14 @@ pub Totals is Json
 pub Totals is Row
 
 pub fn Totals.of(assays: [Assay]) -> Totals {
+  claim result.bar_count == assays.size
+  claim result.gross_mg == assays.sum(assay => assay.gross_mg)
+
   // Each bar is rounded by itself, and the total isn't rounded again.
   claim result.pure_mg == assays.sum(assay => assay.pure_mg)
+
+  // A total never shows more gold than its bars weigh.
+  claim result.pure_mg <= result.gross_mg
 
   Totals {
     bar_count: assays.size,

@@ -115,6 +115,28 @@ pub fn request(edit tx: Tx, turn: Turn, new: NewMove, lines: [NewLine]) -> MoveV
 pub fn find(edit tx: Tx, id: Int) -> Move { error.found(tx.find<Move>(access.moves(), id)) }
 
 pub fn view(edit tx: Tx, id: Int) -> MoveView {
+  // The totals are those of the bars that are listed beside them.
+  claim if succeeds {
+    result.totals.bar_count == result.bars.size
+      and result.totals.gross_mg == result.bars.sum(bar => bar.assay.gross_mg)
+      and result.totals.pure_mg == result.bars.sum(bar => bar.assay.pure_mg)
+  }
+
+  claim if succeeds
+      and result.move.value.requested_mg is some(requested_mg)
+      and result.move.value.tolerance_mg is not none {
+    result.difference_mg is some(over) and over == result.totals.pure_mg - requested_mg
+  }
+
+  // It opens each compartment that a bar leaves or goes to, and no other.
+  claim every at: Int {
+    if succeeds {
+      result.opens.has(at)
+        == (result.move.value.compartment_id == at
+          or result.bars.any(bar => bar.from_compartment_id == at))
+    }
+  }
+
   move = find(edit tx, id)
   bars = tx.all<Line>("""
     select bar.id, refiner, serial, from_compartment_id, gross_mg, fineness_ppm, pure_mg

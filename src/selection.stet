@@ -38,6 +38,11 @@ pub fn choose(stock: [StockBar], demand: Demand) -> List<StockBar> {
     every i in 1..result.size { result[i - 1].id < result[i].id }
   }
 
+  // An officer is told that there isn't enough gold exactly when the free bars fall short.
+  claim (fails Refusal.not_enough_gold)
+    == (stock.sum(bar => if bar.is_reserved or bar.is_disputed { 0 } else { bar.pure_mg })
+      < demand.pure_mg - demand.tolerance_mg)
+
   var items = List<planner.Item>()
   for at, bar in stock {
     if bar.is_available() {
