@@ -273,5 +273,59 @@ pub Migrations is db.Schema {
     db_rules.on_delete("holding_is_kept", "holding", "false"),
     db_rules.on_update("seal_is_final", "seal", "false"),
     db_rules.on_delete("seal_is_kept", "seal", "false"),
+
+    // Nothing that has been recorded is deleted, and only these things are edited: a move or a
+    // holding ends, a dispute is resolved, an account is closed or gets a token, and a retest
+    // changes the figures in a pending move.
+    db_rules.on_delete("vault_is_kept", "vault", "false"),
+    db_rules.on_delete("account_is_kept", "account", "false"),
+    db_rules.on_delete("compartment_is_kept", "compartment", "false"),
+    db_rules.on_delete("bar_is_kept", "bar", "false"),
+    db_rules.on_delete("move_is_kept", "move", "false"),
+    db_rules.on_delete("move_bar_is_kept", "move_bar", "false"),
+    db_rules.on_delete("confirmation_is_kept", "confirmation", "false"),
+    db_rules.on_delete("dispute_is_kept", "dispute", "false"),
+    db_rules.on_delete("retest_is_kept", "retest", "false"),
+    db_rules.on_update("compartment_is_final", "compartment", "false"),
+    db_rules.on_update("bar_is_final", "bar", "false"),
+    db_rules.on_update("confirmation_is_final", "confirmation", "false"),
+    db_rules.on_update("retest_is_final", "retest", "false"),
+    db_rules.on_update("clock_never_runs_backward", "vault", "new.clock >= old.clock"),
+    db_rules.on_update(
+      "account_keeps_its_role",
+      "account",
+      "(new.id, new.name, new.role) = (old.id, old.name, old.role) and new.is_open <= old.is_open",
+    ),
+    db_rules.on_update(
+      "request_is_final",
+      "move",
+      """
+        (new.id, new.kind, new.compartment_id, new.recipient, new.requested_mg, new.tolerance_mg,
+          new.requested_by, new.requested_at)
+        is not distinct from
+        (old.id, old.kind, old.compartment_id, old.recipient, old.requested_mg, old.tolerance_mg,
+          old.requested_by, old.requested_at)
+        """,
+    ),
+    db_rules.on_update(
+      "move_bar_is_final",
+      "move_bar",
+      """
+        old.move_status = 'pending'
+          and (new.move_id, new.bar_id, new.from_compartment_id)
+            is not distinct from (old.move_id, old.bar_id, old.from_compartment_id)
+          and ((new.gross_mg, new.fineness_ppm) = (old.gross_mg, old.fineness_ppm)
+            or (new.move_status = 'pending' and new.from_compartment_id is not null))
+        """,
+    ),
+    db_rules.on_update(
+      "dispute_only_resolves",
+      "dispute",
+      """
+        old.resolved_at is null and num_nulls(new.resolution, new.resolved_by, new.resolved_at) = 0
+          and (new.id, new.bar_id, new.reason, new.raised_by, new.raised_at)
+            = (old.id, old.bar_id, old.reason, old.raised_by, old.raised_at)
+        """,
+    ),
   ]
 }

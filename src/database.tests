@@ -3,7 +3,7 @@ import keys
 import sql
 import server/scenarios
 import server/test_db
-import ./helpers { report, with_vault }
+import ./helpers { Vault, admin, report, with_vault }
 
 with scenarios, Keys, keys.KeyChecks = helpers.test_keys()
 
@@ -13,6 +13,11 @@ fn refusal(statement: Sql) -> Text {
   }
 
   "it was saved"
+}
+
+// Each case is a rule, and a write that it has to refuse.
+fn expect_refusals(cases: [(Str, Sql)]) {
+  for (rule, statement) in cases { expect refusal(statement).contains(rule) }
 }
 
 test "the database refuses a write that breaks a rule" {
@@ -60,6 +65,108 @@ test "the database refuses a write that breaks a rule" {
       ("seal_is_final", "update seal set number = 'X1'"),
       ("seal_is_kept", "delete from seal"),
     ]
-    for (rule, statement) in cases { expect refusal(statement).contains(rule) }
+    expect_refusals(cases)
+  })
+}
+
+// Move 1 brought bars 1 to 3 into compartment 1, and move 2 withdrew bar 1. Bar 2 has been
+// retested. Dispute 1 is resolved, and dispute 2, of bar 3, is open. Ed's account, which is 5, is
+// closed.
+// Two moves are pending: 3 is a deposit of bar 4, and 4 is a transfer of bar 2 to compartment 2.
+fn with_history(scene: fn(Vault)) {
+  with_vault(vault => {
+    vault.deposit(1, [1_000, 2_000, 4_000])
+    vault.complete(vault.request_withdrawal(1_000, 0))
+    expect vault.retest(2, 1_999, 1_000_000).status() == 201
+    expect vault.resolve(vault.dispute(3).int_at("id")).status() == 200
+    expect vault.dispute(3).status() == 201
+    expect admin().delete("/accounts/5").status() == 204
+    expect vault.request_deposit(1, [("S4", 8_000, 1_000_000)]).status() == 201
+    expect vault.request_transfer(2, [2]).status() == 201
+    scene(vault)
+  })
+}
+
+test "what has been recorded can't be edited" {
+  with_history(_ => expect_refusals([
+    ("bar_is_final", "update bar set serial = 'OTHER' where id = 1"),
+    ("compartment_is_final", "update compartment set name = 'OTHER' where id = 1"),
+    ("compartment_is_final", "update compartment set added_at = added_at - interval '1 day'"),
+    ("confirmation_is_final", "update confirmation set confirmed_at = '2020-01-01'"),
+    ("retest_is_final", "update retest set vault_before_mg = 1"),
+    ("move_bar_is_final", "update move_bar set gross_mg = 5, pure_mg = 5 where bar_id = 3"),
+    ("move_bar_is_final", "update move_bar set gross_mg = 5, pure_mg = 5 where move_id = 3"),
+    ("move_bar_is_final", "update move_bar set bar_id = 3 where move_id = 4"),
+    ("move_bar_is_final", "update move_bar set move_id = 3 where move_id = 4"),
+    ("move_bar_is_final", "update move_bar set from_compartment_id = 3 where move_id = 4"),
+    ("request_is_final", "update move set compartment_id = 3 where id = 4"),
+    ("request_is_final", "update move set recipient = 'Me' where id = 4"),
+    ("dispute_only_resolves", "update dispute set bar_id = 2 where id = 2"),
+    ("dispute_only_resolves", "update dispute set resolution = 'Other' where id = 1"),
+    ("account_keeps_its_role", "update account set role = 'custodian' where id = 2"),
+    ("account_keeps_its_role", "update account set name = 'other' where id = 3"),
+    ("account_keeps_its_role", "update account set is_open = true where id = 5"),
+    ("clock_never_runs_backward", "update vault set clock = clock - interval '1 second'"),
+  ]))
+}
+
+// A foreign key doesn't notice if the same statement puts a row with that id back.
+test "what has been recorded can't be deleted, or swapped for something else" {
+  with_history(_ => expect_refusals([
+    ("move_bar_is_kept", "delete from move_bar where move_id = 1"),
+    ("move_bar_is_kept", "delete from move_bar where move_id = 4"),
+    ("dispute_is_kept", "delete from dispute where id = 2"),
+    ("compartment_is_kept", "delete from compartment where id = 3"),
+    ("account_is_kept", "delete from account where id = 5"),
+    ("vault_is_kept", "delete from vault"),
+    (
+      "bar_is_kept",
+      """
+        with gone as (delete from bar where id = 1 returning *)
+        insert into bar select id, refiner, 'OTHER' from gone
+        """,
+    ),
+    (
+      "move_is_kept",
+      "with gone as (delete from move where id = 3 returning *) insert into move select * from gone",
+    ),
+    (
+      "confirmation_is_kept",
+      """
+        with gone as (delete from confirmation where id = 1 returning *)
+        insert into confirmation select * from gone
+        """,
+    ),
+    (
+      "retest_is_kept",
+      """
+        with gone as (delete from retest returning *)
+        insert into retest (id, bar_id, compartment_id, assayer_id, tested_at,
+          gross_before_mg, fineness_before_ppm, pure_before_mg,
+          gross_after_mg, fineness_after_ppm, pure_after_mg, compartment_before_mg, vault_before_mg)
+        select id, 2, 1, 6, tested_at, 2000, 1000000, 2000, 1999, 1000000, 1999, 1, 1 from gone
+        """,
+    ),
+  ]))
+}
+
+const tables: List<Literal> = [
+  "account", "bar", "compartment", "confirmation", "dispute", "holding", "move", "move_bar",
+  "retest", "seal", "vault",
+]
+
+test "no table can be emptied" {
+  with_history(_ => {
+    // A table that's added later fails this until it's listed above, unless it's the library's.
+    found = test_db.rows("""
+      select tablename from pg_tables
+      where schemaname = 'public' and tablename !~ '^st_|^acted_once$' order by 1
+      """)
+    expect found.filter_map(row => row[0]) == tables.map(table => Text(table))
+
+    for table in tables {
+      expect refusal("delete from {Sql.name(table)}") != "it was saved"
+      expect refusal("truncate {Sql.name(table)} cascade") != "it was saved"
+    }
   })
 }
