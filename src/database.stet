@@ -327,5 +327,87 @@ pub Migrations is db.Schema {
             = (old.id, old.bar_id, old.reason, old.raised_by, old.raised_at)
         """,
     ),
+
+    // The holdings are exactly what the completed moves and the retests say, with none missing and
+    // none to spare. A move's bars are compared all at once, which is quicker than one at a time.
+    db.step(
+      "index_holding_by_arrival",
+      """
+        create index concurrently if not exists holding_by_arrival on holding (begun_by_move)
+        where begun_by_move is not null
+        """,
+    ),
+    db.step(
+      "index_holding_by_departure",
+      """
+        create index concurrently if not exists holding_by_departure on holding (ended_by_move)
+        where ended_by_move is not null
+        """,
+    ),
+    db.step(
+      "index_holding_after_retest",
+      """
+        create index concurrently if not exists holding_after_retest on holding (begun_by_retest)
+        where begun_by_retest is not null
+        """,
+    ),
+    db.step(
+      "index_holding_before_retest",
+      """
+        create index concurrently if not exists holding_before_retest on holding (ended_by_retest)
+        where ended_by_retest is not null
+        """,
+    ),
+    db_rules.on_insert("holding_starts_open", "holding", "new.until is null"),
+    db_rules.always(
+      "bars_arrive_with_their_move",
+      "move",
+      """
+        array(select row(bar_id, compartment_id, gross_mg, fineness_ppm, since)
+          from holding where begun_by_move = move.id order by bar_id)
+        = case when status = 'completed' and kind <> 'withdrawal' then
+          array(select row(bar_id, move.compartment_id, gross_mg, fineness_ppm, move.ended_at)
+            from move_bar where move_id = move.id order by bar_id)
+          else array[]::record[] end
+        """,
+    ),
+    db_rules.always(
+      "bars_leave_with_their_move",
+      "move",
+      """
+        array(select row(bar_id, compartment_id, gross_mg, fineness_ppm, until)
+          from holding where ended_by_move = move.id order by bar_id)
+        = case when status = 'completed' and kind <> 'deposit' then
+          array(select row(bar_id, from_compartment_id, gross_mg, fineness_ppm, move.ended_at)
+            from move_bar where move_id = move.id order by bar_id)
+          else array[]::record[] end
+        """,
+    ),
+    db_rules.always(
+      "retest_changes_one_holding",
+      "retest",
+      """
+        array(select row(bar_id, compartment_id, gross_mg, fineness_ppm, pure_mg, until)
+          from holding where ended_by_retest = retest.id)
+        = array[row(
+          bar_id, compartment_id, gross_before_mg, fineness_before_ppm, pure_before_mg, tested_at)]
+        and array(select row(bar_id, compartment_id, gross_mg, fineness_ppm, pure_mg, since)
+          from holding where begun_by_retest = retest.id)
+        = array[row(
+          bar_id, compartment_id, gross_after_mg, fineness_after_ppm, pure_after_mg, tested_at)]
+        """,
+    ),
+    db_rules.on_update(
+      "holding_keeps_its_start",
+      "holding",
+      """
+        (new.id, new.begun_by_move, new.begun_by_retest)
+          is not distinct from (old.id, old.begun_by_move, old.begun_by_retest)
+        """,
+    ),
+
+    // The rules above refuse all that these did.
+    db_rules.drop("bar_arrives_for_a_reason"),
+    db_rules.drop("bar_leaves_for_a_reason"),
   ]
 }

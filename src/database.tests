@@ -7,13 +7,20 @@ import ./helpers { Vault, admin, report, with_vault }
 
 with scenarios, Keys, keys.KeyChecks = helpers.test_keys()
 
-fn refusal(statement: Sql) -> Text {
+// Sends the statements in one transaction.
+fn outcome(statements: [Sql]) -> Text {
   with db.Pool = db.new_pool(), db.Db = test_db.of_scene() {
-    db.transaction(tx => tx.execute(db.unchecked(statement))) catch e { return "{e.detail()}" }
+    db.transaction(tx => {
+      for statement in statements { tx.execute(db.unchecked(statement)) }
+    }) catch e {
+      return "{e.detail()}"
+    }
   }
 
   "it was saved"
 }
+
+fn refusal(statement: Sql) -> Text { outcome([statement]) }
 
 // Each case is a rule, and a write that it has to refuse.
 fn expect_refusals(cases: [(Str, Sql)]) {
@@ -52,12 +59,9 @@ test "the database refuses a write that breaks a rule" {
       ("ended_move_is_final", "update move set requested_by = 3 where id = 1"),
       ("seal_follows_a_move", "insert into seal values (9, 'X1', 1, 2, now())"),
       ("in_one_place", "insert into holding values (9, 1, 2, 0, 0, 0, now(), null, 1)"),
+      ("holding_starts_open", "insert into holding values (9, 1, 2, 0, 0, 0, now(), now(), 1, 1)"),
       (
-        "bar_arrives_for_a_reason",
-        "insert into holding values (9, 1, 2, 0, 0, 0, now(), now(), 1, 1)",
-      ),
-      (
-        "bar_leaves_for_a_reason",
+        "bars_leave_with_their_move",
         "update holding set until = now(), ended_by_move = 2 where id = 1",
       ),
       ("holding_only_ends", "update holding set compartment_id = 2"),
@@ -169,4 +173,187 @@ test "no table can be emptied" {
       expect refusal("truncate {Sql.name(table)} cascade") != "it was saved"
     }
   })
+}
+
+// These tests write a whole change by hand, with a statement for each part. A case is a rule, a
+// part, and a wrong statement to send in its place. The change is saved when no part is wrong.
+fn expect_only_as_written(parts: [(Str, Sql)], cases: [(Str, Str, Sql)]) {
+  for (rule, spoiled, wrong) in cases {
+    statements = parts.map(((part, right)) => if part == spoiled { wrong } else { right })
+    expect outcome(statements).contains(rule)
+  }
+
+  expect outcome(parts.map(((_, right)) => right)) == "it was saved"
+}
+
+const take_turn: Sql = "update vault set clock = greatest(clock, clock_timestamp())"
+const left_out: Sql = "select 1"
+
+fn reports(move_id: Int, seals: Str) -> Sql {
+  """
+    insert into confirmation (move_id, custodian_id, confirmed_at, seals)
+    select {move_id}, id, clock, {seals}::text::jsonb from account, vault where id in (3, 4)
+    """
+}
+
+fn completion(move_id: Int) -> Sql {
+  """
+    update move set status = 'completed', ended_at = (select clock from vault),
+      first_custodian_id = 3, second_custodian_id = 4 where id = {move_id}
+    """
+}
+
+fn departure(bar_ids: [Int], move_id: Int) -> Sql {
+  """
+    update holding set until = (select clock from vault), ended_by_move = {move_id}
+    where bar_id = any({bar_ids}) and until is null
+    """
+}
+
+// `values` has a row for each holding: its bar, compartment, gross weight, fineness and move.
+fn arrivals(values: Sql) -> Sql {
+  """
+    insert into holding
+      (bar_id, compartment_id, gross_mg, fineness_ppm, pure_mg, since, begun_by_move)
+    select bar, place, gross, fineness, gross::bigint * fineness / 1000000, clock, move
+    from vault, (values {values}) listed (bar, place, gross, fineness, move)
+    """
+}
+
+// `values` has a row for each seal: its number, compartment and move.
+fn seals(values: Sql) -> Sql {
+  """
+    insert into seal (number, compartment_id, move_id, applied_at)
+    select listed.*, clock from vault, (values {values}) listed
+    """
+}
+
+const transfer_seals: Str =
+  `[{"compartment_id":1,"old_seal":"M2-C1","new_seal":"X1"},{"compartment_id":2,"new_seal":"X2"}]`
+
+// Completes move 4 of `with_history`.
+fn transfer_by_hand() -> List<(Str, Sql)> {
+  [
+    ("turn", take_turn),
+    ("reports", reports(4, transfer_seals)),
+    ("move", completion(4)),
+    ("leave", departure([2], 4)),
+    ("arrive", arrivals("(2, 2, 1999, 1000000, 4)")),
+    ("seals", seals("('X1', 1, 4), ('X2', 2, 4)")),
+  ]
+}
+
+test "a completed move takes exactly its bars, as they are, to where it says" {
+  with_history(_ => expect_only_as_written(transfer_by_hand(), [
+    ("bars_arrive_with_their_move", "arrive", left_out),
+    ("bars_arrive_with_their_move", "arrive", arrivals("(2, 3, 1999, 1000000, 4)")),
+    ("bars_arrive_with_their_move", "arrive", arrivals("(2, 2, 3998, 500000, 4)")),
+    ("bars_arrive_with_their_move", "arrive", arrivals("(1, 2, 1999, 1000000, 4)")),
+    (
+      "bars_arrive_with_their_move",
+      "arrive",
+      arrivals("(2, 2, 1999, 1000000, 4), (1, 2, 1000, 1000000, 4)"),
+    ),
+    ("in_one_place", "leave", left_out),
+    ("bars_leave_with_their_move", "leave", departure([2, 3], 4)),
+    ("bars_leave_with_their_move", "leave", departure([2], 2)),
+    (
+      "bars_leave_with_their_move",
+      "leave",
+      "update holding set until = since, ended_by_move = 4 where bar_id = 2 and until is null",
+    ),
+    (
+      "holding_keeps_its_start",
+      "leave",
+      """
+        update holding set until = (select clock from vault), ended_by_move = 4, id = 0
+        where bar_id = 2 and until is null
+        """,
+    ),
+  ]))
+}
+
+test "a deposit or a withdrawal isn't completed with no bar moving" {
+  with_history(vault => {
+    expect outcome([take_turn, reports(3, "[]"), completion(3)])
+      .contains("bars_arrive_with_their_move")
+
+    expect vault.resolve(2).status() == 200
+    expect vault.request_withdrawal(4_000, 0).int_at("id") == 5
+    expect outcome([take_turn, reports(5, "[]"), completion(5)])
+      .contains("bars_leave_with_their_move")
+  })
+}
+
+test "an old move or retest can't be cited again, to bring back a bar that has left" {
+  with_history(vault => {
+    expect vault.officer.post("/moves/4/cancel", "").status() == 200
+    vault.complete(vault.request_withdrawal(1_999, 0))
+    expect_refusals([
+      ("bars_arrive_with_their_move", holding_again("begun_by_move = 1 and bar_id = 1")),
+      ("retest_changes_one_holding", holding_again("begun_by_retest = 1")),
+      (
+        "bars_leave_with_their_move",
+        """
+          update holding set until = (select ended_at from move where id = 2), ended_by_move = 2
+          where bar_id = 3
+          """,
+      ),
+    ])
+  })
+}
+
+fn holding_again(which: Sql) -> Sql {
+  """
+    insert into holding (bar_id, compartment_id, gross_mg, fineness_ppm, pure_mg, since,
+      begun_by_move, begun_by_retest)
+    select bar_id, compartment_id, gross_mg, fineness_ppm, pure_mg, since,
+      begun_by_move, begun_by_retest
+    from holding where {which}
+    """
+}
+
+// `values` are the assayer, the bar's weight before, and the compartment's and the vault's totals.
+fn retest_of_bar_2(values: Sql) -> Sql {
+  """
+    insert into retest (id, bar_id, compartment_id, assayer_id, tested_at,
+      gross_before_mg, fineness_before_ppm, pure_before_mg,
+      gross_after_mg, fineness_after_ppm, pure_after_mg, compartment_before_mg, vault_before_mg)
+    select 2, 2, 1, assayer, clock, gross, 1000000, gross, 1990, 1000000, 1990, compartment, total
+    from vault, (values ({values})) given (assayer, gross, compartment, total)
+    """
+}
+
+fn retested_holding(compartment_id: Int, weight: Int) -> Sql {
+  """
+    insert into holding
+      (bar_id, compartment_id, gross_mg, fineness_ppm, pure_mg, since, begun_by_retest)
+    select 2, {compartment_id}, {weight}, 1000000, {weight}, clock, 2 from vault
+    """
+}
+
+// Finds that bar 2 of `with_history` weighs 1990 mg, and not 1999.
+fn retest_by_hand() -> List<(Str, Sql)> {
+  [
+    ("turn", take_turn),
+    ("retest", retest_of_bar_2("6, 1999, 5999, 5999")),
+    (
+      "end",
+      """
+        update holding set until = (select clock from vault), ended_by_retest = 2
+        where bar_id = 2 and until is null
+        """,
+    ),
+    ("begin", retested_holding(1, 1_990)),
+    ("revise", "update move_bar set gross_mg = 1990, pure_mg = 1990 where move_id = 4"),
+  ]
+}
+
+test "a retest changes its bar's figures as it says, and moves nothing" {
+  with_history(_ => expect_only_as_written(retest_by_hand(), [
+    ("retest_changes_one_holding", "begin", left_out),
+    ("retest_changes_one_holding", "begin", retested_holding(2, 1_990)),
+    ("retest_changes_one_holding", "begin", retested_holding(1, 1_991)),
+    ("retest_changes_one_holding", "retest", retest_of_bar_2("6, 1998, 5999, 5999")),
+  ]))
 }
