@@ -409,5 +409,67 @@ pub Migrations is db.Schema {
     // The rules above refuse all that these did.
     db_rules.drop("bar_arrives_for_a_reason"),
     db_rules.drop("bar_leaves_for_a_reason"),
+
+    // A completed move puts a seal on each compartment that it opens. Both custodians' latest
+    // reports list just those seals, each with the one that it replaces.
+    db_rules.always(
+      "move_seals_what_it_opens",
+      "move",
+      """
+        array(select compartment_id from seal where move_id = move.id order by compartment_id)
+        = case when status = 'completed' then
+          array(select distinct door from unnest(
+              array(select from_compartment_id from move_bar where move_id = move.id)
+                || move.compartment_id) door
+            where door is not null order by door)
+          else array[]::bigint[] end
+        """,
+    ),
+    db_rules.on_insert(
+      "new_seal_is_the_latest",
+      "seal",
+      "not exists (select 1 from seal where compartment_id = new.compartment_id and id > new.id)",
+    ),
+    db_rules.on_update(
+      "seals_are_as_reported",
+      "move",
+      """
+        new.status <> 'completed' or (
+          select jsonb_agg(jsonb_strip_nulls(jsonb_build_object(
+            'compartment_id', seal.compartment_id,
+            'old_seal', (select broken.number from seal broken
+              where broken.compartment_id = seal.compartment_id and broken.id < seal.id
+              order by broken.id desc limit 1),
+            'new_seal', seal.number)) order by seal.compartment_id)
+          from seal where move_id = new.id)
+        = all (array[
+          (select seals from confirmation
+            where move_id = new.id and custodian_id = new.first_custodian_id order by id desc limit 1),
+          (select seals from confirmation
+            where move_id = new.id and custodian_id = new.second_custodian_id order by id desc limit 1)])
+        """,
+    ),
+    db_rules.on_update(
+      "custodians_accounts_are_open",
+      "move",
+      """
+        not exists (select 1 from account
+          where id in (new.first_custodian_id, new.second_custodian_id) and not is_open)
+        """,
+    ),
+
+    // Otherwise a move could be added already completed, and skip the two rules above.
+    db_rules.on_insert("move_starts_pending", "move", "new.status = 'pending'"),
+
+    // The report that completes a move is saved along with it.
+    db_rules.on_insert(
+      "report_is_of_a_pending_move",
+      "confirmation",
+      """
+        exists (select 1 from move where id = new.move_id and (status = 'pending'
+          or (ended_at = new.confirmed_at
+            and new.custodian_id in (first_custodian_id, second_custodian_id))))
+        """,
+    ),
   ]
 }

@@ -313,6 +313,71 @@ fn holding_again(which: Sql) -> Sql {
     """
 }
 
+test "a completed move seals just what it opens, with the numbers that were reported" {
+  with_history(_ => expect_only_as_written(transfer_by_hand(), [
+    ("move_seals_what_it_opens", "seals", left_out),
+    ("move_seals_what_it_opens", "seals", seals("('X2', 2, 4)")),
+    ("move_seals_what_it_opens", "seals", seals("('X1', 1, 4)")),
+    ("move_seals_what_it_opens", "seals", seals("('X1', 1, 4), ('X2', 2, 4), ('X3', 3, 4)")),
+    ("seals_are_as_reported", "seals", seals("('X1', 1, 4), ('OTHER', 2, 4)")),
+    ("seals_are_as_reported", "seals", seals("('X2', 1, 4), ('X1', 2, 4)")),
+    ("seals_are_as_reported", "reports", reports(4, "[]")),
+    ("seals_are_as_reported", "reports", reports(4, transfer_seals.replace("M2-C1", "M1-C1"))),
+    (
+      "new_seal_is_the_latest",
+      "seals",
+      "insert into seal select 0, 'X1', 1, 4, clock from vault union select 9, 'X2', 2, 4, clock from vault",
+    ),
+    ("custodians_agreed", "reports", left_out),
+  ]))
+}
+
+test "a report that was taken back, or is from a closed account, doesn't complete a move" {
+  custodian_id = each(3, 4)
+  spoiler: (Str, Sql) = each(
+    ("seals_are_as_reported", report_by(custodian_id, 4, "[]")),
+    (
+      "custodians_accounts_are_open",
+      "update account set is_open = false, token_hash = null where id = {custodian_id}",
+    ),
+  )
+  with_history(_ => {
+    parts = transfer_by_hand() + [("then", left_out)]
+    expect_only_as_written(parts, [(spoiler.0, "then", spoiler.1)])
+  })
+}
+
+fn report_by(custodian_id: Int, move_id: Int, listed: Str) -> Sql {
+  """
+    insert into confirmation (move_id, custodian_id, confirmed_at, seals)
+    select {move_id}, {custodian_id}, clock, {listed}::text::jsonb from vault
+    """
+}
+
+test "a move that has ended gets no more seals or reports, and none is added as ended" {
+  with_history(vault => {
+    expect vault.officer.post("/moves/3/cancel", "").status() == 200
+    expect_refusals([
+      (
+        "move_seals_what_it_opens",
+        """
+          insert into seal (number, compartment_id, move_id, applied_at)
+          select 'X3', 3, id, ended_at from move where id = 1
+          """,
+      ),
+      ("report_is_of_a_pending_move", report_by(3, 1, "[]")),
+      ("report_is_of_a_pending_move", report_by(3, 3, "[]")),
+      (
+        "move_starts_pending",
+        """
+          insert into move (kind, status, compartment_id, requested_by, requested_at, ended_at)
+          select 'reseal', 'canceled', 1, 2, clock, clock from vault
+          """,
+      ),
+    ])
+  })
+}
+
 // `values` are the assayer, the bar's weight before, and the compartment's and the vault's totals.
 fn retest_of_bar_2(values: Sql) -> Sql {
   """
