@@ -95,7 +95,7 @@ pub fn take_turn<G: Group>(edit tx: Tx, caller: Caller<G>) -> Turn {
   // The vault's clock never runs backward, even if the machine's does.
   now = row.required(
     tx.execute_one<Moment>(
-      "update {Vault.rows()} set clock = greatest(clock, clock_timestamp()) returning clock"
+      "update {Vault.rows()} set clock = greatest(clock, now(), clock_timestamp()) returning clock"
     )
   )
 

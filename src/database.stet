@@ -471,5 +471,49 @@ pub Migrations is db.Schema {
             and new.custodian_id in (first_custodian_id, second_custodian_id))))
         """,
     ),
+
+    // A change is dated by the vault's clock, which its transaction has brought up to date. So
+    // nothing can be written into the past. A holding or a seal has its move's or retest's date.
+    db_rules.on_update(
+      "clock_never_runs_ahead",
+      "vault",
+      "new.clock <= greatest(old.clock, now(), clock_timestamp())",
+    ),
+    db_rules.on_insert(
+      "compartment_is_added_now",
+      "compartment",
+      "new.added_at = (select clock from vault where clock >= now())",
+    ),
+    db_rules.on_insert(
+      "move_is_requested_now",
+      "move",
+      "new.requested_at = (select clock from vault where clock >= now())",
+    ),
+    db_rules.on_update(
+      "move_ends_now",
+      "move",
+      "new.ended_at = (select clock from vault where clock >= now())",
+    ),
+    db_rules.on_insert(
+      "report_is_made_now",
+      "confirmation",
+      "new.confirmed_at = (select clock from vault where clock >= now())",
+    ),
+    db_rules.on_insert(
+      "retest_is_made_now",
+      "retest",
+      "new.tested_at = (select clock from vault where clock >= now())",
+    ),
+    db_rules.on_insert(
+      "dispute_is_raised_now",
+      "dispute",
+      "new.raised_at = (select clock from vault where clock >= now())",
+    ),
+    db_rules.on_update(
+      "dispute_is_resolved_now",
+      "dispute",
+      "new.resolved_at = (select clock from vault where clock >= now())",
+    ),
+    db_rules.on_insert("dispute_starts_open", "dispute", "new.resolved_at is null"),
   ]
 }

@@ -1,7 +1,7 @@
 // Sends the database writes that no route would, to see that it refuses them by itself.
 import keys
 import sql
-import server/scenarios
+import server/scenarios { day, move_clock }
 import server/test_db
 import ./helpers { Vault, admin, report, with_vault }
 
@@ -421,4 +421,55 @@ test "a retest changes its bar's figures as it says, and moves nothing" {
     ("retest_changes_one_holding", "begin", retested_holding(1, 1_991)),
     ("retest_changes_one_holding", "retest", retest_of_bar_2("6, 1998, 5999, 5999")),
   ]))
+}
+
+test "a change can't be dated yesterday, though the vault's clock has stood still since" {
+  with_history(_ => {
+    move_clock(day)
+    expect_only_as_written(retest_by_hand(), [("retest_is_made_now", "turn", left_out)])
+
+    for (rule, statement) in dated_changes("(select clock from vault)") {
+      move_clock(day)
+      expect_only_as_written([("turn", take_turn), ("it", statement)], [(rule, "turn", left_out)])
+    }
+  })
+}
+
+test "a change has the date on the vault's clock, which can't be set ahead" {
+  with_history(_ => {
+    dates: List<Sql> = ["now() - interval '1 day'", "now() + interval '1 day'"]
+    for date in dates {
+      for (rule, statement) in dated_changes(date) {
+        expect outcome([take_turn, statement]).contains(rule)
+      }
+    }
+
+    expect refusal("update vault set clock = now() + interval '1 day'")
+      .contains("clock_never_runs_ahead")
+    expect outcome([
+      take_turn,
+      "insert into dispute select 9, 2, 'Odd', 3, clock, 'Fine', 7, '2020-01-01' from vault",
+    ]).contains("dispute_starts_open")
+  })
+}
+
+// Changes to `with_history` that are right in every way but their date, with the rule about that.
+fn dated_changes(date: Sql) -> List<(Str, Sql)> {
+  [
+    ("compartment_is_added_now", "insert into compartment (name, added_at) values ('D', {date})"),
+    (
+      "move_is_requested_now",
+      """
+        insert into move (kind, compartment_id, requested_by, requested_at)
+        values ('reseal', 1, 2, {date})
+        """,
+    ),
+    ("report_is_made_now", "insert into confirmation values (99, 3, 3, {date}, '[]')"),
+    ("move_ends_now", "update move set status = 'canceled', ended_at = {date} where id = 3"),
+    ("dispute_is_raised_now", "insert into dispute values (9, 2, 'Odd', 3, {date})"),
+    (
+      "dispute_is_resolved_now",
+      "update dispute set resolution = 'Fine', resolved_by = 7, resolved_at = {date} where id = 2",
+    ),
+  ]
 }
