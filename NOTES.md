@@ -37,6 +37,8 @@
 - A retest changes the figures in the bar's pending move, and never in one that has ended.
 - `?on=` shows the end of that date. Today shows the present, a later date is refused, and a compartment
   that hadn't been added yet is a 404.
-- A change is dated when it starts. So for the seconds that one takes to save across midnight, the day
-  that has just ended can still gain it.
+- A change is dated when it gets its turn, by the database's clock. If it's still being saved at
+  midnight, a look at the day that has just ended waits for it.
+- If that clock is set back, changes keep the latest time that the vault has reached until it catches
+  up. So none is dated before an earlier change, or in a past date that has been shown.
 - A retry of a write whose reply was over 1 MiB gets 409 `already_done` in place of that reply.

@@ -5,6 +5,7 @@ import error
 import json { Json }
 import keys
 import sql { Row }
+import time { Date }
 import server/auth
 import server/db { Tx }
 import server/http { SignedIn }
@@ -105,6 +106,28 @@ pub fn take_turn<G: Group>(edit tx: Tx, caller: Caller<G>) -> Turn {
   }
 
   Turn { account_id: caller.id, now }
+}
+
+// The first moment after a date. Unless that date is today, it's closed: all of its changes have
+// been saved, and it can get no more. The books can only be read at a Cutoff, or as they are now.
+pub check Cutoff { pub readonly end: Moment }
+
+// Returns none if the date hasn't come. Call it before taking the snapshot that reads the books.
+pub fn close_date(date: Date) -> Cutoff? {
+  // Changes are dated by the database, so this machine's clock has no say.
+  now = row.required(
+    db.one<Moment>("select greatest(clock, clock_timestamp()) from {Vault.rows()}")
+  )
+  if date > time.date(now) { return none }
+
+  // This waits for a change that got its turn before midnight and is still being saved. Every
+  // later one is then dated after midnight, even if the database's clock is set back.
+  end = date.start_of_day() + 24h
+  if end <= now {
+    _ = db.execute("update {Vault.rows()} set clock = {end} where clock < {end}")
+  }
+
+  Cutoff { end }
 }
 
 // ## Tables

@@ -8,15 +8,17 @@ import server/http
 import server/owned
 import server/row
 import server/verbs { Verbs }
-import ./access { Auditors, Caller, Holdings, VaultStaff }
+import ./access { Auditors, Caller, Cutoff, Holdings, VaultStaff }
 import ./bars
 import ./gold { Assay, Totals }
 
 pub fn add_routes(edit router: http.Router<Text>) {
-  router.query("GET /vault", show_vault)
-  router.query("GET /compartments", list_compartments)
-  router.query("GET /compartments/:id", show_compartment)
-  router.query("GET /compartments/:id/bars", list_contents)
+  // These are writes only because the first look at a past date may have to close it.
+  router.write("GET /vault", show_vault)
+  router.write("GET /compartments", list_compartments)
+  router.write("GET /compartments/:id", show_compartment)
+  router.write("GET /compartments/:id/bars", list_contents)
+
   router.query("GET /bars/:id/history", list_history)
 }
 
@@ -24,19 +26,19 @@ pub fn add_routes(edit router: http.Router<Text>) {
 data When { on: Date? = none }
 When is http.Query { null_is_none = false }
 
-// The first moment after the date that was asked for, or none for the present.
-fn When.cutoff(self, caller: Caller<VaultStaff>) -> Moment? {
+// It's none for the present.
+fn When.cutoff(self, caller: Caller<VaultStaff>) -> Cutoff? {
   date = try @on
   if caller.role != :auditor {
     fail error.forbidden("Only an auditor may look at a past date.")
   }
 
-  if date > time.date(Clock.now()) { fail error.bad_request("That date hasn't come yet.") }
-  date.start_of_day() + 24h
+  cutoff = access.close_date(date) else fail error.bad_request("That date hasn't come yet.")
+  cutoff
 }
 
-fn holdings_at(cutoff: Moment?) -> sql.Rows<Holdings> {
-  end = cutoff else return access.current_holdings()
+fn holdings_at(cutoff: Cutoff?) -> sql.Rows<Holdings> {
+  end = cutoff?.end else return access.current_holdings()
   access.holdings().where("since < {end} and (until is null or until >= {end})")
 }
 
@@ -49,15 +51,16 @@ pub fn totals(edit tx: Tx, holdings: sql.Rows<Holdings>) -> Totals {
   row.required(tx.one<Totals>("select {sums} from {holdings}"))
 }
 
-fn show_vault(caller: Caller<VaultStaff>, edit tx: Tx, when: When) -> Totals {
-  totals(edit tx, holdings_at(when.cutoff(caller)))
+fn show_vault(caller: Caller<VaultStaff>, when: When) -> Totals {
+  cutoff = when.cutoff(caller)
+  db.snapshot(tx => totals(edit tx, holdings_at(cutoff)))
 }
 
 data Compartment is Json, Row { id: Int, name: Text, seal: Text?, totals: Totals }
 
-fn compartments_at(cutoff: Moment?) -> sql.Rows<Compartment> {
+fn compartments_at(cutoff: Cutoff?) -> sql.Rows<Compartment> {
   var compartments = access.compartments(), seals = access.seals()
-  if cutoff is some(end) {
+  if cutoff?.end is some(end) {
     compartments = compartments.where("added_at < {end}")
     seals = seals.where("applied_at < {end}")
   }
@@ -73,36 +76,25 @@ fn compartments_at(cutoff: Moment?) -> sql.Rows<Compartment> {
 
 type Paging = owned.Wanted<1000>
 
-fn list_compartments(
-  caller: Caller<VaultStaff>,
-  edit tx: Tx,
-  when: When,
-  paging: Paging,
-) -> Page<Compartment> {
-  tx.page<Compartment>(compartments_at(when.cutoff(caller)), "id", paging.page())
+fn list_compartments(caller: Caller<VaultStaff>, when: When, paging: Paging) -> Page<Compartment> {
+  db.page<Compartment>(compartments_at(when.cutoff(caller)), "id", paging.page())
 }
 
-fn show_compartment(caller: Caller<VaultStaff>, edit tx: Tx, id: Int, when: When) -> Compartment {
-  error.found(tx.find<Compartment>(compartments_at(when.cutoff(caller)), id))
+fn show_compartment(caller: Caller<VaultStaff>, id: Int, when: When) -> Compartment {
+  error.found(db.find<Compartment>(compartments_at(when.cutoff(caller)), id))
 }
 
 data HeldBar is Json, Row { id: Int, refiner: Text, serial: Text, assay: Assay }
 
-fn list_contents(
-  caller: Caller<VaultStaff>,
-  edit tx: Tx,
-  id: Int,
-  when: When,
-  paging: Paging,
-) -> Page<HeldBar> {
+fn list_contents(caller: Caller<VaultStaff>, id: Int, when: When, paging: Paging) -> Page<HeldBar> {
   cutoff = when.cutoff(caller)
-  _ = error.found(tx.find<Compartment>(compartments_at(cutoff), id))
+  _ = error.found(db.find<Compartment>(compartments_at(cutoff), id))
   held: sql.Rows<HeldBar> = """
     select bar_id as id, refiner, serial, gross_mg, fineness_ppm, pure_mg
     from {holdings_at(cutoff)} join {access.bars()} on bar.id = bar_id
     where compartment_id = {id}
     """
-  tx.page<HeldBar>(held, "id", paging.page())
+  db.page<HeldBar>(held, "id", paging.page())
 }
 
 // A stretch of time that a bar spent in one compartment with one set of figures.

@@ -1,6 +1,7 @@
 import keys
-import server/scenarios { day, hour, move_clock }
-import ./helpers { with_vault }
+import tasks
+import server/scenarios { checkpoint, day, hour, move_clock, set_peer, wait }
+import ./helpers { report, with_vault }
 
 with scenarios, Keys, keys.KeyChecks = helpers.test_keys()
 
@@ -53,5 +54,50 @@ test "only an auditor looks at a date, and it has to have come" {
         expect vault.auditor.get("{path}?on={date}").status() == 400
       }
     }
+  })
+}
+
+// Sets the date to this long before the first day ends.
+fn move_clock_to_midnight(less: Duration) {
+  move_clock(day - Duration.from_ms(checkpoint().at % day.ms()) - less)
+}
+
+const dated_paths: List<Text> = [
+  "/vault", "/compartments", "/compartments/1", "/compartments/1/bars",
+]
+
+test "a date doesn't change once it's been shown, though a move was being saved at midnight" {
+  path = "{dated_paths[each(0..4)]}?on=2027-03-01"
+  with_vault(vault => {
+    _ = vault.request_deposit(1, [("S1", 1_000, 995_000)])
+    _ = report(vault.cy, 1, [(1, none, "X1")])
+    empty = vault.auditor.get(path).body
+
+    // The last confirmation gets its turn before midnight, and takes until after it to save.
+    set_peer("sql", :slow(200ms))
+    move_clock_to_midnight(less: 1s)
+    replies = tasks.map_index(2, i => {
+      if i == 0 { return report(vault.di, 1, [(1, none, "X1")]) }
+      wait(1s)
+      vault.auditor.get(path)
+    })
+
+    set_peer("sql", :ok)
+    expect replies[0].text_at("move.ended_at").starts_with("2027-03-01")
+    expect replies[1].body == vault.auditor.get(path).body and replies[1].body != empty
+  })
+}
+
+test "a date doesn't change once it's been shown, though the clock is then set back" {
+  with_vault(vault => {
+    vault.deposit(1, [1_000])
+    move_clock_to_midnight(less: -1m)
+    shown = dated_paths.map(path => vault.auditor.get("{path}?on=2027-03-01").body)
+
+    move_clock(-hour)
+    vault.deposit(1, [2_000])
+    expect vault.cy.post("/compartments", `{"name":"D"}`).status() == 201
+    expect dated_paths.map(path => vault.auditor.get("{path}?on=2027-03-01").body) == shown
+    expect vault.auditor.get("/vault?on=2027-03-02").int_at("pure_mg") == 3_000
   })
 }
