@@ -515,5 +515,81 @@ pub Migrations is db.Schema {
       "new.resolved_at = (select clock from vault where clock >= now())",
     ),
     db_rules.on_insert("dispute_starts_open", "dispute", "new.resolved_at is null"),
+
+    // A move gets all of its bars when it's requested, so custodians confirm what they were shown.
+    db_rules.on_insert(
+      "bars_come_with_the_request",
+      "move_bar",
+      "exists (select 1 from move where id = new.move_id and requested_at >= now())",
+    ),
+
+    // The next two checks read whole moves or the whole vault, but are rarely needed. They're plain
+    // triggers because db_rules would make a note for each bar that any move writes.
+    //
+    // A pending move lists each bar where it is, with the figures that it has. So a withdrawal's
+    // tolerance is judged by the books. A deposit lists only bars that aren't in the vault.
+    db.step(
+      "reserved_bars_are_as_held",
+      """
+        create function reserved_bars_are_as_held() returns trigger
+        language plpgsql set search_path from current set enable_seqscan = off set jit = off as $$
+        declare
+          checked move;
+        begin
+          if tg_table_name = 'move' then
+            select * into checked from move where id = new.id;
+          else
+            select * into checked from move where id = (
+              select move_id from move_bar where bar_id = new.bar_id and move_status = 'pending');
+          end if;
+
+          if exists (
+            select 1 from move_bar line left join lateral (
+              select * from holding where bar_id = line.bar_id and until is null limit 1) held on true
+            where line.move_id = checked.id and case checked.kind
+              when 'reseal' then true
+              when 'deposit' then held.id is not null or line.from_compartment_id is not null
+              else (held.compartment_id, held.gross_mg, held.fineness_ppm)
+                  is distinct from (line.from_compartment_id, line.gross_mg, line.fineness_ppm)
+                or held.compartment_id = checked.compartment_id
+            end)
+          then
+            raise check_violation using constraint = 'reserved_bars_are_as_held';
+          end if;
+          return null;
+        end $$;
+
+        create constraint trigger reserved_bars_are_as_held after insert on move
+          initially deferred for each row execute function reserved_bars_are_as_held();
+        create constraint trigger reserved_bars_are_as_held after insert on retest
+          initially deferred for each row execute function reserved_bars_are_as_held();
+        create constraint trigger reserved_bars_are_as_held after update on move_bar
+          initially deferred for each row
+          when ((new.gross_mg, new.fineness_ppm) <> (old.gross_mg, old.fineness_ppm))
+          execute function reserved_bars_are_as_held()
+        """,
+    ),
+
+    // The totals that a retest records are the sums of the holdings.
+    db.step(
+      "retest_adds_up",
+      """
+        create function retest_adds_up() returns trigger
+        language plpgsql set search_path from current as $$
+        begin
+          if (
+            select (sum(pure_mg), sum(pure_mg) filter (where compartment_id = new.compartment_id))
+              is distinct from (new.vault_after_mg, new.compartment_after_mg)
+            from holding where until is null)
+          then
+            raise check_violation using constraint = 'retest_adds_up';
+          end if;
+          return null;
+        end $$;
+
+        create constraint trigger retest_adds_up after insert on retest
+          initially deferred for each row execute function retest_adds_up()
+        """,
+    ),
   ]
 }

@@ -423,6 +423,60 @@ test "a retest changes its bar's figures as it says, and moves nothing" {
   ]))
 }
 
+test "a retest records the true totals, and revises its bar's pending move" {
+  with_history(_ => expect_only_as_written(retest_by_hand(), [
+    ("retest_adds_up", "retest", retest_of_bar_2("6, 1999, 6000, 5999")),
+    ("retest_adds_up", "retest", retest_of_bar_2("6, 1999, 5999, 6000")),
+    ("reserved_bars_are_as_held", "revise", left_out),
+  ]))
+}
+
+// `values` are the move's kind, compartment, amount and tolerance.
+fn request_of_move_9(values: Sql) -> Sql {
+  """
+    insert into move (id, kind, compartment_id, requested_mg, tolerance_mg, requested_by, requested_at)
+    values (9, {values}, 2, (select clock from vault))
+    """
+}
+
+// `values` are a bar, its compartment, gross weight, fineness and pure content.
+fn line_of_move_9(values: Sql) -> Sql { "insert into move_bar values (9, 'pending', {values})" }
+
+test "a withdrawal can only offer bars that are in the vault, as the books have them" {
+  with_history(vault => {
+    parts: List<(Str, Sql)> = [
+      ("turn", take_turn),
+      ("move", request_of_move_9("'withdrawal', null, 2500, 2000")),
+      ("line", line_of_move_9("3, 1, 4000, 1000000, 4000")),
+    ]
+    expect outcome(parts.map(((_, right)) => right)).contains("disputed_bar_is_not_offered")
+    expect vault.resolve(2).status() == 200
+
+    expect_only_as_written(parts, [
+      ("reserved_bars_are_as_held", "line", line_of_move_9("3, 1, 2500, 1000000, 2500")),
+      ("reserved_bars_are_as_held", "line", line_of_move_9("3, 1, 4000, 625000, 2500")),
+      ("reserved_bars_are_as_held", "line", line_of_move_9("3, 2, 4000, 1000000, 4000")),
+      ("reserved_bars_are_as_held", "line", line_of_move_9("1, 1, 1000, 1000000, 1000")),
+      ("reserved_bars_are_as_held", "line", line_of_move_9("1, null, 1000, 1000000, 1000")),
+      ("reserved_once", "line", line_of_move_9("2, 1, 1999, 1000000, 1999")),
+      ("withdrawal_within_tolerance", "line", left_out),
+      ("reserved_bars_are_as_held", "move", request_of_move_9("'deposit', 2, null, null")),
+      ("reserved_bars_are_as_held", "move", request_of_move_9("'reseal', 2, null, null")),
+      ("reserved_bars_are_as_held", "move", request_of_move_9("'transfer', 1, null, null")),
+    ])
+  })
+}
+
+test "a pending move can't gain a bar, or new figures without a retest" {
+  with_history(_ => expect_refusals([
+    ("bars_come_with_the_request", "insert into move_bar values (3, 'pending', 1, null, 5, 0, 0)"),
+    (
+      "reserved_bars_are_as_held",
+      "update move_bar set gross_mg = 5, pure_mg = 5 where move_id = 4",
+    ),
+  ]))
+}
+
 test "a change can't be dated yesterday, though the vault's clock has stood still since" {
   with_history(_ => {
     move_clock(day)
