@@ -6,7 +6,7 @@ import server/db { Page, Tx }
 import server/http
 import server/owned
 import server/verbs { Verbs }
-import ./access { Auditors, Caller, Custodians, Turn }
+import ./access { Auditors, Caller, Custodians, Holdings, Seals, Turn }
 import ./custody { Confirmation, Door, DualControl, SealChange }
 import ./gold { Assay }
 import ./moves { MoveView }
@@ -23,16 +23,39 @@ type Outcome = completed | awaiting_second_custodian | seals_disagree
 data Confirmed is Json { outcome: Outcome, move: MoveView }
 
 fn confirm(custodian: Caller<Custodians>, edit tx: Tx, id: Int, report: Report) -> Confirmed {
+  // The reply says that the move is completed exactly when this call completed it.
+  claim if succeeds { (result.outcome == :completed) == (complete returned _) }
+
+  // The report that's saved is the one that was sent.
+  claim before save_report(_, _, move_id, saved) {
+    move_id == id and is_permutation(saved, report.seals)
+  }
+
+  // A second matching report always completes the move.
+  claim if succeeds {
+    any standing_confirmations(_, _) returned earlier {
+      any save_report(_, _, _, saved) returned _ {
+        (result.outcome == :completed)
+          == earlier.any(other => other.custodian_id != custodian.id and other.seals == saved)
+      }
+    }
+  }
+
+  // The custodian is told to wait exactly when nobody else has a report standing.
+  claim if succeeds {
+    any standing_confirmations(_, _) returned earlier {
+      (result.outcome == :awaiting_second_custodian)
+        == earlier.all(other => other.custodian_id == custodian.id)
+    }
+  }
+
   turn = access.take_turn(edit tx, custodian)
   move = moves.pending_view(edit tx, id)
   seals = report.seals.sorted_by(seal => seal.compartment_id)
   check_seals(edit tx, move.opens, seals)
 
   earlier = standing_confirmations(edit tx, id)
-  tx.execute("""
-    insert into {turn.confirmations()} (move_id, custodian_id, confirmed_at, seals)
-    values ({id}, {custodian.id}, {turn.now}, {AsText(copy seals)})
-    """)
+  save_report(edit tx, turn, id, seals)
   if custody.dual_control(earlier, Confirmation { custodian_id: custodian.id, seals })
       is some(both) {
     complete(edit tx, turn, move, both)
@@ -43,14 +66,28 @@ fn confirm(custodian: Caller<Custodians>, edit tx: Tx, id: Int, report: Report) 
   Confirmed { outcome: if is_alone { :awaiting_second_custodian } else { :seals_disagree }, move }
 }
 
-fn check_seals(edit tx: Tx, opens: [Int], seals: [SealChange]) {
-  doors = tx.all<Door>("""
+fn save_report(edit tx: Tx, turn: Turn, move_id: Int, seals: [SealChange]) {
+  tx.execute("""
+    insert into {turn.confirmations()} (move_id, custodian_id, confirmed_at, seals)
+    values ({move_id}, {turn.account_id}, {turn.now}, {AsText(copy seals)})
+    """)
+}
+
+fn doors(edit tx: Tx, ids: [Int]) -> List<Door> {
+  tx.all<Door>("""
     select id as compartment_id,
       (select number from {access.seals()} where compartment_id = compartment.id
         order by seal.id desc limit 1) as seal
-    from {access.compartments()} where id = any({opens}) order by id
+    from {access.compartments()} where id = any({ids}) order by id
     """)
-  if custody.seal_problem(doors, seals) is some(problem) {
+}
+
+fn check_seals(edit tx: Tx, opens: [Int], seals: [SealChange]) {
+  claim if succeeds {
+    any doors(_, ids) returned found { ids == opens and custody.seal_problem(found, seals) is none }
+  }
+
+  if custody.seal_problem(doors(edit tx, opens), seals) is some(problem) {
     fail match problem {
       :wrong_compartments => error.new(
         422,
@@ -105,6 +142,27 @@ data NewSeal is Row { number: Text, compartment_id: Int, move_id: Int, applied_a
 
 // This is the only place where bars move or seals change.
 fn complete(edit tx: Tx, turn: Turn, view: MoveView, both: DualControl) {
+  // It adds the seals that both custodians reported, and no others.
+  claim if succeeds { Tx.insert_all<Seals, sql.Everyone, NewSeal> returned _ }
+  claim before Tx.insert_all<Seals, sql.Everyone, NewSeal>(_, _, added, _) {
+    added.size == both.seals.size and every i, seal in added {
+      seal.number == both.seals[i].new_seal and seal.compartment_id == both.seals[i].compartment_id
+    }
+  }
+
+  // Unless they leave the vault, all of the move's bars arrive where it says, with their figures.
+  claim if succeeds and view.move.value.compartment_id is not none {
+    Tx.insert_all<Holdings, sql.Everyone, NewHolding> returned _
+  }
+
+  claim before Tx.insert_all<Holdings, sql.Everyone, NewHolding>(_, _, added, _) {
+    added.size == view.bars.size and every i, holding in added {
+      holding.bar_id == view.bars[i].id.value
+        and holding.assay == view.bars[i].assay
+        and view.move.value.compartment_id == holding.compartment_id
+    }
+  }
+
   move_id = view.move.value.id.value
   tx.must_change("""
     update {turn.moves()}

@@ -22,6 +22,41 @@ import ./retests
 import ./transfers
 import ./withdrawals
 
+// ## Rules for every route, including any that's added later
+
+// Seals change only when a move is completed. So do the bars, apart from a retest's new figures.
+claim never uses access.Turn.seals except [confirmations.complete]
+claim never uses access.Turn.holdings except [confirmations.complete, retests.record_retest]
+
+// A move is completed during a custodian's turn, and only if that custodian has just reported the
+// same seals that a different one did. It was still pending, and the seals were checked against the
+// compartments that it opens.
+claim before confirmations.complete(_, turn, view, both) inside db.change {
+  any access.take_turn<access.Custodians>(_, custodian) returned taken {
+    taken == turn and custodian.id == both.second_id
+  }
+    and view.move.value.status == :pending
+    and confirmations.check_seals(opens: view.opens, seals: both.seals) returned _
+    and any moves.pending_view(_, id) returned pending {
+      pending == view
+        and confirmations.save_report(turn: turn, move_id: id, seals: both.seals) called
+        and any confirmations.standing_confirmations(_, move_id) returned earlier {
+          move_id == id and earlier.any(other => {
+            other.custodian_id == both.first_id
+              and other.custodian_id != turn.account_id
+              and other.seals == both.seals
+          })
+        }
+    }
+}
+
+// What a decision rests on is read after the vault's lock is taken, so it's still true when saved.
+claim before moves.pending_view inside db.change { access.take_turn returned _ }
+claim before confirmations.check_seals inside db.change { access.take_turn returned _ }
+claim before confirmations.standing_confirmations inside db.change { access.take_turn returned _ }
+
+// ## The server
+
 // The largest move has 10,000 bars or seals, and a search reads every bar in the vault.
 const for_moves = http.Options { max_body: 4 << 20, cpu: 10s, memory: 1 << 30 }
 
