@@ -19,6 +19,7 @@ import ./deposits
 import ./disputes
 import ./moves
 import ./retests
+import ./selection
 import ./transfers
 import ./withdrawals
 
@@ -50,7 +51,27 @@ claim before confirmations.complete(_, turn, view, both) inside db.change {
     }
 }
 
+// Bars are reserved only by requesting a move, and a retest only changes their figures.
+claim never uses access.Turn.move_bars except [moves.request, retests.revise_move]
+
+// A withdrawal is saved with just the bars that were chosen for its demand, from the stock as it
+// was read in the same turn. selection.choose claims that those are free and within tolerance.
+claim before moves.request(_, _, new, lines) inside db.change {
+  if new.kind == :withdrawal {
+    any withdrawals.stock(_) returned stock {
+      any selection.choose(offered, demand) returned chosen {
+        offered == stock
+          and new.demand == demand
+          and lines.map(line => line.bar_id) == chosen.map(bar => bar.id)
+      }
+    }
+  }
+}
+
 // What a decision rests on is read after the vault's lock is taken, so it's still true when saved.
+claim before withdrawals.stock inside db.change { access.take_turn returned _ }
+claim before bars.with_ids inside db.change { access.take_turn returned _ }
+claim before bars.with_stamps inside db.change { access.take_turn returned _ }
 claim before moves.pending_view inside db.change { access.take_turn returned _ }
 claim before confirmations.check_seals inside db.change { access.take_turn returned _ }
 claim before confirmations.standing_confirmations inside db.change { access.take_turn returned _ }

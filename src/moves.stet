@@ -10,7 +10,9 @@ import server/owned
 import server/row
 import server/row_ids { Id }
 import server/verbs { Verbs }
-import ./access { Bars, Caller, Compartments, Moves, OfficersAndCustodians, Turn, VaultStaff }
+import ./access {
+  Bars, Caller, Compartments, MoveBars, Moves, OfficersAndCustodians, Turn, VaultStaff,
+}
 import ./compartments
 import ./gold { Assay, Demand, ToleranceMg, Totals, WantedMg }
 
@@ -89,6 +91,16 @@ data StoredLine is Row { move_id: Int, bar_id: Int, from_compartment_id: Int?, a
 
 // Saves a pending move, which reserves its bars.
 pub fn request(edit tx: Tx, turn: Turn, new: NewMove, lines: [NewLine]) -> MoveView {
+  // It reserves all of the bars that it's given, and no others.
+  claim if succeeds { Tx.insert_all<MoveBars, sql.Everyone, StoredLine> returned _ }
+  claim before Tx.insert_all<MoveBars, sql.Everyone, StoredLine>(_, _, added, _) {
+    added.size == lines.size and every i, line in added {
+      line.bar_id == lines[i].bar_id
+        and line.from_compartment_id == lines[i].from_compartment_id
+        and line.assay == lines[i].assay
+    }
+  }
+
   if new.compartment_id is some(id) and not compartments.exists(edit tx, id) {
     fail error.new(422, "There's no compartment {id}.", code: "unknown_compartment")
   }

@@ -28,6 +28,14 @@ fn request_withdrawal(
   edit tx: Tx,
   new: NewWithdrawal,
 ) -> Created<MoveView> {
+  // The demand that's searched for and saved is the one that the officer sent.
+  claim before moves.request(_, _, move, _) {
+    move.kind == :withdrawal
+      and move.demand is some(saved)
+      and saved.pure_mg == new.requested_mg
+      and saved.tolerance_mg == new.tolerance_mg
+  }
+
   if new.tolerance_mg >= new.requested_mg {
     fail error.bad_request("tolerance_mg has to be less than requested_mg.")
   }
@@ -37,8 +45,9 @@ fn request_withdrawal(
   // The search runs during the turn, so its bars are still free when they're reserved.
   turn = access.take_turn(edit tx, officer)
   chosen = selection.choose(stock(edit tx), demand) catch Refusal(refusal) { fail explain(refusal) }
-  lines = bars.with_ids(edit tx, chosen.map(bar => bar.id)).map(bar => {
-    held = bar.held else panic("the stock has only bars that are in the vault")
+  known = Map.of(bars.with_ids(edit tx, chosen.map(bar => bar.id)), bar => (bar.id, bar))
+  lines = chosen.map(bar => {
+    held = known.get(bar.id)?.held else panic("the stock has only bars that are in the vault")
     NewLine { bar_id: bar.id, from_compartment_id: held.compartment_id, assay: held.assay }
   })
 
