@@ -49,6 +49,15 @@ fn confirm(custodian: Caller<Custodians>, edit tx: Tx, id: Int, report: Report) 
     }
   }
 
+  // Until the move is completed, the outcome is all that a custodian learns of the others' reports.
+  // The rest of the reply is read before they are, and no refusal comes after.
+  claim before moves.pending_view { standing_confirmations never called }
+  claim if succeeds and result.outcome != :completed {
+    any moves.pending_view(_, _) returned pending { result.move == pending }
+  }
+
+  claim if standing_confirmations returned _ and complete never called { succeeds }
+
   turn = access.take_turn(edit tx, custodian)
   move = moves.pending_view(edit tx, id)
   seals = report.seals.sorted_by(seal => seal.compartment_id)

@@ -2,7 +2,8 @@ import keys
 import tasks
 import server/scenarios
 import server/test_db
-import ./helpers { Vault, admin, report, with_vault }
+import server/two_worlds
+import ./helpers { Vault, admin, hire_staff, report, with_server, with_vault }
 
 with scenarios, Keys, keys.KeyChecks = helpers.test_keys()
 
@@ -90,5 +91,31 @@ test "one custodian who confirms twice at once is still one custodian" {
   with_deposit(vault => {
     _ = tasks.map_index(2, _ => report(vault.cy, 1, [(1, none, "X1")]))
     expect not has_taken_effect()
+  })
+}
+
+test "a colleague or an officer can't tell which seal a custodian has reported" {
+  set_time_limit(5m)
+
+  // A report of the very same seal completes the move, which is meant to tell. So the scene sends
+  // the reports itself.
+  two_worlds.run(with_server, except: ["POST /moves/:id/confirmations"], worlds => {
+    vault = hire_staff("")
+    expect vault.cy.post("/compartments", `{"name":"A"}`).status() == 201
+    vault.deposit(1, [1_000])
+    expect vault.request_withdrawal(1_000, 0).int_at("id") == 2
+    _ = worlds.secretly_either(
+      owner: vault.auditor,
+      outsiders: [vault.di, vault.officer],
+      () => report(vault.cy, 2, [(1, "M1-C1", "FIRST")]),
+      () => report(vault.cy, 2, [(1, "M1-C1", "THE-SECOND")]),
+    )
+
+    // A colleague who doesn't have the number tries each way to be refused, and then a guess.
+    expect report(vault.di, 2, []).contains("wrong_compartments")
+    expect report(vault.di, 2, [(1, "OTHER", "GUESS")]).contains("wrong_old_seal")
+    expect report(vault.di, 2, [(1, "M1-C1", "M1-C1")]).contains("seal_used")
+    expect report(vault.di, 2, [(1, "M1-C1", "GUESS")]).text_at("outcome") == "seals_disagree"
+    worlds.also_get(["/moves/2", "/moves/2/confirmations", "/moves?status=pending"])
   })
 }

@@ -51,6 +51,15 @@ claim before confirmations.complete(_, turn, view, both) inside db.change {
     }
 }
 
+// Only a confirmation and the auditors' list can reach the custodians' reports.
+claim never uses access.confirmations except [
+  confirmations.standing_confirmations,
+  confirmations.list_confirmations,
+]
+
+claim never uses confirmations.standing_confirmations except [confirmations.confirm]
+claim never uses access.Turn.confirmations except [confirmations.save_report]
+
 // Bars are reserved only by requesting a move, and a retest only changes their figures.
 claim never uses access.Turn.move_bars except [moves.request, retests.revise_move]
 
