@@ -1,145 +1,294 @@
 // Tests of the whole service: long random histories, generated requests, and failures.
+import json
 import keys
 import random
 import sim
 import server/access_test { Customer }
 import server/request_search
-import server/scenarios { day, move_clock }
+import server/scenarios { Reply, day, move_clock }
 import server/test_db
-import ./helpers { Vault, bar_ids, hire_staff, report, with_server, with_vault }
+import ./helpers { Vault, admin, bar_ids, hire_staff, report, with_server, with_vault }
 
 with scenarios, Keys, keys.KeyChecks = helpers.test_keys()
 
 // A plain model of the vault, written from the spec. It takes only ids from the server's replies.
-data ModelBar { compartment_id: Int?, pure_mg: Int, disputes: List<Int> = [] }
+data ModelBar {
+  serial: Text,
+  compartment_id: Int? = none,
+  gross_mg: Int,
+  fineness_ppm: Int,
+  disputes: List<Int> = [],
+}
+
+fn ModelBar.pure_mg(self) -> Int { @gross_mg * @fineness_ppm / 1_000_000 }
+
+fn random_bar(serial: Str, edit rng: random.Rng) -> ModelBar {
+  ModelBar { serial, gross_mg: 1_000 + rng.below(300), fineness_ppm: 900_000 + rng.below(100_000) }
+}
+
+fn totals_json(bars: [ModelBar]) -> Text {
+  json.object()
+    .put("bar_count", bars.size)
+    .put("gross_mg", bars.sum(bar => bar.gross_mg))
+    .put("pure_mg", bars.sum(bar => bar.pure_mg()))
+    .finish()
+}
+
+type Report = List<(Int, Text?, Text)>
 
 data ModelMove {
   bar_ids: List<Int>,
   to: Int?,
-  allowed: (Int, Int)? = none,  // The least and the most that a withdrawal may deliver.
-  confirmed_by: Set<Int> = Set(),
+  allowed: (Int, Int)? = none,        // The least and the most that a withdrawal may deliver.
+  reports: Map<Int, Report> = Map(),  // Each custodian's latest, by their account's id.
 }
 
 data Model {
   bars: Map<Int, ModelBar> = Map(),
   pending: Map<Int, ModelMove> = Map(),
   seals: Map<Int, Text> = Map(),
+  custodian_ids: List<Int> = [3, 4, 5],
+  seen: Set<Text> = Set(),  // What has happened so far, so that a week can't pass by being dull.
 }
 
 fn Model.move_of(self, bar_id: Int) -> Int? {
   @pending.keys().first_where(id => @pending[id].bar_ids.has(bar_id))
 }
 
-fn Model.is_deliverable(self, move: ModelMove) -> Bool {
-  (least, most) = move.allowed else return true
-  least <= move.bar_ids.sum(id => @bars[id].pure_mg) <= most
-    and move.bar_ids.all(id => @bars[id].disputes.is_empty())
+fn Model.held_in(self, compartment_ids: [Int]) -> List<Int> {
+  @bars.keys().filter(id => @bars[id].compartment_id is some(at) and compartment_ids.has(at))
 }
 
-fn Model.withdraw(edit self, vault: Vault, wanted: Int, tolerance: Int) {
+fn Model.free_in(self, compartment_ids: [Int]) -> List<Int> {
+  @held_in(compartment_ids).filter(id => @move_of(id) is none and @bars[id].disputes.is_empty())
+}
+
+fn Model.pure_mg(self, bar_ids: [Int]) -> Int { bar_ids.sum(id => @bars[id].pure_mg()) }
+
+fn Model.opens(self, move: ModelMove) -> List<Int> {
+  [1, 2, 3].filter(at => move.to == at or move.bar_ids.any(id => @bars[id].compartment_id == at))
+}
+
+fn Model.is_deliverable(self, move: ModelMove) -> Bool {
+  (least, most) = move.allowed else return true
+  least <= @pure_mg(move.bar_ids) <= most and move.bar_ids.all(id => @bars[id].disputes.is_empty())
+}
+
+fn Model.add_move(edit self, reply: Reply, take move: ModelMove) {
+  expect reply.status() == 201 and bar_ids(reply) == move.bar_ids.sorted()
+  expect reply.json_at("totals") == totals_json(move.bar_ids.map(id => @bars[id]))
+  expect reply.json_at("opens") == json.encode(@opens(move))
+  @pending[reply.int_at("id")] = move
+}
+
+// The fewest compartments, and then the smallest difference, of all sets of free bars that fit.
+fn Model.best_selection(self, wanted: Int, tolerance: Int) -> (Int, Int)? {
+  pools: List<List<Int>> = [[1], [2], [3], [1, 2], [1, 3], [2, 3], [1, 2, 3]]
+  pools
+    .filter_map(pool => {
+      var sums = Set.of([0])
+      for id in @free_in(pool) {
+        sums.extend(
+          sums.map(sum => sum + @bars[id].pure_mg()).filter(sum => sum <= wanted + tolerance)
+        )
+      }
+
+      (pool.size, try sums.map(sum => (sum - wanted).abs()).filter(off => off <= tolerance).min())
+    })
+    .min()
+}
+
+fn Model.withdraw(edit self, vault: Vault, edit rng: random.Rng) {
+  free = @free_in([1, 2, 3])
+
+  // Some requests are a milligram more than the free bars can meet.
+  tolerance = rng.below(150)
+  wanted = if rng.below(5) == 0 and free.size <= 6 {
+    @pure_mg(free) + tolerance + 1
+  } else {
+    1_000 + rng.below(2_500)
+  }
+
   reply = vault.request_withdrawal(wanted, tolerance)
-  if reply.status() == 409 { return }
+  best = @best_selection(wanted, tolerance) else {
+    code = if @pure_mg(free) < wanted - tolerance { "not_enough_gold" } else { "no_selection" }
+    expect reply.status() == 409 and reply.text_at("code") == code
+    @seen.add(code)
+    return
+  }
+
+  expect reply.status() == 201
   move = ModelMove {
     bar_ids: bar_ids(reply),
     to: none,
     allowed: (wanted - tolerance, wanted + tolerance),
   }
 
-  expect @is_deliverable(move)
-  expect move.bar_ids.all(id => @move_of(id) is none and @bars[id].compartment_id is not none)
-  @pending[reply.int_at("id")] = move
+  over = @pure_mg(move.bar_ids) - wanted
+  expect @is_deliverable(move) and move.bar_ids.all(id => free.has(id))
+  expect (@opens(move).size, over.abs()) == best and reply.int_at("difference_mg") == over
+  @add_move(reply, move)
 }
 
-fn Model.confirm(edit self, vault: Vault, id: Int, custodian: Int) {
-  var move = @pending[id]
-  opens = Set.of(
-    move.bar_ids.filter_map(bar => @bars[bar].compartment_id) + [move.to].filter_map(to => to)
-  ).keys()
-  numbers = opens.map(at => "M{id}-C{at}")
-  seals: List<(Int, Text?, Text)> =
-    List.filled_by(opens.size, i => (opens[i], @seals.get(opens[i]), numbers[i]))
-  expect report([vault.cy, vault.di, vault.ed][custodian], id, seals).status() == 200
-  move.confirmed_by.add(custodian)
-  if move.confirmed_by.size < 2 {
-    @pending[id] = move
+fn Model.deposit(edit self, vault: Vault, edit rng: random.Rng) {
+  var arriving = List.filled_by(1 + rng.below(3), i => random_bar("S{@bars.size + i}", edit rng))
+  outside = @bars.keys().filter(id => @bars[id].compartment_id is none and @move_of(id) is none)
+  returning = if rng.below(2) == 0 { rng.choice(outside) } else { none }
+  if returning is some(id) { arriving.push(random_bar(@bars[id].serial, edit rng)) }
+
+  to = 1 + rng.below(3)
+  reply =
+    vault.request_deposit(to, arriving.map(bar => (bar.serial[..], bar.gross_mg, bar.fineness_ppm)))
+  expect reply.int_at("bars.size") == arriving.size
+  for i, id in bar_ids(reply) {
+    serial = reply.text_at("bars.{i}.serial")
+    expect @bars.has(id) == (id == returning)
+    @bars[id] = arriving.first_where(bar => bar.serial == serial) else panic("{serial} wasn't sent")
+  }
+
+  if returning is some(id) {
+    expect bar_ids(reply).has(id)
+    @seen.add("a bar comes back")
+  }
+
+  @add_move(reply, ModelMove { bar_ids: bar_ids(reply), to })
+}
+
+fn Model.transfer(edit self, vault: Vault, edit rng: random.Rng) {
+  held = @held_in([1, 2, 3])
+  ids = Set.of([rng.choice(held) else return, rng.choice(held) else return]).keys()
+  to = 1 + rng.below(3)
+  reply = vault.request_transfer(to, ids)
+  if ids.all(id => @move_of(id) is none and @bars[id].compartment_id != to) {
+    @add_move(reply, ModelMove { bar_ids: ids, to })
+  } else {
+    expect reply.status() == 409
+  }
+}
+
+fn Model.confirm(edit self, vault: Vault, edit rng: random.Rng) {
+  id = rng.choice(@pending.keys()) else return
+  custodian_id = rng.choice(@custodian_ids) else panic("there are custodians")
+  move = copy @pending[id]
+  opens = @opens(move)
+  misread = if rng.below(6) == 0 { rng.choice(opens) } else { none }
+  seals: Report = opens.map(at => {
+    (at, @seals.get(at), if at == misread { "M{id}-X{at}" } else { "M{id}-C{at}" })
+  })
+
+  // An earlier report disagrees too if a seal that it names has since been replaced.
+  others = @custodian_ids.filter(other => other != custodian_id and move.reports.has(other))
+  agreeing = others.first_where(other => move.reports[other] == seals)
+  outcome = if agreeing is not none {
+    "completed"
+  } else if others.is_empty() {
+    "awaiting_second_custodian"
+  } else {
+    "seals_disagree"
+  }
+
+  custodian = [vault.cy, vault.di, vault.ed][custodian_id - 3]
+  reply = report(custodian, id, if rng.below(2) == 0 { seals } else { seals.reversed() })
+  expect reply.text_at("outcome") == outcome
+  @seen.add(outcome)
+  first_id = agreeing else {
+    @pending[id].reports[custodian_id] = seals
     return
   }
 
+  expect reply.int_at("move.first_custodian_id") == first_id
+  expect reply.int_at("move.second_custodian_id") == custodian_id
+  expect reply.json_at("move.totals") == totals_json(move.bar_ids.map(bar => @bars[bar]))
   _ = @pending.swap_remove(id)
-  for i, at in opens { @seals[at] = numbers[i] }
-
-  // A report is out of date once a seal that it names has been replaced.
-  for other in @pending.keys() {
-    if @pending[other].to is some(to) and opens.has(to)
-        or @pending[other].bar_ids.any(
-          bar => @bars[bar].compartment_id is some(at) and opens.has(at)
-        ) {
-      @pending[other].confirmed_by = Set()
-    }
-  }
-
+  for (at, _, number) in seals { @seals[at] = number }
   for bar in move.bar_ids { @bars[bar].compartment_id = move.to }
+  if move.to is none { @seen.add("gold leaves") }
 }
 
-fn Model.act_on_bar(edit self, vault: Vault, edit rng: random.Rng) {
-  id = rng.choice(@bars.keys().filter(id => @bars[id].compartment_id is not none)) else return
-  match rng.below(4) {
-    0 => {
-      to = 1 + rng.below(3)
-      reply = vault.request_transfer(to, [id])
-      expect (reply.status() == 201) == (@move_of(id) is none and @bars[id].compartment_id != to)
-      if reply.status() == 201 {
-        @pending[reply.int_at("id")] = ModelMove { bar_ids: [id], to }
-      }
-    }
-    1 => @bars[id].disputes.push(vault.dispute(id).int_at("id"))
-    2 => if @bars[id].disputes.pop() is some(dispute) {
-      expect vault.resolve(dispute).status() == 200
-    }
-    else => {
-      (gross, fineness) = (1_000 + rng.below(300), 900_000 + rng.below(100_000))
-      @bars[id].pure_mg = gross * fineness / 1_000_000
-      total = @bars.values().filter(bar => bar.compartment_id is not none).sum(bar => bar.pure_mg)
-      expect vault.retest(id, gross, fineness).int_at("vault_after_mg") == total
-    }
+fn Model.retest(edit self, vault: Vault, id: Int, found: ModelBar) {
+  at = @bars[id].compartment_id else panic("the bar is in the vault")
+  before = copy self
+  @bars[id].gross_mg = found.gross_mg
+  @bars[id].fineness_ppm = found.fineness_ppm
+  reply = vault.retest(id, found.gross_mg, found.fineness_ppm)
+  for (name, ids) in [
+    ("pure", [id][..]),
+    ("compartment", @held_in([at])),
+    ("vault", @held_in([1, 2, 3])),
+  ] {
+    expect reply.int_at("{name}_before_mg") == before.pure_mg(ids)
+    expect reply.int_at("{name}_after_mg") == @pure_mg(ids)
+  }
+}
+
+// Disputes or retests a bar, which is often one that's reserved.
+fn Model.doubt(edit self, vault: Vault, edit rng: random.Rng) {
+  held = @held_in([1, 2, 3])
+  reserved = held.filter(id => @move_of(id) is not none)
+  id = rng.choice(if rng.below(2) == 0 { reserved } else { held }) else return
+  is_dispute = rng.below(2) == 0
+  if is_dispute {
+    @bars[id].disputes.push(vault.dispute(id).int_at("id"))
+  } else {
+    @retest(vault, id, random_bar("", edit rng))
   }
 
   if @move_of(id) is some(move) and not @is_deliverable(@pending[move]) {
+    reason = if is_dispute { "bar_disputed" } else { "out_of_tolerance" }
+    expect vault.auditor.get("/moves/{move}").text_at("cancel_reason") == reason
+    @seen.add(reason)
     _ = @pending.swap_remove(move)
   }
 }
 
 fn Model.act(edit self, vault: Vault, edit rng: random.Rng) {
-  match rng.below(12) {
-    0 | 1 => {
-      (to, gross, fineness) =
-        (1 + rng.below(3), 1_000 + rng.below(300), 900_000 + rng.below(100_000))
-      reply = vault.request_deposit(to, [("S{@bars.size}", gross, fineness)])
-      @bars[reply.int_at("bars.0.id")] = ModelBar {
-        compartment_id: none,
-        pure_mg: gross * fineness / 1_000_000,
-      }
-
-      @pending[reply.int_at("id")] = ModelMove { bar_ids: bar_ids(reply), to }
+  match rng.below(24) {
+    0 | 1 => @deposit(vault, edit rng)
+    2..=5 => @withdraw(vault, edit rng)
+    6 => @transfer(vault, edit rng)
+    7..=9 => @doubt(vault, edit rng)
+    10 => if rng.choice(@bars.keys().filter(id => not @bars[id].disputes.is_empty())) is some(id) {
+      dispute = @bars[id].disputes.remove(0)
+      expect vault.resolve(dispute).status() == 200
     }
-    2 => @withdraw(vault, 1_100 * (1 + rng.below(2)), rng.below(200))
-    3..=5 => @act_on_bar(vault, edit rng)
-    else => @confirm(vault, rng.choice(@pending.keys()) else return, rng.below(3))
+    11 => if rng.below(2) == 0 {
+      to = 1 + rng.below(3)
+      reply = vault.officer.post("/reseals", json.object().put("compartment_id", to).finish())
+      @add_move(reply, ModelMove { bar_ids: [], to })
+    } else if rng.choice(@pending.keys()) is some(id) {
+      expect vault.cy.post("/moves/{id}/cancel", "").text_at("cancel_reason") == "by_request"
+      _ = @pending.swap_remove(id)
+    }
+    else => @confirm(vault, edit rng)
   }
+
+  listed = vault.auditor.get("/moves?status=pending")
+  expect List.filled_by(listed.int_at("items.size"), i => listed.int_at("items.{i}.id"))
+    == @pending.keys().sorted()
 }
 
 fn Model.expect_books(self, vault: Vault, query: Str) {
+  expect vault.auditor.get("/vault{query}").body
+    == totals_json(@held_in([1, 2, 3]).map(id => @bars[id]))
+
   compartments = vault.auditor.get("/compartments{query}")
   for at in 1..=3 {
+    held = @held_in([at]).sorted()
     listed = vault.auditor.get("/compartments/{at}/bars{query}")
-    found = List.filled_by(
-      listed.int_at("items.size"),
-      i => (listed.int_at("items.{i}.id"), listed.int_at("items.{i}.assay.pure_mg")),
-    )
-    held = @bars.keys().filter(id => @bars[id].compartment_id == at)
-    expect found == held.map(id => (id, @bars[id].pure_mg))
-    expect compartments.int_at("items.{at - 1}.totals.pure_mg") == held.sum(id => @bars[id].pure_mg)
-    if @seals.get(at) is some(seal) { expect compartments.text_at("items.{at - 1}.seal") == seal }
+    expect listed.int_at("items.size") == held.size
+    for i, id in held {
+      bar = @bars[id]
+      expect listed.int_at("items.{i}.id") == id
+        and listed.text_at("items.{i}.serial") == bar.serial
+      expect ["gross_mg", "fineness_ppm", "pure_mg"].map(
+        name => listed.int_at("items.{i}.assay.{name}")
+      ) == [bar.gross_mg, bar.fineness_ppm, bar.pure_mg()]
+    }
+
+    shown = vault.auditor.get("/compartments/{at}{query}")
+    expect shown.body == compartments.json_at("items.{at - 1}")
+    expect shown.json_at("totals") == totals_json(held.map(id => @bars[id]))
+    expect json.parse(shown.body).at("seal").opt_text() == @seals.get(at)
   }
 }
 
@@ -148,15 +297,31 @@ test "after a random week, the books match a plain model for every day of it" {
   var rng = random.new(each(1, 2, 3))
   with_vault(vault => {
     var model = Model {}, days = List<Model>()
-    for _ in 0..7 {
-      for _ in 0..25 { model.act(vault, edit rng) }
+    for date in 1..=7 {
+      for _ in 0..50 { model.act(vault, edit rng) }
       model.expect_books(vault, "")
-      expect vault.auditor.get("/moves?status=pending").int_at("items.size") == model.pending.size
       days.push(model)
       move_clock(day)
+
+      // Ed leaves, so any reports of his that are still pending stop counting.
+      if date == 5 {
+        expect admin().delete("/accounts/5").status() == 204
+        model.custodian_ids = [3, 4]
+      }
     }
 
     for i, then in days { then.expect_books(vault, "?on=2027-03-0{i + 1}") }
+    expect model.seen.keys().sorted() == [
+      "a bar comes back",
+      "awaiting_second_custodian",
+      "bar_disputed",
+      "completed",
+      "gold leaves",
+      "no_selection",
+      "not_enough_gold",
+      "out_of_tolerance",
+      "seals_disagree",
+    ]
   })
 }
 
