@@ -1,5 +1,5 @@
 import keys
-import server/scenarios { anonymous }
+import server/scenarios { anonymous, served_routes }
 import ./helpers { admin, with_vault }
 
 with scenarios, Keys, keys.KeyChecks = helpers.test_keys()
@@ -51,5 +51,13 @@ test "each route lets in its own roles, and nobody else" {
       let_in = people.filter(((_, client)) => client.call(method, path, "").status() != 403)
       expect let_in.map(((role, _)) => role).join(" ") == allowed
     }
+  })
+}
+
+test "the list above has every route, so a new one can't go unchecked" {
+  with_vault(_ => {
+    served = served_routes().map(((method, path)) => "{method} {path.replace(":id", "1")}")
+    listed = routes.map(((route, _)) => route.replace("99", "1"))
+    expect served.sorted() == (listed + ["GET /healthz"]).sorted()
   })
 }

@@ -1,6 +1,6 @@
 import keys
 import tasks
-import server/scenarios
+import server/scenarios { set_peer, wait }
 import server/test_db
 import server/two_worlds
 import ./helpers { Vault, admin, hire_staff, report, with_server, with_vault }
@@ -91,6 +91,45 @@ test "one custodian who confirms twice at once is still one custodian" {
   with_deposit(vault => {
     _ = tasks.map_index(2, _ => report(vault.cy, 1, [(1, none, "X1")]))
     expect not has_taken_effect()
+  })
+}
+
+test "a custodian whose account is closed while they wait for their turn completes nothing" {
+  with_deposit(vault => {
+    _ = report(vault.cy, 1, [(1, none, "X1")])
+
+    // Di signs in before the admin's change is saved, and gets the lock after it. The reads leave
+    // enough connections open that neither has to wait for a new one.
+    _ = tasks.map_index(16, _ => vault.cy.get("/vault"))
+    set_peer("sql", :slow(200ms))
+    replies = tasks.map_index(2, i => {
+      if i == 0 { return admin().delete("/accounts/4") }
+      wait(100ms)
+      report(vault.di, 1, [(1, none, "X1")])
+    })
+
+    set_peer("sql", :ok)
+    expect replies[0].status() == 204 and replies[1].text_at("code") == "account_closed"
+    expect not has_taken_effect()
+  })
+}
+
+test "two moves that open one compartment race, and just one of them breaks its seal" {
+  with_deposit(vault => {
+    _ = vault.request_deposit(1, [("S2", 1_000, 995_000)])
+    for id in 1..=2 { _ = report(vault.cy, id, [(1, none, "X{id}")]) }
+    replies = tasks.map_index(2, i => report(vault.di, i + 1, [(1, none, "X{i + 1}")]))
+    expect replies.count(reply => reply.contains(`"outcome":"completed"`)) == 1
+    expect replies.count(reply => reply.contains("wrong_old_seal")) == 1
+    expect test_db.rows("select id from holding union all select id from seal").size == 2
+  })
+}
+
+test "one seal can't go on two compartments" {
+  with_vault(vault => {
+    vault.deposit(1, [1_000])
+    _ = vault.request_transfer(2, [1])
+    expect report(vault.cy, 2, [(1, "M1-C1", "X1"), (2, none, "X1")]).contains("repeated_seal")
   })
 }
 

@@ -362,11 +362,11 @@ fn set_up(name: Str) -> Customer {
   Customer { people: [vault.officer, vault.cy, vault.di, vault.assayer, vault.auditor] }
 }
 
-// Each seed takes about a minute on Postgres.
+// Each seed takes a minute or two on Postgres.
 type Seed = u8 where it < 8
 
 test "no generated request breaks a rule or gets a 500" (seed: Seed) {
-  set_time_limit(5m)
+  set_time_limit(10m)
 
   // The admin takes no part, since closing the others' accounts would end the search.
   for_admin = ["POST /accounts", "POST /accounts/:id/token", "DELETE /accounts/:id"]

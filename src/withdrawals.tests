@@ -107,6 +107,44 @@ test "a dispute and a last confirmation race, and just one of them wins" {
   })
 }
 
+test "a dispute and a request race, and the bar is never left on offer" {
+  with_stock(vault => {
+    disputer = each(0, 1)
+    replies = tasks.map_index(2, i => {
+      if i == disputer { vault.dispute(1) } else { vault.request_withdrawal(5_000, 0) }
+    })
+
+    expect replies[disputer].status() == 201
+    if replies[1 - disputer].status() == 201 {
+      expect vault.cy.get("/moves/3").text_at("cancel_reason") == "bar_disputed"
+    } else {
+      expect replies[1 - disputer].text_at("code") == "no_selection"
+    }
+
+    expect not vault.cy.get("/bars/1").contains("reserved_by_move")
+  })
+}
+
+test "a retest and a last confirmation race, and nothing leaves outside its tolerance" {
+  with_stock(vault => {
+    _ = vault.request_withdrawal(5_000, 0)
+    _ = report(vault.cy, 3, [(1, "M1-C1", "X1")])
+    assayer = each(0, 1)
+    statuses = tasks.map_index(2, i => {
+      if i == assayer {
+        vault.retest(1, 4_999, 1_000_000).status()
+      } else {
+        report(vault.di, 3, [(1, "M1-C1", "X1")]).status()
+      }
+    })
+
+    total = vault.cy.get("/vault").int_at("pure_mg")
+    has_left = vault.cy.get("/moves/3").text_at("status") == "completed"
+    expect (statuses[assayer], statuses[1 - assayer], total)
+      == if has_left { (409, 200, 13_000) } else { (201, 409, 17_999) }
+  })
+}
+
 test "a retry doesn't reserve more gold, even if a reply is lost" {
   set_time_limit(120s)
   with_stock(vault => {
