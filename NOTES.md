@@ -13,6 +13,8 @@
 - **When does a date end?** At midnight UTC.
 - **Who makes sure that two custodians are two people?** The administrator, who issues every token
   and so could act as both. The service only knows accounts.
+- **Who may write to the database directly?** Nobody is meant to. Its rules keep the past as it was and
+  the books consistent, but the server's own database user owns the tables, and so could remove them.
 
 ## Rules that must always hold
 1. A bar's pure content is a whole number of milligrams, and every total is the sum of those figures.
