@@ -344,9 +344,13 @@ test "whatever fails during the last confirmation, a transfer happens whole and 
 // Takes one bar through each kind of request, so that the search has examples to vary.
 fn set_up(name: Str) -> Customer {
   vault = hire_staff("{name} ")
-  [from, to] = ["A", "B"].map(letter => {
+  [from, to, spare] = ["A", "B", "C"].map(letter => {
     vault.cy.post("/compartments", "\{\"name\":\"{name.upper_ascii()}-{letter}\"}").int_at("id")
-  }) else panic("there are two")
+  }) else panic("there are three")
+
+  // This deposit stays pending, so its report can be sent again, or sent by a second custodian.
+  waiting = vault.request_deposit(spare, [("{name.upper_ascii()}-LATE", 2_000, 995_000)])
+  _ = report(vault.cy, waiting.int_at("id"), [(spare, none, "{name.upper_ascii()}-FIRST")])
 
   deposit = vault.request_deposit(from, [(name.upper_ascii(), 1_000, 995_000)])
   vault.complete(deposit)
