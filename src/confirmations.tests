@@ -114,6 +114,23 @@ test "a custodian whose account is closed while they wait for their turn complet
   })
 }
 
+test "a token that's replaced while its report waits for a turn completes nothing" {
+  with_deposit(vault => {
+    _ = report(vault.cy, 1, [(1, none, "X1")])
+    _ = tasks.map_index(16, _ => vault.cy.get("/vault"))
+    set_peer("sql", :slow(200ms))
+    replies = tasks.map_index(2, i => {
+      if i == 0 { return admin().post("/accounts/4/token", "") }
+      wait(100ms)
+      report(vault.di, 1, [(1, none, "X1")])
+    })
+
+    set_peer("sql", :ok)
+    expect replies.map(reply => reply.status()) == [201, 401]
+    expect not has_taken_effect()
+  })
+}
+
 test "two moves that open one compartment race, and just one of them breaks its seal" {
   with_deposit(vault => {
     _ = vault.request_deposit(1, [("S2", 1_000, 995_000)])
