@@ -1,6 +1,7 @@
 import keys
-import server/scenarios { anonymous, served_routes }
-import ./helpers { admin, with_vault }
+import tasks
+import server/scenarios { anonymous, served_routes, set_peer, wait }
+import ./helpers { admin, hire, with_vault }
 
 with scenarios, Keys, keys.KeyChecks = helpers.test_keys()
 
@@ -59,5 +60,51 @@ test "the list above has every route, so a new one can't go unchecked" {
     served = served_routes().map(((method, path)) => "{method} {path.replace(":id", "1")}")
     listed = routes.map(((route, _)) => route.replace("99", "1"))
     expect served.sorted() == (listed + ["GET /healthz"]).sorted()
+  })
+}
+
+// A body that the route can read, so that the request gets as far as waiting for its turn.
+fn readable_body(path: Str) -> Str {
+  match path {
+    "/compartments" => `{"name":"D"}`
+    "/deposits" =>
+      `{"compartment_id":1,"bars":[{"refiner":"R","serial":"S","gross_mg":1,"fineness_ppm":1}]}`
+    "/withdrawals" => `{"recipient":"A bank","requested_mg":1000,"tolerance_mg":0}`
+    "/transfers" => `{"compartment_id":2,"bar_ids":[1]}`
+    "/reseals" => `{"compartment_id":1}`
+    "/moves/1/cancel" => ""
+    "/moves/1/confirmations" => `{"seals":[]}`
+    "/bars/1/disputes" => `{"reason":"Odd"}`
+    "/disputes/1/resolve" => `{"resolution":"Fine"}`
+    "/bars/1/retests" => `{"gross_mg":1,"fineness_ppm":1}`
+    else => panic("{path} needs a body here")
+  }
+}
+
+test "once the admin has ended a token, no route saves anything for it" {
+  (method, suffix, code) =
+    each(("POST", "/token", "token_replaced"), ("DELETE", "", "account_closed"))
+  with_vault(vault => {
+    vault.deposit(1, [1_000])
+    var id = 7
+    for (route, allowed) in routes {
+      [verb, path] = route.words().list() else panic("a route is a method and a path")
+      if verb == "GET" or allowed == "admin" { continue }
+      id += 1
+      caller = hire("caller {id}", allowed.cut(' ').0)
+
+      // The caller signs in before the admin's change is saved, and gets the lock after it. The
+      // reads leave enough connections open that neither has to wait for a new one.
+      _ = tasks.map_index(16, _ => vault.cy.get("/vault"))
+      set_peer("sql", :slow(200ms))
+      replies = tasks.map_index(2, i => {
+        if i == 0 { return admin().call(method, "/accounts/{id}{suffix}", "") }
+        wait(100ms)
+        caller.call(verb, path, readable_body(path))
+      })
+
+      set_peer("sql", :ok)
+      expect replies[1].status() == 401 and replies[1].text_at("code") == code
+    }
   })
 }
