@@ -32,6 +32,7 @@
 - A compartment has no seal until its first move, so that move's report has no `old_seal`.
 - Each custodian's latest report of a move counts, and a closed account's doesn't. Replacing a token
   withdraws nothing, so if one is stolen, cancel the moves that it confirmed or close the account.
+- Once a token is replaced or its account is closed, a write that's still waiting for its turn gets 401.
 - Pending moves may share a compartment. When one completes, the others' custodians report again, with the new seal as the old.
 - Custodians can't see each other's reports of a pending move.
 - Only a bar that's in the vault can be disputed or retested. A disputed bar still counts in the totals, and can be transferred.

@@ -23,38 +23,45 @@ pub Role is Json
 pub Role is Row
 
 // The first migration adds this account.
-const admin_id: Str = "1"
+const admin_id = 1
+
+// An account, and the token that it signed in with. The admin's has no hash, since it isn't stored.
+pub type Bearer { id: Int, token_hash: [u8; 32]? }
+
+// Stored replies go by the account, so a retry is still known after its token is replaced.
+fn account_id(bearer: Bearer) -> Text { "{bearer.id}" }
 
 data TokenOwner is Row { id: Int, role: Role }
 
 // The admin's token is a setting. Every other is stored, as its hash.
-pub fn sign_in(request: http.SignInRequest, admin_token: keys.Key) -> auth.SignIn<Text> {
+pub fn sign_in(request: http.SignInRequest, admin_token: keys.Key) -> auth.SignIn<Bearer> {
   proof = auth.verify_key("ADMIN_TOKEN", request.bearer(), admin_token) catch e {
     return auth.key_unavailable(e)
   }
 
   if proof is not none {
-    return auth.by_proof_lookup(proof, _ => :found(copy admin_id, Int(Role.admin)))
+    admin = Bearer { id: admin_id, token_hash: none }
+    return auth.by_proof_lookup_with_id(proof, _ => :found(admin, Int(Role.admin)), account_id)
   }
 
-  auth.by_hash(request.bearer(), hash => {
+  auth.by_hash_with_id(request.bearer(), hash => {
     owner = Accounts.whole().find_by_token<TokenOwner>("token_hash", hash) else return :unknown
-    :found("{owner.id}", Int(owner.role))
-  })
+    :found(Bearer { id: owner.id, token_hash: hash }, Int(owner.role))
+  }, account_id)
 }
 
 pub trait Group { const roles: List<Role> }
 
 // A handler's first parameter. Anyone whose role isn't in the group gets 403.
-pub check Caller<G: Group> { pub readonly id: Int, pub readonly role: Role }
+pub check Caller<G: Group> { pub readonly id: Int, pub readonly role: Role, token_hash: [u8; 32]? }
 
-pub Caller<G: Group> is verbs.Caller<Text> {
+pub Caller<G: Group> is verbs.Caller<Bearer> {
   checks = Role.all.filter(role => not G.roles.has(role)).map(role => role.name)
 
-  fn admit(take by: SignedIn<Text>, _given: (), edit _tx: verbs.NoDatabase) -> Caller<G> {
+  fn admit(take by: SignedIn<Bearer>, _given: (), edit _tx: verbs.NoDatabase) -> Caller<G> {
     role = Role.all[by.role]
     if not G.roles.has(role) { fail error.forbidden("Your role may not do that.") }
-    Caller<G> { id: by.id.to_int() else panic("sign_in gives an account's id"), role }
+    Caller<G> { id: by.id.id, role, token_hash: by.id.token_hash }
   }
 }
 
@@ -100,12 +107,16 @@ pub fn take_turn<G: Group>(edit tx: Tx, caller: Caller<G>) -> Turn {
     )
   )
 
-  // The account may have been closed while this request waited for its turn.
-  if tx.one<Int>("select id from {accounts()} where id = {caller.id} and is_open") is none {
-    fail error.new(401, "This account has been closed.", code: "account_closed")
+  // The admin may have ended the caller's token while this request waited for its turn.
+  has_same_token = tx.one<Bool>("""
+    select token_hash is not distinct from {caller.token_hash} from {accounts()}
+    where id = {caller.id} and is_open
+    """)
+  match has_same_token {
+    none => fail error.new(401, "This account has been closed.", code: "account_closed")
+    some(false) => fail error.new(401, "This token has been replaced.", code: "token_replaced")
+    some(true) => Turn { account_id: caller.id, now }
   }
-
-  Turn { account_id: caller.id, now }
 }
 
 // The first moment after a date. Unless that date is today, it's closed: all of its changes have

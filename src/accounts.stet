@@ -7,9 +7,9 @@ import server/db { Page, Tx }
 import server/http { Created }
 import server/owned
 import server/verbs { Verbs }
-import ./access { Admins, AdminsAndAuditors, Caller, Role }
+import ./access { Admins, AdminsAndAuditors, Bearer, Caller, Role }
 
-pub fn add_routes(edit router: http.Router<Text>) {
+pub fn add_routes(edit router: http.Router<Bearer>) {
   router.change("POST /accounts", add_account)
   router.read("GET /accounts", list_accounts)
   router.change("DELETE /accounts/:id", close_account)

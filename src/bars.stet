@@ -6,10 +6,10 @@ import server/db { Page, Tx }
 import server/http
 import server/owned
 import server/verbs { Verbs }
-import ./access { Caller, VaultStaff }
+import ./access { Bearer, Caller, VaultStaff }
 import ./gold { Assay, FinenessPpm, GrossMg }
 
-pub fn add_routes(edit router: http.Router<Text>) {
+pub fn add_routes(edit router: http.Router<Bearer>) {
   router.query("GET /bars", list_bars)
   router.query("GET /bars/:id", show_bar)
 }

@@ -8,11 +8,11 @@ import server/http
 import server/owned
 import server/row
 import server/verbs { Verbs }
-import ./access { Auditors, Caller, Cutoff, Holdings, VaultStaff }
+import ./access { Auditors, Bearer, Caller, Cutoff, Holdings, VaultStaff }
 import ./bars
 import ./gold { Assay, Totals }
 
-pub fn add_routes(edit router: http.Router<Text>) {
+pub fn add_routes(edit router: http.Router<Bearer>) {
   // These are writes only because the first look at a past date may have to close it.
   router.write("GET /vault", show_vault)
   router.write("GET /compartments", list_compartments)

@@ -6,10 +6,10 @@ import server/db { Tx }
 import server/http { Created }
 import server/row_ids { Id }
 import server/verbs { Verbs }
-import ./access { Caller, Compartments, Custodians }
+import ./access { Bearer, Caller, Compartments, Custodians }
 import ./marks { Mark }
 
-pub fn add_routes(edit router: http.Router<Text>) {
+pub fn add_routes(edit router: http.Router<Bearer>) {
   router.change("POST /compartments", add_compartment)
 }
 

@@ -6,12 +6,12 @@ import server/db { Page, Tx }
 import server/http
 import server/owned
 import server/verbs { Verbs }
-import ./access { Auditors, Caller, Custodians, Holdings, Seals, Turn }
+import ./access { Auditors, Bearer, Caller, Custodians, Holdings, Seals, Turn }
 import ./custody { Confirmation, Door, DualControl, SealChange }
 import ./gold { Assay }
 import ./moves { MoveView }
 
-pub fn add_routes(edit router: http.Router<Text>) {
+pub fn add_routes(edit router: http.Router<Bearer>) {
   router.change("POST /moves/:id/confirmations", confirm)
 
   // Custodians can't read these, so each has to read the seals and not copy a colleague's.

@@ -4,14 +4,14 @@ import json { Json }
 import server/db { Tx }
 import server/http { Created }
 import server/verbs { Verbs }
-import ./access { Caller, Officers }
+import ./access { Bearer, Caller, Officers }
 import ./bars { Stamp }
 import ./gold { Assay, FinenessPpm, GrossMg }
 import ./marks { Mark }
 import ./moves { MoveView, NewLine, NewMove }
 import ./selection { max_bars }
 
-pub fn add_routes(edit router: http.Router<Text>) {
+pub fn add_routes(edit router: http.Router<Bearer>) {
   router.change("POST /deposits", request_deposit)
 }
 

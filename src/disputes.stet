@@ -8,11 +8,11 @@ import server/owned
 import server/row
 import server/row_ids { Id }
 import server/verbs { Verbs }
-import ./access { Auditors, Caller, Disputes, VaultStaff }
+import ./access { Auditors, Bearer, Caller, Disputes, VaultStaff }
 import ./bars
 import ./moves
 
-pub fn add_routes(edit router: http.Router<Text>) {
+pub fn add_routes(edit router: http.Router<Bearer>) {
   router.change("POST /bars/:id/disputes", raise)
   router.change("POST /disputes/:id/resolve", resolve)
   router.query("GET /disputes", list_disputes)

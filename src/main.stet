@@ -8,7 +8,7 @@ import system
 import server/config
 import server/db { Db, Tx }
 import server/http
-import ./access
+import ./access { Bearer }
 import ./accounts
 import ./bars
 import ./books
@@ -90,7 +90,7 @@ claim before confirmations.standing_confirmations inside db.change { access.take
 // The largest move has 10,000 bars or seals, and a search reads every bar in the vault.
 const for_moves = http.Options { max_body: 4 << 20, cpu: 10s, memory: 1 << 30 }
 
-fn add_routes(edit router: http.Router<Text>) {
+fn add_routes(edit router: http.Router<Bearer>) {
   accounts.add_routes(edit router)
   compartments.add_routes(edit router)
   bars.add_routes(edit router)

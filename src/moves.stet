@@ -11,12 +11,12 @@ import server/row
 import server/row_ids { Id }
 import server/verbs { Verbs }
 import ./access {
-  Bars, Caller, Compartments, MoveBars, Moves, OfficersAndCustodians, Turn, VaultStaff,
+  Bars, Bearer, Caller, Compartments, MoveBars, Moves, OfficersAndCustodians, Turn, VaultStaff,
 }
 import ./compartments
 import ./gold { Assay, Demand, ToleranceMg, Totals, WantedMg }
 
-pub fn add_routes(edit router: http.Router<Text>) {
+pub fn add_routes(edit router: http.Router<Bearer>) {
   router.query("GET /moves", list_moves)
   router.query("GET /moves/:id", show_move)
   router.change("POST /moves/:id/cancel", cancel_move)

@@ -6,13 +6,13 @@ import server/http { Created }
 import server/owned
 import server/row
 import server/verbs { Verbs }
-import ./access { Assayers, Auditors, Caller, Turn }
+import ./access { Assayers, Auditors, Bearer, Caller, Turn }
 import ./bars
 import ./books
 import ./gold { Assay, FinenessPpm, GrossMg }
 import ./moves
 
-pub fn add_routes(edit router: http.Router<Text>) {
+pub fn add_routes(edit router: http.Router<Bearer>) {
   router.change("POST /bars/:id/retests", record_retest)
   router.query("GET /retests", list_retests)
 }

@@ -4,13 +4,13 @@ import json { Json }
 import server/db { Tx }
 import server/http { Created }
 import server/verbs { Verbs }
-import ./access { Caller, Officers }
+import ./access { Bearer, Caller, Officers }
 import ./bars
 import ./gold { Demand, ToleranceMg, WantedMg }
 import ./moves { MoveView, NewLine, NewMove }
 import ./selection { Refusal, StockBar, max_bars }
 
-pub fn add_routes(edit router: http.Router<Text>) {
+pub fn add_routes(edit router: http.Router<Bearer>) {
   router.change("POST /withdrawals", request_withdrawal)
 }
 

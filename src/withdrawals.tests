@@ -2,7 +2,7 @@ import keys
 import tasks
 import server/scenarios
 import server/test_db
-import ./helpers { Vault, bar_ids, report, with_vault }
+import ./helpers { Vault, admin, bar_ids, report, with_token, with_vault }
 
 with scenarios, Keys, keys.KeyChecks = helpers.test_keys()
 
@@ -152,5 +152,15 @@ test "a retry doesn't reserve more gold, even if a reply is lost" {
     _ = simulate(only: [:lost_reply], () => retrying.request_withdrawal(5_000, 300))
     expect bar_ids(retrying.request_withdrawal(5_000, 300)) == [1]
     expect test_db.rows("select id from move where kind = 'withdrawal'").size == 1
+  })
+}
+
+test "a retry with a new token doesn't reserve more gold" {
+  with_stock(vault => {
+    first = Vault { ..vault, officer: vault.officer.with_header("idempotency-key", "k") }
+    expect bar_ids(first.request_withdrawal(5_000, 300)) == [1]
+    officer = with_token("olga", admin().post("/accounts/2/token", "").text_at("token"))
+    retrying = Vault { ..vault, officer: officer.with_header("idempotency-key", "k") }
+    expect bar_ids(retrying.request_withdrawal(5_000, 300)) == [1]
   })
 }
