@@ -119,3 +119,9 @@ test "a demand for thousands of bars is met to the milligram" {
   demand = Demand { pure_mg: 6_000 * 12_150_000 + 1_234, tolerance_mg: 0 }
   expect cost(choose(vault(filled(5, 10_000, 10_900_000, 2_500_000)), demand), demand).0 == 1
 }
+
+test "it fills an order for five large bars and a kilobar, to within 10 g" {
+  stock = vault([filled(1, 300, 12_440_000, 20_000)[0] + filled(1, 300, 999_900, 300)[0]])
+  demand = Demand { pure_mg: 5 * 12_450_000 + 1_000_000, tolerance_mg: 10_000 }
+  expect choose(stock, demand).size == 6
+}
