@@ -125,3 +125,34 @@ test "it fills an order for five large bars and a kilobar, to within 10 g" {
   demand = Demand { pure_mg: 5 * 12_450_000 + 1_000_000, tolerance_mg: 10_000 }
   expect choose(stock, demand).size == 6
 }
+
+// Each kind's least pure content and its spread: 400 oz bars of fine gold, of coin gold and of all
+// sorts, 100 oz bars, and kilobars.
+const kinds: List<(Int, Int)> = [
+  (12_440_000, 20_000),
+  (11_400_000, 20_000),
+  (10_900_000, 2_500_000),
+  (3_110_000, 5_000),
+  (999_900, 300),
+]
+
+// The search has a limit, so this isn't promised of every vault. These are a fixed sample.
+test "with two kinds of bar, it does as well as the bars that an order was made from" {
+  set_time_limit(120s)
+  var rng = random.new(each(0..200))
+  (usual, odd) = (kinds[rng.below(kinds.size)], kinds[rng.below(kinds.size)])
+  (odd_percent, taken_percent) = ([1, 10, 50][rng.below(3)], [2, 10, 50, 90][rng.below(4)])
+  stock = vault(List.filled_by(2 + rng.below(10), _ => List.filled_by(20 + rng.below(400), _ => {
+    (lightest, spread) = if rng.below(100) < odd_percent { odd } else { usual }
+    lightest + rng.below(spread)
+  })))
+
+  opened = 1 + rng.below(2)
+  known = stock.filter(bar => {
+    bar.id == 1 or (bar.compartment_id <= opened and rng.below(100) < taken_percent)
+  })
+
+  pure_mg = known.sum(bar => bar.pure_mg) - 10_000 + rng.below(20_001)
+  demand = Demand { pure_mg, tolerance_mg: 10_000 }
+  expect cost(choose(stock, demand), demand).0 <= cost(known, demand).0
+}
