@@ -26,11 +26,17 @@ pub fn closest(weights: [Int], goal: Goal, max_steps: Int) -> Outcome {
     var unfinished = List<Int>()
     for count in counts {
       if not search.may_improve(count, goal.target) { continue }
-      granted = min(allowance * (count + 8), max(max_steps - steps, 0))
+      granted = min(allowance * (count + 8), max_steps - steps)
       search.steps_left = granted
       search.explore(count, weights.size, goal.target)
       steps += granted - search.steps_left
-      if search.steps_left == 0 { unfinished.push(count) }
+      if search.steps_left > 0 { continue }
+
+      unfinished.push(count)
+      extra = min(granted, max_steps - steps)
+      search.steps_left = extra
+      search.explore_from_below(count, goal.target)
+      steps += extra - search.steps_left
     }
 
     counts = unfinished
@@ -131,4 +137,29 @@ fn Search.explore(edit self, count: Int, end: Int, wanted: Int) {
 
   // Every choice from before `first` falls short, and this one by the least.
   if first >= count { @offer(first, count, wanted) }
+}
+
+// `explore` begins with a run that reaches the target, and makes it lighter. If the weights have a
+// gap, as between kilobars and large bars, that may never come close, and the subsets that do are
+// too far along in its order. So this begins with the heaviest run that falls short, swaps one
+// weight after another for the heaviest that fits, and explores what's left.
+fn Search.explore_from_below(edit self, count: Int, target: Int) {
+  start = @first_reaching(count, @weights.size, target) - count
+  if start < 0 { return }
+
+  var end = @weights.size, wanted = target
+  for kept in reverse 1..count {
+    // The run still has its lightest `kept` weights, and then the one at `at`.
+    at = start + kept
+    room = wanted - @run_sum(at, kept)
+    heaviest = @weights[..end].partition_point(weight => weight <= room) - 1
+    if heaviest == at or @steps_left == 0 { break }
+    @steps_left -= 1
+    @picked.push(heaviest)
+    wanted -= @weights[heaviest]
+    end = heaviest
+  }
+
+  @explore(count - @picked.size, end, wanted)
+  @picked.clear()
 }

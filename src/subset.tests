@@ -45,6 +45,10 @@ test "it finds the best subset, and only calls a search exhaustive if it has" (
 
   hurried = closest(weights, goal, few_steps)
   expect hurried.steps <= few_steps
+  if score(weights, target, hurried) is some((difference, count)) {
+    expect difference <= max_difference and count <= max_count
+  }
+
   if hurried.is_exhaustive {
     expect score(weights, target, hurried) == best_of_all(weights, goal)
   }
