@@ -68,15 +68,18 @@ def run():
             assert total == move["totals"]["pure_mg"] and abs(total - requested_mg) <= tolerance_mg
         return move
 
-    for id in range(1, COMPARTMENTS + 2):
-        call(custodians[0], "/compartments", {"name": f"C{id}"}, 201)
-    for id in range(1, COMPARTMENTS + 1):
-        bars = [
-            {"refiner": "R" * 40, "serial": f"{id:020}{i:020}",
+    def new_bars(batch):
+        return [
+            {"refiner": "R" * 40, "serial": f"{batch:020}{i:020}",
              "gross_mg": rng.randint(10_900_000, 13_400_000),
              "fineness_ppm": rng.randint(995_000, 999_900)}
             for i in range(MAX_BARS)
         ]
+
+    for id in range(1, COMPARTMENTS + 2):
+        call(custodians[0], "/compartments", {"name": f"C{id}"}, 201)
+    for id in range(1, COMPARTMENTS + 1):
+        bars = new_bars(id)
         for bar in bars:
             pure_by_serial[bar["serial"]] = bar["gross_mg"] * bar["fineness_ppm"] // 1_000_000
         deposit = call(officer, "/deposits", {"compartment_id": id, "bars": bars}, 201)
@@ -85,6 +88,14 @@ def run():
     call(officer, "/deposits", {"compartment_id": 1, "bars": bars + bars[:1]}, 400)
     bar_ids = [bar["id"] for bar in deposit["bars"]]
     complete(call(officer, "/transfers", {"compartment_id": COMPARTMENTS + 1, "bar_ids": bar_ids}, 201))
+
+    # As many bars again are announced, and stay reserved for the rest of the test.
+    for id in range(1, COMPARTMENTS + 1):
+        call(officer, "/deposits", {"compartment_id": id, "bars": new_bars(COMPARTMENTS + id)}, 201)
+
+    # Postgres would soon do this by itself, and then plans for the tables' real sizes.
+    analyze = "analyze bar, holding, move, move_bar"
+    subprocess.run(["psql", "-Xqc", analyze, os.environ["DATABASE_URL"]], check=True)
 
     # 18 kg is more than any one bar, and less than any two.
     assert "no_selection" in json.dumps(withdraw(18_000_000, 1_000_000, 409))
