@@ -2,12 +2,16 @@
 """Sends the largest moves to two copies of the built server, and checks their sums independently.
 
 COMPARTMENTS says how many compartments to fill, with 10,000 standard bars each.
+
+WORK_MEM is the memory that Postgres gets for each step of a query. By default it's the least that's
+allowed, so a query that's only quick while its rows fit in memory fails here, in a small vault.
 """
 import json, os, random, subprocess, time, urllib.error, urllib.request
 from concurrent.futures import ThreadPoolExecutor
 
 MAX_BARS = 10_000
-COMPARTMENTS = int(os.environ.get("COMPARTMENTS", 2))
+COMPARTMENTS = int(os.environ.get("COMPARTMENTS", 3))
+WORK_MEM = os.environ.get("WORK_MEM", "64kB")
 ADMIN = "the-admin-token-for-this-test"
 PORTS = [int(os.environ["PORT"]), int(os.environ["PORT"]) + 1]
 pure_by_serial = {}  # What the vault ought to hold.
@@ -129,8 +133,11 @@ def run():
     assert len(call(auditor, "/bars")["items"]) == 1000
 
 
+url = os.environ["DATABASE_URL"]
+url += ("&" if "?" in url else "?") + f"options=-cwork_mem%3D{WORK_MEM}"
+settings = {**os.environ, "ADMIN_TOKEN": ADMIN, "DATABASE_URL": url}
 servers = [
-    subprocess.Popen([os.environ["PROGRAM"]], env={**os.environ, "PORT": str(port), "ADMIN_TOKEN": ADMIN})
+    subprocess.Popen([os.environ["PROGRAM"]], env={**settings, "PORT": str(port)})
     for port in PORTS
 ]
 try:
