@@ -1,6 +1,5 @@
 // Chooses the bars for a withdrawal. planner.stet proposes them, and a check here has the last
 // word.
-import sql { Row }
 import ./gold { Demand, PureMg }
 import ./planner
 
@@ -14,8 +13,6 @@ pub data StockBar {
   is_reserved: Bool,
   is_disputed: Bool,
 }
-
-pub StockBar is Row
 
 pub type Refusal = not_enough_gold | no_selection | search_gave_up
 

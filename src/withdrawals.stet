@@ -1,12 +1,13 @@
 // An officer asks for an amount of pure gold, and gets a pending move with the bars to deliver.
 import error
 import json { Json }
+import sql { Row }
 import server/db { Tx }
 import server/http { Created }
 import server/verbs { Verbs }
 import ./access { Bearer, Caller, Officers }
 import ./bars
-import ./gold { Demand, ToleranceMg, WantedMg }
+import ./gold { Demand, PureMg, ToleranceMg, WantedMg }
 import ./moves { MoveView, NewLine, NewMove }
 import ./selection { Refusal, StockBar, max_bars }
 
@@ -55,13 +56,23 @@ fn request_withdrawal(
   Created(moves.request(edit tx, turn, move, lines))
 }
 
+data HeldBar is Row { bar_id: Int, compartment_id: Int, pure_mg: PureMg }
+
+// The bars are marked here and not by `bar_id in (select …)`. Once that subquery's rows outgrow
+// Postgres's work_mem, it reads all of them again for each bar.
 fn stock(edit tx: Tx) -> List<StockBar> {
-  tx.all<StockBar>("""
-    select bar_id as id, compartment_id, pure_mg,
-      bar_id in (select bar_id from {access.reservations()}) as is_reserved,
-      bar_id in (select bar_id from {access.open_disputes()}) as is_disputed
-    from {access.current_holdings()} order by bar_id
-    """)
+  reserved = Set.of(tx.all<Int>("select bar_id from {access.reservations()}"))
+  disputed = Set.of(tx.all<Int>("select bar_id from {access.open_disputes()}"))
+  held = tx.all<HeldBar>(
+    "select bar_id, compartment_id, pure_mg from {access.current_holdings()} order by bar_id"
+  )
+  held.map(bar => StockBar {
+    id: bar.bar_id,
+    compartment_id: bar.compartment_id,
+    pure_mg: bar.pure_mg,
+    is_reserved: reserved.has(bar.bar_id),
+    is_disputed: disputed.has(bar.bar_id),
+  })
 }
 
 fn explain(refusal: Refusal) -> error.Error {
