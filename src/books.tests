@@ -101,3 +101,11 @@ test "a date doesn't change once it's been shown, though the clock is then set b
     expect vault.auditor.get("/vault?on=2027-03-02").int_at("pure_mg") == 3_000
   })
 }
+
+test "the present bars aren't given to an auditor who asked for a past date" {
+  with_vault(vault => {
+    move_clock(day)
+    vault.deposit(1, [1_000])
+    expect vault.auditor.get("/bars?compartment_id=1&on=2027-03-01").status() == 400
+  })
+}
