@@ -1,6 +1,6 @@
 import keys
 import tasks
-import server/scenarios { anonymous, served_routes, set_peer, wait }
+import server/scenarios { anonymous, day, move_clock, served_routes, set_peer, wait }
 import ./helpers { admin, hire, with_vault }
 
 with scenarios, Keys, keys.KeyChecks = helpers.test_keys()
@@ -63,9 +63,11 @@ test "the list above has every route, so a new one can't go unchecked" {
   })
 }
 
-// A body that the route can read, so that the request gets as far as waiting for its turn.
+// A body that the route can read, so that it isn't the reason for a refusal.
 fn readable_body(path: Str) -> Str {
   match path {
+    "/accounts" => `{"name":"bo","role":"officer"}`
+    "/accounts/99" | "/accounts/99/token" => ""
     "/compartments" => `{"name":"D"}`
     "/deposits" =>
       `{"compartment_id":1,"bars":[{"refiner":"R","serial":"S","gross_mg":1,"fineness_ppm":1}]}`
@@ -105,6 +107,31 @@ test "once the admin has ended a token, no route saves anything for it" {
 
       set_peer("sql", :ok)
       expect replies[1].status() == 401 and replies[1].text_at("code") == code
+    }
+  })
+}
+
+test "a route that's given a date either shows that date or refuses it" {
+  with_vault(vault => {
+    shows_a_date = ["/vault", "/compartments", "/compartments/1", "/compartments/1/bars"]
+    then = Map.of(shows_a_date, path => (Text(path), vault.auditor.get(path).body))
+    move_clock(day)
+    vault.deposit(1, [1_000])
+
+    for i, (route, allowed) in routes {
+      [verb, path] = route.words().list() else panic("a route is a method and a path")
+      role = allowed.words().last() else panic("each route has a role")
+      caller = if role == "admin" { admin() } else { hire("caller {i}", role) }
+      reply = caller.call(
+        verb,
+        "{path}?on=2027-03-01",
+        if verb == "GET" { "" } else { readable_body(path) },
+      )
+      if verb == "GET" and then.get(path) is some(body) {
+        expect reply.body == body
+      } else {
+        expect reply.status() == 400 and reply.text_at("code") == "date_not_allowed"
+      }
     }
   })
 }
