@@ -39,7 +39,7 @@
 - A bar is disputed until each of its disputes is resolved, which a retest doesn't do.
 - A retest changes the figures in the bar's pending move, and never in one that has ended.
 - `?on=` shows the end of that date. Today shows the present, a later date is refused, and a compartment
-  that hadn't been added yet is a 404.
+  that hadn't been added yet is a 404. A route that can't show a date refuses `?on=` with a 400.
 - A change is dated when it gets its turn, by the database's clock. If it's still being saved at
   midnight, a look at the day that has just ended waits for it.
 - If that clock is set back, changes keep the latest time that the vault has reached until it catches

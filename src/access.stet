@@ -50,7 +50,16 @@ pub fn sign_in(request: http.SignInRequest, admin_token: keys.Key) -> auth.SignI
   }, account_id)
 }
 
-pub trait Group { const roles: List<Role> }
+pub trait Group {
+  const roles: List<Role>
+
+  // Unless a group's routes read `?on=`, it's refused, so the present can't pass for a past date.
+  const may_give_date: Bool = false
+}
+
+pub data AnyDate { on: Text? = none }
+pub AnyDate is http.Query { null_is_none = false }
+pub data Given { query: AnyDate }
 
 // A handler's first parameter. Anyone whose role isn't in the group gets 403.
 pub check Caller<G: Group> { pub readonly id: Int, pub readonly role: Role, token_hash: [u8; 32]? }
@@ -58,9 +67,13 @@ pub check Caller<G: Group> { pub readonly id: Int, pub readonly role: Role, toke
 pub Caller<G: Group> is verbs.Caller<Bearer> {
   checks = Role.all.filter(role => not G.roles.has(role)).map(role => role.name)
 
-  fn admit(take by: SignedIn<Bearer>, _given: (), edit _tx: verbs.NoDatabase) -> Caller<G> {
+  fn admit(take by: SignedIn<Bearer>, given: Given, edit _tx: verbs.NoDatabase) -> Caller<G> {
     role = Role.all[by.role]
     if not G.roles.has(role) { fail error.forbidden("Your role may not do that.") }
+    if given.query.on is not none and not G.may_give_date {
+      fail error.new(400, "This route doesn't take a date.", code: "date_not_allowed")
+    }
+
     Caller<G> { id: by.id.id, role, token_hash: by.id.token_hash }
   }
 }
@@ -76,6 +89,13 @@ pub Custodians is Group { roles = [:custodian] }
 
 pub type VaultStaff {}
 pub VaultStaff is Group { roles = [:auditor, :assayer, :custodian, :officer] }
+
+pub type BookReaders {}
+
+pub BookReaders is Group {
+  roles = VaultStaff.roles
+  may_give_date = true
+}
 
 pub type Officers {}
 pub Officers is Group { roles = [:officer] }

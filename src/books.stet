@@ -8,7 +8,7 @@ import server/http
 import server/owned
 import server/row
 import server/verbs { Verbs }
-import ./access { Auditors, Bearer, Caller, Cutoff, Holdings, VaultStaff }
+import ./access { Auditors, Bearer, BookReaders, Caller, Cutoff, Holdings }
 import ./bars
 import ./gold { Assay, Totals }
 
@@ -27,7 +27,7 @@ data When { on: Date? = none }
 When is http.Query { null_is_none = false }
 
 // It's none for the present.
-fn When.cutoff(self, caller: Caller<VaultStaff>) -> Cutoff? {
+fn When.cutoff(self, caller: Caller<BookReaders>) -> Cutoff? {
   date = try @on
   if caller.role != :auditor {
     fail error.forbidden("Only an auditor may look at a past date.")
@@ -51,7 +51,7 @@ pub fn totals(edit tx: Tx, holdings: sql.Rows<Holdings>) -> Totals {
   row.required(tx.one<Totals>("select {sums} from {holdings}"))
 }
 
-fn show_vault(caller: Caller<VaultStaff>, when: When) -> Totals {
+fn show_vault(caller: Caller<BookReaders>, when: When) -> Totals {
   cutoff = when.cutoff(caller)
   db.snapshot(tx => totals(edit tx, holdings_at(cutoff)))
 }
@@ -76,17 +76,22 @@ fn compartments_at(cutoff: Cutoff?) -> sql.Rows<Compartment> {
 
 type Paging = owned.Wanted<1000>
 
-fn list_compartments(caller: Caller<VaultStaff>, when: When, paging: Paging) -> Page<Compartment> {
+fn list_compartments(caller: Caller<BookReaders>, when: When, paging: Paging) -> Page<Compartment> {
   db.page<Compartment>(compartments_at(when.cutoff(caller)), "id", paging.page())
 }
 
-fn show_compartment(caller: Caller<VaultStaff>, id: Int, when: When) -> Compartment {
+fn show_compartment(caller: Caller<BookReaders>, id: Int, when: When) -> Compartment {
   error.found(db.find<Compartment>(compartments_at(when.cutoff(caller)), id))
 }
 
 data HeldBar is Json, Row { id: Int, refiner: Text, serial: Text, assay: Assay }
 
-fn list_contents(caller: Caller<VaultStaff>, id: Int, when: When, paging: Paging) -> Page<HeldBar> {
+fn list_contents(
+  caller: Caller<BookReaders>,
+  id: Int,
+  when: When,
+  paging: Paging,
+) -> Page<HeldBar> {
   cutoff = when.cutoff(caller)
   _ = error.found(db.find<Compartment>(compartments_at(cutoff), id))
   held: sql.Rows<HeldBar> = """

@@ -106,6 +106,8 @@ test "the present bars aren't given to an auditor who asked for a past date" {
   with_vault(vault => {
     move_clock(day)
     vault.deposit(1, [1_000])
-    expect vault.auditor.get("/bars?compartment_id=1&on=2027-03-01").status() == 400
+    for date in ["2027-03-01", "", "2027-03-01&on=2027-03-01"] {
+      expect vault.auditor.get("/bars?compartment_id=1&on={date}").status() == 400
+    }
   })
 }
