@@ -1,7 +1,7 @@
 // Sends the database writes that no route would, to see that it refuses them by itself.
 import keys
 import sql
-import server/scenarios { day, move_clock }
+import server/scenarios { day, hour, move_clock }
 import server/test_db
 import ./helpers { Vault, admin, report, with_vault }
 
@@ -475,6 +475,15 @@ test "a pending move can't gain a bar, or new figures without a retest" {
       "update move_bar set gross_mg = 5, pure_mg = 5 where move_id = 4",
     ),
   ]))
+}
+
+// To the database, that's the same as a transaction that has been open since before the request.
+test "a pending move can't gain a bar while the clock is set back" {
+  with_history(_ => {
+    move_clock(-hour)
+    expect refusal("insert into move_bar values (4, 'pending', 3, 1, 4000, 1000000, 4000)")
+      != "it was saved"
+  })
 }
 
 test "a change can't be dated yesterday, though the vault's clock has stood still since" {
