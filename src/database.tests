@@ -486,6 +486,26 @@ test "a pending move can't gain a bar while the clock is set back" {
   })
 }
 
+test "whatever its kind or status, a move keeps the bars that it was requested with" {
+  with_history(vault => {
+    // Move 5 brings in bars 5 and 6, and then 6 is a pending withdrawal, 7 a reseal and 8 canceled.
+    vault.deposit(3, [16_000, 32_000])
+    expect vault.request_withdrawal(16_000, 15_999).int_at("id") == 6
+    for _ in 7..=8 { _ = vault.officer.post("/reseals", `{"compartment_id":1}`) }
+    expect vault.officer.post("/moves/8/cancel", "").status() == 200
+    shown = List.filled_by(8, i => vault.auditor.get("/moves/{i + 1}").body)
+
+    move_clock(each(hour, -hour))
+    lines: List<Sql> = ["6, 3, 32000, 1000000, 32000", "6, 3, 1, 1000000, 1", "1, null, 5, 0, 0"]
+    for id in 1..=8 {
+      for line in lines {
+        _ = refusal("insert into move_bar select id, status, {line} from move where id = {id}")
+        expect vault.auditor.get("/moves/{id}").body == shown[id - 1]
+      }
+    }
+  })
+}
+
 test "a change can't be dated yesterday, though the vault's clock has stood still since" {
   with_history(_ => {
     move_clock(day)
