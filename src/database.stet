@@ -591,5 +591,32 @@ pub Migrations is db.Schema {
           initially deferred for each row execute function retest_adds_up()
         """,
     ),
+
+    // Only the transaction that adds a move can give it bars. A pending move's row is never
+    // updated, so its xmin is that transaction, as long as it wasn't added inside a savepoint. It's
+    // a plain trigger because a db_rule can't ask which transaction is running.
+    db.step(
+      "bars_come_in_the_same_transaction",
+      """
+        create function bars_come_in_the_same_transaction() returns trigger
+        language plpgsql set search_path from current as $$
+        begin
+          if exists (
+            select 1 from move where id = any(array(select distinct move_id from added))
+              and not (status = 'pending' and xmin = pg_current_xact_id()::xid))
+          then
+            raise check_violation using constraint = 'bars_come_in_the_same_transaction';
+          end if;
+          return null;
+        end $$;
+
+        create trigger bars_come_in_the_same_transaction after insert on move_bar
+          referencing new table as added
+          for each statement execute function bars_come_in_the_same_transaction()
+        """,
+    ),
+
+    // This went by the time, so it let in any transaction that began before the request.
+    db_rules.drop("bars_come_with_the_request"),
   ]
 }

@@ -469,7 +469,10 @@ test "a withdrawal can only offer bars that are in the vault, as the books have 
 
 test "a pending move can't gain a bar, or new figures without a retest" {
   with_history(_ => expect_refusals([
-    ("bars_come_with_the_request", "insert into move_bar values (3, 'pending', 1, null, 5, 0, 0)"),
+    (
+      "bars_come_in_the_same_transaction",
+      "insert into move_bar values (3, 'pending', 1, null, 5, 0, 0)",
+    ),
     (
       "reserved_bars_are_as_held",
       "update move_bar set gross_mg = 5, pure_mg = 5 where move_id = 4",
@@ -482,7 +485,17 @@ test "a pending move can't gain a bar while the clock is set back" {
   with_history(_ => {
     move_clock(-hour)
     expect refusal("insert into move_bar values (4, 'pending', 3, 1, 4000, 1000000, 4000)")
-      != "it was saved"
+      .contains("bars_come_in_the_same_transaction")
+  })
+}
+
+test "a transaction can't give a move a bar by writing to the move first" {
+  with_history(_ => {
+    line: Sql =
+      "insert into move_bar select id, status, 3, 1, 4000, 1000000, 4000 from move where id = 4"
+    expect outcome([take_turn, completion(4), line]).contains("bars_come_in_the_same_transaction")
+    expect outcome([take_turn, "update move set status = status where id = 4", line])
+      .contains("move_ends_now")
   })
 }
 
