@@ -618,5 +618,22 @@ pub Migrations is db.Schema {
 
     // This went by the time, so it let in any transaction that began before the request.
     db_rules.drop("bars_come_with_the_request"),
+
+    // An account has one role, so a custodian can't request a move or free a disputed bar for it.
+    db_rules.on_insert(
+      "only_officers_request",
+      "move",
+      "exists (select 1 from account where id = new.requested_by and role = 'officer')",
+    ),
+    db_rules.on_insert(
+      "only_assayers_retest",
+      "retest",
+      "exists (select 1 from account where id = new.assayer_id and role = 'assayer')",
+    ),
+    db_rules.on_update(
+      "only_auditors_resolve",
+      "dispute",
+      "exists (select 1 from account where id = new.resolved_by and role = 'auditor')",
+    ),
   ]
 }

@@ -569,3 +569,41 @@ fn dated_changes(date: Sql) -> List<(Str, Sql)> {
     ),
   ]
 }
+
+fn reseal_by(account_id: Int) -> Sql {
+  """
+    insert into move (kind, compartment_id, requested_by, requested_at)
+    select 'reseal', 1, {account_id}, clock from vault
+    """
+}
+
+fn resolution_by(account_id: Int) -> Sql {
+  """
+    update dispute set resolution = 'Fine', resolved_by = {account_id},
+      resolved_at = (select clock from vault) where id = 2
+    """
+}
+
+test "only an officer requests a move, an assayer retests and an auditor resolves" {
+  with_history(_ => {
+    parts = retest_by_hand() + [("request", reseal_by(2)), ("resolve", resolution_by(7))]
+    var cases = List<(Str, Str, Sql)>()
+    for id in 1..=7 {
+      if id != 2 {
+        cases.push(("only_officers_request", "request", reseal_by(id)))
+      }
+
+      if id != 7 {
+        cases.push(("only_auditors_resolve", "resolve", resolution_by(id)))
+      }
+
+      if id != 6 {
+        cases.push(
+          ("only_assayers_retest", "retest", retest_of_bar_2("{id}::bigint, 1999, 5999, 5999"))
+        )
+      }
+    }
+
+    expect_only_as_written(parts, cases)
+  })
+}
