@@ -37,6 +37,9 @@ data NewDispute is Json { reason: Explanation }
 
 // A bar may have several disputes, and is disputed until the last is resolved.
 fn raise(caller: Caller<VaultStaff>, edit tx: Tx, id: Int, new: NewDispute) -> Created<Dispute> {
+  // A withdrawal can't reserve the bar between this look at it and the dispute.
+  claim before bars.find { access.take_turn returned _ }
+
   turn = access.take_turn(edit tx, caller)
   bar = bars.find(edit tx, id)
   _ = bar.in_vault()

@@ -29,6 +29,9 @@ import ./withdrawals
 claim never uses access.Turn.seals except [confirmations.complete]
 claim never uses access.Turn.holdings except [confirmations.complete, retests.record_retest]
 
+// Nothing else can change a move's status, so no route can get around the next claim.
+claim never uses access.Turn.moves except [moves.request, moves.cancel, confirmations.complete]
+
 // A move is completed during a custodian's turn, and only if that custodian has just reported the
 // same seals that a different one did. It was still pending, and the seals were checked against the
 // compartments that it opens.

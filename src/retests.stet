@@ -45,6 +45,10 @@ fn record_retest(
   id: Int,
   new: NewRetest,
 ) -> Created<Retest> {
+  // Nothing can move or reserve the bar, or change the totals, once they've been read.
+  claim before bars.find { access.take_turn returned _ }
+  claim before books.totals { access.take_turn returned _ }
+
   turn = access.take_turn(edit tx, assayer)
   bar = bars.find(edit tx, id)
   bars.Held { compartment_id, assay: before } = bar.in_vault()
