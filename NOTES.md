@@ -12,7 +12,16 @@
   nothing, so it needs no custodians.
 - **When does a date end?** At midnight UTC.
 - **Who makes sure that two custodians are two people?** The administrator, who issues every token
-  and so could act as both. The service only knows accounts.
+  and so could act as both, leaving nothing that an auditor can see. The service only knows accounts.
+  The alternative is to record each token that's issued, or to have a second person approve it.
+- **Should replacing a token withdraw that custodian's reports?** It doesn't, so if one is stolen, cancel
+  the moves that it confirmed or close the account. Otherwise the thief's report counts as one of the two.
+- **May a custodian keep trying seal numbers?** Yes, without limit, so one could guess a colleague's
+  report if seals are numbered in order. Auditors see each try. The alternative is to cancel the move
+  after a few disagreements.
+- **What if the seal on a door isn't the one on record?** The report is refused and isn't kept, and that
+  custodian's earlier one still counts. The compartment can only be resealed by naming the recorded
+  seal. The alternative is a way to report a broken seal, which auditors would see.
 - **Who may write to the database directly?** Nobody is meant to. Its rules keep the past as it was and
   the books consistent, but the server's own database user owns the tables, and so could remove them.
 
@@ -30,8 +39,7 @@
 - A bar is known by its refiner and serial number. One that leaves and comes back keeps its id and history.
 - A pending move never expires. Any officer or custodian can cancel it.
 - A compartment has no seal until its first move, so that move's report has no `old_seal`.
-- Each custodian's latest report of a move counts, and a closed account's doesn't. Replacing a token
-  withdraws nothing, so if one is stolen, cancel the moves that it confirmed or close the account.
+- Each custodian's latest report of a move counts, and a closed account's doesn't.
 - Once a token is replaced or its account is closed, a write that's still waiting for its turn gets 401.
 - Pending moves may share a compartment. When one completes, the others' custodians report again, with the new seal as the old.
 - Custodians can't see each other's reports of a pending move.
