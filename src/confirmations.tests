@@ -1,6 +1,6 @@
 import keys
 import tasks
-import server/scenarios { set_peer, wait }
+import server/scenarios { TestClient, set_peer, wait }
 import server/test_db
 import server/two_worlds
 import ./helpers { Vault, admin, hire_staff, report, with_server, with_vault }
@@ -13,6 +13,23 @@ fn with_deposit(scene: fn(Vault)) {
     expect vault.request_deposit(1, [("S1", 1_000, 995_000)]).status() == 201
     scene(vault)
   })
+}
+
+// Compartment 1 is under seal S-1, and move 2 is a pending reseal of it.
+fn with_reseal(scene: fn(Vault)) {
+  with_vault(vault => {
+    _ = vault.request_reseal(1)
+    for custodian in [vault.cy, vault.di] { _ = report(custodian, 1, [(1, none, "S-1")]) }
+    expect vault.request_reseal(1).int_at("id") == 2
+    scene(vault)
+  })
+}
+
+// Reports a move that opens just compartment 1, and returns the outcome.
+fn outcome(custodian: TestClient, move_id: Int, old_seal: Text?, new_seal: Text) -> Text {
+  reply = report(custodian, move_id, [(1, old_seal, new_seal)])
+  expect reply.status() == 200
+  reply.text_at("outcome")
 }
 
 fn has_taken_effect() -> Bool {
@@ -75,6 +92,17 @@ test "a compartment's seals form a chain, and none is used twice" {
     expect report(vault.di, 2, []).contains("wrong_compartments")
     expect report(vault.di, 2, [(1, "X1", "X2")]).text_at("outcome") == "seals_disagree"
     expect report(vault.cy, 2, [(1, "X1", "X2")]).text_at("outcome") == "completed"
+  })
+}
+
+test "a report stops counting once its old seal has been replaced" {
+  with_reseal(vault => {
+    _ = vault.request_reseal(1)
+    expect outcome(vault.cy, 3, "S-1", "S-3") == "awaiting_second_custodian"
+    _ = outcome(vault.cy, 2, "S-1", "S-2")
+    expect outcome(vault.di, 2, "S-1", "S-2") == "completed"
+    expect outcome(vault.di, 3, "S-2", "S-3") == "awaiting_second_custodian"
+    expect outcome(vault.cy, 3, "S-2", "S-3") == "completed"
   })
 }
 

@@ -119,6 +119,10 @@ pub fn Vault.request_transfer(self, compartment_id: Int, ids: [Int]) -> Reply {
   @officer.post("/transfers", body.finish())
 }
 
+pub fn Vault.request_reseal(self, compartment_id: Int) -> Reply {
+  @officer.post("/reseals", json.object().put("compartment_id", compartment_id).finish())
+}
+
 pub fn Vault.dispute(self, bar_id: Int) -> Reply {
   @cy.post("/bars/{bar_id}/disputes", `{"reason":"The stamp looks wrong"}`)
 }
