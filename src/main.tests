@@ -40,7 +40,7 @@ data ModelMove {
   bar_ids: List<Int>,
   to: Int?,
   allowed: (Int, Int)? = none,        // The least and the most that a withdrawal may deliver.
-  reports: Map<Int, Report> = Map(),  // Each custodian's latest, by their account's id.
+  reports: Map<Int, Report> = Map(),  // Those that count, by their custodian's id.
 }
 
 data Model {
@@ -169,14 +169,24 @@ fn Model.transfer(edit self, vault: Vault, edit rng: random.Rng) {
 fn Model.confirm(edit self, vault: Vault, edit rng: random.Rng) {
   id = rng.choice(@pending.keys()) else return
   custodian_id = rng.choice(@custodian_ids) else panic("there are custodians")
-  move = copy @pending[id]
-  opens = @opens(move)
+  opens = @opens(@pending[id])
   misread = if rng.below(6) == 0 { rng.choice(opens) } else { none }
   seals: Report = opens.map(at => {
     (at, @seals.get(at), if at == misread { "M{id}-X{at}" } else { "M{id}-C{at}" })
   })
 
-  // An earlier report disagrees too if a seal that it names has since been replaced.
+  @send_report(vault, id, custodian_id, seals, edit rng)
+}
+
+fn Model.send_report(
+  edit self,
+  vault: Vault,
+  id: Int,
+  custodian_id: Int,
+  seals: Report,
+  edit rng: random.Rng,
+) {
+  move = copy @pending[id]
   others = @custodian_ids.filter(other => other != custodian_id and move.reports.has(other))
   agreeing = others.first_where(other => move.reports[other] == seals)
   outcome = if agreeing is not none {
@@ -200,7 +210,13 @@ fn Model.confirm(edit self, vault: Vault, edit rng: random.Rng) {
   expect reply.int_at("move.second_custodian_id") == custodian_id
   expect reply.json_at("move.totals") == totals_json(move.bar_ids.map(bar => @bars[bar]))
   _ = @pending.swap_remove(id)
-  for (at, _, number) in seals { @seals[at] = number }
+  for (at, _, number) in seals {
+    @seals[at] = number
+    for _, edit other in @pending {
+      other.reports.retain((_, listed) => listed.all(seal => seal.0 != at))
+    }
+  }
+
   for bar in move.bar_ids { @bars[bar].compartment_id = move.to }
   if move.to is none { @seen.add("gold leaves") }
 }
@@ -253,8 +269,7 @@ fn Model.act(edit self, vault: Vault, edit rng: random.Rng) {
     }
     11 => if rng.below(2) == 0 {
       to = 1 + rng.below(3)
-      reply = vault.officer.post("/reseals", json.object().put("compartment_id", to).finish())
-      @add_move(reply, ModelMove { bar_ids: [], to })
+      @add_move(vault.request_reseal(to), ModelMove { bar_ids: [], to })
     } else if rng.choice(@pending.keys()) is some(id) {
       expect vault.cy.post("/moves/{id}/cancel", "").text_at("cancel_reason") == "by_request"
       _ = @pending.swap_remove(id)
@@ -322,6 +337,39 @@ test "after a random week, the books match a plain model for every day of it" {
       "out_of_tolerance",
       "seals_disagree",
     ]
+  })
+}
+
+// Sends a report whose new seals are often misread.
+fn Model.confirm_carelessly(edit self, vault: Vault, edit rng: random.Rng) {
+  id = rng.choice(@pending.keys()) else return
+  custodian_id = rng.choice(@custodian_ids) else panic("there are custodians")
+  var seals: Report = @opens(@pending[id]).map(at => (at, @seals.get(at), "M{id}-C{at}"))
+  if rng.below(3) > 0 {
+    edit seal = seals[rng.below(seals.size)]
+    seal.2 = "M{id}-X{rng.below(9)}"
+  }
+
+  @send_report(vault, id, custodian_id, seals, edit rng)
+}
+
+test "when pending moves share compartments, each report gets the plain model's answer" {
+  set_time_limit(120s)
+  var rng = random.new(each(1, 2, 3))
+  with_vault(vault => {
+    var model = Model {}
+    for _ in 0..300 {
+      if model.pending.size >= 3 {
+        model.confirm_carelessly(vault, edit rng)
+      } else if rng.below(2) == 0 {
+        model.deposit(vault, edit rng)
+      } else {
+        model.transfer(vault, edit rng)
+      }
+    }
+
+    model.expect_books(vault, "")
+    expect model.seen.has_all(Set.of(["awaiting_second_custodian", "completed", "seals_disagree"]))
   })
 }
 
