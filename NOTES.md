@@ -39,7 +39,8 @@
 - A bar is known by its refiner and serial number. One that leaves and comes back keeps its id and history.
 - A pending move never expires. Any officer or custodian can cancel it.
 - A compartment has no seal until its first move, so that move's report has no `old_seal`.
-- Each custodian's latest report of a move counts, and a closed account's doesn't.
+- Each custodian's latest report of a move counts, until their account is closed or any of its old seals
+  is replaced. A report that doesn't count neither agrees nor disagrees with another.
 - Once a token is replaced or its account is closed, a write that's still waiting for its turn gets 401.
 - Pending moves may share a compartment. When one completes, the others' custodians report again, with the new seal as the old.
 - Custodians can't see each other's reports of a pending move.

@@ -33,7 +33,7 @@ fn confirm(custodian: Caller<Custodians>, edit tx: Tx, id: Int, report: Report) 
 
   // A second matching report always completes the move.
   claim if succeeds {
-    any standing_confirmations(_, _) returned earlier {
+    any standing_confirmations(_, _, _) returned earlier {
       any save_report(_, _, _, saved) returned _ {
         (result.outcome == :completed)
           == earlier.any(other => other.custodian_id != custodian.id and other.seals == saved)
@@ -43,7 +43,7 @@ fn confirm(custodian: Caller<Custodians>, edit tx: Tx, id: Int, report: Report) 
 
   // The custodian is told to wait exactly when nobody else has a report standing.
   claim if succeeds {
-    any standing_confirmations(_, _) returned earlier {
+    any standing_confirmations(_, _, _) returned earlier {
       (result.outcome == :awaiting_second_custodian)
         == earlier.all(other => other.custodian_id == custodian.id)
     }
@@ -61,9 +61,10 @@ fn confirm(custodian: Caller<Custodians>, edit tx: Tx, id: Int, report: Report) 
   turn = access.take_turn(edit tx, custodian)
   move = moves.pending_view(edit tx, id)
   seals = report.seals.sorted_by(seal => seal.compartment_id)
-  check_seals(edit tx, move.opens, seals)
+  doors = find_doors(edit tx, move.opens)
+  check_seals(edit tx, doors, seals)
 
-  earlier = standing_confirmations(edit tx, id)
+  earlier = standing_confirmations(edit tx, id, doors)
   save_report(edit tx, turn, id, seals)
   if custody.dual_control(earlier, Confirmation { custodian_id: custodian.id, seals })
       is some(both) {
@@ -82,7 +83,7 @@ fn save_report(edit tx: Tx, turn: Turn, move_id: Int, seals: [SealChange]) {
     """)
 }
 
-fn doors(edit tx: Tx, ids: [Int]) -> List<Door> {
+fn find_doors(edit tx: Tx, ids: [Int]) -> List<Door> {
   tx.all<Door>("""
     select id as compartment_id,
       (select number from {access.seals()} where compartment_id = compartment.id
@@ -91,12 +92,10 @@ fn doors(edit tx: Tx, ids: [Int]) -> List<Door> {
     """)
 }
 
-fn check_seals(edit tx: Tx, opens: [Int], seals: [SealChange]) {
-  claim if succeeds {
-    any doors(_, ids) returned found { ids == opens and custody.seal_problem(found, seals) is none }
-  }
+fn check_seals(edit tx: Tx, doors: [Door], seals: [SealChange]) {
+  claim if succeeds { custody.seal_problem(doors, seals) is none }
 
-  if custody.seal_problem(doors(edit tx, opens), seals) is some(problem) {
+  if custody.seal_problem(doors, seals) is some(problem) {
     fail match problem {
       :wrong_compartments => error.new(
         422,
@@ -128,15 +127,18 @@ data Recorded is Row {
 
 Recorded is Json
 
-// Each custodian's latest word, unless their account has since been closed.
-fn standing_confirmations(edit tx: Tx, move_id: Int) -> List<Confirmation> {
+// The reports that count. That's each custodian's latest, unless their account has since been
+// closed or one of its old seals replaced.
+fn standing_confirmations(edit tx: Tx, move_id: Int, doors: [Door]) -> List<Confirmation> {
   latest = tx.all<Recorded>("""
     select distinct on (custodian_id) id, custodian_id, confirmed_at, seals
     from {access.confirmations()}
     where move_id = {move_id} and custodian_id in (select id from {access.accounts()} where is_open)
     order by custodian_id, id desc
     """)
-  latest.map(each => Confirmation { custodian_id: each.custodian_id, seals: each.seals.value })
+  latest
+    .map(each => Confirmation { custodian_id: each.custodian_id, seals: each.seals.value })
+    .filter(each => each.is_up_to_date(doors))
 }
 
 data NewHolding is Row {

@@ -90,7 +90,7 @@ test "a compartment's seals form a chain, and none is used twice" {
     expect report(vault.di, 2, [(1, none, "X2")]).contains("wrong_old_seal")
     expect report(vault.di, 2, [(1, "X1", "X1")]).contains("seal_used")
     expect report(vault.di, 2, []).contains("wrong_compartments")
-    expect report(vault.di, 2, [(1, "X1", "X2")]).text_at("outcome") == "seals_disagree"
+    expect report(vault.di, 2, [(1, "X1", "X2")]).text_at("outcome") == "awaiting_second_custodian"
     expect report(vault.cy, 2, [(1, "X1", "X2")]).text_at("outcome") == "completed"
   })
 }

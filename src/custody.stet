@@ -35,6 +35,12 @@ pub fn seal_problem(doors: [Door], changes: [SealChange]) -> SealProblem? {
 
 pub data Confirmation { custodian_id: Int, seals: List<SealChange> }
 
+// A seal's number is never used again, so a report that's out of date stays that way. Both lists
+// are in order of their compartments.
+pub fn Confirmation.is_up_to_date(self, doors: [Door]) -> Bool {
+  @seals.size == doors.size and every i, door in doors { @seals[i].old_seal == door.seal }
+}
+
 // Two custodians who reported the same seals. Completing a move takes one of these, and only
 // `dual_control` makes them.
 pub type DualControl {

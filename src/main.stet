@@ -40,11 +40,13 @@ claim before confirmations.complete(_, turn, view, both) inside db.change {
     taken == turn and custodian.id == both.second_id
   }
     and view.move.value.status == :pending
-    and confirmations.check_seals(opens: view.opens, seals: both.seals) returned _
+    and any confirmations.find_doors(_, ids) returned found {
+      ids == view.opens and confirmations.check_seals(doors: found, seals: both.seals) returned _
+    }
     and any moves.pending_view(_, id) returned pending {
       pending == view
         and confirmations.save_report(turn: turn, move_id: id, seals: both.seals) called
-        and any confirmations.standing_confirmations(_, move_id) returned earlier {
+        and any confirmations.standing_confirmations(_, move_id, _) returned earlier {
           move_id == id and earlier.any(other => {
             other.custodian_id == both.first_id
               and other.custodian_id != turn.account_id
@@ -85,6 +87,7 @@ claim before withdrawals.stock inside db.change { access.take_turn returned _ }
 claim before bars.with_ids inside db.change { access.take_turn returned _ }
 claim before bars.with_stamps inside db.change { access.take_turn returned _ }
 claim before moves.pending_view inside db.change { access.take_turn returned _ }
+claim before confirmations.find_doors inside db.change { access.take_turn returned _ }
 claim before confirmations.check_seals inside db.change { access.take_turn returned _ }
 claim before confirmations.standing_confirmations inside db.change { access.take_turn returned _ }
 
