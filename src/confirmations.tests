@@ -3,7 +3,7 @@ import tasks
 import server/scenarios { TestClient, set_peer, wait }
 import server/test_db
 import server/two_worlds
-import ./helpers { Vault, admin, hire_staff, report, with_server, with_vault }
+import ./helpers { Vault, admin, hire_staff, issue_token, report, with_server, with_vault }
 
 with scenarios, Keys, keys.KeyChecks = helpers.test_keys()
 
@@ -77,6 +77,16 @@ test "a closed account's report no longer counts, and a canceled move can't be c
     expect vault.officer.post("/moves/1/cancel", "").status() == 200
     expect report(vault.ed, 1, [(1, none, "X1")]).contains("not_pending")
     expect not has_taken_effect()
+  })
+}
+
+test "replacing a token withdraws its reports of pending moves, and no others" {
+  with_reseal(vault => {
+    expect outcome(vault.cy, 2, "S-1", "S-2") == "awaiting_second_custodian"
+    cy = issue_token("cy", 3)
+    expect vault.auditor.get("/moves/1").text_at("status") == "completed"
+    expect outcome(vault.di, 2, "S-1", "S-2") == "awaiting_second_custodian"
+    expect outcome(cy, 2, "S-1", "S-2") == "completed"
   })
 }
 

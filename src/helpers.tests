@@ -26,7 +26,11 @@ pub fn admin() -> TestClient { with_token("admin", admin_token) }
 pub fn hire(name: Str, role: Str) -> TestClient {
   body = json.object().put("name", name).put("role", role).finish()
   id = admin().post("/accounts", body).int_at("id")
-  with_token(name, admin().post("/accounts/{id}/token", "").text_at("token"))
+  issue_token(name, id)
+}
+
+pub fn issue_token(name: Str, account_id: Int) -> TestClient {
+  with_token(name, admin().post("/accounts/{account_id}/token", "").text_at("token"))
 }
 
 // One person in each role, with three custodians.
