@@ -7,7 +7,7 @@ import server/access_test { Customer }
 import server/request_search
 import server/scenarios { Reply, day, move_clock }
 import server/test_db
-import ./helpers { Vault, admin, bar_ids, hire_staff, report, with_server, with_vault }
+import ./helpers { Vault, admin, bar_ids, hire_staff, issue_token, report, with_server, with_vault }
 
 with scenarios, Keys, keys.KeyChecks = helpers.test_keys()
 
@@ -353,12 +353,23 @@ fn Model.confirm_carelessly(edit self, vault: Vault, edit rng: random.Rng) {
   @send_report(vault, id, custodian_id, seals, edit rng)
 }
 
+fn Model.replace_token(edit self, edit vault: Vault, custodian_id: Int) {
+  match custodian_id {
+    3 => vault.cy = issue_token("cy", 3)
+    4 => vault.di = issue_token("di", 4)
+    else => vault.ed = issue_token("ed", 5)
+  }
+
+  for _, edit move in @pending { _ = move.reports.swap_remove(custodian_id) }
+}
+
 test "when pending moves share compartments, each report gets the plain model's answer" {
   set_time_limit(120s)
   var rng = random.new(each(1, 2, 3))
-  with_vault(vault => {
-    var model = Model {}
+  with_vault(staff => {
+    var model = Model {}, vault = copy staff
     for _ in 0..300 {
+      if rng.below(12) == 0 { model.replace_token(edit vault, 3 + rng.below(3)) }
       if model.pending.size >= 3 {
         model.confirm_carelessly(vault, edit rng)
       } else if rng.below(2) == 0 {
