@@ -14,8 +14,6 @@
 - **Who makes sure that two custodians are two people?** The administrator, who issues every token
   and so could act as both, leaving nothing that an auditor can see. The service only knows accounts.
   The alternative is to record each token that's issued, or to have a second person approve it.
-- **Should replacing a token withdraw that custodian's reports?** It doesn't, so if one is stolen, cancel
-  the moves that it confirmed or close the account. Otherwise the thief's report counts as one of the two.
 - **May a custodian keep trying seal numbers?** Yes, without limit, so one could guess a colleague's
   report if seals are numbered in order. Auditors see each try. The alternative is to cancel the move
   after a few disagreements.
@@ -32,6 +30,9 @@
 4. No bar moves and no seal changes until two different custodians have confirmed the same seal numbers.
 5. A bar is in one place at a time, and gold only comes or goes by a confirmed move or a recorded retest.
 6. What the books say about a past date never changes.
+7. A move completes only on two different custodians' latest reports, each made with the token that its
+   custodian holds now.
+8. The record of reports and of issued tokens is only ever added to.
 
 ## Other rules
 - A move has at most 10,000 bars, a bar weighs at most a tonne, and a tolerance is less than the amount requested.
@@ -39,8 +40,8 @@
 - A bar is known by its refiner and serial number. One that leaves and comes back keeps its id and history.
 - A pending move never expires. Any officer or custodian can cancel it.
 - A compartment has no seal until its first move, so that move's report has no `old_seal`.
-- Each custodian's latest report of a move counts, until their account is closed or any of its old seals
-  is replaced. A report that doesn't count neither agrees nor disagrees with another.
+- Each custodian's latest report of a move counts, until their account is closed, their token is replaced
+  or any of its old seals is. A report that doesn't count neither agrees nor disagrees with another.
 - Once a token is replaced or its account is closed, a write that's still waiting for its turn gets 401.
 - Pending moves may share a compartment. When one completes, the others' custodians report again, with the new seal as the old.
 - Custodians can't see each other's reports of a pending move.

@@ -178,6 +178,11 @@ pub fn Turn.accounts(self, _: Caller<Admins>) -> Writable<Accounts> {
   Accounts.rows().restrict_to("role <> 'admin'")
 }
 
+pub type TokenIssues {}
+TokenIssues is tables.Shared { name = "token_issue" }
+pub fn token_issues() -> sql.Rows<TokenIssues> { TokenIssues.rows().read_only() }
+pub fn Turn.token_issues(self, _: Caller<Admins>) -> Writable<TokenIssues> { TokenIssues.rows() }
+
 pub type Compartments {}
 Compartments is tables.Shared { name = "compartment" }
 pub fn compartments() -> sql.Rows<Compartments> { Compartments.rows().read_only() }

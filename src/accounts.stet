@@ -33,13 +33,20 @@ fn add_account(admin: Caller<Admins>, edit tx: Tx, new: NewAccount) -> Created<A
   Created(added else fail error.conflict("An account has that name.", code: "name_taken"))
 }
 
-// The account's last token stops working.
+// The account's last token stops working, and the reports that were made with it stop counting.
 fn replace_token(admin: Caller<Admins>, edit tx: Tx, id: Int) -> http.Response {
   turn = access.take_turn(edit tx, admin)
   token = auth.new_token()
-  tx.must_change(
-    "update {turn.accounts(admin)} set token_hash = {token.hash} where id = {id} and is_open"
-  )
+  tx.execute("""
+    insert into {turn.token_issues(admin)} (account_id, issued_at)
+    select id, {turn.now} from {access.accounts()} where id = {id}
+    """)
+  tx.must_change("""
+    update {turn.accounts(admin)}
+    set token_hash = {token.hash},
+      token_id = (select max(token_issue.id) from {access.token_issues()} where token_issue.account_id = {id})
+    where id = {id} and is_open
+    """)
   http.json_with_token(201, "token", token)
 }
 

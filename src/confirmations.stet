@@ -76,10 +76,12 @@ fn confirm(custodian: Caller<Custodians>, edit tx: Tx, id: Int, report: Report) 
   Confirmed { outcome: if is_alone { :awaiting_second_custodian } else { :seals_disagree }, move }
 }
 
+// access.take_turn has checked that the account's token is still the one that the caller sent.
 fn save_report(edit tx: Tx, turn: Turn, move_id: Int, seals: [SealChange]) {
   tx.execute("""
-    insert into {turn.confirmations()} (move_id, custodian_id, confirmed_at, seals)
-    values ({move_id}, {turn.account_id}, {turn.now}, {AsText(copy seals)})
+    insert into {turn.confirmations()} (move_id, custodian_id, confirmed_at, seals, token_id)
+    values ({move_id}, {turn.account_id}, {turn.now}, {AsText(copy seals)},
+      (select account.token_id from {access.accounts()} where account.id = {turn.account_id}))
     """)
 }
 
@@ -128,13 +130,16 @@ data Recorded is Row {
 Recorded is Json
 
 // The reports that count. That's each custodian's latest, unless their account has since been
-// closed or one of its old seals replaced.
+// closed, or its token or one of its old seals has been replaced.
 fn standing_confirmations(edit tx: Tx, move_id: Int, doors: [Door]) -> List<Confirmation> {
   latest = tx.all<Recorded>("""
-    select distinct on (custodian_id) id, custodian_id, confirmed_at, seals
-    from {access.confirmations()}
-    where move_id = {move_id} and custodian_id in (select id from {access.accounts()} where is_open)
-    order by custodian_id, id desc
+    select latest.id, custodian_id, confirmed_at, seals
+    from (
+      select distinct on (custodian_id) * from {access.confirmations()}
+      where move_id = {move_id} order by custodian_id, id desc) latest
+    join {access.accounts()} on account.id = custodian_id
+    where is_open and latest.token_id is not distinct from account.token_id
+    order by custodian_id
     """)
   latest
     .map(each => Confirmation { custodian_id: each.custodian_id, seals: each.seals.value })

@@ -635,5 +635,62 @@ pub Migrations is db.Schema {
       "dispute",
       "exists (select 1 from account where id = new.resolved_by and role = 'auditor')",
     ),
+
+    // Each token that's issued is recorded, and an account and a report each name theirs. That's
+    // null for a token from before this record was kept. An older build would issue tokens with no
+    // record, and count the reports that have been withdrawn.
+    db.step(
+      "create_token_issue",
+      """
+        create table token_issue (
+          id bigserial primary key,
+          account_id bigint not null references account,
+          issued_at timestamptz not null);
+        create index token_issue_by_account on token_issue (account_id, id);
+        alter table account add column token_id bigint references token_issue
+        """,
+    ).block_rollback(),
+    db.step(
+      "add_report_token",
+      "alter table confirmation add column token_id bigint references token_issue",
+    ),
+    db_rules.on_update("token_issue_is_final", "token_issue", "false"),
+    db_rules.on_delete("token_issue_is_kept", "token_issue", "false"),
+    db_rules.on_insert(
+      "token_is_issued_now",
+      "token_issue",
+      "new.issued_at = (select clock from vault where clock >= now())",
+    ),
+    db_rules.on_insert("account_starts_with_no_token", "account", "new.token_hash is null"),
+    db_rules.on_update(
+      "new_token_is_recorded",
+      "account",
+      """
+        case when new.token_hash is null or new.token_hash = old.token_hash
+          then new.token_id is not distinct from old.token_id
+          else new.token_id > coalesce(old.token_id, 0) end
+        """,
+    ),
+    db_rules.always(
+      "account_has_its_latest_token",
+      "account",
+      "token_id is not distinct from (select max(id) from token_issue where account_id = account.id)",
+    ),
+    db_rules.on_insert(
+      "report_names_its_token",
+      "confirmation",
+      "new.token_id is not distinct from (select token_id from account where id = new.custodian_id)",
+    ),
+    db_rules.on_update(
+      "custodians_hold_their_tokens",
+      "move",
+      """
+        not exists (select 1 from account
+          where id in (new.first_custodian_id, new.second_custodian_id)
+            and token_id is distinct from (select report.token_id from confirmation report
+              where report.move_id = new.id and report.custodian_id = account.id
+              order by report.id desc limit 1))
+        """,
+    ),
   ]
 }

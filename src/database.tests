@@ -1,9 +1,10 @@
 // Sends the database writes that no route would, to see that it refuses them by itself.
 import keys
 import sql
-import server/scenarios { day, hour, move_clock }
+import server/scenarios { TestClient, day, hour, move_clock }
 import server/test_db
-import ./helpers { Vault, admin, report, with_vault }
+import ./helpers { Vault, admin, issue_token, report, with_token, with_vault }
+import ./main
 
 with scenarios, Keys, keys.KeyChecks = helpers.test_keys()
 
@@ -97,6 +98,7 @@ test "what has been recorded can't be edited" {
     ("compartment_is_final", "update compartment set name = 'OTHER' where id = 1"),
     ("compartment_is_final", "update compartment set added_at = added_at - interval '1 day'"),
     ("confirmation_is_final", "update confirmation set confirmed_at = '2020-01-01'"),
+    ("token_issue_is_final", "update token_issue set issued_at = '2020-01-01'"),
     ("retest_is_final", "update retest set vault_before_mg = 1"),
     ("move_bar_is_final", "update move_bar set gross_mg = 5, pure_mg = 5 where bar_id = 3"),
     ("move_bar_is_final", "update move_bar set gross_mg = 5, pure_mg = 5 where move_id = 3"),
@@ -121,8 +123,14 @@ test "what has been recorded can't be deleted, or swapped for something else" {
     ("move_bar_is_kept", "delete from move_bar where move_id = 4"),
     ("dispute_is_kept", "delete from dispute where id = 2"),
     ("compartment_is_kept", "delete from compartment where id = 3"),
-    ("account_is_kept", "delete from account where id = 5"),
     ("vault_is_kept", "delete from vault"),
+    (
+      "account_is_kept",
+      """
+        with gone as (delete from account where id = 5 returning *)
+        insert into account select * from gone
+        """,
+    ),
     (
       "bar_is_kept",
       """
@@ -142,6 +150,13 @@ test "what has been recorded can't be deleted, or swapped for something else" {
         """,
     ),
     (
+      "token_issue_is_kept",
+      """
+        with gone as (delete from token_issue where id = 1 returning *)
+        insert into token_issue select * from gone
+        """,
+    ),
+    (
       "retest_is_kept",
       """
         with gone as (delete from retest returning *)
@@ -156,7 +171,7 @@ test "what has been recorded can't be deleted, or swapped for something else" {
 
 const tables: List<Literal> = [
   "account", "bar", "compartment", "confirmation", "dispute", "holding", "move", "move_bar",
-  "retest", "seal", "vault",
+  "retest", "seal", "token_issue", "vault",
 ]
 
 test "no table can be emptied" {
@@ -191,8 +206,8 @@ const left_out: Sql = "select 1"
 
 fn reports(move_id: Int, seals: Str) -> Sql {
   """
-    insert into confirmation (move_id, custodian_id, confirmed_at, seals)
-    select {move_id}, id, clock, {seals}::text::jsonb from account, vault where id in (3, 4)
+    insert into confirmation (move_id, custodian_id, confirmed_at, seals, token_id)
+    select {move_id}, id, clock, {seals}::text::jsonb, token_id from account, vault where id in (3, 4)
     """
 }
 
@@ -349,9 +364,53 @@ test "a report that was taken back, or is from a closed account, doesn't complet
 
 fn report_by(custodian_id: Int, move_id: Int, listed: Str) -> Sql {
   """
-    insert into confirmation (move_id, custodian_id, confirmed_at, seals)
-    select {move_id}, {custodian_id}, clock, {listed}::text::jsonb from vault
+    insert into confirmation (move_id, custodian_id, confirmed_at, seals, token_id)
+    select {move_id}, id, clock, {listed}::text::jsonb, token_id
+    from account, vault where id = {custodian_id}
     """
+}
+
+test "a report whose token has been replaced doesn't complete a move" {
+  custodian_id = each(3, 4)
+  with_history(_ => {
+    expect outcome([take_turn, reports(4, transfer_seals)]) == "it was saved"
+    _ = issue_token("replaced", custodian_id)
+    expect_only_as_written(transfer_by_hand(), [
+      ("custodians_hold_their_tokens", "reports", left_out),
+    ])
+  })
+}
+
+fn token_issue(account_id: Int, date: Sql) -> Sql {
+  "insert into token_issue values (99, {account_id}, {date})"
+}
+
+fn new_token(account_id: Int) -> Sql {
+  "update account set token_hash = 'new', token_id = 99 where id = {account_id}"
+}
+
+test "no token is issued without a record, and a report names the one that its custodian holds" {
+  with_history(_ => {
+    parts: List<(Str, Sql)> = [
+      ("turn", take_turn),
+      ("issue", token_issue(3, "(select clock from vault)")),
+      ("account", new_token(3)),
+      ("report", report_by(3, 4, "[]")),
+    ]
+    expect_refusals([
+      ("new_token_is_recorded", "update account set token_hash = 'new' where id = 3"),
+      ("account_starts_with_no_token", "insert into account values (9, 'bo', 'custodian', 'new')"),
+    ])
+
+    // Cy's first token was the second to be issued.
+    with_old_token: Sql = "insert into confirmation select 99, 4, 3, clock, '[]', 2 from vault"
+    expect_only_as_written(parts, [
+      ("account_has_its_latest_token", "account", left_out),
+      ("account_has_its_latest_token", "issue", token_issue(4, "(select clock from vault)")),
+      ("new_token_is_recorded", "account", "update account set token_id = 99 where id = 3"),
+      ("report_names_its_token", "report", with_old_token),
+    ])
+  })
 }
 
 test "a move that has ended gets no more seals or reports, and none is added as ended" {
@@ -560,7 +619,8 @@ fn dated_changes(date: Sql) -> List<(Str, Sql)> {
         values ('reseal', 1, 2, {date})
         """,
     ),
-    ("report_is_made_now", "insert into confirmation values (99, 3, 3, {date}, '[]')"),
+    ("report_is_made_now", "insert into confirmation values (99, 3, 3, {date}, '[]', 2)"),
+    ("token_is_issued_now", "with issue as ({token_issue(6, date)}) {new_token(6)}"),
     ("move_ends_now", "update move set status = 'canceled', ended_at = {date} where id = 3"),
     ("dispute_is_raised_now", "insert into dispute values (9, 2, 'Odd', 3, {date})"),
     (
@@ -605,5 +665,37 @@ test "only an officer requests a move, an assayer retests and an auditor resolve
     }
 
     expect_only_as_written(parts, cases)
+  })
+}
+
+// A database from before tokens and outcomes were recorded. Move 1 is a pending reseal, which cy
+// has reported as X1. Di has disagreed three times, the last with X4.
+fn with_old_database(scene: fn()) {
+  rows: Sql = """
+    do $$ begin
+      update vault set clock = greatest(clock, now());
+      insert into account (name, role, token_hash)
+      select name, role, sha256(convert_to('the-old-token-of-' || name, 'utf8'))
+      from (values ('olga', 'officer'), ('cy', 'custodian'), ('di', 'custodian'),
+        ('ed', 'custodian'), ('audrey', 'auditor')) staff (name, role);
+      insert into compartment (name, added_at) select 'A', clock from vault;
+      insert into move (kind, compartment_id, requested_by, requested_at)
+      select 'reseal', 1, 2, clock from vault;
+      insert into confirmation (move_id, custodian_id, confirmed_at, seals)
+      select 1, custodian, clock,
+        jsonb_build_array(jsonb_build_object('compartment_id', 1, 'new_seal', seal))
+      from vault, (values (3, 'X1'), (4, 'X2'), (4, 'X3'), (4, 'X4')) sent (custodian, seal);
+    end $$
+    """
+  test_db.run(main.main, Migrations.steps[..75], inserts: [rows], scene)
+}
+
+fn old_client(name: Str) -> TestClient { with_token(name, "the-old-token-of-{name}") }
+
+test "an older database's tokens work, and its reports count until a token is replaced" {
+  (replaced_id, expected) = each((4, "completed"), (3, "seals_disagree"))
+  with_old_database(() => {
+    _ = issue_token("replaced", replaced_id)
+    expect report(old_client("ed"), 1, [(1, none, "X1")]).text_at("outcome") == expected
   })
 }
