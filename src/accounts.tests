@@ -1,6 +1,7 @@
+import json
 import keys
-import server/scenarios { anonymous }
-import ./helpers { hire, admin, with_server }
+import server/scenarios { anonymous, day, move_clock }
+import ./helpers { hire, admin, with_server, with_vault }
 
 with scenarios, Keys, keys.KeyChecks = helpers.test_keys()
 
@@ -32,5 +33,38 @@ test "a closed account stays in the list, and can't be used again" {
     expect admin().delete("/accounts/1").status() == 404
     listed = bo.get("/accounts").json_at("items.1")
     expect listed == `{"id":2,"name":"ann","role":"auditor","is_open":false}`
+  })
+}
+
+test "auditors see when each of an account's tokens was issued, even once it's closed" {
+  with_vault(vault => {
+    expect vault.officer.get("/accounts/3/tokens").status() == 403
+    expect vault.cy.get("/accounts/3/tokens").status() == 403
+    expect vault.auditor.get("/accounts/9999/tokens").status() == 404
+
+    expect admin().post("/accounts", `{"name":"bo","role":"custodian"}`).int_at("id") == 8
+    expect vault.auditor.get("/accounts/8/tokens").json_at("items") == "[]"
+    for _ in 0..2 {
+      expect admin().post("/accounts/8/token", "").status() == 201
+      move_clock(day)
+    }
+
+    expect admin().delete("/accounts/8").status() == 204
+    expect admin().post("/accounts/8/token", "").status() == 404
+    listed = vault.auditor.get("/accounts/8/tokens")
+    expect listed.int_at("items.size") == 2
+      and admin().get("/accounts/8/tokens").body == listed.body
+
+    // An item has just these two fields, so no token or hash.
+    for i in 0..2 {
+      at = listed.text_at("items.{i}.issued_at")
+      expect at.starts_with("2027-03-0{i + 1}")
+      expect listed.json_at("items.{i}")
+        == json.object().put("id", 7 + i).put("issued_at", at).finish()
+    }
+
+    first = vault.auditor.get("/accounts/8/tokens?limit=1")
+    rest = vault.auditor.get("/accounts/8/tokens?after={first.text_at("next")}")
+    expect (first.int_at("items.size"), rest.int_at("items.0.id")) == (1, 8)
   })
 }

@@ -32,6 +32,11 @@ fn outcome(custodian: TestClient, move_id: Int, old_seal: Text?, new_seal: Text)
   reply.text_at("outcome")
 }
 
+fn recorded_outcomes(vault: Vault, move_id: Int) -> List<Text> {
+  listed = vault.auditor.get("/moves/{move_id}/confirmations")
+  List.filled_by(listed.int_at("items.size"), i => listed.text_at("items.{i}.outcome"))
+}
+
 fn has_taken_effect() -> Bool {
   not test_db.rows("select id from holding union all select id from seal").is_empty()
 }
@@ -87,6 +92,15 @@ test "replacing a token withdraws its reports of pending moves, and no others" {
     expect vault.auditor.get("/moves/1").text_at("status") == "completed"
     expect outcome(vault.di, 2, "S-1", "S-2") == "awaiting_second_custodian"
     expect outcome(cy, 2, "S-1", "S-2") == "completed"
+
+    // An auditor sees all three reports, and that cy's two were made with different tokens.
+    expect recorded_outcomes(vault, 2)
+      == ["awaiting_second_custodian", "awaiting_second_custodian", "completed"]
+    reports = vault.auditor.get("/moves/2/confirmations")
+    tokens = vault.auditor.get("/accounts/3/tokens")
+    expect tokens.int_at("items.size") == 2
+    expect tokens.text_at("items.0.issued_at") == reports.text_at("items.0.token_issued_at")
+    expect tokens.text_at("items.1.issued_at") == reports.text_at("items.2.token_issued_at")
   })
 }
 
