@@ -13,6 +13,7 @@ const routes: List<(Str, Str)> = [
   ("POST /accounts/99/token", "admin"),
   ("DELETE /accounts/99", "admin"),
   ("GET /accounts", "admin auditor"),
+  ("GET /accounts/99/tokens", "admin auditor"),
   ("POST /compartments", "custodian"),
   ("GET /vault", staff),
   ("GET /compartments", staff),

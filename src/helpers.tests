@@ -78,11 +78,18 @@ pub fn Vault.request_deposit(self, compartment_id: Int, bars: [(Str, Int, Int)])
 
 data Seal is json.Json { compartment_id: Int, old_seal: Text?, new_seal: Text }
 
-// Confirms a move. Each seal is its compartment, its old number and its new one.
+// Each seal is its compartment, its old number and its new one.
+pub fn seals_json(seals: [(Int, Text?, Text)]) -> Text {
+  json.encode(seals.map(((compartment_id, old_seal, new_seal)) => Seal {
+    compartment_id,
+    old_seal,
+    new_seal,
+  }))
+}
+
+// Confirms a move.
 pub fn report(custodian: TestClient, move_id: Int, seals: [(Int, Text?, Text)]) -> Reply {
-  listed =
-    seals.map(((compartment_id, old_seal, new_seal)) => Seal { compartment_id, old_seal, new_seal })
-  custodian.post("/moves/{move_id}/confirmations", json.object().put("seals", listed).finish())
+  custodian.post("/moves/{move_id}/confirmations", "\{\"seals\":{seals_json(seals)}}")
 }
 
 // Has two custodians confirm a move. The seal that move 4 puts on compartment 2 is M4-C2.

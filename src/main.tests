@@ -43,11 +43,16 @@ data ModelMove {
   reports: Map<Int, Report> = Map(),  // Those that count, by their custodian's id.
 }
 
+// `token` counts the custodian's tokens from 0.
+data KeptReport { move_id: Int, custodian_id: Int, token: Int, seals: Report, outcome: Text }
+
 data Model {
   bars: Map<Int, ModelBar> = Map(),
   pending: Map<Int, ModelMove> = Map(),
   seals: Map<Int, Text> = Map(),
   custodian_ids: List<Int> = [3, 4, 5],
+  reissued: List<Int> = [],  // An account's id, for each time that its token was replaced.
+  kept: List<KeptReport> = [],
   seen: Set<Text> = Set(),  // What has happened so far, so that a week can't pass by being dull.
 }
 
@@ -201,6 +206,8 @@ fn Model.send_report(
   reply = report(custodian, id, if rng.below(2) == 0 { seals } else { seals.reversed() })
   expect reply.text_at("outcome") == outcome
   @seen.add(outcome)
+  token = @reissued.count(each => each == custodian_id)
+  @kept.push(KeptReport { move_id: id, custodian_id, token, seals, outcome })
   first_id = agreeing else {
     @pending[id].reports[custodian_id] = seals
     return
@@ -360,7 +367,29 @@ fn Model.replace_token(edit self, edit vault: Vault, custodian_id: Int) {
     else => vault.ed = issue_token("ed", 5)
   }
 
+  @reissued.push(custodian_id)
   for _, edit move in @pending { _ = move.reports.swap_remove(custodian_id) }
+}
+
+// Auditors see every token, and every report that was kept, whether or not it still counts.
+fn Model.expect_record(self, vault: Vault) {
+  issued = Map.of(@custodian_ids, id => {
+    listed = vault.auditor.get("/accounts/{id}/tokens")
+    expect listed.int_at("items.size") == 1 + @reissued.count(each => each == id)
+    (id, List.filled_by(listed.int_at("items.size"), i => listed.text_at("items.{i}.issued_at")))
+  })
+
+  for id in Set.of(@kept.map(each => each.move_id)) {
+    listed = vault.auditor.get("/moves/{id}/confirmations")
+    kept = @kept.filter(each => each.move_id == id)
+    expect listed.int_at("items.size") == kept.size
+    for i, each in kept {
+      expect listed.int_at("items.{i}.custodian_id") == each.custodian_id
+      expect listed.json_at("items.{i}.seals") == helpers.seals_json(each.seals)
+      expect listed.text_at("items.{i}.outcome") == each.outcome
+      expect listed.text_at("items.{i}.token_issued_at") == issued[each.custodian_id][each.token]
+    }
+  }
 }
 
 test "when pending moves share compartments, each report gets the plain model's answer" {
@@ -380,6 +409,7 @@ test "when pending moves share compartments, each report gets the plain model's 
     }
 
     model.expect_books(vault, "")
+    model.expect_record(vault)
     expect model.seen.has_all(Set.of(["awaiting_second_custodian", "completed", "seals_disagree"]))
   })
 }
