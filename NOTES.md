@@ -11,9 +11,6 @@
 - **Who retests a bar?** An assayer, which is a role that the spec doesn't name. A retest moves
   nothing, so it needs no custodians.
 - **When does a date end?** At midnight UTC.
-- **Who makes sure that two custodians are two people?** The administrator, who issues every token
-  and so could act as both, leaving nothing that an auditor can see. The service only knows accounts.
-  The alternative is to record each token that's issued, or to have a second person approve it.
 - **May a custodian keep trying seal numbers?** Yes, without limit, so one could guess a colleague's
   report if seals are numbered in order. Auditors see each try. The alternative is to cancel the move
   after a few disagreements.

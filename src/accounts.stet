@@ -16,6 +16,7 @@ pub fn add_routes(edit router: http.Router<Bearer>) {
 
   // A token is never stored, so a retry can't be sent the same one. It gets a new one.
   router.change("POST /accounts/:id/token", replace_token, key: :ignored)
+  router.query("GET /accounts/:id/tokens", list_tokens)
 }
 
 type Name = Text where 1 <= it.char_count() <= 100
@@ -62,4 +63,16 @@ data Account is Json, Row { id: Int, name: Text, role: Role, is_open: Bool }
 
 fn list_accounts(_: Caller<AdminsAndAuditors>, paging: owned.Wanted<1000>) -> Page<Account> {
   db.page<Account>(access.accounts(), "id", paging.page())
+}
+
+data TokenIssue is Json, Row { id: Int, issued_at: Moment }
+
+fn list_tokens(
+  _: Caller<AdminsAndAuditors>,
+  edit tx: Tx,
+  id: Int,
+  paging: owned.Wanted<1000>,
+) -> Page<TokenIssue> {
+  _ = error.found(tx.find<Account>(access.accounts(), id))
+  tx.page<TokenIssue>(access.token_issues().where("account_id = {id}"), "id", paging.page())
 }

@@ -19,22 +19,29 @@ pub fn add_routes(edit router: http.Router<Bearer>) {
 }
 
 data Report is Json { seals: List<SealChange> }
+
 type Outcome = completed | awaiting_second_custodian | seals_disagree
+Outcome is Json
+Outcome is Row
+
 data Confirmed is Json { outcome: Outcome, move: MoveView }
 
 fn confirm(custodian: Caller<Custodians>, edit tx: Tx, id: Int, report: Report) -> Confirmed {
   // The reply says that the move is completed exactly when this call completed it.
   claim if succeeds { (result.outcome == :completed) == (complete returned _) }
 
-  // The report that's saved is the one that was sent.
-  claim before save_report(_, _, move_id, saved) {
+  // The report that's saved is the one that was sent, with the outcome that's in the reply.
+  claim before save_report(_, _, move_id, saved, _) {
     move_id == id and is_permutation(saved, report.seals)
   }
+
+  claim save_report.calls.size <= 1
+  claim if succeeds { save_report(outcome: result.outcome) returned _ }
 
   // A second matching report always completes the move.
   claim if succeeds {
     any standing_confirmations(_, _, _) returned earlier {
-      any save_report(_, _, _, saved) returned _ {
+      any save_report(_, _, _, saved, _) returned _ {
         (result.outcome == :completed)
           == earlier.any(other => other.custodian_id != custodian.id and other.seals == saved)
       }
@@ -65,22 +72,24 @@ fn confirm(custodian: Caller<Custodians>, edit tx: Tx, id: Int, report: Report) 
   check_seals(edit tx, doors, seals)
 
   earlier = standing_confirmations(edit tx, id, doors)
-  save_report(edit tx, turn, id, seals)
   if custody.dual_control(earlier, Confirmation { custodian_id: custodian.id, seals })
       is some(both) {
+    save_report(edit tx, turn, id, seals, :completed)
     complete(edit tx, turn, move, both)
     return Confirmed { outcome: :completed, move: moves.view(edit tx, id) }
   }
 
   is_alone = earlier.all(other => other.custodian_id == custodian.id)
-  Confirmed { outcome: if is_alone { :awaiting_second_custodian } else { :seals_disagree }, move }
+  outcome: Outcome = if is_alone { :awaiting_second_custodian } else { :seals_disagree }
+  save_report(edit tx, turn, id, seals, outcome)
+  Confirmed { outcome, move }
 }
 
 // access.take_turn has checked that the account's token is still the one that the caller sent.
-fn save_report(edit tx: Tx, turn: Turn, move_id: Int, seals: [SealChange]) {
+fn save_report(edit tx: Tx, turn: Turn, move_id: Int, seals: [SealChange], outcome: Outcome) {
   tx.execute("""
-    insert into {turn.confirmations()} (move_id, custodian_id, confirmed_at, seals, token_id)
-    values ({move_id}, {turn.account_id}, {turn.now}, {AsText(copy seals)},
+    insert into {turn.confirmations()} (move_id, custodian_id, confirmed_at, seals, outcome, token_id)
+    values ({move_id}, {turn.account_id}, {turn.now}, {AsText(copy seals)}, {outcome},
       (select account.token_id from {access.accounts()} where account.id = {turn.account_id}))
     """)
 }
@@ -120,20 +129,13 @@ fn check_seals(edit tx: Tx, doors: [Door], seals: [SealChange]) {
   }
 }
 
-data Recorded is Row {
-  id: Int,
-  custodian_id: Int,
-  confirmed_at: Moment,
-  seals: AsText<List<SealChange>>,
-}
-
-Recorded is Json
+data Latest is Row { custodian_id: Int, seals: AsText<List<SealChange>> }
 
 // The reports that count. That's each custodian's latest, unless their account has since been
 // closed, or its token or one of its old seals has been replaced.
 fn standing_confirmations(edit tx: Tx, move_id: Int, doors: [Door]) -> List<Confirmation> {
-  latest = tx.all<Recorded>("""
-    select latest.id, custodian_id, confirmed_at, seals
+  latest = tx.all<Latest>("""
+    select custodian_id, seals
     from (
       select distinct on (custodian_id) * from {access.confirmations()}
       where move_id = {move_id} order by custodian_id, id desc) latest
@@ -216,6 +218,15 @@ fn complete(edit tx: Tx, turn: Turn, view: MoveView, both: DualControl) {
   )
 }
 
+data Recorded is Json, Row {
+  id: Int,
+  custodian_id: Int,
+  confirmed_at: Moment,
+  seals: AsText<List<SealChange>>,
+  outcome: Outcome?,  // These are none if the report, or its token, is older than their record.
+  token_issued_at: Moment?,
+}
+
 fn list_confirmations(
   _: Caller<Auditors>,
   edit tx: Tx,
@@ -223,5 +234,10 @@ fn list_confirmations(
   paging: owned.Wanted<100>,
 ) -> Page<Recorded> {
   _ = moves.find(edit tx, id)
-  tx.page<Recorded>(access.confirmations().where("move_id = {id}"), "id", paging.page())
+  recorded: sql.Rows<Recorded> = """
+    select confirmation.id, custodian_id, confirmed_at, seals, outcome, issued_at as token_issued_at
+    from {access.confirmations()} left join {access.token_issues()} on token_issue.id = token_id
+    where move_id = {id}
+    """
+  tx.page<Recorded>(recorded, "id", paging.page())
 }

@@ -692,5 +692,9 @@ pub Migrations is db.Schema {
               order by report.id desc limit 1))
         """,
     ),
+
+    // It's null for a report from before outcomes were recorded.
+    db.step("add_report_outcome", "alter table confirmation add column outcome text"),
+    db_rules.on_insert("report_has_its_outcome", "confirmation", "new.outcome is not null"),
   ]
 }

@@ -206,8 +206,10 @@ const left_out: Sql = "select 1"
 
 fn reports(move_id: Int, seals: Str) -> Sql {
   """
-    insert into confirmation (move_id, custodian_id, confirmed_at, seals, token_id)
-    select {move_id}, id, clock, {seals}::text::jsonb, token_id from account, vault where id in (3, 4)
+    insert into confirmation (move_id, custodian_id, confirmed_at, seals, token_id, outcome)
+    select {move_id}, id, clock, {seals}::text::jsonb, token_id,
+      case id when 3 then 'awaiting_second_custodian' else 'completed' end
+    from account, vault where id in (3, 4)
     """
 }
 
@@ -364,8 +366,8 @@ test "a report that was taken back, or is from a closed account, doesn't complet
 
 fn report_by(custodian_id: Int, move_id: Int, listed: Str) -> Sql {
   """
-    insert into confirmation (move_id, custodian_id, confirmed_at, seals, token_id)
-    select {move_id}, id, clock, {listed}::text::jsonb, token_id
+    insert into confirmation (move_id, custodian_id, confirmed_at, seals, token_id, outcome)
+    select {move_id}, id, clock, {listed}::text::jsonb, token_id, 'seals_disagree'
     from account, vault where id = {custodian_id}
     """
 }
@@ -403,7 +405,8 @@ test "no token is issued without a record, and a report names the one that its c
     ])
 
     // Cy's first token was the second to be issued.
-    with_old_token: Sql = "insert into confirmation select 99, 4, 3, clock, '[]', 2 from vault"
+    with_old_token: Sql =
+      "insert into confirmation select 99, 4, 3, clock, '[]', 2, 'seals_disagree' from vault"
     expect_only_as_written(parts, [
       ("account_has_its_latest_token", "account", left_out),
       ("account_has_its_latest_token", "issue", token_issue(4, "(select clock from vault)")),
@@ -411,6 +414,21 @@ test "no token is issued without a record, and a report names the one that its c
       ("report_names_its_token", "report", with_old_token),
     ])
   })
+}
+
+test "a report isn't saved without its outcome" {
+  with_history(
+    _ => expect_only_as_written(
+      [("turn", take_turn), ("it", report_by(3, 4, "[]"))],
+      [
+        (
+          "report_has_its_outcome",
+          "it",
+          "insert into confirmation select 99, 4, 3, clock, '[]', 2 from vault",
+        ),
+      ],
+    )
+  )
 }
 
 test "a move that has ended gets no more seals or reports, and none is added as ended" {
@@ -619,7 +637,10 @@ fn dated_changes(date: Sql) -> List<(Str, Sql)> {
         values ('reseal', 1, 2, {date})
         """,
     ),
-    ("report_is_made_now", "insert into confirmation values (99, 3, 3, {date}, '[]', 2)"),
+    (
+      "report_is_made_now",
+      "insert into confirmation values (99, 3, 3, {date}, '[]', 2, 'seals_disagree')",
+    ),
     ("token_is_issued_now", "with issue as ({token_issue(6, date)}) {new_token(6)}"),
     ("move_ends_now", "update move set status = 'canceled', ended_at = {date} where id = 3"),
     ("dispute_is_raised_now", "insert into dispute values (9, 2, 'Odd', 3, {date})"),
@@ -697,5 +718,19 @@ test "an older database's tokens work, and its reports count until a token is re
   with_old_database(() => {
     _ = issue_token("replaced", replaced_id)
     expect report(old_client("ed"), 1, [(1, none, "X1")]).text_at("outcome") == expected
+  })
+}
+
+test "an older database's tokens aren't listed, and its reports show no outcome or token" {
+  with_old_database(() => {
+    auditor = old_client("audrey")
+    expect auditor.get("/accounts/3/tokens").json_at("items") == "[]"
+    before = auditor.get("/moves/1/confirmations")
+    expect before.int_at("items.size") == 4 and not before.body.contains("outcome")
+
+    _ = report(old_client("ed"), 1, [(1, none, "X1")])
+    after = auditor.get("/moves/1/confirmations")
+    expect after.text_at("items.4.outcome") == "completed"
+    expect not after.body.contains("token_issued_at")
   })
 }
