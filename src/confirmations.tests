@@ -130,6 +130,55 @@ test "a report stops counting once its old seal has been replaced" {
   })
 }
 
+test "a warning about a seal is kept, and takes back that custodian's earlier report" {
+  with_reseal(vault => {
+    _ = outcome(vault.cy, 2, "S-1", "S-2")
+    warned = report(vault.cy, 2, [(1, "X-9", "S-2")])
+    expect warned.status() == 200 and warned.text_at("outcome") == "wrong_old_seal"
+    expect warned.json_at("move") == vault.cy.get("/moves/2").body
+    expect outcome(vault.di, 2, "S-1", "S-2") == "awaiting_second_custodian"
+    expect vault.cy.get("/compartments/1").text_at("seal") == "S-1"
+
+    listed = vault.auditor.get("/moves/2/confirmations")
+    expect listed.int_at("items.size") == 3 and listed.text_at("items.1.seals.0.old_seal") == "X-9"
+
+    done = report(vault.ed, 2, [(1, "S-1", "S-2")])
+    expect (done.int_at("move.first_custodian_id"), done.int_at("move.second_custodian_id"))
+      == (4, 5)
+  })
+}
+
+test "two warnings that match complete nothing" {
+  with_reseal(vault => {
+    for custodian in [vault.cy, vault.di] {
+      expect outcome(custodian, 2, "X-9", "S-2") == "wrong_old_seal"
+    }
+
+    expect vault.cy.get("/moves/2").text_at("status") == "pending"
+  })
+}
+
+test "a warning doesn't count when its old seal later comes on record" {
+  with_reseal(vault => {
+    _ = vault.request_reseal(1)
+    expect outcome(vault.cy, 3, "S-2", "S-3") == "wrong_old_seal"
+    for custodian in [vault.cy, vault.di] { _ = outcome(custodian, 2, "S-1", "S-2") }
+    expect outcome(vault.di, 3, "S-2", "S-3") == "awaiting_second_custodian"
+  })
+}
+
+test "a warning has to list the right compartments, but may have any new seals" {
+  with_vault(vault => {
+    vault.deposit(1, [1_000])
+    _ = vault.request_transfer(2, [1])
+    expect report(vault.cy, 2, [(1, "X-9", "X1"), (3, none, "X2")]).text_at("code")
+      == "wrong_compartments"
+    _ = report(vault.cy, 2, [(1, "X-9", "X1"), (2, none, "X1")])
+    _ = report(vault.cy, 2, [(1, none, "M1-C1"), (2, none, "X2")])
+    expect recorded_outcomes(vault, 2) == ["wrong_old_seal", "wrong_old_seal"]
+  })
+}
+
 test "when three custodians confirm at once, the move happens once" {
   with_deposit(vault => {
     custodians = [vault.cy, vault.di, vault.ed]
