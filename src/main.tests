@@ -194,7 +194,10 @@ fn Model.send_report(
   move = copy @pending[id]
   others = @custodian_ids.filter(other => other != custodian_id and move.reports.has(other))
   agreeing = others.first_where(other => move.reports[other] == seals)
-  outcome = if agreeing is not none {
+  is_warning = seals.any(((at, old_seal, _)) => old_seal != @seals.get(at))
+  outcome = if is_warning {
+    "wrong_old_seal"
+  } else if agreeing is not none {
     "completed"
   } else if others.is_empty() {
     "awaiting_second_custodian"
@@ -208,6 +211,11 @@ fn Model.send_report(
   @seen.add(outcome)
   token = @reissued.count(each => each == custodian_id)
   @kept.push(KeptReport { move_id: id, custodian_id, token, seals, outcome })
+  if is_warning {
+    _ = @pending[id].reports.swap_remove(custodian_id)
+    return
+  }
+
   first_id = agreeing else {
     @pending[id].reports[custodian_id] = seals
     return
@@ -347,7 +355,7 @@ test "after a random week, the books match a plain model for every day of it" {
   })
 }
 
-// Sends a report whose new seals are often misread.
+// Sends a report whose new seals are often misread, and which sometimes has a wrong old one.
 fn Model.confirm_carelessly(edit self, vault: Vault, edit rng: random.Rng) {
   id = rng.choice(@pending.keys()) else return
   custodian_id = rng.choice(@custodian_ids) else panic("there are custodians")
@@ -355,6 +363,16 @@ fn Model.confirm_carelessly(edit self, vault: Vault, edit rng: random.Rng) {
   if rng.below(3) > 0 {
     edit seal = seals[rng.below(seals.size)]
     seal.2 = "M{id}-X{rng.below(9)}"
+  }
+
+  if rng.below(5) == 0 {
+    edit seal = seals[rng.below(seals.size)]
+
+    // It's a stranger's, or missing, or the one that another move is about to put there.
+    other = rng.choice(@pending.keys()) else panic("this move is pending")
+    found: List<Text?> = ["X-9", none, "M{other}-C{seal.0}"]
+    seal.1 = found[rng.below(3)]
+    if @seals.get(seal.0) is some(used) and seal.1 != used and rng.below(3) == 0 { seal.2 = used }
   }
 
   @send_report(vault, id, custodian_id, seals, edit rng)
@@ -410,7 +428,9 @@ test "when pending moves share compartments, each report gets the plain model's 
 
     model.expect_books(vault, "")
     model.expect_record(vault)
-    expect model.seen.has_all(Set.of(["awaiting_second_custodian", "completed", "seals_disagree"]))
+    expect model.seen.has_all(Set.of([
+      "awaiting_second_custodian", "completed", "seals_disagree", "wrong_old_seal",
+    ]))
   })
 }
 
