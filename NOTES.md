@@ -14,9 +14,6 @@
 - **May a custodian keep trying seal numbers?** Yes, without limit, so one could guess a colleague's
   report if seals are numbered in order. Auditors see each try. The alternative is to cancel the move
   after a few disagreements.
-- **What if the seal on a door isn't the one on record?** The report is refused and isn't kept, and that
-  custodian's earlier one still counts. The compartment can only be resealed by naming the recorded
-  seal. The alternative is a way to report a broken seal, which auditors would see.
 - **Who may write to the database directly?** Nobody is meant to. Its rules keep the past as it was and
   the books consistent, but the server's own database user owns the tables, and so could remove them.
 
@@ -39,6 +36,10 @@
 - A compartment has no seal until its first move, so that move's report has no `old_seal`.
 - Each custodian's latest report of a move counts, until their account is closed, their token is replaced
   or any of its old seals is. A report that doesn't count neither agrees nor disagrees with another.
+- Leaving out `old_seal` for a sealed compartment is a `wrong_old_seal` warning too. A report with the wrong
+  compartments, or a number that isn't spelled as above, is refused whatever its old seals are.
+- A warning doesn't stop two other custodians from completing the move, and a compartment can only be
+  resealed by naming the seal on record.
 - Once a token is replaced or its account is closed, a write that's still waiting for its turn gets 401.
 - Pending moves may share a compartment. When one completes, the others' custodians report again, with the new seal as the old.
 - Custodians can't see each other's reports of a pending move.

@@ -20,7 +20,7 @@ pub fn add_routes(edit router: http.Router<Bearer>) {
 
 data Report is Json { seals: List<SealChange> }
 
-type Outcome = completed | awaiting_second_custodian | seals_disagree
+type Outcome = completed | awaiting_second_custodian | seals_disagree | wrong_old_seal
 Outcome is Json
 Outcome is Row
 
@@ -38,8 +38,12 @@ fn confirm(custodian: Caller<Custodians>, edit tx: Tx, id: Int, report: Report) 
   claim save_report.calls.size <= 1
   claim if succeeds { save_report(outcome: result.outcome) returned _ }
 
+  // A warning about a seal is never refused, and no other report is taken for one.
+  claim (check_seals returned :warning) == (succeeds and result.outcome == :wrong_old_seal)
+  claim before check_seals(_, _, checked) { is_permutation(checked, report.seals) }
+
   // A second matching report always completes the move.
-  claim if succeeds {
+  claim if succeeds and result.outcome != :wrong_old_seal {
     any standing_confirmations(_, _, _) returned earlier {
       any save_report(_, _, _, saved, _) returned _ {
         (result.outcome == :completed)
@@ -49,7 +53,7 @@ fn confirm(custodian: Caller<Custodians>, edit tx: Tx, id: Int, report: Report) 
   }
 
   // The custodian is told to wait exactly when nobody else has a report standing.
-  claim if succeeds {
+  claim if succeeds and result.outcome != :wrong_old_seal {
     any standing_confirmations(_, _, _) returned earlier {
       (result.outcome == :awaiting_second_custodian)
         == earlier.all(other => other.custodian_id == custodian.id)
@@ -69,7 +73,10 @@ fn confirm(custodian: Caller<Custodians>, edit tx: Tx, id: Int, report: Report) 
   move = moves.pending_view(edit tx, id)
   seals = report.seals.sorted_by(seal => seal.compartment_id)
   doors = find_doors(edit tx, move.opens)
-  check_seals(edit tx, doors, seals)
+  if check_seals(edit tx, doors, seals) == :warning {
+    save_report(edit tx, turn, id, seals, :wrong_old_seal)
+    return Confirmed { outcome: :wrong_old_seal, move }
+  }
 
   earlier = standing_confirmations(edit tx, id, doors)
   if custody.dual_control(earlier, Confirmation { custodian_id: custodian.id, seals })
@@ -103,22 +110,24 @@ fn find_doors(edit tx: Tx, ids: [Int]) -> List<Door> {
     """)
 }
 
-fn check_seals(edit tx: Tx, doors: [Door], seals: [SealChange]) {
-  claim if succeeds { custody.seal_problem(doors, seals) is none }
+// A warning names an old seal that isn't on record. It's kept for the auditors, and never counts.
+type ReportKind = sound | warning
+
+// Refuses a report that's of neither kind.
+fn check_seals(edit tx: Tx, doors: [Door], seals: [SealChange]) -> ReportKind {
+  claim if succeeds and result == :sound { custody.seal_problem(doors, seals) is none }
+  claim (succeeds and result == :warning) == (custody.seal_problem(doors, seals) == :wrong_old_seal)
 
   if custody.seal_problem(doors, seals) is some(problem) {
-    fail match problem {
-      :wrong_compartments => error.new(
+    match problem {
+      :wrong_compartments => fail error.new(
         422,
         "List each compartment that the move opens, once.",
         code: "wrong_compartments",
       )
-      :wrong_old_seal(id) => error.conflict(
-        "That isn't the seal on record for compartment {id}.",
-        code: "wrong_old_seal",
-      )
+      :wrong_old_seal => return :warning
       :repeated_seal =>
-        error.new(422, "Each compartment needs its own seal.", code: "repeated_seal")
+        fail error.new(422, "Each compartment needs its own seal.", code: "repeated_seal")
     }
   }
 
@@ -127,12 +136,14 @@ fn check_seals(edit tx: Tx, doors: [Door], seals: [SealChange]) {
       is not none {
     fail error.conflict("One of those seals has been used before.", code: "seal_used")
   }
+
+  :sound
 }
 
 data Latest is Row { custodian_id: Int, seals: AsText<List<SealChange>> }
 
-// The reports that count. That's each custodian's latest, unless their account has since been
-// closed, or its token or one of its old seals has been replaced.
+// The reports that count. That's each custodian's latest, unless it's a warning, their account has
+// since been closed, or its token or one of its old seals has been replaced.
 fn standing_confirmations(edit tx: Tx, move_id: Int, doors: [Door]) -> List<Confirmation> {
   latest = tx.all<Latest>("""
     select custodian_id, seals
@@ -141,6 +152,7 @@ fn standing_confirmations(edit tx: Tx, move_id: Int, doors: [Door]) -> List<Conf
       where move_id = {move_id} order by custodian_id, id desc) latest
     join {access.accounts()} on account.id = custodian_id
     where is_open and latest.token_id is not distinct from account.token_id
+      and outcome is distinct from 'wrong_old_seal'
     order by custodian_id
     """)
   latest

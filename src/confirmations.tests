@@ -111,7 +111,7 @@ test "a compartment's seals form a chain, and none is used twice" {
     for custodian in [vault.cy, vault.di] { _ = report(custodian, 1, [(1, none, "X1")]) }
 
     // The first report of move 2 is out of date, now that move 1 has changed the seal.
-    expect report(vault.di, 2, [(1, none, "X2")]).contains("wrong_old_seal")
+    expect outcome(vault.di, 2, none, "X2") == "wrong_old_seal"
     expect report(vault.di, 2, [(1, "X1", "X1")]).contains("seal_used")
     expect report(vault.di, 2, []).contains("wrong_compartments")
     expect report(vault.di, 2, [(1, "X1", "X2")]).text_at("outcome") == "awaiting_second_custodian"
@@ -238,7 +238,7 @@ test "two moves that open one compartment race, and just one of them breaks its 
     for id in 1..=2 { _ = report(vault.cy, id, [(1, none, "X{id}")]) }
     replies = tasks.map_index(2, i => report(vault.di, i + 1, [(1, none, "X{i + 1}")]))
     expect replies.count(reply => reply.contains(`"outcome":"completed"`)) == 1
-    expect replies.count(reply => reply.contains("wrong_old_seal")) == 1
+    expect replies.count(reply => reply.contains(`"outcome":"wrong_old_seal"`)) == 1
     expect test_db.rows("select id from holding union all select id from seal").size == 2
   })
 }
@@ -268,7 +268,7 @@ test "a colleague or an officer can't tell which seal a custodian has reported" 
       () => report(vault.cy, 2, [(1, "M1-C1", "THE-SECOND")]),
     )
 
-    // A colleague who doesn't have the number tries each way to be refused, and then a guess.
+    // A colleague who doesn't have the number tries each refusal, a warning and a guess.
     expect report(vault.di, 2, []).contains("wrong_compartments")
     expect report(vault.di, 2, [(1, "OTHER", "GUESS")]).contains("wrong_old_seal")
     expect report(vault.di, 2, [(1, "M1-C1", "M1-C1")]).contains("seal_used")

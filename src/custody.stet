@@ -11,7 +11,7 @@ pub SealChange is Json
 pub data Door { compartment_id: Int, seal: Text? }
 pub Door is Row
 
-pub type SealProblem = wrong_compartments | wrong_old_seal(Int) | repeated_seal
+pub type SealProblem = wrong_compartments | wrong_old_seal | repeated_seal
 
 // Both lists have to be in order of their compartments.
 pub fn seal_problem(doors: [Door], changes: [SealChange]) -> SealProblem? {
@@ -23,10 +23,19 @@ pub fn seal_problem(doors: [Door], changes: [SealChange]) -> SealProblem? {
       }
       and Set.of(changes.map(change => change.new_seal)).size == changes.size)
 
+  // No mistake in the new seals can hide a wrong old one.
+  claim (result == :wrong_old_seal)
+    == (changes.size == doors.size
+      and every i in 0..doors.size { changes[i].compartment_id == doors[i].compartment_id }
+      and any i in 0..doors.size { changes[i].old_seal != doors[i].seal })
+
   if changes.size != doors.size { return :wrong_compartments }
   for i, door in doors {
     if changes[i].compartment_id != door.compartment_id { return :wrong_compartments }
-    if changes[i].old_seal != door.seal { return :wrong_old_seal(door.compartment_id) }
+  }
+
+  for i, door in doors {
+    if changes[i].old_seal != door.seal { return :wrong_old_seal }
   }
 
   if Set.of(changes.map(change => change.new_seal)).size != changes.size { return :repeated_seal }

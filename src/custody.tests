@@ -8,8 +8,8 @@ test "a report has each opened compartment once, with the seal that was on it" {
   expect seal_problem(doors, [first, change(2, none, "S3")]) is none
   expect seal_problem(doors, [first]) == :wrong_compartments
   expect seal_problem(doors, [first, change(1, "S1", "S3")]) == :wrong_compartments
-  expect seal_problem(doors, [change(1, none, "S2"), change(2, none, "S3")]) == :wrong_old_seal(1)
-  expect seal_problem(doors, [first, change(2, "S1", "S3")]) == :wrong_old_seal(2)
+  expect seal_problem(doors, [change(1, none, "S2"), change(2, none, "S3")]) == :wrong_old_seal
+  expect seal_problem(doors, [first, change(2, "S1", "S3")]) == :wrong_old_seal
   expect seal_problem(doors, [first, change(2, none, "S2")]) == :repeated_seal
 }
 

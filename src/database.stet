@@ -696,5 +696,18 @@ pub Migrations is db.Schema {
     // It's null for a report from before outcomes were recorded.
     db.step("add_report_outcome", "alter table confirmation add column outcome text"),
     db_rules.on_insert("report_has_its_outcome", "confirmation", "new.outcome is not null"),
+
+    // A warning about a seal never counts, even if that seal later comes on record.
+    db_rules.on_update(
+      "warning_completes_nothing",
+      "move",
+      """
+        not exists (select 1 from account
+          where id in (new.first_custodian_id, new.second_custodian_id)
+            and 'wrong_old_seal' = (select report.outcome from confirmation report
+              where report.move_id = new.id and report.custodian_id = account.id
+              order by report.id desc limit 1))
+        """,
+    ),
   ]
 }

@@ -353,6 +353,7 @@ test "a report that was taken back, or is from a closed account, doesn't complet
   custodian_id = each(3, 4)
   spoiler: (Str, Sql) = each(
     ("seals_are_as_reported", report_by(custodian_id, 4, "[]")),
+    ("warning_completes_nothing", report_by(custodian_id, 4, transfer_seals, "wrong_old_seal")),
     (
       "custodians_accounts_are_open",
       "update account set is_open = false, token_hash = null where id = {custodian_id}",
@@ -364,10 +365,10 @@ test "a report that was taken back, or is from a closed account, doesn't complet
   })
 }
 
-fn report_by(custodian_id: Int, move_id: Int, listed: Str) -> Sql {
+fn report_by(custodian_id: Int, move_id: Int, listed: Str, told: Str = "seals_disagree") -> Sql {
   """
     insert into confirmation (move_id, custodian_id, confirmed_at, seals, token_id, outcome)
-    select {move_id}, id, clock, {listed}::text::jsonb, token_id, 'seals_disagree'
+    select {move_id}, id, clock, {listed}::text::jsonb, token_id, {told}::text
     from account, vault where id = {custodian_id}
     """
 }

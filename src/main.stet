@@ -41,7 +41,8 @@ claim before confirmations.complete(_, turn, view, both) inside db.change {
   }
     and view.move.value.status == :pending
     and any confirmations.find_doors(_, ids) returned found {
-      ids == view.opens and confirmations.check_seals(doors: found, seals: both.seals) returned _
+      ids == view.opens
+        and confirmations.check_seals(doors: found, seals: both.seals) returned :sound
     }
     and any moves.pending_view(_, id) returned pending {
       pending == view
