@@ -1,6 +1,6 @@
 import keys
 import tasks
-import server/scenarios { TestClient, set_peer, wait }
+import server/scenarios { Reply, TestClient, set_peer, wait }
 import server/test_db
 import server/two_worlds
 import ./helpers { Vault, admin, hire_staff, issue_token, report, with_server, with_vault }
@@ -176,6 +176,71 @@ test "a warning has to list the right compartments, but may have any new seals" 
     _ = report(vault.cy, 2, [(1, "X-9", "X1"), (2, none, "X1")])
     _ = report(vault.cy, 2, [(1, none, "M1-C1"), (2, none, "X2")])
     expect recorded_outcomes(vault, 2) == ["wrong_old_seal", "wrong_old_seal"]
+  })
+}
+
+// Cy reports S-5 for move 2, and di uses up three tries.
+fn guess_three_times(vault: Vault) {
+  _ = outcome(vault.cy, 2, "S-1", "S-5")
+  for guess in 2..=4 {
+    expect outcome(vault.di, 2, "S-1", "S-{guess}") == "seals_disagree"
+  }
+}
+
+fn is_out_of_tries(reply: Reply) -> Bool {
+  reply.status() == 409 and reply.text_at("code") == "too_many_tries"
+}
+
+test "a custodian who is out of tries can't guess again, even with a new token" {
+  with_reseal(vault => {
+    guess_three_times(vault)
+    expect is_out_of_tries(report(vault.di, 2, [(1, "S-1", "S-5")]))
+    di = issue_token("di", 4)
+    expect is_out_of_tries(report(di, 2, [(1, "S-1", "S-5")]))
+    expect recorded_outcomes(vault, 2).size == 4
+
+    expect outcome(di, 2, "X-9", "S-5") == "wrong_old_seal"
+    expect recorded_outcomes(vault, 2).size == 5
+    expect outcome(vault.ed, 2, "S-1", "S-5") == "completed"
+  })
+}
+
+test "running out of tries comes after the other refusals, and leaves other moves alone" {
+  with_reseal(vault => {
+    guess_three_times(vault)
+    expect is_out_of_tries(report(vault.di, 2, [(1, "S-1", "S-6")]))
+    expect report(vault.di, 2, []).text_at("code") == "wrong_compartments"
+    expect report(vault.di, 2, [(1, "S-1", "S-1")]).text_at("code") == "seal_used"
+    _ = vault.officer.post("/moves/2/cancel", "")
+    expect report(vault.di, 2, [(1, "S-1", "S-5")]).text_at("code") == "not_pending"
+
+    _ = vault.request_reseal(1)
+    expect outcome(vault.di, 3, "S-1", "S-5") == "awaiting_second_custodian"
+  })
+}
+
+test "the last of three tries still counts, so a colleague can mend their own mistake" {
+  with_reseal(vault => {
+    _ = outcome(vault.cy, 2, "S-1", "S-22")
+    for _ in 0..3 {
+      expect outcome(vault.di, 2, "S-1", "S-2") == "seals_disagree"
+    }
+
+    done = report(vault.cy, 2, [(1, "S-1", "S-2")])
+    expect (done.int_at("move.first_custodian_id"), done.int_at("move.second_custodian_id"))
+      == (4, 3)
+  })
+}
+
+test "guesses that are sent at once get three tries in all, and a retry uses none" {
+  with_reseal(vault => {
+    _ = outcome(vault.cy, 2, "S-1", "G-300")
+    di = vault.di.with_header("idempotency-key", "k")
+    for _ in 0..2 { expect outcome(di, 2, "S-1", "G-0") == "seals_disagree" }
+
+    replies = tasks.map_index(8, i => report(vault.di, 2, [(1, "S-1", "G-{i + 1}")]))
+    expect replies.count(reply => is_out_of_tries(reply)) == 6
+    expect recorded_outcomes(vault, 2).count(each => each == "seals_disagree") == 3
   })
 }
 
