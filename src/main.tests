@@ -183,6 +183,11 @@ fn Model.confirm(edit self, vault: Vault, edit rng: random.Rng) {
   @send_report(vault, id, custodian_id, seals, edit rng)
 }
 
+fn Model.is_out_of_tries(self, move_id: Int, custodian_id: Int) -> Bool {
+  told = @kept.filter(each => each.move_id == move_id and each.custodian_id == custodian_id)
+  told.count(each => each.outcome == "seals_disagree") >= 3
+}
+
 fn Model.send_report(
   edit self,
   vault: Vault,
@@ -207,6 +212,14 @@ fn Model.send_report(
 
   custodian = [vault.cy, vault.di, vault.ed][custodian_id - 3]
   reply = report(custodian, id, if rng.below(2) == 0 { seals } else { seals.reversed() })
+  if not is_warning and @is_out_of_tries(id, custodian_id) {
+    expect reply.status() == 409 and reply.text_at("code") == "too_many_tries"
+    @seen.add(
+      if agreeing is none { "a wrong guess is refused" } else { "a right guess is refused" }
+    )
+    return
+  }
+
   expect reply.text_at("outcome") == outcome
   @seen.add(outcome)
   token = @reissued.count(each => each == custodian_id)
@@ -376,6 +389,10 @@ fn Model.confirm_carelessly(edit self, vault: Vault, edit rng: random.Rng) {
   }
 
   @send_report(vault, id, custodian_id, seals, edit rng)
+  if @custodian_ids.all(each => @is_out_of_tries(id, each)) {
+    expect vault.officer.post("/moves/{id}/cancel", "").status() == 200
+    _ = @pending.swap_remove(id)
+  }
 }
 
 fn Model.replace_token(edit self, edit vault: Vault, custodian_id: Int) {
@@ -428,9 +445,14 @@ test "when pending moves share compartments, each report gets the plain model's 
 
     model.expect_books(vault, "")
     model.expect_record(vault)
-    expect model.seen.has_all(Set.of([
-      "awaiting_second_custodian", "completed", "seals_disagree", "wrong_old_seal",
-    ]))
+    expect model.seen.keys().sorted() == [
+      "a right guess is refused",
+      "a wrong guess is refused",
+      "awaiting_second_custodian",
+      "completed",
+      "seals_disagree",
+      "wrong_old_seal",
+    ]
   })
 }
 
