@@ -11,9 +11,6 @@
 - **Who retests a bar?** An assayer, which is a role that the spec doesn't name. A retest moves
   nothing, so it needs no custodians.
 - **When does a date end?** At midnight UTC.
-- **May a custodian keep trying seal numbers?** Yes, without limit, so one could guess a colleague's
-  report if seals are numbered in order. Auditors see each try. The alternative is to cancel the move
-  after a few disagreements.
 - **Who may write to the database directly?** Nobody is meant to. Its rules keep the past as it was and
   the books consistent, but the server's own database user owns the tables, and so could remove them.
 
@@ -26,7 +23,8 @@
 6. What the books say about a past date never changes.
 7. A move completes only on two different custodians' latest reports, each made with the token that its
    custodian holds now.
-8. The record of reports and of issued tokens is only ever added to.
+8. No custodian is told `seals_disagree` more than three times on one move.
+9. The record of reports and of issued tokens is only ever added to.
 
 ## Other rules
 - A move has at most 10,000 bars, a bar weighs at most a tonne, and a tolerance is less than the amount requested.
@@ -40,6 +38,8 @@
   compartments, or a number that isn't spelled as above, is refused whatever its old seals are.
 - A warning doesn't stop two other custodians from completing the move, and a compartment can only be
   resealed by naming the seal on record.
+- `too_many_tries` comes after every other refusal. A retry with the same `idempotency-key` repeats its
+  first reply, and isn't another try.
 - Once a token is replaced or its account is closed, a write that's still waiting for its turn gets 401.
 - Pending moves may share a compartment. When one completes, the others' custodians report again, with the new seal as the old.
 - Custodians can't see each other's reports of a pending move.

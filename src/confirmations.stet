@@ -5,6 +5,7 @@ import sql { Row }
 import server/db { Page, Tx }
 import server/http
 import server/owned
+import server/row
 import server/verbs { Verbs }
 import ./access { Auditors, Bearer, Caller, Custodians, Holdings, Seals, Turn }
 import ./custody { Confirmation, Door, DualControl, SealChange }
@@ -17,6 +18,10 @@ pub fn add_routes(edit router: http.Router<Bearer>) {
   // Custodians can't read these, so each has to read the seals and not copy a colleague's.
   router.query("GET /moves/:id/confirmations", list_confirmations)
 }
+
+// How often a custodian may be told that the seals disagree, on one move. With more, they could
+// guess a colleague's seal without seeing the door.
+const max_disagreements = 3
 
 data Report is Json { seals: List<SealChange> }
 
@@ -60,6 +65,11 @@ fn confirm(custodian: Caller<Custodians>, edit tx: Tx, id: Int, report: Report) 
     }
   }
 
+  // A custodian who has a try left always has their report compared with the others'.
+  claim after count_disagreements(_, _, _) returned told {
+    told >= 3 or standing_confirmations called
+  }
+
   // Until the move is completed, the outcome is all that a custodian learns of the others' reports.
   // The rest of the reply is read before they are, and no refusal comes after.
   claim before moves.pending_view { standing_confirmations never called }
@@ -76,6 +86,10 @@ fn confirm(custodian: Caller<Custodians>, edit tx: Tx, id: Int, report: Report) 
   if check_seals(edit tx, doors, seals) == :warning {
     save_report(edit tx, turn, id, seals, :wrong_old_seal)
     return Confirmed { outcome: :wrong_old_seal, move }
+  }
+
+  if count_disagreements(edit tx, id, custodian.id) >= max_disagreements {
+    fail error.conflict("You have no more tries at this move.", code: "too_many_tries")
   }
 
   earlier = standing_confirmations(edit tx, id, doors)
@@ -138,6 +152,13 @@ fn check_seals(edit tx: Tx, doors: [Door], seals: [SealChange]) -> ReportKind {
   }
 
   :sound
+}
+
+fn count_disagreements(edit tx: Tx, move_id: Int, custodian_id: Int) -> Int {
+  row.required(tx.one<Int>("""
+    select count(*) from {access.confirmations()}
+    where move_id = {move_id} and custodian_id = {custodian_id} and outcome = 'seals_disagree'
+    """))
 }
 
 data Latest is Row { custodian_id: Int, seals: AsText<List<SealChange>> }

@@ -709,5 +709,16 @@ pub Migrations is db.Schema {
               order by report.id desc limit 1))
         """,
     ),
+
+    // After three disagreements on a move, only a custodian's warnings are kept.
+    db_rules.on_insert(
+      "custodian_has_three_tries",
+      "confirmation",
+      """
+        new.outcome is not distinct from 'wrong_old_seal' or 3 > (select count(*) from confirmation
+          where move_id = new.move_id and custodian_id = new.custodian_id
+            and outcome = 'seals_disagree' and id <> new.id)
+        """,
+    ),
   ]
 }

@@ -432,6 +432,20 @@ test "a report isn't saved without its outcome" {
   )
 }
 
+test "after three disagreements, only a custodian's warnings are saved" {
+  with_history(_ => {
+    for _ in 0..3 {
+      expect outcome([take_turn, report_by(3, 4, "[]")]) == "it was saved"
+    }
+
+    for told in ["seals_disagree", "awaiting_second_custodian", "completed"] {
+      expect outcome([take_turn, report_by(3, 4, "[]", told)]).contains("custodian_has_three_tries")
+    }
+
+    expect outcome([take_turn, report_by(3, 4, "[]", "wrong_old_seal")]) == "it was saved"
+  })
+}
+
 test "a move that has ended gets no more seals or reports, and none is added as ended" {
   with_history(vault => {
     expect vault.officer.post("/moves/3/cancel", "").status() == 200
@@ -733,5 +747,12 @@ test "an older database's tokens aren't listed, and its reports show no outcome 
     after = auditor.get("/moves/1/confirmations")
     expect after.text_at("items.4.outcome") == "completed"
     expect not after.body.contains("token_issued_at")
+  })
+}
+
+test "an older database's reports use up no tries" {
+  with_old_database(() => {
+    statuses = List.filled_by(4, i => report(old_client("di"), 1, [(1, none, "G{i}")]).status())
+    expect statuses == [200, 200, 200, 409]
   })
 }

@@ -57,12 +57,24 @@ claim before confirmations.complete(_, turn, view, both) inside db.change {
     }
 }
 
+// A custodian who has been told three times that the seals disagree learns nothing more of the
+// others' reports of that move.
+claim before confirmations.standing_confirmations(_, id, _) inside db.change {
+  any access.take_turn<access.Custodians>(_, custodian) returned _ {
+    any confirmations.count_disagreements(_, move_id, custodian_id) returned told {
+      move_id == id and custodian_id == custodian.id and told < 3
+    }
+  }
+}
+
 // Only a confirmation and the auditors' list can reach the custodians' reports.
 claim never uses access.confirmations except [
+  confirmations.count_disagreements,
   confirmations.standing_confirmations,
   confirmations.list_confirmations,
 ]
 
+claim never uses confirmations.count_disagreements except [confirmations.confirm]
 claim never uses confirmations.standing_confirmations except [confirmations.confirm]
 claim never uses access.Turn.confirmations except [confirmations.save_report]
 
@@ -90,6 +102,7 @@ claim before bars.with_stamps inside db.change { access.take_turn returned _ }
 claim before moves.pending_view inside db.change { access.take_turn returned _ }
 claim before confirmations.find_doors inside db.change { access.take_turn returned _ }
 claim before confirmations.check_seals inside db.change { access.take_turn returned _ }
+claim before confirmations.count_disagreements inside db.change { access.take_turn returned _ }
 claim before confirmations.standing_confirmations inside db.change { access.take_turn returned _ }
 
 // ## The server

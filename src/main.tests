@@ -53,7 +53,8 @@ data Model {
   custodian_ids: List<Int> = [3, 4, 5],
   reissued: List<Int> = [],  // An account's id, for each time that its token was replaced.
   kept: List<KeptReport> = [],
-  seen: Set<Text> = Set(),  // What has happened so far, so that a week can't pass by being dull.
+  refused: Set<Text> = Set(),  // The outcomes that reports would have had, with a try left.
+  seen: Set<Text> = Set(),     // What has happened so far, so that a week can't pass by being dull.
 }
 
 fn Model.move_of(self, bar_id: Int) -> Int? {
@@ -214,9 +215,7 @@ fn Model.send_report(
   reply = report(custodian, id, if rng.below(2) == 0 { seals } else { seals.reversed() })
   if not is_warning and @is_out_of_tries(id, custodian_id) {
     expect reply.status() == 409 and reply.text_at("code") == "too_many_tries"
-    @seen.add(
-      if agreeing is none { "a wrong guess is refused" } else { "a right guess is refused" }
-    )
+    @refused.add(outcome)
     return
   }
 
@@ -445,14 +444,9 @@ test "when pending moves share compartments, each report gets the plain model's 
 
     model.expect_books(vault, "")
     model.expect_record(vault)
-    expect model.seen.keys().sorted() == [
-      "a right guess is refused",
-      "a wrong guess is refused",
-      "awaiting_second_custodian",
-      "completed",
-      "seals_disagree",
-      "wrong_old_seal",
-    ]
+    expect Set.of(model.kept.map(each => each.outcome)).keys().sorted()
+      == ["awaiting_second_custodian", "completed", "seals_disagree", "wrong_old_seal"]
+    expect model.refused.has("completed") and model.refused.has("seals_disagree")
   })
 }
 
