@@ -136,3 +136,19 @@ test "a route that's given a date either shows that date or refuses it" {
     }
   })
 }
+
+test "a misspelled query is refused, and does nothing" {
+  with_vault(vault => {
+    for path in [
+      "/vault?date=2020-01-01", "/compartments/1/bars?On=2020-01-01", "/bars?compartment=1",
+    ] {
+      expect vault.auditor.get(path).status() == 400
+    }
+
+    expect vault.auditor.get("/bars?compartment_id=1&limit=5").status() == 200
+    _ = vault.request_reseal(1)
+    expect vault.officer.post("/moves/1/cancel?dry_run=true", "").status() == 400
+    expect vault.officer.get("/moves/1").text_at("status") == "pending"
+    expect anonymous().get("/healthz?probe=1").status() == 200
+  })
+}
