@@ -1,6 +1,7 @@
 import keys
 import tasks
 import server/scenarios { anonymous, day, move_clock, served_routes, set_peer, wait }
+import server/test_db
 import ./helpers { admin, hire, with_vault }
 
 with scenarios, Keys, keys.KeyChecks = helpers.test_keys()
@@ -150,5 +151,60 @@ test "a misspelled query is refused, and does nothing" {
     expect vault.officer.post("/moves/1/cancel?dry_run=true", "").status() == 400
     expect vault.officer.get("/moves/1").text_at("status") == "pending"
     expect anonymous().get("/healthz?probe=1").status() == 200
+  })
+}
+
+// The names that README.md gives each route, apart from `on`.
+table documented_names(route: Str) -> Str {
+  "GET /bars"                                  => "after limit serial compartment_id"
+  "GET /moves"                                 => "after limit status"
+  "GET /disputes"                              => "after limit bar_id is_open"
+  "GET /retests"                               => "after limit bar_id compartment_id"
+  "GET /accounts" or "GET /accounts/99/tokens" => "after limit"
+  "GET /compartments" or "GET /compartments/1/bars" => "after limit"
+  "GET /bars/1/history" or "GET /moves/1/confirmations" => "after limit"
+  else                                         => ""
+}
+
+test "every route either reads a query's name or refuses it" {
+  names = "after limit serial compartment_id status bar_id is_open id date On Limit limit[] %FF"
+  with_vault(vault => {
+    vault.deposit(1, [1_000])
+    for i, (route, allowed) in routes {
+      [verb, path] = route.words().list() else panic("a route is a method and a path")
+      role = allowed.words().last() else panic("each route has a role")
+      caller = if role == "admin" { admin() } else { hire("caller {i}", role) }
+      body = if verb == "GET" { "" } else { readable_body(path) }
+      last_turn = test_db.rows("select clock from vault")
+      for name in names.words() {
+        // The library refuses a name that's sent twice only if the handler reads it.
+        reply = caller.call(verb, "{path}?{name}=1&{name}=1", body)
+        expect reply.status() == 400
+        expect reply.contains("unknown_query") != documented_names(route).words().has(name)
+      }
+
+      expect test_db.rows("select clock from vault") == last_turn
+    }
+  })
+}
+
+test "a query's name is judged as it's read, however it's written" {
+  with_vault(vault => {
+    for query in ["limit=1&date", "date=&limit=1", "=1", "limit+=1", "%64ate=1"] {
+      expect vault.auditor.get("/compartments?{query}").text_at("code") == "unknown_query"
+    }
+
+    for query in ["%6Cimit=1", "limit=1&", "&limit=1"] {
+      expect vault.auditor.get("/compartments?{query}").int_at("items.size") == 1
+    }
+
+    expect vault.auditor.get("/compartments?%6Fn=2020-01-01").int_at("items.size") == 0
+    expect vault.auditor.get("/compartments?").int_at("items.size") == 3
+    expect vault.auditor.call("HEAD", "/compartments?limit=1", "").status() == 200
+    expect vault.auditor.call("HEAD", "/compartments?date=1", "").status() == 400
+
+    // The refusals for a role and for a date come first.
+    expect vault.cy.get("/retests?date=1").status() == 403
+    expect vault.cy.get("/bars?date=1&on=2027-03-01").text_at("code") == "date_not_allowed"
   })
 }
