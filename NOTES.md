@@ -48,6 +48,8 @@
 - A retest changes the figures in the bar's pending move, and never in one that has ended.
 - `?on=` shows the end of that date. Today shows the present, a later date is refused, and a compartment
   that hadn't been added yet is a 404. A route that can't show a date refuses `?on=` with a 400.
+- A query name that a route doesn't read is refused even if it has no value. That comes after the
+  refusals for a caller's token and role, and after `date_not_allowed`.
 - A change is dated when it gets its turn, by the database's clock. If it's still being saved at
   midnight, a look at the day that has just ended waits for it.
 - If that clock is set back, changes keep the latest time that the vault has reached until it catches

@@ -13,6 +13,7 @@ import server/row
 import server/row_ids
 import server/tables
 import server/verbs
+import ./queries
 
 // ## Callers
 
@@ -59,7 +60,7 @@ pub trait Group {
 
 pub data AnyDate { on: Text? = none }
 pub AnyDate is http.Query { null_is_none = false }
-pub data Given { query: AnyDate }
+pub data Given { query: AnyDate, request: http.Request }
 
 // A handler's first parameter. Anyone whose role isn't in the group gets 403.
 pub check Caller<G: Group> { pub readonly id: Int, pub readonly role: Role, token_hash: [u8; 32]? }
@@ -74,6 +75,7 @@ pub Caller<G: Group> is verbs.Caller<Bearer> {
       fail error.new(400, "This route doesn't take a date.", code: "date_not_allowed")
     }
 
+    queries.refuse_unread_names(given.request)
     Caller<G> { id: by.id.id, role, token_hash: by.id.token_hash }
   }
 }

@@ -200,8 +200,8 @@ test "a query's name is judged as it's read, however it's written" {
 
     expect vault.auditor.get("/compartments?%6Fn=2020-01-01").int_at("items.size") == 0
     expect vault.auditor.get("/compartments?").int_at("items.size") == 3
-    expect vault.auditor.call("HEAD", "/compartments?limit=1", "").status() == 200
-    expect vault.auditor.call("HEAD", "/compartments?date=1", "").status() == 400
+    expect vault.auditor.call("HEAD", "/bars?limit=1", "").status() == 200
+    expect vault.auditor.call("HEAD", "/bars?date=1", "").status() == 400
 
     // The refusals for a role and for a date come first.
     expect vault.cy.get("/retests?date=1").status() == 403

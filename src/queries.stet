@@ -1,0 +1,29 @@
+// The names that each route's query may have. The library skips one that a handler doesn't read, so
+// without this a misspelled filter would get an unfiltered answer.
+import error
+import url
+import server/http
+
+// `on` isn't listed, since a caller's Group says whether it may be given.
+table names_read_by_get(path: Str) -> Str {
+  "/accounts"                => "after limit"
+  "/accounts/:id/tokens"     => "after limit"
+  "/bars"                    => "after limit serial compartment_id"
+  "/bars/:id/history"        => "after limit"
+  "/compartments"            => "after limit"
+  "/compartments/:id/bars"   => "after limit"
+  "/disputes"                => "after limit bar_id is_open"
+  "/moves"                   => "after limit status"
+  "/moves/:id/confirmations" => "after limit"
+  "/retests"                 => "after limit bar_id compartment_id"
+  else                       => ""
+}
+
+pub fn refuse_unread_names(request: http.Request) {
+  query = request.target().cut('?').1 else return
+  is_get = request.method == "GET" or request.method == "HEAD"
+  read = if is_get { names_read_by_get(request.route()) } else { "" }
+  if url.parse_query(query).any(param => param.name != "on" and not read.words().has(param.name)) {
+    fail error.new(400, "The query has a name that this route doesn't read.", code: "unknown_query")
+  }
+}
