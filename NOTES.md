@@ -11,6 +11,9 @@
 - **Who retests a bar?** An assayer, which is a role that the spec doesn't name. A retest moves
   nothing, so it needs no custodians.
 - **When does a date end?** At midnight UTC.
+- **Does an older database's report count, if its token was replaced before the upgrade?** Yes, as the
+  ticket on reports says, since nothing recorded which token made it. That's the one exception to rule 7.
+  Replacing the token again withdraws it.
 - **Who may write to the database directly?** Nobody is meant to. Its rules keep the past as it was and
   the books consistent, but the server's own database user owns the tables, and so could remove them.
 
@@ -39,7 +42,7 @@
 - A warning doesn't stop two other custodians from completing the move, and a compartment can only be
   resealed by naming the seal on record.
 - `too_many_tries` comes after every other refusal. A retry with the same `idempotency-key` repeats its
-  first reply, and isn't another try.
+  first reply, even with a new token. So it isn't another try, and doesn't renew a withdrawn report.
 - Once a token is replaced or its account is closed, a write that's still waiting for its turn gets 401.
 - Pending moves may share a compartment. When one completes, the others' custodians report again, with the new seal as the old.
 - Custodians can't see each other's reports of a pending move.
