@@ -4,10 +4,10 @@
 - **Which comes first, a small difference or few compartments?** Few compartments. The tolerance
   says how much difference is acceptable, so an officer who wants a closer match asks for a tighter one.
 - **How is pure content rounded?** Down, so that the books never show gold that isn't there.
-- **What does "reserved" mean?** That the bar is in a move which is still pending. Bars have no
-  owners, and can't be earmarked in any other way.
+- **What does "reserved" mean?** That the bar is in a move which is still pending. A bar has an
+  owner, but can't be earmarked in any other way.
 - **What if a proposed bar is then disputed or retested?** The spec says "always", so a dispute cancels
-  the pending withdrawal, and so does a retest that takes it outside its tolerance.
+  the pending withdrawal or handover, and so does a retest that takes it outside its tolerance.
 - **Who retests a bar?** An assayer, which is a role that the spec doesn't name. A retest moves
   nothing, so it needs no custodians.
 - **When does a date end?** At midnight UTC.
@@ -16,10 +16,15 @@
   Replacing the token again withdraws it.
 - **Who may write to the database directly?** Nobody is meant to. Its rules keep the past as it was and
   the books consistent, but the server's own database user owns the tables, and so could remove them.
+- **Which refusal does a handover get, if its named bars have different faults?** The ticket's order is
+  taken across the whole list. Every bar gets a transfer's checks, then every bar's owner is checked, and
+  disputes come last.
+- **When is a depositor's name repeated?** When it's exactly the same, as for an account. So "House" and
+  "house" are two depositors.
 
 ## Rules that must always hold
 1. A bar's pure content is a whole number of milligrams, and every total is the sum of those figures.
-2. The bars that I'm offered for a withdrawal are within the tolerance that I asked for.
+2. The bars that I'm offered for a withdrawal, or a handover by amount, are within the tolerance that I asked for.
 3. I'm never offered a bar that's reserved or disputed, and no bar is promised twice.
 4. No bar moves and no seal changes until two different custodians have confirmed the same seal numbers.
 5. A bar is in one place at a time, and gold only comes or goes by a confirmed move or a recorded retest.
@@ -28,11 +33,19 @@
    custodian holds now.
 8. No custodian is told `seals_disagree` more than three times on one move.
 9. The record of reports and of issued tokens is only ever added to.
+10. A depositor's bar is only delivered or handed over by a move in that depositor's name, which two
+    different custodians confirmed.
+11. On every date, each bar in the vault has exactly one owner, and the depositors' totals add up to the vault's.
+12. A statement's opening figure plus its changes is its closing figure, and a statement of past dates never changes.
 
 ## Other rules
 - A move has at most 10,000 bars, a bar weighs at most a tonne, and a tolerance is less than the amount requested.
 - Refiners, serial numbers, seal numbers and compartments' names are 1 to 40 of A-Z, 0-9, `-`, `.` and `/`.
 - A bar is known by its refiner and serial number. One that leaves and comes back keeps its id and history.
+- A depositor is never renamed or removed. `unknown_depositor` comes after a 400, and before any refusal about bars.
+- A transfer or a reseal is in nobody's name, and one transfer may take several depositors' bars.
+- A handover has no default `owner_id`. A null for an owner, or for any of a handover's fields, is a 400.
+- A handover's bars each have a `from_compartment_id`, which is where they stay.
 - A pending move never expires. Any officer or custodian can cancel it.
 - A compartment has no seal until its first move, so that move's report has no `old_seal`.
 - Each custodian's latest report of a move counts, until their account is closed, their token is replaced
@@ -50,11 +63,13 @@
 - A bar is disputed until each of its disputes is resolved, which a retest doesn't do.
 - A retest changes the figures in the bar's pending move, and never in one that has ended.
 - `?on=` shows the end of that date. Today shows the present, a later date is refused, and a compartment
-  that hadn't been added yet is a 404. A route that can't show a date refuses `?on=` with a 400.
+  or a depositor that hadn't been added yet is a 404. A route that can't show a date refuses `?on=` with a 400.
 - A query name that a route doesn't read is refused even if it has no value. That comes after the
   refusals for a caller's token and role, and after `date_not_allowed`.
 - A change is dated when it gets its turn, by the database's clock. If it's still being saved at
-  midnight, a look at the day that has just ended waits for it.
+  midnight, a look at the day that has just ended waits for it, and so does a statement that ends today.
 - If that clock is set back, changes keep the latest time that the vault has reached until it catches
   up. So none is dated before an earlier change, or in a past date that has been shown.
+- A statement's items are in the order that they took effect, even if they have the same time.
+- A statement that ends today can gain items between its pages. Each page has the closing figure of its own moment.
 - A retry of a write whose reply was over 1 MiB gets 409 `already_done` in place of that reply.
