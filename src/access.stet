@@ -195,6 +195,16 @@ pub Compartments is row_ids.Table {
   fn column() -> row_ids.Column { Compartments.whole().ids_in("id") }
 }
 
+pub type Depositors {}
+Depositors is tables.Shared { name = "depositor" }
+pub fn depositors() -> sql.Rows<Depositors> { Depositors.rows().read_only() }
+pub fn Turn.depositors(self) -> Writable<Depositors> { Depositors.rows() }
+
+pub Depositors is row_ids.Table {
+  Key = Int
+  fn column() -> row_ids.Column { Depositors.whole().ids_in("id") }
+}
+
 pub type Bars {}
 Bars is tables.Shared { name = "bar" }
 pub fn bars() -> sql.Rows<Bars> { Bars.rows().read_only() }

@@ -16,6 +16,7 @@ const routes: List<(Str, Str)> = [
   ("GET /accounts", "admin auditor"),
   ("GET /accounts/99/tokens", "admin auditor"),
   ("POST /compartments", "custodian"),
+  ("POST /depositors", "officer"),
   ("GET /vault", staff),
   ("GET /compartments", staff),
   ("GET /compartments/1", staff),
@@ -70,7 +71,7 @@ fn readable_body(path: Str) -> Str {
   match path {
     "/accounts" => `{"name":"bo","role":"officer"}`
     "/accounts/99" | "/accounts/99/token" => ""
-    "/compartments" => `{"name":"D"}`
+    "/compartments" | "/depositors" => `{"name":"D"}`
     "/deposits" =>
       `{"compartment_id":1,"bars":[{"refiner":"R","serial":"S","gross_mg":1,"fineness_ppm":1}]}`
     "/withdrawals" => `{"recipient":"A bank","requested_mg":1000,"tolerance_mg":0}`

@@ -720,5 +720,24 @@ pub Migrations is db.Schema {
             and outcome = 'seals_disagree' and id <> new.id)
         """,
     ),
+
+    // House has always existed.
+    db.step(
+      "create_depositor",
+      """
+        create table depositor (
+          id bigserial primary key,
+          name text not null unique,
+          added_at timestamptz not null);
+        insert into depositor (name, added_at) values ('House', '-infinity')
+        """,
+    ),
+    db_rules.on_update("depositor_is_final", "depositor", "false"),
+    db_rules.on_delete("depositor_is_kept", "depositor", "false"),
+    db_rules.on_insert(
+      "depositor_is_added_now",
+      "depositor",
+      "new.added_at = (select clock from vault where clock >= now())",
+    ),
   ]
 }

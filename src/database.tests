@@ -97,6 +97,7 @@ test "what has been recorded can't be edited" {
     ("bar_is_final", "update bar set serial = 'OTHER' where id = 1"),
     ("compartment_is_final", "update compartment set name = 'OTHER' where id = 1"),
     ("compartment_is_final", "update compartment set added_at = added_at - interval '1 day'"),
+    ("depositor_is_final", "update depositor set name = 'Other' where id = 1"),
     ("confirmation_is_final", "update confirmation set confirmed_at = '2020-01-01'"),
     ("token_issue_is_final", "update token_issue set issued_at = '2020-01-01'"),
     ("retest_is_final", "update retest set vault_before_mg = 1"),
@@ -124,6 +125,10 @@ test "what has been recorded can't be deleted, or swapped for something else" {
     ("dispute_is_kept", "delete from dispute where id = 2"),
     ("compartment_is_kept", "delete from compartment where id = 3"),
     ("vault_is_kept", "delete from vault"),
+    (
+      "depositor_is_kept",
+      "with gone as (delete from depositor returning *) insert into depositor select * from gone",
+    ),
     (
       "account_is_kept",
       """
@@ -170,8 +175,8 @@ test "what has been recorded can't be deleted, or swapped for something else" {
 }
 
 const tables: List<Literal> = [
-  "account", "bar", "compartment", "confirmation", "dispute", "holding", "move", "move_bar",
-  "retest", "seal", "token_issue", "vault",
+  "account", "bar", "compartment", "confirmation", "depositor", "dispute", "holding", "move",
+  "move_bar", "retest", "seal", "token_issue", "vault",
 ]
 
 test "no table can be emptied" {
@@ -645,6 +650,7 @@ test "a change has the date on the vault's clock, which can't be set ahead" {
 fn dated_changes(date: Sql) -> List<(Str, Sql)> {
   [
     ("compartment_is_added_now", "insert into compartment (name, added_at) values ('D', {date})"),
+    ("depositor_is_added_now", "insert into depositor (name, added_at) values ('D', {date})"),
     (
       "move_is_requested_now",
       """

@@ -67,6 +67,10 @@ pub fn with_vault(scene: fn(Vault)) {
   })
 }
 
+pub fn Vault.add_depositor(self, name: Str) -> Reply {
+  @officer.post("/depositors", json.object().put("name", name).finish())
+}
+
 data NewBar is json.Json { refiner: Text = "RAND", serial: Text, gross_mg: Int, fineness_ppm: Int }
 
 // Each bar is its serial number, gross weight and fineness.

@@ -15,6 +15,7 @@ import ./books
 import ./compartments
 import ./confirmations
 import ./database
+import ./depositors
 import ./deposits
 import ./disputes
 import ./moves
@@ -113,6 +114,7 @@ const for_moves = http.Options { max_body: 4 << 20, cpu: 10s, memory: 1 << 30 }
 fn add_routes(edit router: http.Router<Bearer>) {
   accounts.add_routes(edit router)
   compartments.add_routes(edit router)
+  depositors.add_routes(edit router)
   bars.add_routes(edit router)
   books.add_routes(edit router)
   disputes.add_routes(edit router)

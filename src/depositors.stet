@@ -1,0 +1,28 @@
+// Adds the banks whose gold the vault keeps. books.stet shows what each has.
+import error
+import json { Json }
+import sql { Row }
+import server/db { Tx }
+import server/http { Created }
+import server/row_ids { Id }
+import server/verbs { Verbs }
+import ./access { Bearer, Caller, Depositors, Officers }
+
+pub fn add_routes(edit router: http.Router<Bearer>) {
+  router.change("POST /depositors", add_depositor)
+}
+
+type Name = Text
+  where not it.is_blank() and it.char_count() <= 100, "must be 1 to 100 characters, and not blank"
+
+data NewDepositor is Json { name: Name }
+data Depositor is Json, Row { id: Id<Depositors>, name: Text }
+
+fn add_depositor(officer: Caller<Officers>, edit tx: Tx, new: NewDepositor) -> Created<Depositor> {
+  turn = access.take_turn(edit tx, officer)
+  added = tx.execute_one<Depositor>("""
+    insert into {turn.depositors()} (name, added_at) values ({new.name}, {turn.now})
+    on conflict (name) do nothing returning id, name
+    """)
+  Created(added else fail error.conflict("A depositor has that name.", code: "name_taken"))
+}
