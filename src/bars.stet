@@ -1,4 +1,4 @@
-// Looks up bars, and says where each is and whether it's free.
+// Looks up bars, and says whose each is, where it is and whether it's free.
 import error
 import json { Json }
 import sql { Row }
@@ -14,7 +14,7 @@ pub fn add_routes(edit router: http.Router<Bearer>) {
   router.query("GET /bars/:id", show_bar)
 }
 
-pub data Held { compartment_id: Int, assay: Assay }
+pub data Held { owner_id: Int, compartment_id: Int, assay: Assay }
 pub Held is Json
 
 pub data Bar {
@@ -42,6 +42,7 @@ data BarRow is Row {
   id: Int,
   refiner: Text,
   serial: Text,
+  owner_id: Int?,
   compartment_id: Int?,
   gross_mg: GrossMg?,
   fineness_ppm: FinenessPpm?,
@@ -51,7 +52,7 @@ data BarRow is Row {
 
 fn rows() -> sql.Rows<BarRow> {
   """
-    select bar.id, refiner, serial, compartment_id, holding.gross_mg, holding.fineness_ppm,
+    select bar.id, refiner, serial, owner_id, compartment_id, holding.gross_mg, holding.fineness_ppm,
       move_bar.move_id as reserved_by_move,
       exists (select 1 from {access.open_disputes()} where dispute.bar_id = bar.id) as is_disputed
     from {access.bars()}
@@ -61,7 +62,11 @@ fn rows() -> sql.Rows<BarRow> {
 }
 
 fn BarRow.held(self) -> Held? {
-  Held { compartment_id: try @compartment_id, assay: Assay(try @gross_mg, try @fineness_ppm) }
+  Held {
+    owner_id: try @owner_id,
+    compartment_id: try @compartment_id,
+    assay: Assay(try @gross_mg, try @fineness_ppm),
+  }
 }
 
 fn BarRow.bar(self) -> Bar {

@@ -84,7 +84,7 @@ fn show_compartment(caller: Caller<BookReaders>, id: Int, when: When) -> Compart
   error.found(db.find<Compartment>(compartments_at(when.cutoff(caller)), id))
 }
 
-data HeldBar is Json, Row { id: Int, refiner: Text, serial: Text, assay: Assay }
+data HeldBar is Json, Row { id: Int, refiner: Text, serial: Text, owner_id: Int, assay: Assay }
 
 fn list_contents(
   caller: Caller<BookReaders>,
@@ -95,16 +95,17 @@ fn list_contents(
   cutoff = when.cutoff(caller)
   _ = error.found(db.find<Compartment>(compartments_at(cutoff), id))
   held: sql.Rows<HeldBar> = """
-    select bar_id as id, refiner, serial, gross_mg, fineness_ppm, pure_mg
+    select bar_id as id, refiner, serial, owner_id, gross_mg, fineness_ppm, pure_mg
     from {holdings_at(cutoff)} join {access.bars()} on bar.id = bar_id
     where compartment_id = {id}
     """
   db.page<HeldBar>(held, "id", paging.page())
 }
 
-// A stretch of time that a bar spent in one compartment with one set of figures.
+// A stretch of time that a bar spent in one compartment, with one owner and one set of figures.
 data Holding is Json, Row {
   id: Int,
+  owner_id: Int,
   compartment_id: Int,
   assay: Assay,
   since: Moment,

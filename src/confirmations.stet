@@ -183,12 +183,14 @@ fn standing_confirmations(edit tx: Tx, move_id: Int, doors: [Door]) -> List<Conf
 
 data NewHolding is Row {
   bar_id: Int,
+  owner_id: Int,
   compartment_id: Int,
   assay: Assay,
   since: Moment,
   begun_by_move: Int,
 }
 
+data EndedHolding is Row { bar_id: Int, owner_id: Int }
 data NewSeal is Row { number: Text, compartment_id: Int, move_id: Int, applied_at: Moment }
 
 // This is the only place where bars move or seals change.
@@ -202,6 +204,7 @@ fn complete(edit tx: Tx, turn: Turn, view: MoveView, both: DualControl) {
   }
 
   // Unless they leave the vault, all of the move's bars arrive where it says, with their figures.
+  // A deposit's are its depositor's.
   claim if succeeds and view.move.value.compartment_id is not none {
     Tx.insert_all<Holdings, sql.Everyone, NewHolding> returned _
   }
@@ -211,6 +214,7 @@ fn complete(edit tx: Tx, turn: Turn, view: MoveView, both: DualControl) {
       holding.bar_id == view.bars[i].id.value
         and holding.assay == view.bars[i].assay
         and view.move.value.compartment_id == holding.compartment_id
+        and if view.move.value.owner_id is some(owner_id) { holding.owner_id == owner_id }
     }
   }
 
@@ -223,15 +227,19 @@ fn complete(edit tx: Tx, turn: Turn, view: MoveView, both: DualControl) {
     """)
 
   bar_ids = view.bars.map(bar => bar.id.value)
-  tx.execute("""
+  ended = tx.execute_all<EndedHolding>("""
     update {turn.holdings()} set until = {turn.now}, ended_by_move = {move_id}
-    where bar_id = any({bar_ids}) and until is null
+    where bar_id = any({bar_ids}) and until is null returning bar_id, owner_id
     """)
+  last_owners = Map.of(ended, holding => (holding.bar_id, holding.owner_id))
   if view.move.value.compartment_id is some(compartment_id) {
     _ = tx.insert_all(
       turn.holdings(),
       view.bars.map(bar => NewHolding {
         bar_id: bar.id.value,
+        owner_id: view.move.value.owner_id
+          else last_owners.get(bar.id.value)
+          else panic("a transfer's bars were in the vault"),
         compartment_id,
         assay: bar.assay,
         since: turn.now,

@@ -739,5 +739,38 @@ pub Migrations is db.Schema {
       "depositor",
       "new.added_at = (select clock from vault where clock >= now())",
     ),
+
+    // All the gold from before there were owners is House's, but a new row has to name its own. An
+    // older build would offer one depositor's bars to another.
+    db.step(
+      "add_holding_owner",
+      """
+        alter table holding add column owner_id bigint not null default 1 references depositor;
+        alter table holding alter column owner_id drop default
+        """,
+    ).block_rollback(),
+    db.step(
+      "add_retest_owner",
+      """
+        alter table retest add column owner_id bigint not null default 1 references depositor;
+        alter table retest alter column owner_id drop default
+        """,
+    ),
+
+    // The rules refuse an update of a move, so the old ones get their owner as the column is added.
+    db.step(
+      "add_move_owner",
+      """
+        alter table move add column owner_id bigint references depositor
+          generated always as (case when kind in ('deposit', 'withdrawal') then 1 end) stored;
+        alter table move
+          alter column owner_id drop expression,
+          add constraint move_has_an_owner check ((kind in ('transfer', 'reseal')) = (owner_id is null))
+        """,
+    ),
+    db.step(
+      "index_holding_by_owner",
+      "create index concurrently if not exists holding_by_owner on holding (owner_id, bar_id)",
+    ),
   ]
 }

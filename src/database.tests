@@ -59,8 +59,14 @@ test "the database refuses a write that breaks a rule" {
       ),
       ("ended_move_is_final", "update move set requested_by = 3 where id = 1"),
       ("seal_follows_a_move", "insert into seal values (9, 'X1', 1, 2, now())"),
-      ("in_one_place", "insert into holding values (9, 1, 2, 0, 0, 0, now(), null, 1)"),
-      ("holding_starts_open", "insert into holding values (9, 1, 2, 0, 0, 0, now(), now(), 1, 1)"),
+      (
+        "in_one_place",
+        "insert into holding values (9, 1, 2, 0, 0, 0, now(), null, 1, null, null, null, 1)",
+      ),
+      (
+        "holding_starts_open",
+        "insert into holding values (9, 1, 2, 0, 0, 0, now(), now(), 1, 1, null, null, 1)",
+      ),
       (
         "bars_leave_with_their_move",
         "update holding set until = now(), ended_by_move = 2 where id = 1",
@@ -165,10 +171,10 @@ test "what has been recorded can't be deleted, or swapped for something else" {
       "retest_is_kept",
       """
         with gone as (delete from retest returning *)
-        insert into retest (id, bar_id, compartment_id, assayer_id, tested_at,
+        insert into retest (id, bar_id, owner_id, compartment_id, assayer_id, tested_at,
           gross_before_mg, fineness_before_ppm, pure_before_mg,
           gross_after_mg, fineness_after_ppm, pure_after_mg, compartment_before_mg, vault_before_mg)
-        select id, 2, 1, 6, tested_at, 2000, 1000000, 2000, 1999, 1000000, 1999, 1, 1 from gone
+        select id, 2, 1, 1, 6, tested_at, 2000, 1000000, 2000, 1999, 1000000, 1999, 1, 1 from gone
         """,
     ),
   ]))
@@ -236,8 +242,8 @@ fn departure(bar_ids: [Int], move_id: Int) -> Sql {
 fn arrivals(values: Sql) -> Sql {
   """
     insert into holding
-      (bar_id, compartment_id, gross_mg, fineness_ppm, pure_mg, since, begun_by_move)
-    select bar, place, gross, fineness, gross::bigint * fineness / 1000000, clock, move
+      (bar_id, owner_id, compartment_id, gross_mg, fineness_ppm, pure_mg, since, begun_by_move)
+    select bar, 1, place, gross, fineness, gross::bigint * fineness / 1000000, clock, move
     from vault, (values {values}) listed (bar, place, gross, fineness, move)
     """
 }
@@ -327,9 +333,9 @@ test "an old move or retest can't be cited again, to bring back a bar that has l
 
 fn holding_again(which: Sql) -> Sql {
   """
-    insert into holding (bar_id, compartment_id, gross_mg, fineness_ppm, pure_mg, since,
+    insert into holding (bar_id, owner_id, compartment_id, gross_mg, fineness_ppm, pure_mg, since,
       begun_by_move, begun_by_retest)
-    select bar_id, compartment_id, gross_mg, fineness_ppm, pure_mg, since,
+    select bar_id, owner_id, compartment_id, gross_mg, fineness_ppm, pure_mg, since,
       begun_by_move, begun_by_retest
     from holding where {which}
     """
@@ -478,10 +484,10 @@ test "a move that has ended gets no more seals or reports, and none is added as 
 // `values` are the assayer, the bar's weight before, and the compartment's and the vault's totals.
 fn retest_of_bar_2(values: Sql) -> Sql {
   """
-    insert into retest (id, bar_id, compartment_id, assayer_id, tested_at,
+    insert into retest (id, bar_id, owner_id, compartment_id, assayer_id, tested_at,
       gross_before_mg, fineness_before_ppm, pure_before_mg,
       gross_after_mg, fineness_after_ppm, pure_after_mg, compartment_before_mg, vault_before_mg)
-    select 2, 2, 1, assayer, clock, gross, 1000000, gross, 1990, 1000000, 1990, compartment, total
+    select 2, 2, 1, 1, assayer, clock, gross, 1000000, gross, 1990, 1000000, 1990, compartment, total
     from vault, (values ({values})) given (assayer, gross, compartment, total)
     """
 }
@@ -489,8 +495,8 @@ fn retest_of_bar_2(values: Sql) -> Sql {
 fn retested_holding(compartment_id: Int, weight: Int) -> Sql {
   """
     insert into holding
-      (bar_id, compartment_id, gross_mg, fineness_ppm, pure_mg, since, begun_by_retest)
-    select 2, {compartment_id}, {weight}, 1000000, {weight}, clock, 2 from vault
+      (bar_id, owner_id, compartment_id, gross_mg, fineness_ppm, pure_mg, since, begun_by_retest)
+    select 2, 1, {compartment_id}, {weight}, 1000000, {weight}, clock, 2 from vault
     """
 }
 
@@ -528,10 +534,10 @@ test "a retest records the true totals, and revises its bar's pending move" {
   ]))
 }
 
-// `values` are the move's kind, compartment, amount and tolerance.
+// `values` are the move's kind, owner, compartment, amount and tolerance.
 fn request_of_move_9(values: Sql) -> Sql {
   """
-    insert into move (id, kind, compartment_id, requested_mg, tolerance_mg, requested_by, requested_at)
+    insert into move (id, kind, owner_id, compartment_id, requested_mg, tolerance_mg, requested_by, requested_at)
     values (9, {values}, 2, (select clock from vault))
     """
 }
@@ -543,7 +549,7 @@ test "a withdrawal can only offer bars that are in the vault, as the books have 
   with_history(vault => {
     parts: List<(Str, Sql)> = [
       ("turn", take_turn),
-      ("move", request_of_move_9("'withdrawal', null, 2500, 2000")),
+      ("move", request_of_move_9("'withdrawal', 1, null, 2500, 2000")),
       ("line", line_of_move_9("3, 1, 4000, 1000000, 4000")),
     ]
     expect outcome(parts.map(((_, right)) => right)).contains("disputed_bar_is_not_offered")
@@ -557,9 +563,9 @@ test "a withdrawal can only offer bars that are in the vault, as the books have 
       ("reserved_bars_are_as_held", "line", line_of_move_9("1, null, 1000, 1000000, 1000")),
       ("reserved_once", "line", line_of_move_9("2, 1, 1999, 1000000, 1999")),
       ("withdrawal_within_tolerance", "line", left_out),
-      ("reserved_bars_are_as_held", "move", request_of_move_9("'deposit', 2, null, null")),
-      ("reserved_bars_are_as_held", "move", request_of_move_9("'reseal', 2, null, null")),
-      ("reserved_bars_are_as_held", "move", request_of_move_9("'transfer', 1, null, null")),
+      ("reserved_bars_are_as_held", "move", request_of_move_9("'deposit', 1, 2, null, null")),
+      ("reserved_bars_are_as_held", "move", request_of_move_9("'reseal', null, 2, null, null")),
+      ("reserved_bars_are_as_held", "move", request_of_move_9("'transfer', null, 1, null, null")),
     ])
   })
 }

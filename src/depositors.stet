@@ -12,6 +12,9 @@ pub fn add_routes(edit router: http.Router<Bearer>) {
   router.change("POST /depositors", add_depositor)
 }
 
+// The first migration of depositors adds this one. It's the owner if a request names none.
+pub const house_id = 1
+
 type Name = Text
   where not it.is_blank() and it.char_count() <= 100, "must be 1 to 100 characters, and not blank"
 
@@ -25,4 +28,11 @@ fn add_depositor(officer: Caller<Officers>, edit tx: Tx, new: NewDepositor) -> C
     on conflict (name) do nothing returning id, name
     """)
   Created(added else fail error.conflict("A depositor has that name.", code: "name_taken"))
+}
+
+// For an id that's in a request's body.
+pub fn check_known(edit tx: Tx, id: Int) {
+  if tx.one<Int>("select id from {access.depositors()} where id = {id}") is none {
+    fail error.new(422, "There's no depositor {id}.", code: "unknown_depositor")
+  }
 }

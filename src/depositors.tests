@@ -1,7 +1,9 @@
 import keys
 import tasks
-import server/scenarios
-import ./helpers { with_vault }
+import server/scenarios { day, move_clock }
+import ./helpers {
+  bar_ids, column, h1, house, n1, n2, north, s1, south, with_depositors, with_vault,
+}
 
 with scenarios, Keys, keys.KeyChecks = helpers.test_keys()
 
@@ -26,5 +28,60 @@ test "a name that's added several times at once gets one depositor" {
   with_vault(vault => {
     expect tasks.map_index(3, _ => vault.add_depositor("North").status()).sorted()
       == [201, 409, 409]
+  })
+}
+
+test "a deposit or a withdrawal shows its owner, who is House unless it names a known one" {
+  with_depositors(vault => {
+    expect column(vault.cy.get("/moves"), "owner_id") == [north, south, house]
+    for refused in [
+      vault.request_deposit(1, [("X", 1, 1)], 9999),
+      vault.request_withdrawal(12_000_000, 1_500_000, 9999),
+    ] {
+      expect refused.status() == 422 and refused.text_at("code") == "unknown_depositor"
+    }
+
+    body = `{"owner_id":null,"recipient":"A bank","requested_mg":10945000,"tolerance_mg":0}`
+    expect vault.officer.post("/withdrawals", body).status() == 400
+  })
+}
+
+test "a withdrawal is chosen, or refused, from its owner's bars alone" {
+  with_depositors(vault => {
+    expect vault.request_withdrawal(12_400_000, 10_000, north).text_at("code") == "no_selection"
+    expect vault.request_withdrawal(30_000_000, 1_000_000, north).text_at("code")
+      == "not_enough_gold"
+
+    norths = vault.request_withdrawal(12_400_000, 60_000, north)
+    expect bar_ids(norths) == [n2] and norths.int_at("difference_mg") == 50_000
+    houses = vault.request_withdrawal(12_000_000, 1_500_000)
+    expect bar_ids(houses) == [h1] and houses.int_at("difference_mg") == -1_055_000
+    expect (norths.int_at("owner_id"), houses.int_at("owner_id")) == (north, house)
+  })
+}
+
+test "a transfer and a retest leave each bar's owner as it was" {
+  with_depositors(vault => {
+    transfer = vault.request_transfer(3, [h1, s1, n1])
+    expect vault.retest(s1, 12_400_000, 999_000).int_at("owner_id") == south
+    vault.complete(transfer)
+    expect column(vault.cy.get("/compartments/3/bars"), "owner_id") == [north, south, house]
+    expect column(vault.cy.get("/bars"), "held.owner_id") == [north, north, south, house]
+    expect column(vault.auditor.get("/bars/{s1}/history"), "owner_id") == [south, south, south]
+  })
+}
+
+test "a bar that comes back for another depositor keeps its id, and its past keeps its owner" {
+  with_depositors(vault => {
+    move_clock(day)
+    vault.complete(vault.request_withdrawal(12_450_000, 0, north))
+    deposit = vault.request_deposit(1, [("N2", 12_500_000, 996_000)], south)
+    expect bar_ids(deposit) == [n2]
+    vault.complete(deposit)
+
+    expect column(vault.auditor.get("/bars/{n2}/history"), "owner_id") == [north, south]
+    expect column(vault.auditor.get("/compartments/1/bars"), "owner_id") == [north, south, south]
+    expect column(vault.auditor.get("/compartments/1/bars?on=2027-03-01"), "owner_id")
+      == [north, north, south]
   })
 }

@@ -6,6 +6,7 @@ import server/http { Created }
 import server/verbs { Verbs }
 import ./access { Bearer, Caller, Officers }
 import ./bars { Stamp }
+import ./depositors { house_id }
 import ./gold { Assay, FinenessPpm, GrossMg }
 import ./marks { Mark }
 import ./moves { MoveView, NewLine, NewMove }
@@ -17,7 +18,7 @@ pub fn add_routes(edit router: http.Router<Bearer>) {
 
 data NewBar is Json { refiner: Mark, serial: Mark, gross_mg: GrossMg, fineness_ppm: FinenessPpm }
 type NewBars = List<NewBar> where 1 <= it.size <= max_bars
-data NewDeposit is Json { compartment_id: Int, bars: NewBars }
+data NewDeposit is Json { owner_id: Int = house_id, compartment_id: Int, bars: NewBars }
 
 fn NewBar.stamp(self) -> Stamp { Stamp { refiner: @refiner, serial: @serial } }
 
@@ -26,6 +27,7 @@ fn request_deposit(officer: Caller<Officers>, edit tx: Tx, new: NewDeposit) -> C
   if Set.of(stamps).size < stamps.size { fail error.bad_request("A bar is listed twice.") }
 
   turn = access.take_turn(edit tx, officer)
+  depositors.check_known(edit tx, new.owner_id)
   _ = tx.insert_all(turn.bars(), stamps, "(serial, refiner) do nothing")
   known = Map.of(
     bars.with_stamps(edit tx, stamps),
@@ -42,6 +44,6 @@ fn request_deposit(officer: Caller<Officers>, edit tx: Tx, new: NewDeposit) -> C
     NewLine { bar_id: found.id, from_compartment_id: none, assay }
   })
 
-  move = NewMove { kind: :deposit, compartment_id: new.compartment_id }
+  move = NewMove { kind: :deposit, owner_id: new.owner_id, compartment_id: new.compartment_id }
   Created(moves.request(edit tx, turn, move, lines))
 }

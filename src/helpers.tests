@@ -73,10 +73,20 @@ pub fn Vault.add_depositor(self, name: Str) -> Reply {
 
 data NewBar is json.Json { refiner: Text = "RAND", serial: Text, gross_mg: Int, fineness_ppm: Int }
 
+// Starts a body that names the owner, if there is one.
+fn in_name_of(owner_id: Int?) -> json.Writer {
+  if owner_id is some(id) { json.object().put("owner_id", id) } else { json.object() }
+}
+
 // Each bar is its serial number, gross weight and fineness.
-pub fn Vault.request_deposit(self, compartment_id: Int, bars: [(Str, Int, Int)]) -> Reply {
+pub fn Vault.request_deposit(
+  self,
+  compartment_id: Int,
+  bars: [(Str, Int, Int)],
+  owner_id: Int? = none,
+) -> Reply {
   listed = bars.map(((serial, gross_mg, fineness_ppm)) => NewBar { serial, gross_mg, fineness_ppm })
-  body = json.object().put("compartment_id", compartment_id).put("bars", listed)
+  body = in_name_of(owner_id).put("compartment_id", compartment_id).put("bars", listed)
   @officer.post("/deposits", body.finish())
 }
 
@@ -146,8 +156,14 @@ pub fn Vault.resolve(self, dispute_id: Int) -> Reply {
   @auditor.post("/disputes/{dispute_id}/resolve", `{"resolution":"The refiner confirmed it"}`)
 }
 
-pub fn Vault.request_withdrawal(self, requested_mg: Int, tolerance_mg: Int) -> Reply {
-  body = json.object().put("recipient", "Bank of Ruritania").put("requested_mg", requested_mg)
+pub fn Vault.request_withdrawal(
+  self,
+  requested_mg: Int,
+  tolerance_mg: Int,
+  owner_id: Int? = none,
+) -> Reply {
+  body =
+    in_name_of(owner_id).put("recipient", "Bank of Ruritania").put("requested_mg", requested_mg)
   @officer.post("/withdrawals", body.put("tolerance_mg", tolerance_mg).finish())
 }
 
@@ -158,4 +174,31 @@ pub fn bar_ids(move: Reply) -> List<Int> {
 pub fn Vault.retest(self, bar_id: Int, gross_mg: Int, fineness_ppm: Int) -> Reply {
   body = json.object().put("gross_mg", gross_mg).put("fineness_ppm", fineness_ppm)
   @assayer.post("/bars/{bar_id}/retests", body.finish())
+}
+
+// The ids of the depositors and the bars of `with_depositors`.
+pub const house = 1
+pub const north = 2
+pub const south = 3
+pub const n1 = 1
+pub const n2 = 2
+pub const s1 = 3
+pub const h1 = 4
+
+// Moves 1 to 3 bring North's bars N1 and N2 and South's S1 into compartment 1, and House's H1
+// into 2.
+pub fn with_depositors(scene: fn(Vault)) {
+  with_vault(vault => {
+    for name in ["North", "South"] { expect vault.add_depositor(name).status() == 201 }
+    norths = [("N1", 12_000_000, 999_000), ("N2", 12_500_000, 996_000)]
+    vault.complete(vault.request_deposit(1, norths, north))
+    vault.complete(vault.request_deposit(1, [("S1", 12_400_000, 999_900)], south))
+    vault.complete(vault.request_deposit(2, [("H1", 11_000_000, 995_000)]))
+    scene(vault)
+  })
+}
+
+// One field of each of a page's items.
+pub fn column(page: Reply, field: Str) -> List<Int> {
+  List.filled_by(page.int_at("items.size"), i => page.int_at("items.{i}.{field}"))
 }

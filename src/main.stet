@@ -82,13 +82,15 @@ claim never uses access.Turn.confirmations except [confirmations.save_report]
 // Bars are reserved only by requesting a move, and a retest only changes their figures.
 claim never uses access.Turn.move_bars except [moves.request, retests.revise_move]
 
-// A withdrawal is saved with just the bars that were chosen for its demand, from the stock as it
-// was read in the same turn. selection.choose claims that those are free and within tolerance.
+// A withdrawal is saved with just the bars that were chosen for its demand, from its owner's stock
+// as it was read in the same turn. selection.choose claims that those are free and within
+// tolerance.
 claim before moves.request(_, _, new, lines) inside db.change {
   if new.kind == :withdrawal {
-    any withdrawals.stock(_) returned stock {
+    any withdrawals.stock(_, owner_id) returned stock {
       any selection.choose(offered, demand) returned chosen {
         offered == stock
+          and new.owner_id == owner_id
           and new.demand == demand
           and lines.map(line => line.bar_id) == chosen.map(bar => bar.id)
       }

@@ -38,6 +38,7 @@ pub data Move {
   id: Id<Moves>,
   kind: Kind,
   status: Status,
+  owner_id: Int?,        // Whose gold it is. A transfer or a reseal is in nobody's name.
   compartment_id: Int?,  // Where its bars go, or what's resealed. A withdrawal has none.
   recipient: Text?,      // Only a withdrawal has these three.
   requested_mg: WantedMg?,
@@ -80,6 +81,7 @@ pub MoveView is Json
 
 pub data NewMove {
   kind: Kind,
+  owner_id: Int? = none,
   compartment_id: Int? = none,
   recipient: Text? = none,
   demand: Demand? = none,
@@ -107,8 +109,8 @@ pub fn request(edit tx: Tx, turn: Turn, new: NewMove, lines: [NewLine]) -> MoveV
 
   move_id = row.required(tx.execute_one<Int>("""
     insert into {turn.moves()}
-      (kind, compartment_id, recipient, requested_mg, tolerance_mg, requested_by, requested_at)
-    values ({new.kind}, {new.compartment_id}, {new.recipient}, {new.demand?.pure_mg},
+      (kind, owner_id, compartment_id, recipient, requested_mg, tolerance_mg, requested_by, requested_at)
+    values ({new.kind}, {new.owner_id}, {new.compartment_id}, {new.recipient}, {new.demand?.pure_mg},
       {new.demand?.tolerance_mg}, {turn.account_id}, {turn.now})
     returning id
     """))

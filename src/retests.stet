@@ -21,6 +21,7 @@ pub fn add_routes(edit router: http.Router<Bearer>) {
 data Retest is Json, Row {
   id: Int,
   bar_id: Int,
+  owner_id: Int,
   compartment_id: Int,
   assayer_id: Int,
   tested_at: Moment,
@@ -51,7 +52,7 @@ fn record_retest(
 
   turn = access.take_turn(edit tx, assayer)
   bar = bars.find(edit tx, id)
-  bars.Held { compartment_id, assay: before } = bar.in_vault()
+  bars.Held { owner_id, compartment_id, assay: before } = bar.in_vault()
   after = Assay(new.gross_mg, new.fineness_ppm)
   everything = access.current_holdings()
   vault = books.totals(edit tx, everything)
@@ -59,11 +60,11 @@ fn record_retest(
 
   retest = row.required(tx.execute_one<Retest>("""
     insert into {turn.retests()} (
-      bar_id, compartment_id, assayer_id, tested_at,
+      bar_id, owner_id, compartment_id, assayer_id, tested_at,
       gross_before_mg, fineness_before_ppm, pure_before_mg,
       gross_after_mg, fineness_after_ppm, pure_after_mg, compartment_before_mg, vault_before_mg)
     values (
-      {id}, {compartment_id}, {assayer.id}, {turn.now},
+      {id}, {owner_id}, {compartment_id}, {assayer.id}, {turn.now},
       {before.gross_mg}, {before.fineness_ppm}, {before.pure_mg},
       {after.gross_mg}, {after.fineness_ppm}, {after.pure_mg}, {compartment.pure_mg}, {vault.pure_mg})
     returning *
@@ -74,8 +75,8 @@ fn record_retest(
     """)
   tx.execute("""
     insert into {turn.holdings()}
-      (bar_id, compartment_id, gross_mg, fineness_ppm, pure_mg, since, begun_by_retest)
-    values ({id}, {compartment_id}, {after.gross_mg}, {after.fineness_ppm}, {after.pure_mg},
+      (bar_id, owner_id, compartment_id, gross_mg, fineness_ppm, pure_mg, since, begun_by_retest)
+    values ({id}, {owner_id}, {compartment_id}, {after.gross_mg}, {after.fineness_ppm}, {after.pure_mg},
       {turn.now}, {retest.id})
     """)
   if bar.reserved_by_move is some(move_id) { revise_move(edit tx, turn, move_id, id, after) }

@@ -7,6 +7,7 @@ import server/http { Created }
 import server/verbs { Verbs }
 import ./access { Bearer, Caller, Officers }
 import ./bars
+import ./depositors { house_id }
 import ./gold { Demand, PureMg, ToleranceMg, WantedMg }
 import ./moves { MoveView, NewLine, NewMove }
 import ./selection { Refusal, StockBar, max_bars }
@@ -19,6 +20,7 @@ type Recipient = Text
   where not it.is_blank() and it.char_count() <= 200, "must be 1 to 200 characters, and not blank"
 
 data NewWithdrawal is Json {
+  owner_id: Int = house_id,
   recipient: Recipient,
   requested_mg: WantedMg,
   tolerance_mg: ToleranceMg,
@@ -29,9 +31,10 @@ fn request_withdrawal(
   edit tx: Tx,
   new: NewWithdrawal,
 ) -> Created<MoveView> {
-  // The demand that's searched for and saved is the one that the officer sent.
+  // The owner and the demand that are searched for and saved are the ones that the officer sent.
   claim before moves.request(_, _, move, _) {
     move.kind == :withdrawal
+      and move.owner_id == new.owner_id
       and move.demand is some(saved)
       and saved.pure_mg == new.requested_mg
       and saved.tolerance_mg == new.tolerance_mg
@@ -45,14 +48,22 @@ fn request_withdrawal(
 
   // The search runs during the turn, so its bars are still free when they're reserved.
   turn = access.take_turn(edit tx, officer)
-  chosen = selection.choose(stock(edit tx), demand) catch Refusal(refusal) { fail explain(refusal) }
+  depositors.check_known(edit tx, new.owner_id)
+  offered = stock(edit tx, new.owner_id)
+  chosen = selection.choose(offered, demand) catch Refusal(refusal) { fail explain(refusal) }
   known = Map.of(bars.with_ids(edit tx, chosen.map(bar => bar.id)), bar => (bar.id, bar))
   lines = chosen.map(bar => {
     held = known.get(bar.id)?.held else panic("the stock has only bars that are in the vault")
     NewLine { bar_id: bar.id, from_compartment_id: held.compartment_id, assay: held.assay }
   })
 
-  move = NewMove { kind: :withdrawal, recipient: Text(new.recipient), demand }
+  move = NewMove {
+    kind: :withdrawal,
+    owner_id: new.owner_id,
+    recipient: Text(new.recipient),
+    demand,
+  }
+
   Created(moves.request(edit tx, turn, move, lines))
 }
 
@@ -60,12 +71,13 @@ data HeldBar is Row { bar_id: Int, compartment_id: Int, pure_mg: PureMg }
 
 // The bars are marked here and not by `bar_id in (select …)`. Once that subquery's rows outgrow
 // Postgres's work_mem, it reads all of them again for each bar.
-fn stock(edit tx: Tx) -> List<StockBar> {
+fn stock(edit tx: Tx, owner_id: Int) -> List<StockBar> {
   reserved = Set.of(tx.all<Int>("select bar_id from {access.reservations()}"))
   disputed = Set.of(tx.all<Int>("select bar_id from {access.open_disputes()}"))
-  held = tx.all<HeldBar>(
-    "select bar_id, compartment_id, pure_mg from {access.current_holdings()} order by bar_id"
-  )
+  held = tx.all<HeldBar>("""
+    select bar_id, compartment_id, pure_mg from {access.current_holdings()}
+    where owner_id = {owner_id} order by bar_id
+    """)
   held.map(bar => StockBar {
     id: bar.bar_id,
     compartment_id: bar.compartment_id,

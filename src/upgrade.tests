@@ -1,0 +1,106 @@
+// Starts the server on a database from before there were depositors.
+import keys
+import sql
+import server/scenarios { TestClient }
+import server/test_db
+import ./database { Migrations }
+import ./helpers { column, house, report, with_token }
+import ./main
+
+with scenarios, Keys, keys.KeyChecks = helpers.test_keys()
+
+// These write what that version did, in its one compartment. The clock stands still throughout,
+// as it does once it has been set back.
+const set_up: Sql = """
+  do $$ begin
+    update vault set clock = greatest(clock, now());
+    insert into account (name, role)
+    values ('olga', 'officer'), ('cy', 'custodian'), ('di', 'custodian'), ('asa', 'assayer'),
+      ('audrey', 'auditor');
+    insert into token_issue (account_id, issued_at) select id, clock from account, vault where id > 1;
+    update account set token_hash = sha256(convert_to('the-old-token-of-' || name, 'utf8')),
+      token_id = (select id from token_issue where account_id = account.id) where id > 1;
+    insert into compartment (name, added_at) select 'A', clock from vault;
+
+    create function old_deposit(gross bigint, fineness bigint) returns void language sql as $f$
+      insert into bar (refiner, serial) select 'RAND', 'B' || count(*) from bar;
+      insert into move (kind, compartment_id, requested_by, requested_at)
+      select 'deposit', 1, 2, clock from vault;
+      insert into move_bar select max(id), 'pending', (select max(id) from bar), null,
+        gross, fineness, gross * fineness / 1000000 from move
+    $f$;
+
+    create function old_withdrawal(bar bigint) returns void language sql as $f$
+      insert into move (kind, recipient, requested_mg, tolerance_mg, requested_by, requested_at)
+      select 'withdrawal', 'A bank', pure_mg, 0, 2, clock from holding, vault
+      where bar_id = bar and until is null;
+      insert into move_bar
+      select (select max(id) from move), 'pending', bar, 1, gross_mg, fineness_ppm, pure_mg
+      from holding where bar_id = bar and until is null
+    $f$;
+
+    create function old_report(made bigint, custodian bigint, told text) returns void language sql as $f$
+      insert into confirmation (move_id, custodian_id, confirmed_at, token_id, outcome, seals)
+      select made, id, clock, token_id, told, jsonb_strip_nulls(jsonb_build_array(jsonb_build_object(
+        'compartment_id', 1, 'new_seal', 'M' || made,
+        'old_seal', (select number from seal order by id desc limit 1))))
+      from account, vault where id = custodian
+    $f$;
+
+    create function old_completion(made bigint) returns void language sql as $f$
+      select old_report(made, 3, 'awaiting_second_custodian'), old_report(made, 4, 'completed');
+      update move set status = 'completed', ended_at = (select clock from vault),
+        first_custodian_id = 3, second_custodian_id = 4 where id = made;
+      update holding set until = (select clock from vault), ended_by_move = made
+      where until is null and bar_id in (select bar_id from move_bar where move_id = made);
+      insert into holding (bar_id, compartment_id, gross_mg, fineness_ppm, pure_mg, since, begun_by_move)
+      select bar_id, 1, gross_mg, fineness_ppm, pure_mg, clock, made from move_bar, vault
+      where move_id = made and from_compartment_id is null;
+      insert into seal (number, compartment_id, move_id, applied_at)
+      select 'M' || made, 1, made, clock from vault
+    $f$;
+
+    create function old_retest(bar bigint, fineness bigint) returns void language sql as $f$
+      insert into retest (bar_id, compartment_id, assayer_id, tested_at,
+        gross_before_mg, fineness_before_ppm, pure_before_mg,
+        gross_after_mg, fineness_after_ppm, pure_after_mg, compartment_before_mg, vault_before_mg)
+      select bar, 1, 5, clock, gross_mg, fineness_ppm, pure_mg,
+        gross_mg, fineness, gross_mg * fineness / 1000000, total, total
+      from holding, vault, (select sum(pure_mg) as total from holding where until is null) held
+      where bar_id = bar and until is null;
+      update holding set until = (select clock from vault), ended_by_retest = (select max(id) from retest)
+      where bar_id = bar and until is null;
+      insert into holding (bar_id, compartment_id, gross_mg, fineness_ppm, pure_mg, since, begun_by_retest)
+      select bar, 1, gross_after_mg, fineness, pure_after_mg, tested_at, id from retest
+      order by id desc limit 1
+    $f$;
+  end $$
+  """
+
+fn with_old_database(changes: [Sql], scene: fn()) {
+  test_db.run(main.main, Migrations.steps[..89], inserts: [set_up] + changes, scene)
+}
+
+fn old_client(name: Str) -> TestClient { with_token(name, "the-old-token-of-{name}") }
+
+test "an older database's gold is House's, and its pending withdrawal carries on" {
+  changes: List<Sql> = [
+    "select old_deposit(12000000, 999000)",
+    "select old_completion(1)",
+    "select old_retest(1, 998000)",
+    "select old_withdrawal(1)",
+    "select old_report(2, 3, 'awaiting_second_custodian')",
+    "insert into move (kind, compartment_id, requested_by, requested_at) select 'reseal', 1, 2, clock from vault",
+  ]
+  with_old_database(changes, () => {
+    auditor = old_client("audrey")
+    for id in 1..=2 {
+      expect auditor.get("/moves/{id}").int_at("owner_id") == house
+    }
+
+    expect not auditor.get("/moves/3").contains("owner_id")
+    expect column(auditor.get("/retests"), "owner_id") == [house]
+    expect column(auditor.get("/bars/1/history"), "owner_id") == [house, house]
+    expect report(old_client("di"), 2, [(1, "M1", "M2")]).text_at("outcome") == "completed"
+  })
+}
