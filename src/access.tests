@@ -21,6 +21,9 @@ const routes: List<(Str, Str)> = [
   ("GET /compartments", staff),
   ("GET /compartments/1", staff),
   ("GET /compartments/1/bars", staff),
+  ("GET /depositors", staff),
+  ("GET /depositors/1", staff),
+  ("GET /depositors/1/bars", staff),
   ("GET /bars", staff),
   ("GET /bars/1", staff),
   ("GET /bars/1/history", "auditor"),
@@ -116,7 +119,10 @@ test "once the admin has ended a token, no route saves anything for it" {
 
 test "a route that's given a date either shows that date or refuses it" {
   with_vault(vault => {
-    shows_a_date = ["/vault", "/compartments", "/compartments/1", "/compartments/1/bars"]
+    shows_a_date = [
+      "/vault", "/compartments", "/compartments/1", "/compartments/1/bars", "/depositors",
+      "/depositors/1", "/depositors/1/bars",
+    ]
     then = Map.of(shows_a_date, path => (Text(path), vault.auditor.get(path).body))
     move_clock(day)
     vault.deposit(1, [1_000])
@@ -163,6 +169,7 @@ table documented_names(route: Str) -> Str {
   "GET /retests"                               => "after limit bar_id compartment_id"
   "GET /accounts" or "GET /accounts/99/tokens" => "after limit"
   "GET /compartments" or "GET /compartments/1/bars" => "after limit"
+  "GET /depositors" or "GET /depositors/1/bars" => "after limit"
   "GET /bars/1/history" or "GET /moves/1/confirmations" => "after limit"
   else                                         => ""
 }

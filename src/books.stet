@@ -8,7 +8,7 @@ import server/http
 import server/owned
 import server/row
 import server/verbs { Verbs }
-import ./access { Auditors, Bearer, BookReaders, Caller, Cutoff, Holdings }
+import ./access { Auditors, Bearer, BookReaders, Caller, Cutoff, Depositors, Holdings }
 import ./bars
 import ./gold { Assay, Totals }
 
@@ -18,6 +18,9 @@ pub fn add_routes(edit router: http.Router<Bearer>) {
   router.write("GET /compartments", list_compartments)
   router.write("GET /compartments/:id", show_compartment)
   router.write("GET /compartments/:id/bars", list_contents)
+  router.write("GET /depositors", list_depositors)
+  router.write("GET /depositors/:id", show_depositor)
+  router.write("GET /depositors/:id/bars", list_owned)
 
   router.query("GET /bars/:id/history", list_history)
 }
@@ -100,6 +103,53 @@ fn list_contents(
     where compartment_id = {id}
     """
   db.page<HeldBar>(held, "id", paging.page())
+}
+
+data Depositor is Json, Row { id: Int, name: Text, totals: Totals }
+
+fn depositors_added_by(cutoff: Cutoff?) -> sql.Rows<Depositors> {
+  end = cutoff?.end else return access.depositors()
+  access.depositors().where("added_at < {end}")
+}
+
+// The holdings are summed in one pass. While one depositor has most of them, Postgres would
+// otherwise read all of them again for each of the others.
+fn depositors_at(cutoff: Cutoff?) -> sql.Rows<Depositor> {
+  """
+    select id, name, coalesce(bar_count, 0) as bar_count, coalesce(gross_mg, 0) as gross_mg,
+      coalesce(pure_mg, 0) as pure_mg
+    from {depositors_added_by(cutoff)} left join (
+      select owner_id, {sums} from {holdings_at(cutoff)} group by owner_id) totals
+      on owner_id = depositor.id
+    """
+}
+
+fn list_depositors(caller: Caller<BookReaders>, when: When, paging: Paging) -> Page<Depositor> {
+  db.page<Depositor>(depositors_at(when.cutoff(caller)), "id", paging.page())
+}
+
+fn show_depositor(caller: Caller<BookReaders>, id: Int, when: When) -> Depositor {
+  error.found(db.find<Depositor>(depositors_at(when.cutoff(caller)), id))
+}
+
+data OwnedBar is Json, Row {
+  id: Int,
+  refiner: Text,
+  serial: Text,
+  owner_id: Int,
+  compartment_id: Int,
+  assay: Assay,
+}
+
+fn list_owned(caller: Caller<BookReaders>, id: Int, when: When, paging: Paging) -> Page<OwnedBar> {
+  cutoff = when.cutoff(caller)
+  _ = error.found(db.one<Int>("select id from {depositors_added_by(cutoff)} where id = {id}"))
+  held: sql.Rows<OwnedBar> = """
+    select bar_id as id, refiner, serial, owner_id, compartment_id, gross_mg, fineness_ppm, pure_mg
+    from {holdings_at(cutoff)} join {access.bars()} on bar.id = bar_id
+    where owner_id = {id}
+    """
+  db.page<OwnedBar>(held, "id", paging.page())
 }
 
 // A stretch of time that a bar spent in one compartment, with one owner and one set of figures.

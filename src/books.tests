@@ -48,7 +48,7 @@ test "a past date shows the bars and the seal as they were at midnight UTC" {
 
 test "only an auditor looks at a date, and it has to have come" {
   with_vault(vault => {
-    for path in ["/vault", "/compartments", "/compartments/1", "/compartments/1/bars"] {
+    for path in dated_paths {
       expect vault.officer.get("{path}?on=2027-03-01").status() == 403
       for date in ["2027-03-02", "9999-12-31", "2027-02-30", ""] {
         expect vault.auditor.get("{path}?on={date}").status() == 400
@@ -63,11 +63,12 @@ fn move_clock_to_midnight(less: Duration) {
 }
 
 const dated_paths: List<Text> = [
-  "/vault", "/compartments", "/compartments/1", "/compartments/1/bars",
+  "/vault", "/compartments", "/compartments/1", "/compartments/1/bars", "/depositors",
+  "/depositors/1", "/depositors/1/bars",
 ]
 
 test "a date doesn't change once it's been shown, though a move was being saved at midnight" {
-  path = "{dated_paths[each(0..4)]}?on=2027-03-01"
+  path = "{dated_paths[each(0..dated_paths.size)]}?on=2027-03-01"
   with_vault(vault => {
     _ = vault.request_deposit(1, [("S1", 1_000, 995_000)])
     _ = report(vault.cy, 1, [(1, none, "X1")])
@@ -97,6 +98,7 @@ test "a date doesn't change once it's been shown, though the clock is then set b
     move_clock(-hour)
     vault.deposit(1, [2_000])
     expect vault.cy.post("/compartments", `{"name":"D"}`).status() == 201
+    expect vault.add_depositor("North").status() == 201
     expect dated_paths.map(path => vault.auditor.get("{path}?on=2027-03-01").body) == shown
     expect vault.auditor.get("/vault?on=2027-03-02").int_at("pure_mg") == 3_000
   })

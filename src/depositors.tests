@@ -83,5 +83,33 @@ test "a bar that comes back for another depositor keeps its id, and its past kee
     expect column(vault.auditor.get("/compartments/1/bars"), "owner_id") == [north, south, south]
     expect column(vault.auditor.get("/compartments/1/bars?on=2027-03-01"), "owner_id")
       == [north, north, south]
+    expect vault.totals_by_depositor() == [10_945_000, 11_988_000, 24_848_760]
+  })
+}
+
+test "each depositor has its own totals and bars, which add up to the vault's" {
+  with_depositors(vault => {
+    expect vault.totals_by_depositor() == [10_945_000, 24_438_000, 12_398_760]
+    expect vault.cy.get("/vault").int_at("pure_mg") == 47_781_760
+    expect vault.cy.get("/depositors/{north}").body
+      == `{"id":2,"name":"North","totals":{"bar_count":2,"gross_mg":24500000,"pure_mg":24438000}}`
+
+    first = vault.cy.get("/depositors/{north}/bars?limit=1")
+    rest = vault.cy.get("/depositors/{north}/bars?after={first.text_at("next")}")
+    expect column(first, "id") == [n1] and column(rest, "id") == [n2]
+    expect column(vault.cy.get("/depositors/{house}/bars"), "compartment_id") == [2]
+    for path in ["/depositors/9999", "/depositors/9999/bars"] {
+      expect vault.cy.get(path).status() == 404
+    }
+  })
+}
+
+test "a past date has only the depositors that had been added, and always has House" {
+  with_depositors(vault => {
+    expect vault.auditor.get("/depositors?on=0000-01-01").json_at("items")
+      == `[{"id":1,"name":"House","totals":{"bar_count":0,"gross_mg":0,"pure_mg":0}}]`
+    for path in ["/depositors/{north}", "/depositors/{north}/bars"] {
+      expect vault.auditor.get("{path}?on=2027-02-28").status() == 404
+    }
   })
 }

@@ -202,3 +202,7 @@ pub fn with_depositors(scene: fn(Vault)) {
 pub fn column(page: Reply, field: Str) -> List<Int> {
   List.filled_by(page.int_at("items.size"), i => page.int_at("items.{i}.{field}"))
 }
+
+pub fn Vault.totals_by_depositor(self) -> List<Int> {
+  column(@cy.get("/depositors"), "totals.pure_mg")
+}

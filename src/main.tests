@@ -7,13 +7,16 @@ import server/access_test { Customer }
 import server/request_search
 import server/scenarios { Reply, day, move_clock }
 import server/test_db
-import ./helpers { Vault, admin, bar_ids, hire_staff, issue_token, report, with_server, with_vault }
+import ./helpers {
+  Vault, admin, bar_ids, column, hire_staff, house, issue_token, report, with_server, with_vault,
+}
 
 with scenarios, Keys, keys.KeyChecks = helpers.test_keys()
 
 // A plain model of the vault, written from the spec. It takes only ids from the server's replies.
 data ModelBar {
   serial: Text,
+  owner_id: Int? = none,
   compartment_id: Int? = none,
   gross_mg: Int,
   fineness_ppm: Int,
@@ -39,6 +42,7 @@ type Report = List<(Int, Text?, Text)>
 data ModelMove {
   bar_ids: List<Int>,
   to: Int?,
+  new_owner_id: Int? = none,          // Whose its bars become, if that changes.
   allowed: (Int, Int)? = none,        // The least and the most that a withdrawal may deliver.
   reports: Map<Int, Report> = Map(),  // Those that count, by their custodian's id.
 }
@@ -50,6 +54,7 @@ data Model {
   bars: Map<Int, ModelBar> = Map(),
   pending: Map<Int, ModelMove> = Map(),
   seals: Map<Int, Text> = Map(),
+  depositor_ids: List<Int> = [house],
   custodian_ids: List<Int> = [3, 4, 5],
   reissued: List<Int> = [],  // An account's id, for each time that its token was replaced.
   kept: List<KeptReport> = [],
@@ -65,8 +70,18 @@ fn Model.held_in(self, compartment_ids: [Int]) -> List<Int> {
   @bars.keys().filter(id => @bars[id].compartment_id is some(at) and compartment_ids.has(at))
 }
 
-fn Model.free_in(self, compartment_ids: [Int]) -> List<Int> {
-  @held_in(compartment_ids).filter(id => @move_of(id) is none and @bars[id].disputes.is_empty())
+fn Model.owned_by(self, owner_id: Int) -> List<Int> {
+  @held_in([1, 2, 3]).filter(id => @bars[id].owner_id == owner_id)
+}
+
+fn Model.free_in(self, compartment_ids: [Int], owner_id: Int) -> List<Int> {
+  @held_in(compartment_ids).filter(id => {
+    @bars[id].owner_id == owner_id and @move_of(id) is none and @bars[id].disputes.is_empty()
+  })
+}
+
+fn Model.any_depositor(self, edit rng: random.Rng) -> Int {
+  @depositor_ids[rng.below(@depositor_ids.size)]
 }
 
 fn Model.pure_mg(self, bar_ids: [Int]) -> Int { bar_ids.sum(id => @bars[id].pure_mg()) }
@@ -88,12 +103,12 @@ fn Model.add_move(edit self, reply: Reply, take move: ModelMove) {
 }
 
 // The fewest compartments, and then the smallest difference, of all sets of free bars that fit.
-fn Model.best_selection(self, wanted: Int, tolerance: Int) -> (Int, Int)? {
+fn Model.best_selection(self, owner_id: Int, wanted: Int, tolerance: Int) -> (Int, Int)? {
   pools: List<List<Int>> = [[1], [2], [3], [1, 2], [1, 3], [2, 3], [1, 2, 3]]
   pools
     .filter_map(pool => {
       var sums = Set.of([0])
-      for id in @free_in(pool) {
+      for id in @free_in(pool, owner_id) {
         sums.extend(
           sums.map(sum => sum + @bars[id].pure_mg()).filter(sum => sum <= wanted + tolerance)
         )
@@ -105,7 +120,8 @@ fn Model.best_selection(self, wanted: Int, tolerance: Int) -> (Int, Int)? {
 }
 
 fn Model.withdraw(edit self, vault: Vault, edit rng: random.Rng) {
-  free = @free_in([1, 2, 3])
+  owner_id = @any_depositor(edit rng)
+  free = @free_in([1, 2, 3], owner_id)
 
   // Some requests are a milligram more than the free bars can meet.
   tolerance = rng.below(150)
@@ -115,8 +131,8 @@ fn Model.withdraw(edit self, vault: Vault, edit rng: random.Rng) {
     1_000 + rng.below(2_500)
   }
 
-  reply = vault.request_withdrawal(wanted, tolerance)
-  best = @best_selection(wanted, tolerance) else {
+  reply = vault.request_withdrawal(wanted, tolerance, owner_id)
+  best = @best_selection(owner_id, wanted, tolerance) else {
     code = if @pure_mg(free) < wanted - tolerance { "not_enough_gold" } else { "no_selection" }
     expect reply.status() == 409 and reply.text_at("code") == code
     @seen.add(code)
@@ -143,8 +159,9 @@ fn Model.deposit(edit self, vault: Vault, edit rng: random.Rng) {
   if returning is some(id) { arriving.push(random_bar(@bars[id].serial, edit rng)) }
 
   to = 1 + rng.below(3)
-  reply =
-    vault.request_deposit(to, arriving.map(bar => (bar.serial[..], bar.gross_mg, bar.fineness_ppm)))
+  owner_id = @any_depositor(edit rng)
+  listed = arriving.map(bar => (bar.serial[..], bar.gross_mg, bar.fineness_ppm))
+  reply = vault.request_deposit(to, listed, owner_id)
   expect reply.int_at("bars.size") == arriving.size
   for i, id in bar_ids(reply) {
     serial = reply.text_at("bars.{i}.serial")
@@ -157,7 +174,7 @@ fn Model.deposit(edit self, vault: Vault, edit rng: random.Rng) {
     @seen.add("a bar comes back")
   }
 
-  @add_move(reply, ModelMove { bar_ids: bar_ids(reply), to })
+  @add_move(reply, ModelMove { bar_ids: bar_ids(reply), to, new_owner_id: owner_id })
 }
 
 fn Model.transfer(edit self, vault: Vault, edit rng: random.Rng) {
@@ -244,7 +261,11 @@ fn Model.send_report(
     }
   }
 
-  for bar in move.bar_ids { @bars[bar].compartment_id = move.to }
+  for bar in move.bar_ids {
+    @bars[bar].compartment_id = move.to
+    if move.new_owner_id is some(owner_id) { @bars[bar].owner_id = owner_id }
+  }
+
   if move.to is none { @seen.add("gold leaves") }
 }
 
@@ -254,6 +275,7 @@ fn Model.retest(edit self, vault: Vault, id: Int, found: ModelBar) {
   @bars[id].gross_mg = found.gross_mg
   @bars[id].fineness_ppm = found.fineness_ppm
   reply = vault.retest(id, found.gross_mg, found.fineness_ppm)
+  expect reply.int_at("owner_id") == @bars[id].owner_id
   for (name, ids) in [
     ("pure", [id][..]),
     ("compartment", @held_in([at])),
@@ -322,6 +344,7 @@ fn Model.expect_books(self, vault: Vault, query: Str) {
       bar = @bars[id]
       expect listed.int_at("items.{i}.id") == id
         and listed.text_at("items.{i}.serial") == bar.serial
+        and listed.int_at("items.{i}.owner_id") == bar.owner_id
       expect ["gross_mg", "fineness_ppm", "pure_mg"].map(
         name => listed.int_at("items.{i}.assay.{name}")
       ) == [bar.gross_mg, bar.fineness_ppm, bar.pure_mg()]
@@ -332,6 +355,20 @@ fn Model.expect_books(self, vault: Vault, query: Str) {
     expect shown.json_at("totals") == totals_json(held.map(id => @bars[id]))
     expect json.parse(shown.body).at("seal").opt_text() == @seals.get(at)
   }
+
+  depositors = vault.auditor.get("/depositors{query}")
+  expect column(depositors, "id") == @depositor_ids
+  for i, owner_id in @depositor_ids {
+    owned = @owned_by(owner_id).sorted()
+    listed = vault.auditor.get("/depositors/{owner_id}/bars{query}")
+    expect column(listed, "id") == owned
+    expect column(listed, "compartment_id") == owned.filter_map(id => @bars[id].compartment_id)
+    expect column(listed, "assay.pure_mg") == owned.map(id => @bars[id].pure_mg())
+
+    shown = vault.auditor.get("/depositors/{owner_id}{query}")
+    expect shown.body == depositors.json_at("items.{i}")
+    expect shown.json_at("totals") == totals_json(owned.map(id => @bars[id]))
+  }
 }
 
 test "after a random week, the books match a plain model for every day of it" {
@@ -340,6 +377,10 @@ test "after a random week, the books match a plain model for every day of it" {
   with_vault(vault => {
     var model = Model {}, days = List<Model>()
     for date in 1..=7 {
+      if date == 2 or date == 4 {
+        model.depositor_ids.push(vault.add_depositor("Bank {date}").int_at("id"))
+      }
+
       for _ in 0..50 { model.act(vault, edit rng) }
       model.expect_books(vault, "")
       days.push(model)

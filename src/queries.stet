@@ -12,6 +12,8 @@ table names_read_by_get(path: Str) -> Str {
   "/bars/:id/history"        => "after limit"
   "/compartments"            => "after limit"
   "/compartments/:id/bars"   => "after limit"
+  "/depositors"              => "after limit"
+  "/depositors/:id/bars"     => "after limit"
   "/disputes"                => "after limit bar_id is_open"
   "/moves"                   => "after limit status"
   "/moves/:id/confirmations" => "after limit"
