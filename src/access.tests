@@ -30,6 +30,7 @@ const routes: List<(Str, Str)> = [
   ("POST /deposits", "officer"),
   ("POST /withdrawals", "officer"),
   ("POST /transfers", "officer"),
+  ("POST /handovers", "officer"),
   ("POST /reseals", "officer"),
   ("GET /moves", staff),
   ("GET /moves/1", staff),
@@ -79,6 +80,7 @@ fn readable_body(path: Str) -> Str {
       `{"compartment_id":1,"bars":[{"refiner":"R","serial":"S","gross_mg":1,"fineness_ppm":1}]}`
     "/withdrawals" => `{"recipient":"A bank","requested_mg":1000,"tolerance_mg":0}`
     "/transfers" => `{"compartment_id":2,"bar_ids":[1]}`
+    "/handovers" => `{"owner_id":1,"new_owner_id":2,"bar_ids":[1]}`
     "/reseals" => `{"compartment_id":1}`
     "/moves/1/cancel" => ""
     "/moves/1/confirmations" => `{"seals":[]}`

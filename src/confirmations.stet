@@ -193,7 +193,7 @@ data NewHolding is Row {
 data EndedHolding is Row { bar_id: Int, owner_id: Int }
 data NewSeal is Row { number: Text, compartment_id: Int, move_id: Int, applied_at: Moment }
 
-// This is the only place where bars move or seals change.
+// This is the only place where bars move or change hands, or seals change.
 fn complete(edit tx: Tx, turn: Turn, view: MoveView, both: DualControl) {
   // It adds the seals that both custodians reported, and no others.
   claim if succeeds { Tx.insert_all<Seals, sql.Everyone, NewSeal> returned _ }
@@ -204,8 +204,9 @@ fn complete(edit tx: Tx, turn: Turn, view: MoveView, both: DualControl) {
   }
 
   // Unless they leave the vault, all of the move's bars arrive where it says, with their figures.
-  // A deposit's are its depositor's.
-  claim if succeeds and view.move.value.compartment_id is not none {
+  // A deposit's are its depositor's. A handover's stay where they were, and are the new owner's.
+  claim if succeeds
+      and (view.move.value.compartment_id is not none or view.move.value.kind == :handover) {
     Tx.insert_all<Holdings, sql.Everyone, NewHolding> returned _
   }
 
@@ -213,12 +214,16 @@ fn complete(edit tx: Tx, turn: Turn, view: MoveView, both: DualControl) {
     added.size == view.bars.size and every i, holding in added {
       holding.bar_id == view.bars[i].id.value
         and holding.assay == view.bars[i].assay
-        and view.move.value.compartment_id == holding.compartment_id
-        and if view.move.value.owner_id is some(owner_id) { holding.owner_id == owner_id }
+        and (view.move.value.compartment_id else view.bars[i].from_compartment_id)
+          == holding.compartment_id
+        and if (view.move.value.new_owner_id else view.move.value.owner_id) is some(owner_id) {
+          holding.owner_id == owner_id
+        }
     }
   }
 
-  move_id = view.move.value.id.value
+  move = view.move.value
+  move_id = move.id.value
   tx.must_change("""
     update {turn.moves()}
     set status = 'completed', ended_at = {turn.now},
@@ -232,15 +237,18 @@ fn complete(edit tx: Tx, turn: Turn, view: MoveView, both: DualControl) {
     where bar_id = any({bar_ids}) and until is null returning bar_id, owner_id
     """)
   last_owners = Map.of(ended, holding => (holding.bar_id, holding.owner_id))
-  if view.move.value.compartment_id is some(compartment_id) {
+  if move.compartment_id is not none or move.kind == :handover {
     _ = tx.insert_all(
       turn.holdings(),
       view.bars.map(bar => NewHolding {
         bar_id: bar.id.value,
-        owner_id: view.move.value.owner_id
+        owner_id: move.new_owner_id
+          else move.owner_id
           else last_owners.get(bar.id.value)
           else panic("a transfer's bars were in the vault"),
-        compartment_id,
+        compartment_id: move.compartment_id
+          else bar.from_compartment_id
+          else panic("a handover's bars are in the vault"),
         assay: bar.assay,
         since: turn.now,
         begun_by_move: move_id,

@@ -772,5 +772,77 @@ pub Migrations is db.Schema {
       "index_holding_by_owner",
       "create index concurrently if not exists holding_by_owner on holding (owner_id, bar_id)",
     ),
+
+    // A handover names no compartment, and has a demand only if it's by amount.
+    db.step(
+      "add_handovers",
+      """
+        alter table move
+          add column new_owner_id bigint references depositor,
+          add constraint handover_has_two_owners check (case when kind = 'handover'
+            then coalesce(new_owner_id <> owner_id, false) else new_owner_id is null end),
+          drop constraint move_kind_check,
+          add constraint move_kind_check check (
+            kind in ('deposit', 'withdrawal', 'transfer', 'reseal', 'handover')),
+          drop constraint move_check,
+          add constraint move_check check (
+            (kind in ('withdrawal', 'handover')) = (compartment_id is null)),
+          drop constraint withdrawal_has_a_demand,
+          add constraint withdrawal_has_a_demand check (
+            (kind = 'withdrawal' or (kind = 'handover' and num_nonnulls(requested_mg, tolerance_mg) > 0))
+              = coalesce(tolerance_mg between 0 and requested_mg - 1, false))
+        """,
+    ),
+
+    // These three replace the rules of the same names, since a handover's bars stay where they are
+    // and it opens nothing. They say the same of every other move.
+    db_rules.always(
+      "bars_arrive_with_their_move_2",
+      "move",
+      """
+        array(select row(bar_id, compartment_id, gross_mg, fineness_ppm, since)
+          from holding where begun_by_move = move.id order by bar_id)
+        = case when status = 'completed' and kind <> 'withdrawal' then
+          array(select row(bar_id, coalesce(move.compartment_id, from_compartment_id),
+              gross_mg, fineness_ppm, move.ended_at)
+            from move_bar where move_id = move.id order by bar_id)
+          else array[]::record[] end
+        """,
+    ),
+    db_rules.always(
+      "move_seals_what_it_opens_2",
+      "move",
+      """
+        array(select compartment_id from seal where move_id = move.id order by compartment_id)
+        = case when status = 'completed' and kind <> 'handover' then
+          array(select distinct door from unnest(
+              array(select from_compartment_id from move_bar where move_id = move.id)
+                || move.compartment_id) door
+            where door is not null order by door)
+          else array[]::bigint[] end
+        """,
+    ),
+    db_rules.on_update(
+      "seals_are_as_reported_2",
+      "move",
+      """
+        new.status <> 'completed' or (
+          select coalesce(jsonb_agg(jsonb_strip_nulls(jsonb_build_object(
+            'compartment_id', seal.compartment_id,
+            'old_seal', (select broken.number from seal broken
+              where broken.compartment_id = seal.compartment_id and broken.id < seal.id
+              order by broken.id desc limit 1),
+            'new_seal', seal.number)) order by seal.compartment_id), '[]')
+          from seal where move_id = new.id)
+        = all (array[
+          (select seals from confirmation
+            where move_id = new.id and custodian_id = new.first_custodian_id order by id desc limit 1),
+          (select seals from confirmation
+            where move_id = new.id and custodian_id = new.second_custodian_id order by id desc limit 1)])
+        """,
+    ),
+    db_rules.drop("bars_arrive_with_their_move"),
+    db_rules.drop("move_seals_what_it_opens"),
+    db_rules.drop("seals_are_as_reported"),
   ]
 }

@@ -37,7 +37,7 @@ data NewDispute is Json { reason: Explanation }
 
 // A bar may have several disputes, and is disputed until the last is resolved.
 fn raise(caller: Caller<VaultStaff>, edit tx: Tx, id: Int, new: NewDispute) -> Created<Dispute> {
-  // A withdrawal can't reserve the bar between this look at it and the dispute.
+  // No move can reserve the bar between this look at it and the dispute.
   claim before bars.find { access.take_turn returned _ }
 
   turn = access.take_turn(edit tx, caller)
@@ -45,7 +45,8 @@ fn raise(caller: Caller<VaultStaff>, edit tx: Tx, id: Int, new: NewDispute) -> C
   _ = bar.in_vault()
 
   // A transfer goes ahead, since that's how a doubtful bar is set aside.
-  if bar.reserved_by_move is some(move_id) and moves.find(edit tx, move_id).kind == :withdrawal {
+  if bar.reserved_by_move is some(move_id)
+      and moves.find(edit tx, move_id).kind is :withdrawal | :handover {
     moves.cancel(edit tx, turn, move_id, :bar_disputed)
   }
 

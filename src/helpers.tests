@@ -167,6 +167,22 @@ pub fn Vault.request_withdrawal(
   @officer.post("/withdrawals", body.put("tolerance_mg", tolerance_mg).finish())
 }
 
+pub fn Vault.request_handover(
+  self,
+  owner_id: Int,
+  new_owner_id: Int,
+  requested_mg: Int,
+  tolerance_mg: Int,
+) -> Reply {
+  body = in_name_of(owner_id).put("new_owner_id", new_owner_id).put("requested_mg", requested_mg)
+  @officer.post("/handovers", body.put("tolerance_mg", tolerance_mg).finish())
+}
+
+pub fn Vault.request_handover_of(self, owner_id: Int, new_owner_id: Int, ids: [Int]) -> Reply {
+  body = in_name_of(owner_id).put("new_owner_id", new_owner_id).put("bar_ids", ids)
+  @officer.post("/handovers", body.finish())
+}
+
 pub fn bar_ids(move: Reply) -> List<Int> {
   List.filled_by(move.int_at("bars.size"), i => move.int_at("bars.{i}.id"))
 }

@@ -18,6 +18,7 @@ import ./database
 import ./depositors
 import ./deposits
 import ./disputes
+import ./handovers
 import ./moves
 import ./retests
 import ./selection
@@ -82,11 +83,11 @@ claim never uses access.Turn.confirmations except [confirmations.save_report]
 // Bars are reserved only by requesting a move, and a retest only changes their figures.
 claim never uses access.Turn.move_bars except [moves.request, retests.revise_move]
 
-// A withdrawal is saved with just the bars that were chosen for its demand, from its owner's stock
-// as it was read in the same turn. selection.choose claims that those are free and within
-// tolerance.
+// A withdrawal, or a handover by amount, is saved with just the bars that were chosen for its
+// demand, from its owner's stock as it was read in the same turn. selection.choose claims that
+// those are free and within tolerance.
 claim before moves.request(_, _, new, lines) inside db.change {
-  if new.kind == :withdrawal {
+  if new.kind == :withdrawal or new.demand is not none {
     any withdrawals.stock(_, owner_id) returned stock {
       any selection.choose(offered, demand) returned chosen {
         offered == stock
@@ -125,6 +126,7 @@ fn add_routes(edit router: http.Router<Bearer>) {
     deposits.add_routes(edit group)
     transfers.add_routes(edit group)
     withdrawals.add_routes(edit group)
+    handovers.add_routes(edit group)
     moves.add_routes(edit group)
     confirmations.add_routes(edit group)
   })

@@ -22,7 +22,7 @@ pub fn add_routes(edit router: http.Router<Bearer>) {
   router.change("POST /moves/:id/cancel", cancel_move)
 }
 
-pub type Kind = deposit | withdrawal | transfer | reseal
+pub type Kind = deposit | withdrawal | transfer | reseal | handover
 pub Kind is Json
 pub Kind is Row
 
@@ -38,10 +38,12 @@ pub data Move {
   id: Id<Moves>,
   kind: Kind,
   status: Status,
-  owner_id: Int?,        // Whose gold it is. A transfer or a reseal is in nobody's name.
-  compartment_id: Int?,  // Where its bars go, or what's resealed. A withdrawal has none.
-  recipient: Text?,      // Only a withdrawal has these three.
-  requested_mg: WantedMg?,
+  owner_id: Int?,      // Whose gold it is. A transfer or a reseal is in nobody's name.
+  new_owner_id: Int?,  // Only a handover has this.
+  // Where its bars go, or what's resealed. A withdrawal or a handover has none.
+  compartment_id: Int?,
+  recipient: Text?,         // Only a withdrawal has this.
+  requested_mg: WantedMg?,  // A withdrawal has these two, and so does a handover by amount.
   tolerance_mg: ToleranceMg?,
   requested_by: Int,
   requested_at: Moment,
@@ -71,7 +73,7 @@ pub AppliedSeal is Row
 pub data MoveView {
   move: Flat<Move>,
   totals: Totals,
-  difference_mg: Int?,  // How far a withdrawal is over what was requested. It may be negative.
+  difference_mg: Int?,  // How far its bars are over what was requested. It may be negative.
   opens: List<Int>,
   new_seals: List<AppliedSeal>,  // There are none until it's completed.
   bars: List<Line>,
@@ -82,6 +84,7 @@ pub MoveView is Json
 pub data NewMove {
   kind: Kind,
   owner_id: Int? = none,
+  new_owner_id: Int? = none,
   compartment_id: Int? = none,
   recipient: Text? = none,
   demand: Demand? = none,
@@ -109,9 +112,10 @@ pub fn request(edit tx: Tx, turn: Turn, new: NewMove, lines: [NewLine]) -> MoveV
 
   move_id = row.required(tx.execute_one<Int>("""
     insert into {turn.moves()}
-      (kind, owner_id, compartment_id, recipient, requested_mg, tolerance_mg, requested_by, requested_at)
-    values ({new.kind}, {new.owner_id}, {new.compartment_id}, {new.recipient}, {new.demand?.pure_mg},
-      {new.demand?.tolerance_mg}, {turn.account_id}, {turn.now})
+      (kind, owner_id, new_owner_id, compartment_id, recipient,
+        requested_mg, tolerance_mg, requested_by, requested_at)
+    values ({new.kind}, {new.owner_id}, {new.new_owner_id}, {new.compartment_id}, {new.recipient},
+      {new.demand?.pure_mg}, {new.demand?.tolerance_mg}, {turn.account_id}, {turn.now})
     returning id
     """))
   stored = lines.map(line => StoredLine {
@@ -142,9 +146,10 @@ pub fn view(edit tx: Tx, id: Int) -> MoveView {
     result.difference_mg is some(over) and over == result.totals.pure_mg - requested_mg
   }
 
-  // It opens each compartment that a bar leaves or goes to, and no other.
+  // It opens each compartment that a bar leaves or goes to, and no other. A handover opens none.
+  claim if succeeds and result.move.value.kind == :handover { result.opens.is_empty() }
   claim every at: Int {
-    if succeeds {
+    if succeeds and result.move.value.kind != :handover {
       result.opens.has(at)
         == (result.move.value.compartment_id == at
           or result.bars.any(bar => bar.from_compartment_id == at))
@@ -167,6 +172,7 @@ pub fn view(edit tx: Tx, id: Int) -> MoveView {
 }
 
 fn opened_compartments(move: Move, bars: [Line]) -> List<Int> {
+  if move.kind == :handover { return [] }
   var opened = Set.of(bars.filter_map(bar => bar.from_compartment_id))
   if move.compartment_id is some(id) { opened.add(id) }
   opened.keys().sorted()

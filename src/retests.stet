@@ -83,7 +83,7 @@ fn record_retest(
   Created(retest)
 }
 
-// A pending move goes on with the new figures, unless it's a withdrawal that no longer fits.
+// A pending move goes on with the new figures, unless it's for an amount that it no longer fits.
 fn revise_move(edit tx: Tx, turn: Turn, move_id: Int, bar_id: Int, assay: Assay) {
   tx.must_change("""
     update {turn.move_bars()}

@@ -1,5 +1,5 @@
-// Chooses the bars for a withdrawal. planner.stet proposes them, and a check here has the last
-// word.
+// Chooses the bars for a withdrawal, or a handover by amount. planner.stet proposes them, and a
+// check here has the last word.
 import ./gold { Demand, PureMg }
 import ./planner
 

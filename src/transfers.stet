@@ -5,7 +5,7 @@ import server/db { Tx }
 import server/http { Created }
 import server/verbs { Verbs }
 import ./access { Bearer, Caller, Officers }
-import ./bars
+import ./bars { Bar }
 import ./moves { MoveView, NewLine, NewMove }
 import ./selection { max_bars }
 
@@ -14,19 +14,30 @@ pub fn add_routes(edit router: http.Router<Bearer>) {
   router.change("POST /reseals", request_reseal)
 }
 
-type BarIds = List<Int> where 1 <= it.size <= max_bars
+pub type BarIds = List<Int> where 1 <= it.size <= max_bars
+
+pub fn check_listed_once(ids: [Int]) {
+  if Set.of(ids).size < ids.size { fail error.bad_request("A bar is listed twice.") }
+}
+
+// Refuses a bar that's unknown, outside the vault or reserved.
+pub fn movable_bar(known: Map<Int, Bar>, id: Int) -> Bar {
+  bar = known.get(id) else fail error.new(422, "There's no bar {id}.", code: "unknown_bar")
+  _ = bar.in_vault()
+  bar.check_not_reserved()
+  bar
+}
+
 data NewTransfer is Json { compartment_id: Int, bar_ids: BarIds }
 
 fn request_transfer(officer: Caller<Officers>, edit tx: Tx, new: NewTransfer) -> Created<MoveView> {
   ids = new.bar_ids
-  if Set.of(ids).size < ids.size { fail error.bad_request("A bar is listed twice.") }
+  check_listed_once(ids)
 
   turn = access.take_turn(edit tx, officer)
   known = Map.of(bars.with_ids(edit tx, ids), bar => (bar.id, bar))
   lines = ids.map(id => {
-    bar = known.get(id) else fail error.new(422, "There's no bar {id}.", code: "unknown_bar")
-    held = bar.in_vault()
-    bar.check_not_reserved()
+    held = movable_bar(known, id).in_vault()
     if held.compartment_id == new.compartment_id {
       fail error.conflict("Bar {id} is already in that compartment.", code: "already_there")
     }

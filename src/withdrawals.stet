@@ -40,23 +40,12 @@ fn request_withdrawal(
       and saved.tolerance_mg == new.tolerance_mg
   }
 
-  if new.tolerance_mg >= new.requested_mg {
-    fail error.bad_request("tolerance_mg has to be less than requested_mg.")
-  }
-
-  demand = Demand { pure_mg: new.requested_mg, tolerance_mg: new.tolerance_mg }
+  demand = checked_demand(new.requested_mg, new.tolerance_mg)
 
   // The search runs during the turn, so its bars are still free when they're reserved.
   turn = access.take_turn(edit tx, officer)
   depositors.check_known(edit tx, new.owner_id)
-  offered = stock(edit tx, new.owner_id)
-  chosen = selection.choose(offered, demand) catch Refusal(refusal) { fail explain(refusal) }
-  known = Map.of(bars.with_ids(edit tx, chosen.map(bar => bar.id)), bar => (bar.id, bar))
-  lines = chosen.map(bar => {
-    held = known.get(bar.id)?.held else panic("the stock has only bars that are in the vault")
-    NewLine { bar_id: bar.id, from_compartment_id: held.compartment_id, assay: held.assay }
-  })
-
+  lines = choose_lines(edit tx, new.owner_id, demand)
   move = NewMove {
     kind: :withdrawal,
     owner_id: new.owner_id,
@@ -65,6 +54,25 @@ fn request_withdrawal(
   }
 
   Created(moves.request(edit tx, turn, move, lines))
+}
+
+pub fn checked_demand(requested_mg: WantedMg, tolerance_mg: ToleranceMg) -> Demand {
+  if tolerance_mg >= requested_mg {
+    fail error.bad_request("tolerance_mg has to be less than requested_mg.")
+  }
+
+  Demand { pure_mg: requested_mg, tolerance_mg }
+}
+
+// Chooses among one depositor's bars, for a withdrawal or a handover by amount.
+pub fn choose_lines(edit tx: Tx, owner_id: Int, demand: Demand) -> List<NewLine> {
+  offered = stock(edit tx, owner_id)
+  chosen = selection.choose(offered, demand) catch Refusal(refusal) { fail explain(refusal) }
+  known = Map.of(bars.with_ids(edit tx, chosen.map(bar => bar.id)), bar => (bar.id, bar))
+  chosen.map(bar => {
+    held = known.get(bar.id)?.held else panic("the stock has only bars that are in the vault")
+    NewLine { bar_id: bar.id, from_compartment_id: held.compartment_id, assay: held.assay }
+  })
 }
 
 data HeldBar is Row { bar_id: Int, compartment_id: Int, pure_mg: PureMg }
