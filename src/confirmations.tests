@@ -325,6 +325,7 @@ test "a colleague or an officer can't tell which seal a custodian has reported" 
     vault = hire_staff("")
     expect vault.cy.post("/compartments", `{"name":"A"}`).status() == 201
     vault.deposit(1, [1_000])
+    bank_id = vault.add_depositor("North").int_at("id")
     expect vault.request_withdrawal(1_000, 0).int_at("id") == 2
     _ = worlds.secretly_either(
       owner: vault.auditor,
@@ -338,6 +339,7 @@ test "a colleague or an officer can't tell which seal a custodian has reported" 
     expect report(vault.di, 2, [(1, "OTHER", "GUESS")]).contains("wrong_old_seal")
     expect report(vault.di, 2, [(1, "M1-C1", "M1-C1")]).contains("seal_used")
     expect report(vault.di, 2, [(1, "M1-C1", "GUESS")]).text_at("outcome") == "seals_disagree"
+    expect vault.request_handover_of(1, bank_id, [1]).contains("bar_reserved")
     worlds.also_get(["/moves/2", "/moves/2/confirmations", "/moves?status=pending"])
   })
 }

@@ -127,6 +127,10 @@ pub fn Vault.complete(self, requested: Reply) {
   expect @di.post("/moves/{id}/confirmations", body).text_at("outcome") == "completed"
 }
 
+pub fn Vault.cancel(self, requested: Reply) {
+  expect @officer.post("/moves/{requested.int_at("id")}/cancel", "").status() == 200
+}
+
 // Puts bars of pure gold in a compartment. They're given the next ids, in order.
 pub fn Vault.deposit(self, compartment_id: Int, weights: [Int]) {
   bars = List.filled_by(weights.size, i => NewBar {

@@ -42,10 +42,13 @@ type Report = List<(Int, Text?, Text)>
 data ModelMove {
   bar_ids: List<Int>,
   to: Int?,
-  new_owner_id: Int? = none,          // Whose its bars become, if that changes.
-  allowed: (Int, Int)? = none,        // The least and the most that a withdrawal may deliver.
+  owner_id: Int? = none,              // Whose bars it takes, if it's a withdrawal or a handover.
+  new_owner_id: Int? = none,          // Whose they become, if it's a deposit or a handover.
+  allowed: (Int, Int)? = none,        // The least and the most that a move by amount may have.
   reports: Map<Int, Report> = Map(),  // Those that count, by their custodian's id.
 }
+
+fn ModelMove.is_handover(self) -> Bool { @owner_id is not none and @new_owner_id is not none }
 
 // `token` counts the custodian's tokens from 0.
 data KeptReport { move_id: Int, custodian_id: Int, token: Int, seals: Report, outcome: Text }
@@ -87,12 +90,20 @@ fn Model.any_depositor(self, edit rng: random.Rng) -> Int {
 fn Model.pure_mg(self, bar_ids: [Int]) -> Int { bar_ids.sum(id => @bars[id].pure_mg()) }
 
 fn Model.opens(self, move: ModelMove) -> List<Int> {
+  if move.is_handover() { [] } else { @compartments_of(move) }
+}
+
+fn Model.compartments_of(self, move: ModelMove) -> List<Int> {
   [1, 2, 3].filter(at => move.to == at or move.bar_ids.any(id => @bars[id].compartment_id == at))
 }
 
 fn Model.is_deliverable(self, move: ModelMove) -> Bool {
-  (least, most) = move.allowed else return true
-  least <= @pure_mg(move.bar_ids) <= most and move.bar_ids.all(id => @bars[id].disputes.is_empty())
+  if move.owner_id is none { return true }
+  if move.allowed is some((least, most)) and not least <= @pure_mg(move.bar_ids) <= most {
+    return false
+  }
+
+  move.bar_ids.all(id => @bars[id].disputes.is_empty())
 }
 
 fn Model.add_move(edit self, reply: Reply, take move: ModelMove) {
@@ -119,8 +130,14 @@ fn Model.best_selection(self, owner_id: Int, wanted: Int, tolerance: Int) -> (In
     .min()
 }
 
-fn Model.withdraw(edit self, vault: Vault, edit rng: random.Rng) {
-  owner_id = @any_depositor(edit rng)
+// Requests a handover if there's a new owner, and otherwise a withdrawal.
+fn Model.request_amount(
+  edit self,
+  vault: Vault,
+  owner_id: Int,
+  new_owner_id: Int?,
+  edit rng: random.Rng,
+) {
   free = @free_in([1, 2, 3], owner_id)
 
   // Some requests are a milligram more than the free bars can meet.
@@ -131,7 +148,11 @@ fn Model.withdraw(edit self, vault: Vault, edit rng: random.Rng) {
     1_000 + rng.below(2_500)
   }
 
-  reply = vault.request_withdrawal(wanted, tolerance, owner_id)
+  reply = match new_owner_id {
+    some(payee_id) => vault.request_handover(owner_id, payee_id, wanted, tolerance)
+    none => vault.request_withdrawal(wanted, tolerance, owner_id)
+  }
+
   best = @best_selection(owner_id, wanted, tolerance) else {
     code = if @pure_mg(free) < wanted - tolerance { "not_enough_gold" } else { "no_selection" }
     expect reply.status() == 409 and reply.text_at("code") == code
@@ -143,13 +164,44 @@ fn Model.withdraw(edit self, vault: Vault, edit rng: random.Rng) {
   move = ModelMove {
     bar_ids: bar_ids(reply),
     to: none,
+    owner_id,
+    new_owner_id,
     allowed: (wanted - tolerance, wanted + tolerance),
   }
 
   over = @pure_mg(move.bar_ids) - wanted
   expect @is_deliverable(move) and move.bar_ids.all(id => free.has(id))
-  expect (@opens(move).size, over.abs()) == best and reply.int_at("difference_mg") == over
+  expect (@compartments_of(move).size, over.abs()) == best and reply.int_at("difference_mg") == over
   @add_move(reply, move)
+}
+
+fn Model.withdraw(edit self, vault: Vault, edit rng: random.Rng) {
+  @request_amount(vault, @any_depositor(edit rng), none, edit rng)
+}
+
+fn Model.hand_over(edit self, vault: Vault, edit rng: random.Rng) {
+  owner_id = @any_depositor(edit rng)
+  new_owner_id = rng.choice(@depositor_ids.filter(id => id != owner_id)) else return
+  if rng.below(2) == 0 {
+    return @request_amount(vault, owner_id, new_owner_id, edit rng)
+  }
+
+  ids = Set.of([
+    rng.choice(@owned_by(owner_id)) else return,
+    rng.choice(@held_in([1, 2, 3])) else return,
+  ]).keys()
+  reply = vault.request_handover_of(owner_id, new_owner_id, ids)
+  code = if ids.any(id => @move_of(id) is not none) {
+    "bar_reserved"
+  } else if ids.any(id => @bars[id].owner_id != owner_id) {
+    "wrong_owner"
+  } else if ids.any(id => not @bars[id].disputes.is_empty()) {
+    "bar_disputed"
+  } else {
+    return @add_move(reply, ModelMove { bar_ids: ids, to: none, owner_id, new_owner_id })
+  }
+
+  expect reply.status() == 409 and reply.text_at("code") == code
 }
 
 fn Model.deposit(edit self, vault: Vault, edit rng: random.Rng) {
@@ -262,11 +314,13 @@ fn Model.send_report(
   }
 
   for bar in move.bar_ids {
-    @bars[bar].compartment_id = move.to
+    if not move.is_handover() { @bars[bar].compartment_id = move.to }
     if move.new_owner_id is some(owner_id) { @bars[bar].owner_id = owner_id }
   }
 
-  if move.to is none { @seen.add("gold leaves") }
+  if move.to is none {
+    @seen.add(if move.is_handover() { "gold changes hands" } else { "gold leaves" })
+  }
 }
 
 fn Model.retest(edit self, vault: Vault, id: Int, found: ModelBar) {
@@ -286,11 +340,12 @@ fn Model.retest(edit self, vault: Vault, id: Int, found: ModelBar) {
   }
 }
 
-// Disputes or retests a bar, which is often one that's reserved.
+// Disputes or retests a bar, which is often one that's reserved, or was chosen for an amount.
 fn Model.doubt(edit self, vault: Vault, edit rng: random.Rng) {
   held = @held_in([1, 2, 3])
   reserved = held.filter(id => @move_of(id) is not none)
-  id = rng.choice(if rng.below(2) == 0 { reserved } else { held }) else return
+  chosen = @pending.values().filter(move => move.allowed is not none).flat_map(move => move.bar_ids)
+  id = rng.choice([held, reserved, chosen][rng.below(3)]) else return
   is_dispute = rng.below(2) == 0
   if is_dispute {
     @bars[id].disputes.push(vault.dispute(id).int_at("id"))
@@ -307,7 +362,7 @@ fn Model.doubt(edit self, vault: Vault, edit rng: random.Rng) {
 }
 
 fn Model.act(edit self, vault: Vault, edit rng: random.Rng) {
-  match rng.below(24) {
+  match rng.below(30) {
     0 | 1 => @deposit(vault, edit rng)
     2..=5 => @withdraw(vault, edit rng)
     6 => @transfer(vault, edit rng)
@@ -323,6 +378,7 @@ fn Model.act(edit self, vault: Vault, edit rng: random.Rng) {
       expect vault.cy.post("/moves/{id}/cancel", "").text_at("cancel_reason") == "by_request"
       _ = @pending.swap_remove(id)
     }
+    12..=14 => @hand_over(vault, edit rng)
     else => @confirm(vault, edit rng)
   }
 
@@ -381,7 +437,7 @@ test "after a random week, the books match a plain model for every day of it" {
         model.depositor_ids.push(vault.add_depositor("Bank {date}").int_at("id"))
       }
 
-      for _ in 0..50 { model.act(vault, edit rng) }
+      for _ in 0..70 { model.act(vault, edit rng) }
       model.expect_books(vault, "")
       days.push(model)
       move_clock(day)
@@ -399,6 +455,7 @@ test "after a random week, the books match a plain model for every day of it" {
       "awaiting_second_custodian",
       "bar_disputed",
       "completed",
+      "gold changes hands",
       "gold leaves",
       "no_selection",
       "not_enough_gold",
@@ -524,6 +581,14 @@ fn set_up(name: Str) -> Customer {
   _ = vault.resolve(vault.dispute(bar_id).int_at("id"))
   _ = vault.retest(bar_id, 1_000, 999_000)
   vault.complete(vault.request_transfer(to, [bar_id]))
+
+  // Another depositor's bar is left free, so that these can be sent again.
+  owner_id = vault.add_depositor(name).int_at("id")
+  lodged = vault.request_deposit(from, [("{name.upper_ascii()}-OWN", 3_000, 995_000)], owner_id)
+  vault.complete(lodged)
+  vault.cancel(vault.request_transfer(to, bar_ids(lodged)))
+  vault.cancel(vault.request_handover(owner_id, house, 3_000, 20))
+  vault.cancel(vault.request_handover_of(owner_id, house, bar_ids(lodged)))
 
   // This leaves a withdrawal that one more custodian can complete.
   withdrawal = vault.request_withdrawal(1_000, 10)
