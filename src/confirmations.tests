@@ -339,7 +339,9 @@ test "a colleague or an officer can't tell which seal a custodian has reported" 
     expect report(vault.di, 2, [(1, "OTHER", "GUESS")]).contains("wrong_old_seal")
     expect report(vault.di, 2, [(1, "M1-C1", "M1-C1")]).contains("seal_used")
     expect report(vault.di, 2, [(1, "M1-C1", "GUESS")]).text_at("outcome") == "seals_disagree"
-    expect vault.request_handover_of(1, bank_id, [1]).contains("bar_reserved")
+    handover = "\{\"owner_id\":1,\"new_owner_id\":{bank_id},\"bar_ids\":[1]}"
+    expect [vault.di, vault.officer].map(each => each.post("/handovers", handover).status())
+      == [403, 409]
     worlds.also_get(["/moves/2", "/moves/2/confirmations", "/moves?status=pending"])
   })
 }

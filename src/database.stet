@@ -844,5 +844,93 @@ pub Migrations is db.Schema {
     db_rules.drop("bars_arrive_with_their_move"),
     db_rules.drop("move_seals_what_it_opens"),
     db_rules.drop("seals_are_as_reported"),
+
+    // A handover is held to what a withdrawal is.
+    db_rules.always(
+      "handover_within_tolerance",
+      "move",
+      """
+        kind <> 'handover' or requested_mg is null or status = 'canceled'
+          or tolerance_mg >= abs(requested_mg
+            - (select coalesce(sum(pure_mg), 0) from move_bar where move_id = move.id))
+        """,
+    ),
+    db_rules.always(
+      "disputed_bar_is_not_handed_over",
+      "dispute",
+      """
+        resolved_at is not null or not exists (
+          select 1 from move_bar join move on move.id = move_bar.move_id
+          where move_bar.bar_id = dispute.bar_id and move_bar.move_status = 'pending'
+            and move.kind = 'handover')
+        """,
+    ),
+
+    // This adds that a pending withdrawal or handover lists only its owner's bars.
+    db.step(
+      "reserved_bars_are_the_owners",
+      """
+        create or replace function reserved_bars_are_as_held() returns trigger
+        language plpgsql set search_path from current set enable_seqscan = off set jit = off as $$
+        declare
+          checked move;
+        begin
+          if tg_table_name = 'move' then
+            select * into checked from move where id = new.id;
+          else
+            select * into checked from move where id = (
+              select move_id from move_bar where bar_id = new.bar_id and move_status = 'pending');
+          end if;
+
+          if exists (
+            select 1 from move_bar line left join lateral (
+              select * from holding where bar_id = line.bar_id and until is null limit 1) held on true
+            where line.move_id = checked.id and case checked.kind
+              when 'reseal' then true
+              when 'deposit' then held.id is not null or line.from_compartment_id is not null
+              else (held.compartment_id, held.gross_mg, held.fineness_ppm)
+                  is distinct from (line.from_compartment_id, line.gross_mg, line.fineness_ppm)
+                or held.compartment_id = checked.compartment_id
+                or held.owner_id <> checked.owner_id
+            end)
+          then
+            raise check_violation using constraint = 'reserved_bars_are_as_held';
+          end if;
+          return null;
+        end $$
+        """,
+    ),
+
+    // A bar only gets an owner, or loses one, by a completed move in that depositor's name. The
+    // rules above stop a move or a retest from gaining holdings later, so each is checked just
+    // once.
+    db_rules.on_update("holding_keeps_its_owner", "holding", "new.owner_id = old.owner_id"),
+    db_rules.on_update(
+      "move_keeps_its_owners",
+      "move",
+      "(new.owner_id, new.new_owner_id) is not distinct from (old.owner_id, old.new_owner_id)",
+    ),
+    db_rules.on_update(
+      "owners_are_as_the_move_says",
+      "move",
+      """
+        case when new.owner_id is null then
+          array(select row(bar_id, owner_id) from holding where begun_by_move = new.id order by bar_id)
+          = array(select row(bar_id, owner_id) from holding where ended_by_move = new.id order by bar_id)
+        else
+          new.owner_id = all (array(select owner_id from holding where ended_by_move = new.id))
+          and coalesce(new.new_owner_id, new.owner_id)
+            = all (array(select owner_id from holding where begun_by_move = new.id))
+        end
+        """,
+    ),
+    db_rules.on_insert(
+      "retest_keeps_the_owner",
+      "retest",
+      """
+        new.owner_id = all (array(select owner_id from holding where ended_by_retest = new.id))
+          and new.owner_id = all (array(select owner_id from holding where begun_by_retest = new.id))
+        """,
+    ),
   ]
 }

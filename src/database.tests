@@ -3,7 +3,10 @@ import keys
 import sql
 import server/scenarios { TestClient, day, hour, move_clock }
 import server/test_db
-import ./helpers { Vault, admin, issue_token, report, with_token, with_vault }
+import ./helpers {
+  Vault, admin, house, issue_token, n1, north, report, south, with_depositors, with_token,
+  with_vault,
+}
 import ./main
 
 with scenarios, Keys, keys.KeyChecks = helpers.test_keys()
@@ -239,11 +242,11 @@ fn departure(bar_ids: [Int], move_id: Int) -> Sql {
 }
 
 // `values` has a row for each holding: its bar, compartment, gross weight, fineness and move.
-fn arrivals(values: Sql) -> Sql {
+fn arrivals(values: Sql, owner_id: Int = house) -> Sql {
   """
     insert into holding
       (bar_id, owner_id, compartment_id, gross_mg, fineness_ppm, pure_mg, since, begun_by_move)
-    select bar, 1, place, gross, fineness, gross::bigint * fineness / 1000000, clock, move
+    select bar, {owner_id}, place, gross, fineness, gross::bigint * fineness / 1000000, clock, move
     from vault, (values {values}) listed (bar, place, gross, fineness, move)
     """
 }
@@ -482,21 +485,21 @@ test "a move that has ended gets no more seals or reports, and none is added as 
 }
 
 // `values` are the assayer, the bar's weight before, and the compartment's and the vault's totals.
-fn retest_of_bar_2(values: Sql) -> Sql {
+fn retest_of_bar_2(values: Sql, owner_id: Int = house) -> Sql {
   """
     insert into retest (id, bar_id, owner_id, compartment_id, assayer_id, tested_at,
       gross_before_mg, fineness_before_ppm, pure_before_mg,
       gross_after_mg, fineness_after_ppm, pure_after_mg, compartment_before_mg, vault_before_mg)
-    select 2, 2, 1, 1, assayer, clock, gross, 1000000, gross, 1990, 1000000, 1990, compartment, total
+    select 2, 2, {owner_id}, 1, assayer, clock, gross, 1000000, gross, 1990, 1000000, 1990, compartment, total
     from vault, (values ({values})) given (assayer, gross, compartment, total)
     """
 }
 
-fn retested_holding(compartment_id: Int, weight: Int) -> Sql {
+fn retested_holding(compartment_id: Int, weight: Int, owner_id: Int = house) -> Sql {
   """
     insert into holding
       (bar_id, owner_id, compartment_id, gross_mg, fineness_ppm, pure_mg, since, begun_by_retest)
-    select 2, 1, {compartment_id}, {weight}, 1000000, {weight}, clock, 2 from vault
+    select 2, {owner_id}, {compartment_id}, {weight}, 1000000, {weight}, clock, 2 from vault
     """
 }
 
@@ -713,6 +716,103 @@ test "only an officer requests a move, an assayer retests and an auditor resolve
     }
 
     expect_only_as_written(parts, cases)
+  })
+}
+
+test "a transfer or a retest can't change a bar's owner" {
+  with_history(vault => {
+    expect vault.add_depositor("North").int_at("id") == north
+    if each(true, false) {
+      expect_only_as_written(transfer_by_hand(), [
+        ("owners_are_as_the_move_says", "arrive", arrivals("(2, 2, 1999, 1000000, 4)", north)),
+      ])
+    } else {
+      expect_only_as_written(retest_by_hand(), [
+        ("retest_keeps_the_owner", "begin", retested_holding(1, 1_990, north)),
+        ("retest_keeps_the_owner", "retest", retest_of_bar_2("6, 1999, 5999, 5999", north)),
+      ])
+    }
+  })
+}
+
+const n1_in_place: Sql = "(1, 1, 12000000, 999000, 4)"
+
+// Completes move 4, which hands N1 from North to South.
+fn handover_by_hand() -> List<(Str, Sql)> {
+  [
+    ("turn", take_turn),
+    ("reports", reports(4, "[]")),
+    ("move", completion(4)),
+    ("leave", departure([n1], 4)),
+    ("arrive", arrivals(n1_in_place, south)),
+    ("then", left_out),
+  ]
+}
+
+test "a completed handover gives its bars to the new owner, and changes nothing else" {
+  with_depositors(vault => {
+    expect vault.request_handover_of(north, south, [n1]).int_at("id") == 4
+    expect_only_as_written(handover_by_hand(), [
+      ("owners_are_as_the_move_says", "arrive", arrivals(n1_in_place, north)),
+      ("owners_are_as_the_move_says", "arrive", arrivals(n1_in_place, house)),
+      ("bars_arrive_with_their_move", "arrive", left_out),
+      ("bars_arrive_with_their_move", "arrive", arrivals("(1, 2, 12000000, 999000, 4)", south)),
+      ("move_seals_what_it_opens", "then", seals("('X1', 1, 4)")),
+      ("custodians_agreed", "reports", left_out),
+      ("seals_are_as_reported", "reports", reports(4, transfer_seals)),
+      (
+        "holding_keeps_its_owner",
+        "leave",
+        """
+          update holding set until = (select clock from vault), ended_by_move = 4, owner_id = 3
+          where bar_id = 1 and until is null
+          """,
+      ),
+      (
+        "move_keeps_its_owners",
+        "move",
+        """
+          update move set status = 'completed', ended_at = (select clock from vault),
+            first_custodian_id = 3, second_custodian_id = 4, new_owner_id = 1 where id = 4
+          """,
+      ),
+    ])
+  })
+}
+
+// `values` are its owner, new owner, amount and tolerance.
+fn handover_9(values: Sql) -> Sql {
+  """
+    insert into move
+      (id, kind, owner_id, new_owner_id, requested_mg, tolerance_mg, requested_by, requested_at)
+    values (9, 'handover', {values}, 2, (select clock from vault))
+    """
+}
+
+test "a pending handover or withdrawal has only its owner's undisputed bars, within tolerance" {
+  with_depositors(vault => {
+    parts: List<(Str, Sql)> = [
+      ("turn", take_turn),
+      ("move", handover_9("2, 3, 12000000, 12000")),
+      ("line", line_of_move_9("1, 1, 12000000, 999000, 11988000")),
+    ]
+    _ = vault.dispute(n1)
+    expect outcome(parts.map(((_, right)) => right)).contains("disputed_bar_is_not_handed_over")
+    expect vault.resolve(1).status() == 200
+
+    expect_only_as_written(parts, [
+      ("reserved_bars_are_as_held", "move", handover_9("1, 3, null, null")),
+      (
+        "reserved_bars_are_as_held",
+        "move",
+        request_of_move_9("'withdrawal', 3, null, 11988000, 0"),
+      ),
+      ("move_has_an_owner", "move", request_of_move_9("'withdrawal', null, null, 11988000, 0")),
+      ("handover_within_tolerance", "move", handover_9("2, 3, 12000000, 11999")),
+      ("withdrawal_has_a_demand", "move", handover_9("2, 3, 12000000, null")),
+      ("handover_has_two_owners", "move", handover_9("2, 2, null, null")),
+      ("handover_has_two_owners", "move", handover_9("2, null, null, null")),
+    ])
   })
 }
 
