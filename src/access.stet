@@ -262,3 +262,8 @@ pub type Retests {}
 Retests is tables.Shared { name = "retest" }
 pub fn retests() -> sql.Rows<Retests> { Retests.rows().read_only() }
 pub fn Turn.retests(self) -> Writable<Retests> { Retests.rows() }
+
+pub type Entries {}
+Entries is tables.Shared { name = "entry" }
+pub fn entries() -> sql.Rows<Entries> { Entries.rows().read_only() }
+pub fn Turn.entries(self) -> Writable<Entries> { Entries.rows() }

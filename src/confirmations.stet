@@ -10,6 +10,7 @@ import server/verbs { Verbs }
 import ./access { Auditors, Bearer, Caller, Custodians, Holdings, Seals, Turn }
 import ./custody { Confirmation, Door, DualControl, SealChange }
 import ./gold { Assay }
+import ./ledger
 import ./moves { MoveView }
 
 pub fn add_routes(edit router: http.Router<Bearer>) {
@@ -265,6 +266,7 @@ fn complete(edit tx: Tx, turn: Turn, view: MoveView, both: DualControl) {
       applied_at: turn.now,
     }),
   )
+  ledger.enter_move(edit tx, turn, view)
 }
 
 data Recorded is Json, Row {

@@ -932,5 +932,101 @@ pub Migrations is db.Schema {
           and new.owner_id = all (array(select owner_id from holding where begun_by_retest = new.id))
         """,
     ),
+
+    // An entry is a line of a depositor's statement. Every completed move in a depositor's name has
+    // one for each of its owners, and so has every retest. Their order is by `at`, and then `id`.
+    db.step(
+      "create_entry",
+      """
+        create table entry (
+          id bigserial primary key,
+          owner_id bigint not null references depositor,
+          at timestamptz not null,
+          kind text not null,
+          move_id bigint references move,
+          retest_id bigint unique references retest,
+          change_mg bigint not null,
+          balance_mg bigint not null,
+          unique (move_id, owner_id),
+          constraint entry_has_one_cause check (num_nonnulls(move_id, retest_id) = 1));
+        create index entry_by_owner on entry (owner_id, at, id)
+        """,
+    ),
+    db_rules.on_update(
+      "move_has_its_entries",
+      "move",
+      """
+        new.status <> 'completed' or num_nonnulls(new.owner_id, new.new_owner_id)
+          = (select count(*) from entry where move_id = new.id)
+        """,
+    ),
+    db_rules.on_insert(
+      "retest_has_its_entry",
+      "retest",
+      "exists (select 1 from entry where retest_id = new.id)",
+    ),
+
+    // This enters an older database's history, which is all House's. Changes share a time if the
+    // clock was set back, so their order is worked out. Seals' ids give the moves' order, and
+    // holdings' ids say which deposit a retest follows. From then until the next deposit, each
+    // withdrawal lowers the net gold that moves have brought in, and a retest's vault total says
+    // how much that was.
+    db.step(
+      "fill_entries",
+      """
+        with change as (
+          select kind, id as move_id, null::bigint as retest_id, ended_at as at,
+            (select coalesce(sum(pure_mg), 0) from move_bar where move_id = move.id)
+              * case kind when 'deposit' then 1 else -1 end as change_mg,
+            (select id from holding where begun_by_move = move.id order by bar_id limit 1) as holding_id,
+            (select id from seal where move_id = move.id order by compartment_id limit 1) as seal_id,
+            null::bigint as vault_after_mg
+          from move where status = 'completed' and kind in ('deposit', 'withdrawal')
+          union all
+          select 'retest', null, retest.id, tested_at, change_mg, holding.id, null, vault_after_mg
+          from retest join holding on begun_by_retest = retest.id),
+        placed as (
+          select *,
+            count(*) filter (where kind = 'deposit') over (order by seal_id) as deposits,
+            sum(change_mg) over (order by seal_id) as moved_mg
+          from change where kind <> 'retest'
+          union all
+          select * from (
+            select *,
+              count(*) filter (where kind = 'deposit') over by_holding,
+              vault_after_mg - sum(change_mg) filter (where kind = 'retest') over by_holding
+            from change window by_holding as (order by holding_id)) among_deposits
+          where kind = 'retest')
+        insert into entry (owner_id, at, kind, move_id, retest_id, change_mg, balance_mg)
+        select 1, at, kind, move_id, retest_id, change_mg, sum(change_mg) over in_order
+        from placed window in_order as (order by at, deposits, moved_mg desc, seal_id, retest_id)
+        order by at, deposits, moved_mg desc, seal_id, retest_id
+        """,
+    ),
+    db_rules.on_update("entry_is_final", "entry", "false"),
+    db_rules.on_delete("entry_is_kept", "entry", "false"),
+    db_rules.on_insert(
+      "entry_is_as_it_happened",
+      "entry",
+      """
+        exists (select 1 from move
+          where id = new.move_id and status = 'completed' and kind = new.kind and ended_at = new.at
+            and new.owner_id in (move.owner_id, move.new_owner_id)
+            and new.change_mg = (select sum(pure_mg) from move_bar where move_id = move.id)
+              * case when kind = 'deposit' or new.owner_id = move.new_owner_id then 1 else -1 end)
+        or exists (select 1 from retest
+          where id = new.retest_id and new.kind = 'retest' and tested_at = new.at
+            and owner_id = new.owner_id and change_mg = new.change_mg)
+        """,
+    ),
+    db_rules.on_insert(
+      "entry_follows_the_last",
+      "entry",
+      """
+        new.id = (select id from entry where owner_id = new.owner_id order by at desc, id desc limit 1)
+          and new.balance_mg = new.change_mg + coalesce((select balance_mg from entry
+            where owner_id = new.owner_id order by at desc, id desc offset 1 limit 1), 0)
+        """,
+    ),
   ]
 }

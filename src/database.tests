@@ -7,7 +7,6 @@ import ./helpers {
   Vault, admin, house, issue_token, n1, north, report, south, with_depositors, with_token,
   with_vault,
 }
-import ./main
 
 with scenarios, Keys, keys.KeyChecks = helpers.test_keys()
 
@@ -109,6 +108,7 @@ test "what has been recorded can't be edited" {
     ("depositor_is_final", "update depositor set name = 'Other' where id = 1"),
     ("confirmation_is_final", "update confirmation set confirmed_at = '2020-01-01'"),
     ("token_issue_is_final", "update token_issue set issued_at = '2020-01-01'"),
+    ("entry_is_final", "update entry set balance_mg = 1"),
     ("retest_is_final", "update retest set vault_before_mg = 1"),
     ("move_bar_is_final", "update move_bar set gross_mg = 5, pure_mg = 5 where bar_id = 3"),
     ("move_bar_is_final", "update move_bar set gross_mg = 5, pure_mg = 5 where move_id = 3"),
@@ -131,6 +131,7 @@ test "what has been recorded can't be deleted, or swapped for something else" {
   with_history(_ => expect_refusals([
     ("move_bar_is_kept", "delete from move_bar where move_id = 1"),
     ("move_bar_is_kept", "delete from move_bar where move_id = 4"),
+    ("entry_is_kept", "delete from entry where id = 2"),
     ("dispute_is_kept", "delete from dispute where id = 2"),
     ("compartment_is_kept", "delete from compartment where id = 3"),
     ("vault_is_kept", "delete from vault"),
@@ -184,8 +185,8 @@ test "what has been recorded can't be deleted, or swapped for something else" {
 }
 
 const tables: List<Literal> = [
-  "account", "bar", "compartment", "confirmation", "depositor", "dispute", "holding", "move",
-  "move_bar", "retest", "seal", "token_issue", "vault",
+  "account", "bar", "compartment", "confirmation", "depositor", "dispute", "entry", "holding",
+  "move", "move_bar", "retest", "seal", "token_issue", "vault",
 ]
 
 test "no table can be emptied" {
@@ -503,6 +504,15 @@ fn retested_holding(compartment_id: Int, weight: Int, owner_id: Int = house) -> 
     """
 }
 
+// `values` has a row for each entry: its owner, kind, move, retest, change and balance.
+fn entries(values: Sql, date: Sql = "clock") -> Sql {
+  """
+    insert into entry (owner_id, at, kind, move_id, retest_id, change_mg, balance_mg)
+    select owner, {date}, kind, move::bigint, retest::bigint, change, balance
+    from vault, (values {values}) listed (owner, kind, move, retest, change, balance)
+    """
+}
+
 // Finds that bar 2 of `with_history` weighs 1990 mg, and not 1999.
 fn retest_by_hand() -> List<(Str, Sql)> {
   [
@@ -516,6 +526,7 @@ fn retest_by_hand() -> List<(Str, Sql)> {
         """,
     ),
     ("begin", retested_holding(1, 1_990)),
+    ("entry", entries("(1, 'retest', null, 2, -9, 5990)")),
     ("revise", "update move_bar set gross_mg = 1990, pure_mg = 1990 where move_id = 4"),
   ]
 }
@@ -745,6 +756,8 @@ fn handover_by_hand() -> List<(Str, Sql)> {
     ("move", completion(4)),
     ("leave", departure([n1], 4)),
     ("arrive", arrivals(n1_in_place, south)),
+    ("paid", entries("(2, 'handover', 4, null, -11988000, 12450000)")),
+    ("got", entries("(3, 'handover', 4, null, 11988000, 24386760)")),
     ("then", left_out),
   ]
 }
@@ -778,6 +791,33 @@ test "a completed handover gives its bars to the new owner, and changes nothing 
       ),
     ])
   })
+}
+
+test "a handover is entered for both of its owners, and each balance follows from the last" {
+  with_depositors(vault => {
+    _ = vault.request_handover_of(north, south, [n1])
+    got: Sql = "(3, 'handover', 4, null, 11988000, 24386760)"
+    expect_only_as_written(handover_by_hand(), [
+      ("move_has_its_entries", "paid", left_out),
+      ("move_has_its_entries", "got", left_out),
+      ("entry_move_id_owner_id_key", "then", entries(got)),
+      ("entry_is_as_it_happened", "got", entries("(1, 'handover', 4, null, 11988000, 22933000)")),
+      ("entry_is_as_it_happened", "got", entries("(3, 'handover', 4, null, -11988000, 410760)")),
+      ("entry_is_as_it_happened", "got", entries("(3, 'deposit', 4, null, 11988000, 24386760)")),
+      ("entry_is_as_it_happened", "got", entries(got, "clock + interval '1 day'")),
+      ("entry_is_as_it_happened", "then", entries("(1, 'deposit', 2, null, 12398760, 23343760)")),
+      ("entry_follows_the_last", "got", entries("(3, 'handover', 4, null, 11988000, 24386761)")),
+    ])
+  })
+}
+
+test "a retest is entered as it happened" {
+  with_history(_ => expect_only_as_written(retest_by_hand(), [
+    ("retest_has_its_entry", "entry", left_out),
+    ("entry_has_one_cause", "entry", entries("(1, 'retest', 4, 2, -9, 5990)")),
+    ("entry_is_as_it_happened", "entry", entries("(1, 'retest', null, 2, -8, 5991)")),
+    ("entry_follows_the_last", "entry", entries("(1, 'retest', null, 2, -9, 5999)")),
+  ]))
 }
 
 // `values` are its owner, new owner, amount and tolerance.
@@ -835,7 +875,7 @@ fn with_old_database(scene: fn()) {
       from vault, (values (3, 'X1'), (4, 'X2'), (4, 'X3'), (4, 'X4')) sent (custodian, seal);
     end $$
     """
-  test_db.run(main.main, Migrations.steps[..75], inserts: [rows], scene)
+  helpers.with_upgrade_from(75, [rows], scene)
 }
 
 fn old_client(name: Str) -> TestClient { with_token(name, "the-old-token-of-{name}") }

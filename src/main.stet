@@ -27,9 +27,11 @@ import ./withdrawals
 
 // ## Rules for every route, including any that's added later
 
-// Seals change only when a move is completed. So do the bars, apart from a retest's new figures.
+// Seals change only when a move is completed. So do the bars and the depositors' balances, apart
+// from a retest's new figures.
 claim never uses access.Turn.seals except [confirmations.complete]
 claim never uses access.Turn.holdings except [confirmations.complete, retests.record_retest]
+claim never uses access.Turn.entries except [confirmations.complete, retests.record_retest]
 
 // Nothing else can change a move's status, so no route can get around the next claim.
 claim never uses access.Turn.moves except [moves.request, moves.cancel, confirmations.complete]

@@ -10,6 +10,7 @@ import ./access { Assayers, Auditors, Bearer, Caller, Turn }
 import ./bars
 import ./books
 import ./gold { Assay, FinenessPpm, GrossMg }
+import ./ledger
 import ./moves
 
 pub fn add_routes(edit router: http.Router<Bearer>) {
@@ -79,6 +80,7 @@ fn record_retest(
     values ({id}, {owner_id}, {compartment_id}, {after.gross_mg}, {after.fineness_ppm}, {after.pure_mg},
       {turn.now}, {retest.id})
     """)
+  ledger.enter_retest(edit tx, turn, retest.id, owner_id, retest.change_mg)
   if bar.reserved_by_move is some(move_id) { revise_move(edit tx, turn, move_id, id, after) }
   Created(retest)
 }

@@ -1,11 +1,10 @@
 // Starts the server on a database from before there were depositors.
 import keys
+import random
 import sql
 import server/scenarios { TestClient }
 import server/test_db
-import ./database { Migrations }
 import ./helpers { column, house, report, with_token }
-import ./main
 
 with scenarios, Keys, keys.KeyChecks = helpers.test_keys()
 
@@ -13,7 +12,9 @@ with scenarios, Keys, keys.KeyChecks = helpers.test_keys()
 // as it does once it has been set back.
 const set_up: Sql = """
   do $$ begin
-    update vault set clock = greatest(clock, now());
+    alter table vault disable trigger user;
+    update vault set clock = now() + interval '1 minute';
+    alter table vault enable trigger user;
     insert into account (name, role)
     values ('olga', 'officer'), ('cy', 'custodian'), ('di', 'custodian'), ('asa', 'assayer'),
       ('audrey', 'auditor');
@@ -78,7 +79,7 @@ const set_up: Sql = """
   """
 
 fn with_old_database(changes: [Sql], scene: fn()) {
-  test_db.run(main.main, Migrations.steps[..89], inserts: [set_up] + changes, scene)
+  helpers.with_upgrade_from(89, [set_up] + changes, scene)
 }
 
 fn old_client(name: Str) -> TestClient { with_token(name, "the-old-token-of-{name}") }
@@ -102,5 +103,45 @@ test "an older database's gold is House's, and its pending withdrawal carries on
     expect column(auditor.get("/retests"), "owner_id") == [house]
     expect column(auditor.get("/bars/1/history"), "owner_id") == [house, house]
     expect report(old_client("di"), 2, [(1, "M1", "M2")]).text_at("outcome") == "completed"
+  })
+}
+
+test "an older database's changes are entered in their order, though they all have one time" {
+  var rng = random.new(each(1, 2, 3))
+  var changes = List<Sql>(), expected = List<Text>(), held = Map<Int, Int>()
+  var bar_count = 0, move_count = 0
+  for _ in 0..40 {
+    before_mg = held.values().sum()
+    kind = if held.is_empty() {
+      "deposit"
+    } else {
+      ["deposit", "withdrawal", "retest", "retest"][rng.below(4)]
+    }
+
+    bar_id = if kind == "deposit" { bar_count + 1 } else { held.keys()[rng.below(held.size)] }
+
+    // There are few figures, so that totals recur and some retests change nothing.
+    pure_mg = 999 + rng.below(2)
+    match kind {
+      "deposit" => changes.push("select old_deposit(1000, {pure_mg * 1_000})")
+      "withdrawal" => changes.push("select old_withdrawal({bar_id})")
+      else => changes.push("select old_retest({bar_id}, {pure_mg * 1_000})")
+    }
+
+    if kind == "withdrawal" { _ = held.swap_remove(bar_id) } else { held[bar_id] = pure_mg }
+    if kind == "deposit" { bar_count += 1 }
+    if kind != "retest" {
+      move_count += 1
+      changes.push("select old_completion({move_count})")
+    }
+
+    after_mg = held.values().sum()
+    expected.push("{kind} {after_mg - before_mg} {after_mg}")
+  }
+
+  with_old_database(changes, () => {
+    entered =
+      test_db.rows("select concat_ws(' ', kind, change_mg, balance_mg) from entry order by at, id")
+    expect entered.filter_map(row => row[0]) == expected
   })
 }
