@@ -153,14 +153,22 @@ pub fn close_date(date: Date) -> Cutoff? {
   )
   if date > time.date(now) { return none }
 
-  // This waits for a change that got its turn before midnight and is still being saved. Every
-  // later one is then dated after midnight, even if the database's clock is set back.
   end = date.start_of_day() + 24h
-  if end <= now {
-    _ = db.execute("update {Vault.rows()} set clock = {end} where clock < {end}")
-  }
-
+  if end <= now { close_before(end) }
   Cutoff { end }
+}
+
+// Like `close_date`, but the dates before `last` are closed even if it's today.
+pub fn close_period(last: Date) -> Cutoff? {
+  cutoff = try close_date(last)
+  close_before(last.start_of_day())
+  cutoff
+}
+
+// This waits for a change that got its turn before midnight and is still being saved. Every later
+// one is then dated after midnight, even if the database's clock is set back.
+fn close_before(midnight: Moment) {
+  _ = db.execute("update {Vault.rows()} set clock = {midnight} where clock < {midnight}")
 }
 
 // ## Tables

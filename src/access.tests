@@ -24,6 +24,7 @@ const routes: List<(Str, Str)> = [
   ("GET /depositors", staff),
   ("GET /depositors/1", staff),
   ("GET /depositors/1/bars", staff),
+  ("GET /depositors/1/statement", "auditor"),
   ("GET /bars", staff),
   ("GET /bars/1", staff),
   ("GET /bars/1/history", "auditor"),
@@ -172,12 +173,14 @@ table documented_names(route: Str) -> Str {
   "GET /accounts" or "GET /accounts/99/tokens" => "after limit"
   "GET /compartments" or "GET /compartments/1/bars" => "after limit"
   "GET /depositors" or "GET /depositors/1/bars" => "after limit"
+  "GET /depositors/1/statement"                => "after limit from to"
   "GET /bars/1/history" or "GET /moves/1/confirmations" => "after limit"
   else                                         => ""
 }
 
 test "every route either reads a query's name or refuses it" {
-  names = "after limit serial compartment_id status bar_id is_open id date On Limit limit[] %FF"
+  names =
+    "after limit serial compartment_id status bar_id is_open from to id date On Limit limit[] %FF"
   with_vault(vault => {
     vault.deposit(1, [1_000])
     for i, (route, allowed) in routes {

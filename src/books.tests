@@ -113,3 +113,25 @@ test "the present bars aren't given to an auditor who asked for a past date" {
     }
   })
 }
+
+test "a statement waits for a move that was being saved at midnight, even if it ends today" {
+  (from, to) =
+    each(("2027-03-01", "2027-03-01"), ("2027-03-01", "2027-03-02"), ("2027-03-02", "2027-03-02"))
+  path = "/depositors/1/statement?from={from}&to={to}"
+  with_vault(vault => {
+    _ = vault.request_deposit(1, [("S1", 1_000, 995_000)])
+    _ = report(vault.cy, 1, [(1, none, "X1")])
+    set_peer("sql", :slow(200ms))
+    move_clock_to_midnight(less: 1s)
+    replies = tasks.map_index(2, i => {
+      if i == 0 { return report(vault.di, 1, [(1, none, "X1")]) }
+      wait(1s)
+      vault.auditor.get(path)
+    })
+
+    set_peer("sql", :ok)
+    expect replies[0].text_at("move.ended_at").starts_with("2027-03-01")
+    expect replies[1].body == vault.auditor.get(path).body
+      and replies[1].int_at("closing_mg") == 995
+  })
+}

@@ -238,3 +238,28 @@ pub fn column(page: Reply, field: Str) -> List<Int> {
 pub fn Vault.totals_by_depositor(self) -> List<Int> {
   column(@cy.get("/depositors"), "totals.pure_mg")
 }
+
+// Returns a statement's opening figure, its items and its closing figure. Each item is its kind,
+// the id of its move or retest, its change and its balance. They're read in short pages.
+pub fn statement(auditor: TestClient, owner_id: Int, from: Str, to: Str) -> (Int, List<Text>, Int) {
+  path = "/depositors/{owner_id}/statement?from={from}&to={to}&limit=3"
+  var page = auditor.get(path), items = List<Text>()
+  figures = (page.int_at("opening_mg"), page.int_at("closing_mg"))
+  var balance_mg = figures.0
+  loop {
+    expect (page.int_at("opening_mg"), page.int_at("closing_mg")) == figures
+    for i, change_mg in column(page, "change_mg") {
+      kind = page.text_at("items.{i}.kind")
+      id = page.int_at(if kind == "retest" { "items.{i}.retest_id" } else { "items.{i}.move_id" })
+      balance_mg += change_mg
+      expect page.int_at("items.{i}.balance_mg") == balance_mg
+      items.push("{kind} {id} {change_mg} {balance_mg}")
+    }
+
+    next = json.parse(page.body).at("next").opt_text() else break
+    page = auditor.get("{path}&after={next}")
+  }
+
+  expect balance_mg == figures.1
+  (figures.0, items, figures.1)
+}

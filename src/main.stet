@@ -22,6 +22,7 @@ import ./handovers
 import ./moves
 import ./retests
 import ./selection
+import ./statements
 import ./transfers
 import ./withdrawals
 
@@ -122,6 +123,7 @@ fn add_routes(edit router: http.Router<Bearer>) {
   depositors.add_routes(edit router)
   bars.add_routes(edit router)
   books.add_routes(edit router)
+  statements.add_routes(edit router)
   disputes.add_routes(edit router)
   retests.add_routes(edit router)
   router.with(for_moves, group => {

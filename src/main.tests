@@ -53,6 +53,8 @@ fn ModelMove.is_handover(self) -> Bool { @owner_id is not none and @new_owner_id
 // `token` counts the custodian's tokens from 0.
 data KeptReport { move_id: Int, custodian_id: Int, token: Int, seals: Report, outcome: Text }
 
+data ModelEntry { owner_id: Int, text: Text }
+
 data Model {
   bars: Map<Int, ModelBar> = Map(),
   pending: Map<Int, ModelMove> = Map(),
@@ -60,6 +62,7 @@ data Model {
   depositor_ids: List<Int> = [house],
   custodian_ids: List<Int> = [3, 4, 5],
   reissued: List<Int> = [],  // An account's id, for each time that its token was replaced.
+  entries: List<ModelEntry> = [],
   kept: List<KeptReport> = [],
   refused: Set<Text> = Set(),  // The outcomes that reports would have had, with a try left.
   seen: Set<Text> = Set(),     // What has happened so far, so that a week can't pass by being dull.
@@ -81,6 +84,13 @@ fn Model.free_in(self, compartment_ids: [Int], owner_id: Int) -> List<Int> {
   @held_in(compartment_ids).filter(id => {
     @bars[id].owner_id == owner_id and @move_of(id) is none and @bars[id].disputes.is_empty()
   })
+}
+
+fn Model.total_of(self, owner_id: Int) -> Int { @pure_mg(@owned_by(owner_id)) }
+
+// Notes what the owner's statement should say of a change that has just been made.
+fn Model.enter(edit self, owner_id: Int, kind: Str, id: Int, change_mg: Int) {
+  @entries.push(ModelEntry { owner_id, text: "{kind} {id} {change_mg} {@total_of(owner_id)}" })
 }
 
 fn Model.any_depositor(self, edit rng: random.Rng) -> Int {
@@ -318,6 +328,15 @@ fn Model.send_report(
     if move.new_owner_id is some(owner_id) { @bars[bar].owner_id = owner_id }
   }
 
+  moved_mg = @pure_mg(move.bar_ids)
+  if move.owner_id is some(owner_id) {
+    @enter(owner_id, if move.is_handover() { "handover" } else { "withdrawal" }, id, -moved_mg)
+  }
+
+  if move.new_owner_id is some(owner_id) {
+    @enter(owner_id, if move.is_handover() { "handover" } else { "deposit" }, id, moved_mg)
+  }
+
   if move.to is none {
     @seen.add(if move.is_handover() { "gold changes hands" } else { "gold leaves" })
   }
@@ -329,7 +348,9 @@ fn Model.retest(edit self, vault: Vault, id: Int, found: ModelBar) {
   @bars[id].gross_mg = found.gross_mg
   @bars[id].fineness_ppm = found.fineness_ppm
   reply = vault.retest(id, found.gross_mg, found.fineness_ppm)
-  expect reply.int_at("owner_id") == @bars[id].owner_id
+  owner_id = @bars[id].owner_id else panic("a bar in the vault has an owner")
+  expect reply.int_at("owner_id") == owner_id
+  @enter(owner_id, "retest", reply.int_at("id"), @pure_mg([id]) - before.pure_mg([id]))
   for (name, ids) in [
     ("pure", [id][..]),
     ("compartment", @held_in([at])),
@@ -427,6 +448,16 @@ fn Model.expect_books(self, vault: Vault, query: Str) {
   }
 }
 
+// `days` has the model as each date ended, from the day before the first.
+fn expect_statements(vault: Vault, days: [Model], from: Int, to: Int) {
+  (opening, closing) = (days[from - 1], days[to])
+  for owner_id in days[days.size - 1].depositor_ids {
+    items = closing.entries[opening.entries.size..].filter(entry => entry.owner_id == owner_id)
+    expect helpers.statement(vault.auditor, owner_id, "2027-03-0{from}", "2027-03-0{to}")
+      == (opening.total_of(owner_id), items.map(entry => entry.text), closing.total_of(owner_id))
+  }
+}
+
 test "after a random week, the books match a plain model for every day of it" {
   set_time_limit(120s)
   var rng = random.new(each(1, 2, 3))
@@ -450,6 +481,10 @@ test "after a random week, the books match a plain model for every day of it" {
     }
 
     for i, then in days { then.expect_books(vault, "?on=2027-03-0{i + 1}") }
+    for (from, to) in [(1, 7), (1, 1), (2, 3), (4, 4), (5, 7)] {
+      expect_statements(vault, [Model {}] + days, from, to)
+    }
+
     expect model.seen.keys().sorted() == [
       "a bar comes back",
       "awaiting_second_custodian",
@@ -597,11 +632,11 @@ fn set_up(name: Str) -> Customer {
   Customer { people: [vault.officer, vault.cy, vault.di, vault.assayer, vault.auditor] }
 }
 
-// Each seed takes a minute or two on Postgres.
+// Each seed takes about four minutes on Postgres.
 type Seed = u8 where it < 8
 
 test "no generated request breaks a rule or gets a 500" (seed: Seed) {
-  set_time_limit(10m)
+  set_time_limit(20m)
 
   // The admin takes no part, since closing the others' accounts would end the search.
   for_admin = ["POST /accounts", "POST /accounts/:id/token", "DELETE /accounts/:id"]

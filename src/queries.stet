@@ -6,19 +6,20 @@ import server/http
 
 // `on` isn't listed, since a caller's Group says whether it may be given.
 table names_read_by_get(path: Str) -> Str {
-  "/accounts"                => "after limit"
-  "/accounts/:id/tokens"     => "after limit"
-  "/bars"                    => "after limit serial compartment_id"
-  "/bars/:id/history"        => "after limit"
-  "/compartments"            => "after limit"
-  "/compartments/:id/bars"   => "after limit"
-  "/depositors"              => "after limit"
-  "/depositors/:id/bars"     => "after limit"
-  "/disputes"                => "after limit bar_id is_open"
-  "/moves"                   => "after limit status"
-  "/moves/:id/confirmations" => "after limit"
-  "/retests"                 => "after limit bar_id compartment_id"
-  else                       => ""
+  "/accounts"                 => "after limit"
+  "/accounts/:id/tokens"      => "after limit"
+  "/bars"                     => "after limit serial compartment_id"
+  "/bars/:id/history"         => "after limit"
+  "/compartments"             => "after limit"
+  "/compartments/:id/bars"    => "after limit"
+  "/depositors"               => "after limit"
+  "/depositors/:id/bars"      => "after limit"
+  "/depositors/:id/statement" => "after limit from to"
+  "/disputes"                 => "after limit bar_id is_open"
+  "/moves"                    => "after limit status"
+  "/moves/:id/confirmations"  => "after limit"
+  "/retests"                  => "after limit bar_id compartment_id"
+  else                        => ""
 }
 
 pub fn refuse_unread_names(request: http.Request) {

@@ -103,6 +103,12 @@ test "an older database's gold is House's, and its pending withdrawal carries on
     expect column(auditor.get("/retests"), "owner_id") == [house]
     expect column(auditor.get("/bars/1/history"), "owner_id") == [house, house]
     expect report(old_client("di"), 2, [(1, "M1", "M2")]).text_at("outcome") == "completed"
+    expect helpers.statement(auditor, house, "2020-01-01", "2027-03-01")
+      == (
+        0,
+        ["deposit 1 11988000 11988000", "retest 1 -12000 11976000", "withdrawal 2 -11976000 0"],
+        0,
+      )
   })
 }
 
