@@ -102,6 +102,22 @@ claim before moves.request(_, _, new, lines) inside db.change {
   }
 }
 
+// A handover by name has only bars that were found, in the same turn, to be its owner's, and
+// neither reserved nor disputed.
+claim before moves.request(_, _, new, lines) inside db.change {
+  if new.kind == :handover and new.demand is none {
+    any handovers.check_can_hand_over(named, owner_id) returned _ {
+      new.owner_id == owner_id
+        and lines.map(line => line.bar_id) == named.map(bar => bar.id)
+        and named.all(
+          bar => bar.held?.owner_id == owner_id
+            and bar.reserved_by_move is none
+            and not bar.is_disputed
+        )
+    }
+  }
+}
+
 // What a decision rests on is read after the vault's lock is taken, so it's still true when saved.
 claim before withdrawals.stock inside db.change { access.take_turn returned _ }
 claim before bars.with_ids inside db.change { access.take_turn returned _ }

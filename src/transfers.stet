@@ -22,6 +22,8 @@ pub fn check_listed_once(ids: [Int]) {
 
 // Refuses a bar that's unknown, outside the vault or reserved.
 pub fn movable_bar(known: Map<Int, Bar>, id: Int) -> Bar {
+  claim if succeeds { result.reserved_by_move is none }
+
   bar = known.get(id) else fail error.new(422, "There's no bar {id}.", code: "unknown_bar")
   _ = bar.in_vault()
   bar.check_not_reserved()
