@@ -15,6 +15,8 @@ WORK_MEM = os.environ.get("WORK_MEM", "64kB")
 ADMIN = "the-admin-token-for-this-test"
 PORTS = [int(os.environ["PORT"]), int(os.environ["PORT"]) + 1]
 pure_by_serial = {}  # What the vault ought to hold.
+norths = set()  # The serial numbers of North's bars. The rest are House's.
+HOUSE, NORTH = 1, 2
 
 
 def call(token, path, body=None, status=200, server=0):
@@ -70,7 +72,13 @@ def run():
         if status == 201:
             total = sum(pure_by_serial[bar["serial"]] for bar in move["bars"])
             assert total == move["totals"]["pure_mg"] and abs(total - requested_mg) <= tolerance_mg
+            assert norths.isdisjoint(bar["serial"] for bar in move["bars"])
         return move
+
+    def hand_over(owner_id, new_owner_id, **wanted):
+        move = call(officer, "/handovers", {"owner_id": owner_id, "new_owner_id": new_owner_id, **wanted}, 201)
+        complete(move)
+        return {bar["serial"] for bar in move["bars"]}
 
     def new_bars(batch):
         return [
@@ -100,6 +108,15 @@ def run():
     # Postgres would soon do this by itself, and then plans for the tables' real sizes.
     analyze = "analyze bar, holding, move, move_bar"
     subprocess.run(["psql", "-Xqc", analyze, os.environ["DATABASE_URL"]], check=True)
+
+    # North is given the most bars that a move may have, and pays back all but about a tonne.
+    for name in ["North"] + [f"Bank {i}" for i in range(10)]:
+        call(officer, "/depositors", {"name": name}, 201)
+    norths.update(hand_over(HOUSE, NORTH, bar_ids=bar_ids))
+    owed_mg = sum(pure_by_serial[serial] for serial in norths) - 1_000_000_000
+    paid = hand_over(NORTH, HOUSE, requested_mg=owed_mg, tolerance_mg=10_000)
+    assert paid < norths and abs(sum(pure_by_serial[serial] for serial in paid) - owed_mg) <= 10_000
+    norths.difference_update(paid)
 
     # 18 kg is more than any one bar, and less than any two.
     assert "no_selection" in json.dumps(withdraw(18_000_000, 1_000_000, 409))
@@ -131,6 +148,16 @@ def run():
     assert sum(item["totals"]["pure_mg"] for item in call(auditor, "/compartments")["items"]) == expected
     assert len(call(auditor, f"/compartments/{COMPARTMENTS + 1}/bars?on={today}")["items"]) == 1000
     assert len(call(auditor, "/bars")["items"]) == 1000
+
+    norths_mg = sum(pure_by_serial[serial] for serial in norths)
+    totals = [item["totals"]["pure_mg"] for item in call(auditor, f"/depositors?on={today}")["items"]]
+    assert totals == [expected - norths_mg, norths_mg] + [0] * 10
+    assert len(call(auditor, f"/depositors/{HOUSE}/bars?on={today}")["items"]) == 1000
+    assert {bar["serial"] for bar in call(auditor, f"/depositors/{NORTH}/bars")["items"]} == norths
+    for id in [HOUSE, NORTH]:
+        statement = call(auditor, f"/depositors/{id}/statement?from=2020-01-01&to={today}")
+        changes = sum(item["change_mg"] for item in statement["items"])
+        assert statement["opening_mg"] == 0 and changes == statement["closing_mg"] == totals[id - 1]
 
 
 url = os.environ["DATABASE_URL"]
