@@ -1,6 +1,10 @@
 # Notes
 
 ## Open questions about the spec
+- **Does a correction change the stamp that a past date shows?** No. The ticket says that lists of bars
+  show the corrected stamp, but rule 6 outranks it. So `?on=` shows each bar's stamp as that date ended.
+- **Does it change a move that has ended?** No, not even one that ended today. A completed or canceled
+  move keeps the stamps that its custodians were shown, as it keeps its figures after a retest.
 - **Which comes first, a small difference or few compartments?** Few compartments. The tolerance
   says how much difference is acceptable, so an officer who wants a closer match asks for a tighter one.
 - **How is pure content rounded?** Down, so that the books never show gold that isn't there.
@@ -16,11 +20,6 @@
   Replacing the token again withdraws it.
 - **Who may write to the database directly?** Nobody is meant to. Its rules keep the past as it was and
   the books consistent, but the server's own database user owns the tables, and so could remove them.
-- **Which refusal does a handover get, if its named bars have different faults?** The ticket's order is
-  taken across the whole list. Every bar gets a transfer's checks, then every bar's owner is checked, and
-  disputes come last.
-- **When is a depositor's name repeated?** When it's exactly the same, as for an account. So "House" and
-  "house" are two depositors.
 
 ## Rules that must always hold
 1. A bar's pure content is a whole number of milligrams, and every total is the sum of those figures.
@@ -37,14 +36,22 @@
     different custodians confirmed.
 11. On every date, each bar in the vault has exactly one owner, and the depositors' totals add up to the vault's.
 12. A statement's opening figure plus its changes is its closing figure, and a statement of past dates never changes.
+13. No two bars have the same refiner and serial number at once.
+14. A correction changes no bar's owner, compartment or figures.
+15. Every correction stays on record, with who made it and why.
 
 ## Other rules
 - A move has at most 10,000 bars, a bar weighs at most a tonne, and a tolerance is less than the amount requested.
 - Refiners, serial numbers, seal numbers and compartments' names are 1 to 40 of A-Z, 0-9, `-`, `.` and `/`.
-- A bar is known by its refiner and serial number. One that leaves and comes back keeps its id and history.
+- A bar is known by its refiner and serial number, as last corrected. One that leaves and comes back keeps
+  its id and history.
+- A correction leaves a bar's disputes open, and isn't in its history, the list of moves or any statement.
+- A depositor's name is only repeated if it's exactly the same, so "House" and "house" are two depositors.
 - A depositor is never renamed or removed. `unknown_depositor` comes after a 400, and before any refusal about bars.
 - A transfer or a reseal is in nobody's name, and one transfer may take several depositors' bars.
 - A handover has no default `owner_id`. A null for an owner, or for any of a handover's fields, is a 400.
+- A handover's refusals are ordered across its whole list of bars. Every bar gets a transfer's checks, then
+  every bar's owner is checked, and disputes come last.
 - A handover's bars each have a `from_compartment_id`, which is where they stay.
 - A pending move never expires. Any officer or custodian can cancel it.
 - A compartment has no seal until its first move, so that move's report has no `old_seal`.
