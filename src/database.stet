@@ -1028,5 +1028,71 @@ pub Migrations is db.Schema {
             where owner_id = new.owner_id order by at desc, id desc offset 1 limit 1), 0)
         """,
     ),
+
+    // A bar has its present stamp, and names the correction that gave it that. `last_move_id` is
+    // the latest move that had been requested, which says what came first even if their times are
+    // the same. An older build would show a corrected stamp on the dates before its correction.
+    db.step(
+      "create_correction",
+      """
+        create table correction (
+          id bigserial primary key,
+          bar_id bigint not null references bar,
+          old_refiner text not null,
+          old_serial text not null,
+          refiner text not null,
+          serial text not null,
+          reason text not null,
+          corrected_by bigint not null references account,
+          corrected_at timestamptz not null,
+          last_move_id bigint not null references move,
+          constraint correction_has_a_new_stamp check ((refiner, serial) <> (old_refiner, old_serial)));
+        create index correction_by_bar on correction (bar_id, id);
+        alter table bar add column correction_id bigint references correction
+        """,
+    ).block_rollback(),
+    db_rules.on_update("correction_is_final", "correction", "false"),
+    db_rules.on_delete("correction_is_kept", "correction", "false"),
+    db_rules.on_insert(
+      "correction_is_made_now",
+      "correction",
+      """
+        new.corrected_at = (select clock from vault where clock >= now())
+          and new.last_move_id = (select max(id) from move)
+        """,
+    ),
+    db_rules.on_insert(
+      "only_officers_correct",
+      "correction",
+      "exists (select 1 from account where id = new.corrected_by and role = 'officer')",
+    ),
+    db_rules.on_insert(
+      "corrected_bar_is_held_and_free",
+      "correction",
+      """
+        exists (select 1 from holding where bar_id = new.bar_id and until is null)
+          and not exists (select 1 from move_bar where bar_id = new.bar_id and move_status = 'pending')
+        """,
+    ),
+
+    // Each change to a bar is a new correction of it, and each correction is such a change. So none
+    // can give a false old stamp, which is what past dates are read from.
+    db_rules.on_update(
+      "bar_changes_only_by_correction",
+      "bar",
+      """
+        new.id = old.id and new.correction_id > coalesce(old.correction_id, 0)
+          and exists (select 1 from correction
+            where id = new.correction_id and bar_id = new.id
+              and (old_refiner, old_serial, refiner, serial)
+                = (old.refiner, old.serial, new.refiner, new.serial))
+        """,
+    ),
+    db_rules.on_insert(
+      "correction_takes_effect",
+      "correction",
+      "exists (select 1 from bar where id = new.bar_id and correction_id = new.id)",
+    ),
+    db_rules.drop("bar_is_final"),
   ]
 }

@@ -102,7 +102,7 @@ fn with_history(scene: fn(Vault)) {
 
 test "what has been recorded can't be edited" {
   with_history(_ => expect_refusals([
-    ("bar_is_final", "update bar set serial = 'OTHER' where id = 1"),
+    ("bar_changes_only_by_correction", "update bar set serial = 'OTHER' where id = 1"),
     ("compartment_is_final", "update compartment set name = 'OTHER' where id = 1"),
     ("compartment_is_final", "update compartment set added_at = added_at - interval '1 day'"),
     ("depositor_is_final", "update depositor set name = 'Other' where id = 1"),
@@ -185,12 +185,14 @@ test "what has been recorded can't be deleted, or swapped for something else" {
 }
 
 const tables: List<Literal> = [
-  "account", "bar", "compartment", "confirmation", "depositor", "dispute", "entry", "holding",
-  "move", "move_bar", "retest", "seal", "token_issue", "vault",
+  "account", "bar", "compartment", "confirmation", "correction", "depositor", "dispute", "entry",
+  "holding", "move", "move_bar", "retest", "seal", "token_issue", "vault",
 ]
 
 test "no table can be emptied" {
   with_history(_ => {
+    expect outcome(correction_by_hand().map(((_, right)) => right)) == "it was saved"
+
     // A table that's added later fails this until it's listed above, unless it's the library's.
     found = test_db.rows("""
       select tablename from pg_tables
@@ -853,6 +855,77 @@ test "a pending handover or withdrawal has only its owner's undisputed bars, wit
       ("handover_has_two_owners", "move", handover_9("2, 2, null, null")),
       ("handover_has_two_owners", "move", handover_9("2, null, null, null")),
     ])
+  })
+}
+
+// `values` are its bar, old serial number, new one, author and last move.
+fn correction(values: Sql, date: Sql = "clock", id: Int = 5) -> Sql {
+  """
+    insert into correction
+    select {id}, bar, 'RAND', old, 'RAND', new, 'Typed wrongly', author, {date}, move
+    from vault, (values ({values})) given (bar, old, new, author, move)
+    """
+}
+
+fn new_stamp(bar_id: Int, serial: Str, correction_id: Int = 5) -> Sql {
+  "update bar set serial = {serial}, correction_id = {correction_id} where id = {bar_id}"
+}
+
+// Corrects bar 3 of `with_history` to X.
+fn correction_by_hand() -> List<(Str, Sql)> {
+  [
+    ("turn", take_turn),
+    ("record", correction("3, 'C1-2-4000', 'X', 2, 4")),
+    ("bar", new_stamp(3, "X")),
+  ]
+}
+
+test "a bar's stamp changes just as an officer's correction says, and never to another bar's" {
+  with_history(_ => expect_only_as_written(correction_by_hand(), [
+    ("correction_takes_effect", "bar", left_out),
+    ("bar_changes_only_by_correction", "bar", new_stamp(3, "Y")),
+    (
+      "bar_changes_only_by_correction",
+      "bar",
+      "update bar set refiner = 'PAMP', serial = 'X', correction_id = 5 where id = 3",
+    ),
+    ("bar_changes_only_by_correction", "record", correction("3, 'OTHER', 'X', 2, 4")),
+    ("bar_serial_refiner_key", "bar", new_stamp(3, "S4")),
+    ("correction_has_a_new_stamp", "record", correction("3, 'X', 'X', 2, 4")),
+    ("only_officers_correct", "record", correction("3, 'C1-2-4000', 'X', 3, 4")),
+    ("correction_is_made_now", "record", correction("3, 'C1-2-4000', 'X', 2, 3")),
+    (
+      "correction_is_made_now",
+      "record",
+      correction("3, 'C1-2-4000', 'X', 2, 4", "clock - interval '1 day'"),
+    ),
+  ]))
+}
+
+test "a bar that has left, is reserved or hasn't arrived can't be corrected" {
+  with_history(_ => {
+    for (id, serial) in [(1, "C1-0-1000"), (2, "C1-1-2000"), (4, "S4")] {
+      record = correction("{id}::bigint, {serial}::text, 'X', 2, 4")
+      expect outcome([take_turn, record, new_stamp(id, "X")])
+        .contains("corrected_bar_is_held_and_free")
+    }
+  })
+}
+
+test "a correction stays as it was made, and no later one goes before it" {
+  with_history(_ => {
+    expect outcome(correction_by_hand().map(((_, right)) => right)) == "it was saved"
+    expect_refusals([
+      ("correction_is_final", "update correction set reason = 'Other'"),
+      ("correction_is_final", "update correction set old_serial = 'OTHER'"),
+      (
+        "correction_is_kept",
+        "with gone as (delete from correction returning *) insert into correction select * from gone",
+      ),
+      ("bar_changes_only_by_correction", "update bar set correction_id = null where id = 3"),
+    ])
+    expect outcome([take_turn, correction("3, 'X', 'Y', 2, 4", id: 4), new_stamp(3, "Y", 4)])
+      .contains("bar_changes_only_by_correction")
   })
 }
 
