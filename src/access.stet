@@ -271,6 +271,15 @@ Retests is tables.Shared { name = "retest" }
 pub fn retests() -> sql.Rows<Retests> { Retests.rows().read_only() }
 pub fn Turn.retests(self) -> Writable<Retests> { Retests.rows() }
 
+pub type Corrections {}
+Corrections is tables.Shared { name = "correction" }
+pub fn Turn.corrections(self) -> Writable<Corrections> { Corrections.rows() }
+
+pub Corrections is row_ids.Table {
+  Key = Int
+  fn column() -> row_ids.Column { Corrections.whole().ids_in("id") }
+}
+
 pub type Entries {}
 Entries is tables.Shared { name = "entry" }
 pub fn entries() -> sql.Rows<Entries> { Entries.rows().read_only() }

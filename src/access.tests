@@ -43,6 +43,7 @@ const routes: List<(Str, Str)> = [
   ("GET /disputes", staff),
   ("POST /bars/1/retests", "assayer"),
   ("GET /retests", "auditor"),
+  ("POST /bars/1/corrections", "officer"),
 ]
 
 test "each route lets in its own roles, and nobody else" {
@@ -88,6 +89,7 @@ fn readable_body(path: Str) -> Str {
     "/bars/1/disputes" => `{"reason":"Odd"}`
     "/disputes/1/resolve" => `{"resolution":"Fine"}`
     "/bars/1/retests" => `{"gross_mg":1,"fineness_ppm":1}`
+    "/bars/1/corrections" => `{"refiner":"R","serial":"S","reason":"Typed wrongly"}`
     else => panic("{path} needs a body here")
   }
 }

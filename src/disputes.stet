@@ -18,7 +18,7 @@ pub fn add_routes(edit router: http.Router<Bearer>) {
   router.query("GET /disputes", list_disputes)
 }
 
-type Explanation = Text
+pub type Explanation = Text
   where not it.is_blank() and it.char_count() <= 2_000,
     "must be 1 to 2000 characters, and not blank"
 

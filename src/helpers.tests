@@ -208,6 +208,11 @@ pub fn Vault.retest(self, bar_id: Int, gross_mg: Int, fineness_ppm: Int) -> Repl
   @assayer.post("/bars/{bar_id}/retests", body.finish())
 }
 
+pub fn Vault.correct(self, bar_id: Int, refiner: Str, serial: Str) -> Reply {
+  body = json.object().put("refiner", refiner).put("serial", serial).put("reason", "Typed wrongly")
+  @officer.post("/bars/{bar_id}/corrections", body.finish())
+}
+
 // The ids of the depositors and the bars of `with_depositors`.
 pub const house = 1
 pub const north = 2

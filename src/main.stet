@@ -14,6 +14,7 @@ import ./bars
 import ./books
 import ./compartments
 import ./confirmations
+import ./corrections
 import ./database
 import ./depositors
 import ./deposits
@@ -142,6 +143,7 @@ fn add_routes(edit router: http.Router<Bearer>) {
   statements.add_routes(edit router)
   disputes.add_routes(edit router)
   retests.add_routes(edit router)
+  corrections.add_routes(edit router)
   router.with(for_moves, group => {
     deposits.add_routes(edit group)
     transfers.add_routes(edit group)

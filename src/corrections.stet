@@ -1,0 +1,66 @@
+// An officer puts right a bar's refiner or serial number.
+import error
+import json { Json }
+import sql { Row }
+import server/db { Tx }
+import server/http { Created }
+import server/row
+import server/row_ids { Id }
+import server/verbs { Verbs }
+import ./access { Bearer, Caller, Corrections, Officers, Turn }
+import ./bars { Bar, Stamp }
+import ./disputes { Explanation }
+import ./marks { Mark }
+
+pub fn add_routes(edit router: http.Router<Bearer>) {
+  router.change("POST /bars/:id/corrections", correct)
+}
+
+data Correction is Json, Row {
+  id: Id<Corrections>,
+  bar_id: Int,
+  old_refiner: Text,
+  old_serial: Text,
+  refiner: Text,
+  serial: Text,
+  reason: Text,
+  corrected_by: Int,
+  corrected_at: Moment,
+}
+
+data NewCorrection is Json { refiner: Mark, serial: Mark, reason: Explanation }
+
+fn correct(
+  officer: Caller<Officers>,
+  edit tx: Tx,
+  id: Int,
+  new: NewCorrection,
+) -> Created<Correction> {
+  turn = access.take_turn(edit tx, officer)
+  bar = bars.find(edit tx, id)
+  _ = bar.in_vault()
+  bar.check_not_reserved()
+
+  stamp = Stamp { refiner: new.refiner, serial: new.serial }
+  if bars.with_stamps(edit tx, [stamp]).first() is some(holder) {
+    fail error.conflict("Bar {holder.id} has that refiner and serial number.", code: "stamp_taken")
+  }
+
+  Created(save(edit tx, turn, bar, stamp, new.reason))
+}
+
+fn save(edit tx: Tx, turn: Turn, bar: Bar, stamp: Stamp, reason: Str) -> Correction {
+  correction = row.required(tx.execute_one<Correction>("""
+    insert into {turn.corrections()}
+      (bar_id, old_refiner, old_serial, refiner, serial, reason, corrected_by, corrected_at, last_move_id)
+    values ({bar.id}, {bar.refiner}, {bar.serial}, {stamp.refiner}, {stamp.serial}, {reason},
+      {turn.account_id}, {turn.now}, (select max(move.id) from {access.moves()}))
+    returning *
+    """))
+  tx.must_change("""
+    update {turn.bars()}
+    set refiner = {stamp.refiner}, serial = {stamp.serial}, correction_id = {correction.id}
+    where id = {bar.id}
+    """)
+  correction
+}

@@ -1,0 +1,175 @@
+import json
+import keys
+import tasks
+import server/scenarios { Reply }
+import ./helpers { Vault, bar_ids, column, north, south, with_vault }
+
+with scenarios, Keys, keys.KeyChecks = helpers.test_keys()
+
+const a = 1
+const b = 2
+
+// Move 1 brings North's bars into compartment 1. A is RAND 1010, and B is RAND 1002.
+fn with_two_bars(scene: fn(Vault)) {
+  with_vault(vault => {
+    for name in ["North", "South"] { expect vault.add_depositor(name).status() == 201 }
+    bars = [("1010", 12_000_000, 999_000), ("1002", 12_500_000, 996_000)]
+    vault.complete(vault.request_deposit(1, bars, north))
+    scene(vault)
+  })
+}
+
+fn conflict(reply: Reply) -> Text {
+  expect reply.status() == 409
+  reply.text_at("code")
+}
+
+fn Vault.deposit_one(self, serial: Str) -> Reply {
+  @request_deposit(1, [(serial, 12_000_000, 999_000)], north)
+}
+
+test "a corrected bar goes by its new stamp, and nothing else changes" {
+  with_two_bars(vault => {
+    lists = ["/bars/{a}", "/bars", "/compartments/1/bars", "/depositors/{north}/bars"]
+    others = ["/vault", "/compartments", "/depositors", "/moves", "/bars/{a}/history"]
+    listed = lists.map(path => vault.auditor.get(path).body)
+    shown = others.map(path => vault.auditor.get(path).body)
+
+    made = vault.correct(a, "RAND", "1001")
+    expect made.status() == 201 and made.text_at("corrected_at").starts_with("2027-03-01T09")
+    expect made.body
+      == json.object()
+        .put("id", 1)
+        .put("bar_id", a)
+        .put("old_refiner", "RAND")
+        .put("old_serial", "1010")
+        .put("refiner", "RAND")
+        .put("serial", "1001")
+        .put("reason", "Typed wrongly")
+        .put("corrected_by", 2)
+        .put("corrected_at", made.text_at("corrected_at"))
+        .finish()
+
+    for i, path in lists {
+      expect listed[i].contains(`"1010"`)
+      expect vault.auditor.get(path).body == listed[i].replace(`"1010"`, `"1001"`)
+    }
+
+    expect column(vault.cy.get("/bars?serial=1001"), "id") == [a]
+    expect column(vault.cy.get("/bars?serial=1010"), "id") == []
+    expect others.map(path => vault.auditor.get(path).body) == shown
+    expect helpers.statement(vault.auditor, north, "2027-03-01", "2027-03-01")
+      == (0, ["deposit 1 24438000 24438000"], 24_438_000)
+  })
+}
+
+test "a stamp is taken if any bar has it, even the one that's being corrected" {
+  with_two_bars(vault => {
+    expect conflict(vault.correct(a, "RAND", "1002")) == "stamp_taken"
+    expect conflict(vault.correct(a, "RAND", "1010")) == "stamp_taken"
+    expect vault.correct(a, "PAMP", "1002").status() == 201
+    expect column(vault.cy.get("/bars?serial=1002"), "id") == [a, b]
+  })
+}
+
+test "a bar that has left can't be corrected, and keeps its stamp" {
+  with_two_bars(vault => {
+    vault.complete(vault.request_withdrawal(12_450_000, 0, north))
+    expect conflict(vault.correct(b, "RAND", "1003")) == "bar_not_in_vault"
+    expect conflict(vault.correct(a, "RAND", "1002")) == "stamp_taken"
+  })
+}
+
+test "nor can one that hasn't arrived, whether or not its deposit is canceled" {
+  with_two_bars(vault => {
+    deposit = vault.deposit_one("1003")
+    if each(true, false) { vault.cancel(deposit) }
+    expect conflict(vault.correct(bar_ids(deposit)[0], "RAND", "1002")) == "bar_not_in_vault"
+    expect conflict(vault.correct(a, "RAND", "1003")) == "stamp_taken"
+  })
+}
+
+test "a bar in a pending move can't be corrected" {
+  with_two_bars(vault => {
+    move = if each(true, false) {
+      vault.request_transfer(2, [a])
+    } else {
+      vault.request_withdrawal(11_988_000, 0, north)
+    }
+
+    expect conflict(vault.correct(a, "RAND", "1001")) == "bar_reserved"
+    vault.cancel(move)
+    expect vault.correct(a, "RAND", "1001").status() == 201
+  })
+}
+
+test "a dispute frees a bar from its handover to be corrected, and stays open" {
+  with_two_bars(vault => {
+    expect vault.request_handover_of(north, south, [a]).status() == 201
+    expect conflict(vault.correct(a, "RAND", "1002")) == "bar_reserved"
+    expect vault.dispute(a).status() == 201
+    expect vault.correct(a, "RAND", "1001").status() == 201
+    expect vault.cy.get("/bars/{a}").json_at("is_disputed") == "true"
+  })
+}
+
+test "the old stamp is free, and the bar leaves and comes back by its new one" {
+  with_two_bars(vault => {
+    expect vault.correct(a, "RAND", "1001").status() == 201
+    expect conflict(vault.deposit_one("1001")) == "bar_in_vault"
+    expect bar_ids(vault.deposit_one("1010"))[0] > b
+
+    withdrawal = vault.request_withdrawal(11_988_000, 0, north)
+    expect bar_ids(withdrawal) == [a] and withdrawal.text_at("bars.0.serial") == "1001"
+    vault.complete(withdrawal)
+    expect bar_ids(vault.deposit_one("1001")) == [a]
+  })
+}
+
+test "only an officer corrects a bar, and bad input is refused before an unknown bar" {
+  with_two_bars(vault => {
+    body = `{"refiner":"RAND","serial":"1001","reason":"Typed wrongly"}`
+    for other in [vault.cy, vault.assayer, vault.auditor] {
+      expect other.post("/bars/{a}/corrections", body).status() == 403
+    }
+
+    for bad in [
+      body.replace("1001", "ab 1"),
+      body.replace("RAND", "rand"),
+      body.replace("Typed wrongly", " "),
+      body.replace("Typed wrongly", "x".repeat(2_001)),
+      body.replace(`"refiner":"RAND",`, ""),
+      body.replace(`"serial":"1001",`, ""),
+      body.replace(`,"reason":"Typed wrongly"`, ""),
+    ] {
+      for id in [a, 9999] {
+        expect vault.officer.post("/bars/{id}/corrections", bad).status() == 400
+      }
+    }
+
+    expect vault.correct(9999, "RAND", "1001").status() == 404
+    expect vault.cy.get("/bars/{a}").text_at("serial") == "1010"
+  })
+}
+
+test "a retry of a correction gets its first reply" {
+  with_two_bars(staff => {
+    vault = Vault { ..copy staff, officer: staff.officer.with_header("idempotency-key", "k") }
+    first = vault.correct(a, "RAND", "1001")
+    expect first.status() == 201 and vault.correct(a, "RAND", "1001").body == first.body
+  })
+}
+
+test "of two corrections and a deposit that want one stamp at once, just one gets it" {
+  first = each(0..3)
+  with_two_bars(vault => {
+    statuses = tasks.map_index(3, i => match (first + i) % 3 {
+      0 => vault.correct(a, "RAND", "1001").status()
+      1 => vault.correct(b, "RAND", "1001").status()
+      else => vault.deposit_one("1001").status()
+    })
+
+    expect statuses.sorted() == [201, 409, 409]
+    expect vault.cy.get("/bars?serial=1001").int_at("items.size") == 1
+  })
+}
