@@ -273,6 +273,7 @@ pub fn Turn.retests(self) -> Writable<Retests> { Retests.rows() }
 
 pub type Corrections {}
 Corrections is tables.Shared { name = "correction" }
+pub fn corrections() -> sql.Rows<Corrections> { Corrections.rows().read_only() }
 pub fn Turn.corrections(self) -> Writable<Corrections> { Corrections.rows() }
 
 pub Corrections is row_ids.Table {

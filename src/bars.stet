@@ -6,7 +6,7 @@ import server/db { Page, Tx }
 import server/http
 import server/owned
 import server/verbs { Verbs }
-import ./access { Bearer, Caller, VaultStaff }
+import ./access { Bearer, Caller, Corrections, VaultStaff }
 import ./gold { Assay, FinenessPpm, GrossMg }
 
 pub fn add_routes(edit router: http.Router<Bearer>) {
@@ -98,6 +98,19 @@ pub fn with_stamps(edit tx: Tx, stamps: [Stamp]) -> List<Bar> {
     where (serial, refiner) in (select * from unnest({serials}::text[], {refiners}::text[]))
     """)
   found.map(each => each.bar())
+}
+
+pub data Stamped { id: Int, refiner: Text, serial: Text }
+pub Stamped is Row
+
+// Every bar, with the stamp that it had before any of the `later` corrections.
+pub fn stamped_before(later: sql.Rows<Corrections>) -> sql.Rows<Stamped> {
+  """
+    select id, coalesce(old_refiner, refiner) as refiner, coalesce(old_serial, serial) as serial
+    from {access.bars()} left join (
+      select distinct on (bar_id) bar_id, old_refiner, old_serial from {later}
+      order by bar_id, correction.id) earliest on bar_id = bar.id
+    """
 }
 
 fn show_bar(_: Caller<VaultStaff>, edit tx: Tx, id: Int) -> Bar { find(edit tx, id) }

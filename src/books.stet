@@ -45,6 +45,11 @@ fn holdings_at(cutoff: Cutoff?) -> sql.Rows<Holdings> {
   access.holdings().where("since < {end} and (until is null or until >= {end})")
 }
 
+fn bars_at(cutoff: Cutoff?) -> sql.Rows<bars.Stamped> {
+  end = cutoff?.end else return "select id, refiner, serial from {access.bars()}"
+  bars.stamped_before(access.corrections().where("corrected_at >= {end}"))
+}
+
 const sums: Sql = """
   count(*) as bar_count, coalesce(sum(gross_mg), 0)::bigint as gross_mg,
   coalesce(sum(pure_mg), 0)::bigint as pure_mg
@@ -99,7 +104,7 @@ fn list_contents(
   _ = error.found(db.find<Compartment>(compartments_at(cutoff), id))
   held: sql.Rows<HeldBar> = """
     select bar_id as id, refiner, serial, owner_id, gross_mg, fineness_ppm, pure_mg
-    from {holdings_at(cutoff)} join {access.bars()} on bar.id = bar_id
+    from {holdings_at(cutoff)} join {bars_at(cutoff)} bar on bar.id = bar_id
     where compartment_id = {id}
     """
   db.page<HeldBar>(held, "id", paging.page())
@@ -146,7 +151,7 @@ fn list_owned(caller: Caller<BookReaders>, id: Int, when: When, paging: Paging) 
   _ = error.found(db.one<Int>("select id from {depositors_added_by(cutoff)} where id = {id}"))
   held: sql.Rows<OwnedBar> = """
     select bar_id as id, refiner, serial, owner_id, compartment_id, gross_mg, fineness_ppm, pure_mg
-    from {holdings_at(cutoff)} join {access.bars()} on bar.id = bar_id
+    from {holdings_at(cutoff)} join {bars_at(cutoff)} bar on bar.id = bar_id
     where owner_id = {id}
     """
   db.page<OwnedBar>(held, "id", paging.page())

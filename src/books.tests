@@ -99,8 +99,28 @@ test "a date doesn't change once it's been shown, though the clock is then set b
     vault.deposit(1, [2_000])
     expect vault.cy.post("/compartments", `{"name":"D"}`).status() == 201
     expect vault.add_depositor("North").status() == 201
+    expect vault.correct(1, "RAND", "1001").status() == 201
     expect dated_paths.map(path => vault.auditor.get("{path}?on=2027-03-01").body) == shown
     expect vault.auditor.get("/vault?on=2027-03-02").int_at("pure_mg") == 3_000
+  })
+}
+
+test "nor does it though a correction was being saved at midnight" {
+  path = each("/compartments/1/bars?on=2027-03-01", "/depositors/1/bars?on=2027-03-01")
+  with_vault(vault => {
+    vault.deposit(1, [1_000])
+    set_peer("sql", :slow(200ms))
+    move_clock_to_midnight(less: 1s)
+    replies = tasks.map_index(2, i => {
+      if i == 0 { return vault.correct(1, "RAND", "1001") }
+      wait(1s)
+      vault.auditor.get(path)
+    })
+
+    set_peer("sql", :ok)
+    expect replies[0].text_at("corrected_at").starts_with("2027-03-01")
+    expect replies[1].body == vault.auditor.get(path).body
+      and replies[1].text_at("items.0.serial") == "1001"
   })
 }
 

@@ -1,7 +1,7 @@
 import json
 import keys
 import tasks
-import server/scenarios { Reply }
+import server/scenarios { Reply, day, hour, move_clock }
 import ./helpers { Vault, bar_ids, column, north, south, with_vault }
 
 with scenarios, Keys, keys.KeyChecks = helpers.test_keys()
@@ -171,5 +171,41 @@ test "of two corrections and a deposit that want one stamp at once, just one get
 
     expect statuses.sorted() == [201, 409, 409]
     expect vault.cy.get("/bars?serial=1001").int_at("items.size") == 1
+  })
+}
+
+fn stamp_at(reply: Reply, path: Str) -> Text {
+  "{reply.text_at("{path}.refiner")} {reply.text_at("{path}.serial")}"
+}
+
+test "a past date shows the stamp that a bar had as it ended" {
+  with_two_bars(vault => {
+    move_clock(day)
+    for serial in ["TEMP", "1001"] { expect vault.correct(a, "PAMP", serial).status() == 201 }
+    move_clock(day)
+    expect vault.correct(a, "RAND", "1001").status() == 201
+
+    for path in ["/compartments/1/bars", "/depositors/{north}/bars"] {
+      for i, stamp in ["RAND 1010", "PAMP 1001", "RAND 1001"] {
+        listed = vault.auditor.get("{path}?on=2027-03-0{i + 1}")
+        expect stamp_at(listed, "items.0") == stamp and stamp_at(listed, "items.1") == "RAND 1002"
+      }
+    }
+  })
+}
+
+test "a move keeps the stamps that it was requested with, even if the clock stands still" {
+  with_two_bars(vault => {
+    move_clock(each(hour, -hour))
+    expect vault.correct(a, "PAMP", "1001").status() == 201
+    vault.cancel(vault.request_transfer(2, [a]))
+    expect vault.correct(a, "RAND", "1001").status() == 201
+    vault.complete(vault.request_withdrawal(11_988_000, 0, north))
+    vault.complete(vault.deposit_one("1001"))
+    expect vault.correct(a, "RAND", "1003").status() == 201
+    expect vault.request_transfer(2, [a]).status() == 201
+
+    expect List.filled_by(5, i => stamp_at(vault.auditor.get("/moves/{i + 1}"), "bars.0"))
+      == ["RAND 1010", "PAMP 1001", "RAND 1001", "RAND 1001", "RAND 1003"]
   })
 }

@@ -13,6 +13,7 @@ import server/verbs { Verbs }
 import ./access {
   Bars, Bearer, Caller, Compartments, MoveBars, Moves, OfficersAndCustodians, Turn, VaultStaff,
 }
+import ./bars { stamped_before }
 import ./compartments
 import ./gold { Assay, Demand, ToleranceMg, Totals, WantedMg }
 
@@ -157,9 +158,12 @@ pub fn view(edit tx: Tx, id: Int) -> MoveView {
   }
 
   move = find(edit tx, id)
+
+  // A move keeps the stamps that it was requested with, which are those that its custodians saw.
+  stamped = stamped_before(access.corrections().where("last_move_id >= {id}"))
   bars = tx.all<Line>("""
     select bar.id, refiner, serial, from_compartment_id, gross_mg, fineness_ppm, pure_mg
-    from {access.move_bars()} join {access.bars()} on bar.id = bar_id
+    from {access.move_bars()} join {stamped} bar on bar.id = bar_id
     where move_id = {id} order by bar.id
     """)
   new_seals = tx.all<AppliedSeal>(
