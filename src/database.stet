@@ -1066,14 +1066,6 @@ pub Migrations is db.Schema {
       "correction",
       "exists (select 1 from account where id = new.corrected_by and role = 'officer')",
     ),
-    db_rules.on_insert(
-      "corrected_bar_is_held_and_free",
-      "correction",
-      """
-        exists (select 1 from holding where bar_id = new.bar_id and until is null)
-          and not exists (select 1 from move_bar where bar_id = new.bar_id and move_status = 'pending')
-        """,
-    ),
 
     // Each change to a bar is a new correction of it, and each correction is such a change. So none
     // can give a false old stamp, which is what past dates are read from.
@@ -1088,11 +1080,30 @@ pub Migrations is db.Schema {
                 = (old.refiner, old.serial, new.refiner, new.serial))
         """,
     ),
-    db_rules.on_insert(
-      "correction_takes_effect",
-      "correction",
-      "exists (select 1 from bar where id = new.bar_id and correction_id = new.id)",
-    ),
     db_rules.drop("bar_is_final"),
+
+    // This is a plain trigger because db_rules would make a note for each bar that any move writes.
+    db.step(
+      "correction_fits_its_bar",
+      """
+        create function correction_fits_its_bar() returns trigger
+        language plpgsql set search_path from current set enable_seqscan = off set jit = off as $$
+        begin
+          if not exists (select 1 from bar where id = new.bar_id and correction_id = new.id) then
+            raise check_violation using constraint = 'correction_takes_effect';
+          end if;
+
+          if not exists (select 1 from holding where bar_id = new.bar_id and until is null)
+            or exists (select 1 from move_bar where bar_id = new.bar_id and move_status = 'pending')
+          then
+            raise check_violation using constraint = 'corrected_bar_is_held_and_free';
+          end if;
+          return null;
+        end $$;
+
+        create constraint trigger correction_fits_its_bar after insert on correction
+          initially deferred for each row execute function correction_fits_its_bar()
+        """,
+    ),
   ]
 }
