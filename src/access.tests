@@ -44,6 +44,7 @@ const routes: List<(Str, Str)> = [
   ("POST /bars/1/retests", "assayer"),
   ("GET /retests", "auditor"),
   ("POST /bars/1/corrections", "officer"),
+  ("GET /bars/1/corrections", "auditor"),
 ]
 
 test "each route lets in its own roles, and nobody else" {
@@ -176,6 +177,7 @@ table documented_names(route: Str) -> Str {
   "GET /compartments" or "GET /compartments/1/bars" => "after limit"
   "GET /depositors" or "GET /depositors/1/bars" => "after limit"
   "GET /depositors/1/statement"                => "after limit from to"
+  "GET /bars/1/corrections"                    => "after limit"
   "GET /bars/1/history" or "GET /moves/1/confirmations" => "after limit"
   else                                         => ""
 }

@@ -1,19 +1,21 @@
-// An officer puts right a bar's refiner or serial number.
+// An officer puts right a bar's refiner or serial number, and auditors see each such correction.
 import error
 import json { Json }
 import sql { Row }
-import server/db { Tx }
+import server/db { Page, Tx }
 import server/http { Created }
+import server/owned
 import server/row
 import server/row_ids { Id }
 import server/verbs { Verbs }
-import ./access { Bearer, Caller, Corrections, Officers, Turn }
+import ./access { Auditors, Bearer, Caller, Corrections, Officers, Turn }
 import ./bars { Bar, Stamp }
 import ./disputes { Explanation }
 import ./marks { Mark }
 
 pub fn add_routes(edit router: http.Router<Bearer>) {
   router.change("POST /bars/:id/corrections", correct)
+  router.query("GET /bars/:id/corrections", list_corrections)
 }
 
 data Correction is Json, Row {
@@ -63,4 +65,14 @@ fn save(edit tx: Tx, turn: Turn, bar: Bar, stamp: Stamp, reason: Str) -> Correct
     where id = {bar.id}
     """)
   correction
+}
+
+fn list_corrections(
+  _: Caller<Auditors>,
+  edit tx: Tx,
+  id: Int,
+  paging: owned.Wanted<1000>,
+) -> Page<Correction> {
+  _ = bars.find(edit tx, id)
+  tx.page<Correction>(access.corrections().where("bar_id = {id}"), "id", paging.page())
 }

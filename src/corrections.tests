@@ -126,6 +126,24 @@ test "the old stamp is free, and the bar leaves and comes back by its new one" {
   })
 }
 
+test "two serial numbers can be swapped, and auditors see each bar's corrections in order" {
+  with_two_bars(vault => {
+    made = [(a, "TEMP"), (b, "1010"), (a, "1002")].map(((id, serial)) => {
+      reply = vault.correct(id, "RAND", serial)
+      expect reply.status() == 201
+      reply
+    })
+
+    expect made.map(reply => reply.text_at("old_serial")) == ["1010", "1002", "TEMP"]
+    first = vault.auditor.get("/bars/{a}/corrections?limit=1")
+    last = vault.auditor.get("/bars/{a}/corrections?limit=1&after={first.text_at("next")}")
+    expect first.json_at("items") == "[{made[0].body}]"
+    expect last.json_at("items") == "[{made[2].body}]" and not last.contains(`"next":"`)
+    expect vault.auditor.get("/bars/{b}/corrections").json_at("items") == "[{made[1].body}]"
+    expect vault.officer.get("/bars/{a}/corrections").status() == 403
+  })
+}
+
 test "only an officer corrects a bar, and bad input is refused before an unknown bar" {
   with_two_bars(vault => {
     body = `{"refiner":"RAND","serial":"1001","reason":"Typed wrongly"}`
@@ -149,6 +167,8 @@ test "only an officer corrects a bar, and bad input is refused before an unknown
 
     expect vault.correct(9999, "RAND", "1001").status() == 404
     expect vault.cy.get("/bars/{a}").text_at("serial") == "1010"
+    expect vault.auditor.get("/bars/9999/corrections").status() == 404
+    expect vault.auditor.get("/bars/{a}/corrections").json_at("items") == "[]"
   })
 }
 

@@ -9,6 +9,7 @@ table names_read_by_get(path: Str) -> Str {
   "/accounts"                 => "after limit"
   "/accounts/:id/tokens"      => "after limit"
   "/bars"                     => "after limit serial compartment_id"
+  "/bars/:id/corrections"     => "after limit"
   "/bars/:id/history"         => "after limit"
   "/compartments"             => "after limit"
   "/compartments/:id/bars"    => "after limit"
