@@ -55,6 +55,8 @@ data KeptReport { move_id: Int, custodian_id: Int, token: Int, seals: Report, ou
 
 data ModelEntry { owner_id: Int, text: Text }
 
+data ModelCorrection { bar_id: Int, old_serial: Text, serial: Text }
+
 data Model {
   bars: Map<Int, ModelBar> = Map(),
   pending: Map<Int, ModelMove> = Map(),
@@ -63,6 +65,8 @@ data Model {
   custodian_ids: List<Int> = [3, 4, 5],
   reissued: List<Int> = [],  // An account's id, for each time that its token was replaced.
   entries: List<ModelEntry> = [],
+  corrections: List<ModelCorrection> = [],
+  requested: Map<Int, List<Text>> = Map(),  // The serial numbers that each move was requested with.
   kept: List<KeptReport> = [],
   refused: Set<Text> = Set(),  // The outcomes that reports would have had, with a try left.
   seen: Set<Text> = Set(),     // What has happened so far, so that a week can't pass by being dull.
@@ -116,10 +120,17 @@ fn Model.is_deliverable(self, move: ModelMove) -> Bool {
   move.bar_ids.all(id => @bars[id].disputes.is_empty())
 }
 
+fn serials_in(move: Reply) -> List<Text> {
+  List.filled_by(move.int_at("bars.size"), i => move.text_at("bars.{i}.serial"))
+}
+
 fn Model.add_move(edit self, reply: Reply, take move: ModelMove) {
   expect reply.status() == 201 and bar_ids(reply) == move.bar_ids.sorted()
   expect reply.json_at("totals") == totals_json(move.bar_ids.map(id => @bars[id]))
   expect reply.json_at("opens") == json.encode(@opens(move))
+  serials = move.bar_ids.sorted().map(id => @bars[id].serial)
+  expect serials_in(reply) == serials
+  @requested[reply.int_at("id")] = serials
   @pending[reply.int_at("id")] = move
 }
 
@@ -382,6 +393,50 @@ fn Model.doubt(edit self, vault: Vault, edit rng: random.Rng) {
   }
 }
 
+// Corrects any bar on record, to a new serial number, one that's in use, or one that was freed.
+fn Model.correct(edit self, vault: Vault, edit rng: random.Rng) {
+  id = rng.choice(@bars.keys()) else return
+  in_use = @bars.values().map(bar => bar.serial)
+  unused: List<Text> = ["K{@corrections.size}"]
+  freed = @corrections.map(each => each.old_serial)
+  serial = rng.choice([unused, in_use, freed][rng.below(3)]) else return
+  reply = vault.correct(id, "RAND", serial)
+  code = if @bars[id].compartment_id is none {
+    "bar_not_in_vault"
+  } else if @move_of(id) is not none {
+    "bar_reserved"
+  } else if in_use.has(serial) {
+    "stamp_taken"
+  } else {
+    expect reply.status() == 201
+    if freed.has(serial) { @seen.add("a stamp is used again") }
+    @corrections.push(ModelCorrection { bar_id: id, old_serial: @bars[id].serial, serial })
+    @bars[id].serial = serial
+    return
+  }
+
+  expect reply.status() == 409 and reply.text_at("code") == code
+  @seen.add(code)
+}
+
+// Every correction is on record, and none has changed a move.
+fn Model.expect_corrections(self, vault: Vault) {
+  for id, _ in @bars {
+    listed = vault.auditor.get("/bars/{id}/corrections")
+    shown = List.filled_by(listed.int_at("items.size"), i => ModelCorrection {
+      bar_id: listed.int_at("items.{i}.bar_id"),
+      old_serial: listed.text_at("items.{i}.old_serial"),
+      serial: listed.text_at("items.{i}.serial"),
+    })
+
+    expect shown == @corrections.filter(each => each.bar_id == id)
+  }
+
+  for id, serials in @requested {
+    expect serials_in(vault.auditor.get("/moves/{id}")) == serials
+  }
+}
+
 fn Model.act(edit self, vault: Vault, edit rng: random.Rng) {
   match rng.below(30) {
     0 | 1 => @deposit(vault, edit rng)
@@ -439,6 +494,10 @@ fn Model.expect_books(self, vault: Vault, query: Str) {
     owned = @owned_by(owner_id).sorted()
     listed = vault.auditor.get("/depositors/{owner_id}/bars{query}")
     expect column(listed, "id") == owned
+    for at, id in owned {
+      expect listed.text_at("items.{at}.serial") == @bars[id].serial
+    }
+
     expect column(listed, "compartment_id") == owned.filter_map(id => @bars[id].compartment_id)
     expect column(listed, "assay.pure_mg") == owned.map(id => @bars[id].pure_mg())
 
@@ -460,7 +519,8 @@ fn expect_statements(vault: Vault, days: [Model], from: Int, to: Int) {
 
 test "after a random week, the books match a plain model for every day of it" {
   set_time_limit(120s)
-  var rng = random.new(each(1, 2, 3))
+  seed = each(1, 2, 3)
+  var rng = random.new(seed), typos = random.new(seed + 3)
   with_vault(vault => {
     var model = Model {}, days = List<Model>()
     for date in 1..=7 {
@@ -468,7 +528,11 @@ test "after a random week, the books match a plain model for every day of it" {
         model.depositor_ids.push(vault.add_depositor("Bank {date}").int_at("id"))
       }
 
-      for _ in 0..70 { model.act(vault, edit rng) }
+      for _ in 0..70 {
+        model.act(vault, edit rng)
+        if typos.below(4) == 0 { model.correct(vault, edit typos) }
+      }
+
       model.expect_books(vault, "")
       days.push(model)
       move_clock(day)
@@ -485,10 +549,14 @@ test "after a random week, the books match a plain model for every day of it" {
       expect_statements(vault, [Model {}] + days, from, to)
     }
 
+    model.expect_corrections(vault)
     expect model.seen.keys().sorted() == [
       "a bar comes back",
+      "a stamp is used again",
       "awaiting_second_custodian",
       "bar_disputed",
+      "bar_not_in_vault",
+      "bar_reserved",
       "completed",
       "gold changes hands",
       "gold leaves",
@@ -496,6 +564,7 @@ test "after a random week, the books match a plain model for every day of it" {
       "not_enough_gold",
       "out_of_tolerance",
       "seals_disagree",
+      "stamp_taken",
     ]
   })
 }
@@ -624,6 +693,7 @@ fn set_up(name: Str) -> Customer {
   vault.cancel(vault.request_transfer(to, bar_ids(lodged)))
   vault.cancel(vault.request_handover(owner_id, house, 3_000, 20))
   vault.cancel(vault.request_handover_of(owner_id, house, bar_ids(lodged)))
+  _ = vault.correct(bar_ids(lodged)[0], "RAND", "{name.upper_ascii()}-RIGHT")
 
   // This leaves a withdrawal that one more custodian can complete.
   withdrawal = vault.request_withdrawal(1_000, 10)
