@@ -38,6 +38,18 @@ fn correct(
   id: Int,
   new: NewCorrection,
 ) -> Created<Correction> {
+  // No move can reserve the bar between this look at it and the correction.
+  claim before bars.find { access.take_turn returned _ }
+
+  // What's saved is what the officer sent, for the bar that they named, and in their name.
+  claim before save(_, saved_in, saved_bar, saved_stamp, reason) {
+    saved_in.account_id == officer.id
+      and any bars.find(_, named) returned found { named == id and found == saved_bar }
+      and saved_stamp.refiner == new.refiner
+      and saved_stamp.serial == new.serial
+      and reason == new.reason
+  }
+
   turn = access.take_turn(edit tx, officer)
   bar = bars.find(edit tx, id)
   _ = bar.in_vault()

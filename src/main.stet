@@ -119,6 +119,21 @@ claim before moves.request(_, _, new, lines) inside db.change {
   }
 }
 
+// Only a deposit adds a bar, and only a correction changes its stamp.
+claim never uses access.Turn.bars except [deposits.request_deposit, corrections.save]
+claim never uses access.Turn.corrections except [corrections.save]
+
+// No bar changes its stamp while custodians are moving it, and no bar takes another's. A bar
+// is only corrected if it was found in the vault and unreserved, and no bar had the new stamp.
+claim before corrections.save(_, _, bar, stamp, _) inside db.change {
+  bar.held is not none
+    and bar.reserved_by_move is none
+    and any bars.find(_, _) returned found { found == bar }
+    and any bars.with_stamps(_, stamps) returned holders {
+      stamps.has(stamp) and holders.is_empty()
+    }
+}
+
 // What a decision rests on is read after the vault's lock is taken, so it's still true when saved.
 claim before withdrawals.stock inside db.change { access.take_turn returned _ }
 claim before bars.with_ids inside db.change { access.take_turn returned _ }
