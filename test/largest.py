@@ -109,6 +109,16 @@ def run():
     analyze = "analyze bar, holding, move, move_bar"
     subprocess.run(["psql", "-Xqc", analyze, os.environ["DATABASE_URL"]], check=True)
 
+    # One bar gets more than a page of the longest corrections, and ends with the stamp that it had.
+    path = f"/bars/{bar_ids[0]}/corrections"
+    serials = [f"X{i:039}" for i in range(1000)] + [deposit["bars"][0]["serial"]]
+    for i, serial in enumerate(serials):
+        call(officer, path, {"refiner": "R" * 40, "serial": serial, "reason": "\U0001F4DD" * 2000}, 201, i % 2)
+    page = call(auditor, path)
+    listed = page["items"] + call(auditor, f"{path}?after={page['next']}")["items"]
+    assert [item["serial"] for item in listed] == serials
+    assert call(auditor, f"/moves/{deposit['id']}")["bars"] == deposit["bars"]
+
     # North is given the most bars that a move may have, and pays back all but about a tonne.
     for name in ["North"] + [f"Bank {i}" for i in range(10)]:
         call(officer, "/depositors", {"name": name}, 201)
