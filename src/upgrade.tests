@@ -112,6 +112,16 @@ test "an older database's gold is House's, and its pending withdrawal carries on
   })
 }
 
+test "an older database's bar can be corrected, and its deposit keeps the old stamp" {
+  with_old_database(["select old_deposit(12000000, 999000)", "select old_completion(1)"], () => {
+    officer = old_client("olga")
+    body = `{"refiner":"RAND","serial":"1001","reason":"Typed wrongly"}`
+    expect officer.post("/bars/1/corrections", body).status() == 201
+    expect officer.get("/bars/1").text_at("serial") == "1001"
+    expect officer.get("/moves/1").text_at("bars.0.serial") == "B0"
+  })
+}
+
 test "an older database's changes are entered in their order, though they all have one time" {
   var rng = random.new(each(1, 2, 3))
   var changes = List<Sql>(), expected = List<Text>(), held = Map<Int, Int>()
