@@ -275,8 +275,8 @@ pub Migrations is db.Schema {
     db_rules.on_delete("seal_is_kept", "seal", "false"),
 
     // Nothing that has been recorded is deleted, and only these things are edited: a move or a
-    // holding ends, a dispute is resolved, an account is closed or gets a token, and a retest
-    // changes the figures in a pending move.
+    // holding ends, a dispute is resolved, an account is closed or gets a token, a retest changes
+    // the figures in a pending move, and a correction changes a bar's stamp.
     db_rules.on_delete("vault_is_kept", "vault", "false"),
     db_rules.on_delete("account_is_kept", "account", "false"),
     db_rules.on_delete("compartment_is_kept", "compartment", "false"),
