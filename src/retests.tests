@@ -1,6 +1,6 @@
 import keys
 import server/scenarios { day, move_clock }
-import ./helpers { with_vault }
+import ./helpers { bar_ids, with_vault }
 
 with scenarios, Keys, keys.KeyChecks = helpers.test_keys()
 
@@ -41,6 +41,18 @@ test "a retest cancels a withdrawal only if it takes it outside its tolerance" {
 
     _ = vault.retest(2, each(1_999, 2_021), 1_000_000)
     expect vault.cy.get("/moves/2").text_at("cancel_reason") == "out_of_tolerance"
+  })
+}
+
+test "a retest that finds no gold cancels a withdrawal, even one that's still within tolerance" {
+  (tolerance_mg, reason) = each((1_000_000, "bar_has_no_gold"), (999_999, "out_of_tolerance"))
+  with_vault(vault => {
+    vault.deposit(1, [12_000_000, 1_000_000])
+    expect bar_ids(vault.request_withdrawal(13_000_000, tolerance_mg)) == [1, 2]
+    expect vault.retest(2, 1_000_000, 0).status() == 201
+    ended = vault.cy.get("/moves/2")
+    expect ended.text_at("status") == "canceled" and ended.text_at("cancel_reason") == reason
+    expect bar_ids(vault.request_withdrawal(13_000_000, 1_000_000)) == [1]
   })
 }
 

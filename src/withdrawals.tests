@@ -2,7 +2,7 @@ import keys
 import tasks
 import server/scenarios
 import server/test_db
-import ./helpers { Vault, admin, bar_ids, report, with_token, with_vault }
+import ./helpers { Vault, admin, bar_ids, house, north, report, with_token, with_vault }
 
 with scenarios, Keys, keys.KeyChecks = helpers.test_keys()
 
@@ -66,6 +66,26 @@ test "reserved and disputed bars are passed over until they're free again" {
     expect bar_ids(vault.request_withdrawal(5_100, 500)) == [2]
     _ = vault.officer.post("/moves/3/cancel", "")
     expect bar_ids(vault.request_withdrawal(5_100, 500)) == [1]
+  })
+}
+
+test "a bar with no gold is never chosen, but can be handed over by name" {
+  with_vault(vault => {
+    vault.deposit(1, List.filled_by(30, k => 12_000_000 + k * k * k * 7_919 % 800_000))
+    expect vault.add_depositor("North").int_at("id") == north
+    expect vault.retest(1, 12_000_000, 0).status() == 201
+    for kg in [183, 220, 233, 246] {
+      proposed = vault.request_withdrawal(kg * 1_000_000, 1_000_000)
+      expect proposed.status() == 201 and not bar_ids(proposed).has(1)
+      if kg == 183 { expect bar_ids(proposed).size == 15 }
+      vault.cancel(proposed)
+    }
+
+    handover = vault.request_handover(house, north, 183_000_000, 1_000_000)
+    expect handover.status() == 201 and not bar_ids(handover).has(1)
+    vault.cancel(handover)
+    vault.complete(vault.request_handover_of(house, north, [1]))
+    vault.complete(vault.request_transfer(2, [1]))
   })
 }
 
