@@ -1105,5 +1105,39 @@ pub Migrations is db.Schema {
           initially deferred for each row execute function correction_fits_its_bar()
         """,
     ),
+
+    // A move for an amount isn't requested with a bar that holds no gold, or left pending by a
+    // retest that finds one. An older database may have such a move already, so a retest only
+    // answers for its own bar. An older build couldn't read the reason that a move is canceled
+    // with.
+    db.step(
+      "offered_bars_hold_gold",
+      """
+        create function offered_bars_hold_gold() returns trigger
+        language plpgsql set search_path from current set enable_seqscan = off set jit = off as $$
+        declare
+          is_broken boolean;
+        begin
+          if tg_table_name = 'move' then
+            is_broken = exists (select 1 from move_bar where move_id = new.id and pure_mg = 0);
+          else
+            is_broken = exists (select 1 from move_bar join move on move.id = move_id
+              where bar_id = new.bar_id and move_status = 'pending' and requested_mg is not null);
+          end if;
+
+          if is_broken then
+            raise check_violation using constraint = 'offered_bars_hold_gold';
+          end if;
+          return null;
+        end $$;
+
+        create constraint trigger offered_bars_hold_gold after insert on move
+          initially deferred for each row when (new.requested_mg is not null)
+          execute function offered_bars_hold_gold();
+        create constraint trigger offered_bars_hold_gold after insert on retest
+          initially deferred for each row when (new.pure_after_mg = 0)
+          execute function offered_bars_hold_gold()
+        """,
+    ).block_rollback(),
   ]
 }

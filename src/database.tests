@@ -586,6 +586,32 @@ test "a withdrawal can only offer bars that are in the vault, as the books have 
   })
 }
 
+test "a bar with no gold isn't offered, or left on offer by the retest that finds that" {
+  with_history(vault => {
+    expect vault.officer.post("/moves/4/cancel", "").status() == 200
+    expect vault.resolve(2).status() == 200
+    expect vault.request_withdrawal(5_999, 1_999).int_at("bars.size") == 2
+    finds_no_gold: Sql = """
+      insert into retest (bar_id, owner_id, compartment_id, assayer_id, tested_at,
+        gross_before_mg, fineness_before_ppm, pure_before_mg,
+        gross_after_mg, fineness_after_ppm, pure_after_mg, compartment_before_mg, vault_before_mg)
+      select 2, 1, 1, 6, clock, 1999, 1000000, 1999, 1999, 0, 0, 5999, 5999 from vault
+      """
+    expect outcome([take_turn, finds_no_gold]).contains("offered_bars_hold_gold")
+
+    expect vault.retest(2, 1_999, 0).status() == 201
+    parts: List<(Str, Sql)> = [
+      ("turn", take_turn),
+      ("move", request_of_move_9("'withdrawal', 1, null, 4000, 0")),
+      ("line", line_of_move_9("3, 1, 4000, 1000000, 4000")),
+      ("then", left_out),
+    ]
+    expect_only_as_written(parts, [
+      ("offered_bars_hold_gold", "then", line_of_move_9("2, 1, 1999, 0, 0")),
+    ])
+  })
+}
+
 test "a pending move can't gain a bar, or new figures without a retest" {
   with_history(_ => expect_refusals([
     (

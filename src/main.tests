@@ -8,7 +8,8 @@ import server/request_search
 import server/scenarios { Reply, day, move_clock }
 import server/test_db
 import ./helpers {
-  Vault, admin, bar_ids, column, hire_staff, house, issue_token, report, with_server, with_vault,
+  Vault, admin, bar_ids, column, hire_staff, house, issue_token, north, report, with_server,
+  with_vault,
 }
 
 with scenarios, Keys, keys.KeyChecks = helpers.test_keys()
@@ -111,13 +112,15 @@ fn Model.compartments_of(self, move: ModelMove) -> List<Int> {
   [1, 2, 3].filter(at => move.to == at or move.bar_ids.any(id => @bars[id].compartment_id == at))
 }
 
-fn Model.is_deliverable(self, move: ModelMove) -> Bool {
-  if move.owner_id is none { return true }
-  if move.allowed is some((least, most)) and not least <= @pure_mg(move.bar_ids) <= most {
-    return false
+// Why the move can't go ahead, or none if it can.
+fn Model.cancel_reason(self, move: ModelMove) -> Text? {
+  if move.owner_id is none { return none }
+  if move.allowed is some((least, most)) {
+    if not least <= @pure_mg(move.bar_ids) <= most { return "out_of_tolerance" }
+    if move.bar_ids.any(id => @bars[id].pure_mg() == 0) { return "bar_has_no_gold" }
   }
 
-  move.bar_ids.all(id => @bars[id].disputes.is_empty())
+  if move.bar_ids.all(id => @bars[id].disputes.is_empty()) { none } else { "bar_disputed" }
 }
 
 fn serials_in(move: Reply) -> List<Text> {
@@ -158,11 +161,12 @@ fn Model.request_amount(
   owner_id: Int,
   new_owner_id: Int?,
   edit rng: random.Rng,
+  tolerance_limit: Int = 150,
 ) {
   free = @free_in([1, 2, 3], owner_id)
 
   // Some requests are a milligram more than the free bars can meet.
-  tolerance = rng.below(150)
+  tolerance = rng.below(tolerance_limit)
   wanted = if rng.below(5) == 0 and free.size <= 6 {
     @pure_mg(free) + tolerance + 1
   } else {
@@ -191,7 +195,7 @@ fn Model.request_amount(
   }
 
   over = @pure_mg(move.bar_ids) - wanted
-  expect @is_deliverable(move) and move.bar_ids.all(id => free.has(id))
+  expect @cancel_reason(move) is none and move.bar_ids.all(id => free.has(id))
   expect (@compartments_of(move).size, over.abs()) == best and reply.int_at("difference_mg") == over
   @add_move(reply, move)
 }
@@ -378,15 +382,17 @@ fn Model.doubt(edit self, vault: Vault, edit rng: random.Rng) {
   reserved = held.filter(id => @move_of(id) is not none)
   chosen = @pending.values().filter(move => move.allowed is not none).flat_map(move => move.bar_ids)
   id = rng.choice([held, reserved, chosen][rng.below(3)]) else return
-  is_dispute = rng.below(2) == 0
-  if is_dispute {
+  if rng.below(2) == 0 {
     @bars[id].disputes.push(vault.dispute(id).int_at("id"))
   } else {
     @retest(vault, id, random_bar("", edit rng))
   }
 
-  if @move_of(id) is some(move) and not @is_deliverable(@pending[move]) {
-    reason = if is_dispute { "bar_disputed" } else { "out_of_tolerance" }
+  @expect_any_cancellation(vault, id)
+}
+
+fn Model.expect_any_cancellation(edit self, vault: Vault, bar_id: Int) {
+  if @move_of(bar_id) is some(move) and @cancel_reason(@pending[move]) is some(reason) {
     expect vault.auditor.get("/moves/{move}").text_at("cancel_reason") == reason
     @seen.add(reason)
     _ = @pending.swap_remove(move)
@@ -649,6 +655,47 @@ test "when pending moves share compartments, each report gets the plain model's 
     expect Set.of(model.kept.map(each => each.outcome)).keys().sorted()
       == ["awaiting_second_custodian", "completed", "seals_disagree", "wrong_old_seal"]
     expect model.refused.has("completed") and model.refused.has("seals_disagree")
+  })
+}
+
+// Retests a bar, which is usually reserved. It often finds no gold, or too little to count.
+fn Model.retest_harshly(edit self, vault: Vault, edit rng: random.Rng) {
+  held = @held_in([1, 2, 3])
+  reserved = held.filter(id => @move_of(id) is not none)
+  id = rng.choice(if rng.below(4) == 0 { held } else { reserved }) else return
+  var found = copy @bars[id]
+  match rng.below(6) {
+    0 | 1 => found.fineness_ppm = rng.below(2)
+    2 => found.gross_mg = 2 + rng.below(40)
+    else => found = random_bar("", edit rng)
+  }
+
+  @retest(vault, id, found)
+  @expect_any_cancellation(vault, id)
+}
+
+test "when bars are retested during their moves, each move gets the plain model's answer" {
+  set_time_limit(120s)
+  var rng = random.new(each(1, 2, 3))
+  with_vault(vault => {
+    var model = Model {}
+    model.depositor_ids.push(vault.add_depositor("North").int_at("id"))
+    for _ in 0..600 {
+      match rng.below(12) {
+        0 => model.deposit(vault, edit rng)
+
+        // These tolerances are wide, so that losing a bar's gold needn't break them.
+        1 => model.request_amount(vault, house, none, edit rng, tolerance_limit: 1_000)
+        2 => model.request_amount(vault, north, house, edit rng, tolerance_limit: 1_000)
+        3..=5 => model.retest_harshly(vault, edit rng)
+        else => model.act(vault, edit rng)
+      }
+    }
+
+    model.expect_books(vault, "")
+    for event in ["bar_has_no_gold", "out_of_tolerance", "gold leaves"] {
+      expect model.seen.has(event)
+    }
   })
 }
 

@@ -30,6 +30,9 @@ pub fn choose(stock: [StockBar], demand: Demand) -> List<StockBar> {
     }
   }
 
+  // Nobody is offered a bar that's known to hold no gold.
+  claim if succeeds { result.all(bar => bar.pure_mg > 0) }
+
   // No bar is counted twice.
   claim if succeeds {
     every i in 1..result.size { result[i - 1].id < result[i].id }

@@ -61,7 +61,7 @@ fn least_cost_of_all(stock: [StockBar], demand: Demand) -> (Int, Int, Int)? {
   var costs = List<(Int, Int, Int)>()
   for mask in 1..1 << stock.size {
     bars = stock.filter(bar => (mask >> bar.id) % 2 == 1)
-    if bars.any(bar => bar.is_reserved or bar.is_disputed) { continue }
+    if bars.any(bar => bar.is_reserved or bar.is_disputed or bar.pure_mg == 0) { continue }
     if cost(bars, demand).1 <= demand.tolerance_mg { costs.push(cost(bars, demand)) }
   }
 
