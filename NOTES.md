@@ -1,6 +1,9 @@
 # Notes
 
 ## Open questions about the spec
+- **What if an older database's pending withdrawal already has a bar with no gold?** It stays pending and can
+  be completed, since the ticket has such moves open as they were. So does a handover by amount. That's the one
+  exception to rule 16. Cancel it, or retest that bar again.
 - **Does a correction change the stamp that a past date shows?** No. The ticket says that lists of bars
   show the corrected stamp, but rule 6 outranks it. So `?on=` shows each bar's stamp as that date ended.
 - **Does it change a move that has ended?** No, not even one that ended today. A completed or canceled
@@ -39,6 +42,7 @@
 13. No two bars have the same refiner and serial number at once.
 14. A correction changes no bar's owner, compartment or figures.
 15. Every correction stays on record, with who made it and why.
+16. I'm never offered a bar that's known to hold no gold.
 
 ## Other rules
 - A move has at most 10,000 bars, a bar weighs at most a tonne, and a tolerance is less than the amount requested.

@@ -592,10 +592,20 @@ test "a bar with no gold isn't offered, or left on offer by the retest that find
     expect vault.resolve(2).status() == 200
     expect vault.request_withdrawal(5_999, 1_999).int_at("bars.size") == 2
     finds_no_gold: Sql = """
-      insert into retest (bar_id, owner_id, compartment_id, assayer_id, tested_at,
-        gross_before_mg, fineness_before_ppm, pure_before_mg,
-        gross_after_mg, fineness_after_ppm, pure_after_mg, compartment_before_mg, vault_before_mg)
-      select 2, 1, 1, 6, clock, 1999, 1000000, 1999, 1999, 0, 0, 5999, 5999 from vault
+      do $$ begin
+        insert into retest (id, bar_id, owner_id, compartment_id, assayer_id, tested_at,
+          gross_before_mg, fineness_before_ppm, pure_before_mg,
+          gross_after_mg, fineness_after_ppm, pure_after_mg, compartment_before_mg, vault_before_mg)
+        select 9, 2, 1, 1, 6, clock, 1999, 1000000, 1999, 1999, 0, 0, 5999, 5999 from vault;
+        update holding set until = (select clock from vault), ended_by_retest = 9
+        where bar_id = 2 and until is null;
+        insert into holding
+          (bar_id, owner_id, compartment_id, gross_mg, fineness_ppm, pure_mg, since, begun_by_retest)
+        select 2, 1, 1, 1999, 0, 0, clock, 9 from vault;
+        insert into entry (owner_id, at, kind, retest_id, change_mg, balance_mg)
+        select 1, clock, 'retest', 9, -1999, 4000 from vault;
+        update move_bar set fineness_ppm = 0, pure_mg = 0 where move_id = 5 and bar_id = 2;
+      end $$
       """
     expect outcome([take_turn, finds_no_gold]).contains("offered_bars_hold_gold")
 

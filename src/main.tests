@@ -681,13 +681,14 @@ test "when bars are retested during their moves, each move gets the plain model'
     var model = Model {}
     model.depositor_ids.push(vault.add_depositor("North").int_at("id"))
     for _ in 0..600 {
-      match rng.below(12) {
+      match rng.below(16) {
         0 => model.deposit(vault, edit rng)
 
         // These tolerances are wide, so that losing a bar's gold needn't break them.
         1 => model.request_amount(vault, house, none, edit rng, tolerance_limit: 1_000)
         2 => model.request_amount(vault, north, house, edit rng, tolerance_limit: 1_000)
         3..=5 => model.retest_harshly(vault, edit rng)
+        6..=10 => model.confirm(vault, edit rng)
         else => model.act(vault, edit rng)
       }
     }

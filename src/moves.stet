@@ -31,7 +31,7 @@ pub type Status = pending | completed | canceled
 pub Status is Json
 pub Status is Row
 
-pub type CancelReason = by_request | bar_disputed | out_of_tolerance
+pub type CancelReason = by_request | bar_disputed | out_of_tolerance | bar_has_no_gold
 pub CancelReason is Json
 pub CancelReason is Row
 

@@ -85,7 +85,8 @@ fn record_retest(
   Created(retest)
 }
 
-// A pending move goes on with the new figures, unless it's for an amount that it no longer fits.
+// A pending move goes on with the new figures, unless it's for an amount, and either no longer
+// fits that or would deliver a bar with no gold.
 fn revise_move(edit tx: Tx, turn: Turn, move_id: Int, bar_id: Int, assay: Assay) {
   tx.must_change("""
     update {turn.move_bars()}
@@ -93,8 +94,11 @@ fn revise_move(edit tx: Tx, turn: Turn, move_id: Int, bar_id: Int, assay: Assay)
     where move_id = {move_id} and bar_id = {bar_id}
     """)
   revised = moves.view(edit tx, move_id)
-  if revised.move.value.demand() is some(demand) and not demand.is_met_by(revised.totals.pure_mg) {
+  demand = revised.move.value.demand() else return
+  if not demand.is_met_by(revised.totals.pure_mg) {
     moves.cancel(edit tx, turn, move_id, :out_of_tolerance)
+  } else if assay.pure_mg == 0 {
+    moves.cancel(edit tx, turn, move_id, :bar_has_no_gold)
   }
 }
 

@@ -16,7 +16,7 @@ pub data StockBar {
 
 pub type Refusal = not_enough_gold | no_selection | search_gave_up
 
-fn StockBar.is_available(self) -> Bool { not @is_reserved and not @is_disputed }
+fn StockBar.is_available(self) -> Bool { not @is_reserved and not @is_disputed and @pure_mg > 0 }
 
 // Returns the bars in order of their ids.
 pub fn choose(stock: [StockBar], demand: Demand) -> List<StockBar> {

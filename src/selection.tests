@@ -49,6 +49,7 @@ test "the check refuses each kind of bad selection" {
   expect not is_acceptable([a], demand) and not is_acceptable([a, a], demand)
   expect not is_acceptable([a, StockBar { ..b, is_reserved: true }], demand)
   expect not is_acceptable([a, StockBar { ..b, is_disputed: true }], demand)
+  expect not is_acceptable([a, b, free_bar(3, 1, 0)], demand)
 }
 
 // The compartments opened, the difference and the number of bars.

@@ -122,6 +122,29 @@ test "an older database's bar can be corrected, and its deposit keeps the old st
   })
 }
 
+test "an older database's withdrawal of a bar with no gold stays pending, until that bar is retested" {
+  changes: List<Sql> = [
+    "select old_deposit(12000000, 1000000)",
+    "select old_completion(1)",
+    "select old_deposit(1000000, 0)",
+    "select old_completion(2)",
+    """
+      do $$ begin
+        perform old_withdrawal(1);
+        insert into move_bar values (3, 'pending', 2, 1, 1000000, 0, 0);
+      end $$
+      """,
+  ]
+  with_old_database(changes, () => {
+    assayer = old_client("asa")
+    expect assayer.post("/bars/1/retests", `{"gross_mg":12000000,"fineness_ppm":1000000}`).status()
+      == 201
+    expect assayer.get("/moves/3").text_at("status") == "pending"
+    expect assayer.post("/bars/2/retests", `{"gross_mg":1000000,"fineness_ppm":0}`).status() == 201
+    expect assayer.get("/moves/3").text_at("cancel_reason") == "bar_has_no_gold"
+  })
+}
+
 test "an older database's changes are entered in their order, though they all have one time" {
   var rng = random.new(each(1, 2, 3))
   var changes = List<Sql>(), expected = List<Text>(), held = Map<Int, Int>()
