@@ -144,6 +144,41 @@ test "two serial numbers can be swapped, and auditors see each bar's corrections
   })
 }
 
+test "two depositors' bars can't swap stamps" {
+  with_vault(vault => {
+    for name in ["North", "South"] { expect vault.add_depositor(name).status() == 201 }
+    vault.complete(vault.deposit_one("1010"))
+    vault.complete(vault.request_deposit(1, [("1002", 12_500_000, 996_000)], south))
+    expect vault.dispute(b).status() == 201
+
+    expect vault.correct(a, "RAND", "TEMP").status() == 201
+    expect conflict(vault.correct(b, "RAND", "1010")) == "stamp_taken"
+    expect vault.correct(b, "RAND", "1003").status() == 201
+    expect vault.cy.get("/bars/{b}").json_at("is_disputed") == "true"
+    expect conflict(vault.correct(a, "RAND", "1002")) == "stamp_taken"
+    expect vault.resolve(1).status() == 200
+    expect conflict(vault.correct(a, "RAND", "1002")) == "stamp_taken"
+    expect vault.correct(a, "PAMP", "1002").status() == 201
+    expect vault.deposit_one("1002").status() == 201
+  })
+}
+
+test "one depositor's bars can't swap stamps while either is disputed" {
+  with_two_bars(vault => {
+    expect vault.dispute(b).status() == 201
+    expect vault.correct(a, "RAND", "TEMP").status() == 201
+
+    // A disputed bar may go back to a stamp of its own.
+    for serial in ["1010", "1002", "1010"] {
+      expect vault.correct(b, "RAND", serial).status() == 201
+    }
+
+    expect conflict(vault.correct(a, "RAND", "1002")) == "stamp_taken"
+    expect vault.resolve(1).status() == 200
+    expect vault.correct(a, "RAND", "1002").status() == 201
+  })
+}
+
 test "only an officer corrects a bar, and bad input is refused before an unknown bar" {
   with_two_bars(vault => {
     body = `{"refiner":"RAND","serial":"1001","reason":"Typed wrongly"}`
