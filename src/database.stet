@@ -1139,5 +1139,39 @@ pub Migrations is db.Schema {
           execute function offered_bars_hold_gold()
         """,
     ).block_rollback(),
+
+    // Custodians find a bar by what's stamped on it. So no bar takes a stamp that may really be on
+    // a disputed bar in the vault, or on another depositor's.
+    db.step(
+      "index_correction_by_old_stamp",
+      """
+        create index concurrently if not exists correction_by_old_stamp
+        on correction (old_serial, old_refiner)
+        """,
+    ),
+    db.step(
+      "stamp_misleads_nobody",
+      """
+        create function stamp_misleads_nobody() returns trigger
+        language plpgsql set search_path from current set enable_seqscan = off set jit = off as $$
+        begin
+          if exists (
+            select 1 from correction earlier
+              join holding other on other.bar_id = earlier.bar_id and other.until is null
+              join holding own on own.bar_id = new.bar_id and own.until is null
+            where (earlier.old_serial, earlier.old_refiner) = (new.serial, new.refiner)
+              and other.bar_id <> own.bar_id
+              and (other.owner_id <> own.owner_id
+                or exists (select 1 from dispute where bar_id = other.bar_id and resolved_at is null)))
+          then
+            raise check_violation using constraint = 'stamp_misleads_nobody';
+          end if;
+          return null;
+        end $$;
+
+        create constraint trigger stamp_misleads_nobody after insert on correction
+          initially deferred for each row execute function stamp_misleads_nobody()
+        """,
+    ),
   ]
 }

@@ -4,7 +4,7 @@ import sql
 import server/scenarios { TestClient, day, hour, move_clock }
 import server/test_db
 import ./helpers {
-  Vault, admin, house, issue_token, n1, north, report, south, with_depositors, with_token,
+  Vault, admin, house, issue_token, n1, n2, north, report, s1, south, with_depositors, with_token,
   with_vault,
 }
 
@@ -944,6 +944,20 @@ test "a bar that has left, is reserved or hasn't arrived can't be corrected" {
       record = correction("{id}::bigint, {serial}::text, 'X', 2, 4")
       expect outcome([take_turn, record, new_stamp(id, "X")])
         .contains("corrected_bar_is_held_and_free")
+    }
+  })
+}
+
+test "no bar gets a stamp that was once on a disputed bar, or on another depositor's" {
+  with_depositors(vault => {
+    for id in [n2, s1] { expect vault.correct(id, "RAND", "X{id}").status() == 201 }
+    expect vault.dispute(n2).status() == 201
+    for serial in ["N2", "S1"] {
+      expect outcome([
+        take_turn,
+        correction("1, 'N1', {serial}::text, 2, 3"),
+        new_stamp(n1, serial),
+      ]).contains("stamp_misleads_nobody")
     }
   })
 }

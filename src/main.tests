@@ -69,8 +69,11 @@ data Model {
   corrections: List<ModelCorrection> = [],
   requested: Map<Int, List<Text>> = Map(),  // The serial numbers that each move was requested with.
   kept: List<KeptReport> = [],
-  refused: Set<Text> = Set(),  // The outcomes that reports would have had, with a try left.
-  seen: Set<Text> = Set(),     // What has happened so far, so that a week can't pass by being dull.
+
+  // The outcomes that refused reports would have had, and the bars that refused stamps were once
+  // on.
+  refused: Set<Text> = Set(),
+  seen: Set<Text> = Set(),  // What has happened so far, so that a week can't pass by being dull.
 }
 
 fn Model.move_of(self, bar_id: Int) -> Int? {
@@ -399,6 +402,18 @@ fn Model.expect_any_cancellation(edit self, vault: Vault, bar_id: Int) {
   }
 }
 
+// Why custodians who were sent for this bar by that serial number might fetch the wrong one.
+fn Model.mistaken_for(self, id: Int, serial: Str) -> Text? {
+  for other in @held_in([1, 2, 3]) {
+    had_it = @corrections.any(each => each.bar_id == other and each.old_serial == serial)
+    if other == id or not had_it { continue }
+    if @bars[other].owner_id != @bars[id].owner_id { return "another depositor's bar" }
+    if not @bars[other].disputes.is_empty() { return "a disputed bar" }
+  }
+
+  none
+}
+
 // Corrects any bar on record, to a new serial number, one that's in use, or one that was freed.
 fn Model.correct(edit self, vault: Vault, edit rng: random.Rng) {
   id = rng.choice(@bars.keys()) else return
@@ -412,6 +427,9 @@ fn Model.correct(edit self, vault: Vault, edit rng: random.Rng) {
   } else if @move_of(id) is not none {
     "bar_reserved"
   } else if in_use.has(serial) {
+    "stamp_taken"
+  } else if @mistaken_for(id, serial) is some(other) {
+    @refused.add(other)
     "stamp_taken"
   } else {
     expect reply.status() == 201
@@ -697,6 +715,27 @@ test "when bars are retested during their moves, each move gets the plain model'
     for event in ["bar_has_no_gold", "out_of_tolerance", "gold leaves"] {
       expect model.seen.has(event)
     }
+  })
+}
+
+test "when stamps pass from bar to bar, each correction gets the plain model's answer" {
+  set_time_limit(120s)
+  var rng = random.new(each(1, 2, 3))
+  with_vault(vault => {
+    var model = Model {}
+    model.depositor_ids.push(vault.add_depositor("North").int_at("id"))
+    for _ in 0..900 {
+      match rng.below(30) {
+        0 => model.doubt(vault, edit rng)
+        1..=9 => model.act(vault, edit rng)
+        else => model.correct(vault, edit rng)
+      }
+    }
+
+    model.expect_books(vault, "")
+    model.expect_corrections(vault)
+    expect model.seen.has("a stamp is used again")
+    expect model.refused.has("another depositor's bar") and model.refused.has("a disputed bar")
   })
 }
 
