@@ -100,6 +100,15 @@ pub fn with_stamps(edit tx: Tx, stamps: [Stamp]) -> List<Bar> {
   found.map(each => each.bar())
 }
 
+// The bars that had this stamp until a correction.
+pub fn once_stamped(edit tx: Tx, stamp: Stamp) -> List<Bar> {
+  ids = tx.all<Int>("""
+    select distinct bar_id from {access.corrections()}
+    where old_serial = {stamp.serial} and old_refiner = {stamp.refiner}
+    """)
+  with_ids(edit tx, ids)
+}
+
 pub data Stamped { id: Int, refiner: Text, serial: Text }
 pub Stamped is Row
 

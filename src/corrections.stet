@@ -60,7 +60,22 @@ fn correct(
     fail error.conflict("Bar {holder.id} has that refiner and serial number.", code: "stamp_taken")
   }
 
+  if bars.once_stamped(edit tx, stamp).first_where(other => must_not_pass_for(other, bar))
+      is some(other) {
+    fail error.conflict(
+      "Bar {other.id} once had that refiner and serial number, and is disputed or another depositor's.",
+      code: "stamp_taken",
+    )
+  }
+
   Created(save(edit tx, turn, bar, stamp, new.reason))
+}
+
+// A bar's old stamp may be the one that's really on it. Custodians would then fetch it whenever
+// they were sent for the bar that took that stamp.
+fn must_not_pass_for(other: Bar, bar: Bar) -> Bool {
+  held = other.held else return false
+  other.id != bar.id and (other.is_disputed or held.owner_id != bar.held?.owner_id)
 }
 
 fn save(edit tx: Tx, turn: Turn, bar: Bar, stamp: Stamp, reason: Str) -> Correction {

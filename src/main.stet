@@ -134,10 +134,23 @@ claim before corrections.save(_, _, bar, stamp, _) inside db.change {
     }
 }
 
+// Nor does a bar take a stamp that another in the vault once had, unless that one is undisputed
+// and the same depositor's.
+claim before corrections.save(_, _, bar, stamp, _) inside db.change {
+  any bars.once_stamped(_, looked_up) returned others {
+    looked_up == stamp and every other in others {
+      if other.id != bar.id and other.held is not none {
+        not other.is_disputed and other.held?.owner_id == bar.held?.owner_id
+      }
+    }
+  }
+}
+
 // What a decision rests on is read after the vault's lock is taken, so it's still true when saved.
 claim before withdrawals.stock inside db.change { access.take_turn returned _ }
 claim before bars.with_ids inside db.change { access.take_turn returned _ }
 claim before bars.with_stamps inside db.change { access.take_turn returned _ }
+claim before bars.once_stamped inside db.change { access.take_turn returned _ }
 claim before moves.pending_view inside db.change { access.take_turn returned _ }
 claim before confirmations.find_doors inside db.change { access.take_turn returned _ }
 claim before confirmations.check_seals inside db.change { access.take_turn returned _ }
