@@ -83,9 +83,48 @@ test "a bar that has left can't be corrected, and keeps its stamp" {
 test "nor can one that hasn't arrived, whether or not its deposit is canceled" {
   with_two_bars(vault => {
     deposit = vault.deposit_one("1003")
+    expect conflict(vault.correct(a, "RAND", "1003")) == "stamp_taken"
     if each(true, false) { vault.cancel(deposit) }
     expect conflict(vault.correct(bar_ids(deposit)[0], "RAND", "1002")) == "bar_not_in_vault"
-    expect conflict(vault.correct(a, "RAND", "1003")) == "stamp_taken"
+  })
+}
+
+test "a stamp that only canceled deposits have named is free for a correction" {
+  with_two_bars(vault => {
+    vault.cancel(vault.deposit_one("2001"))
+    deposit = vault.deposit_one("2001")
+    expect conflict(vault.correct(a, "RAND", "2001")) == "stamp_taken"
+    vault.cancel(deposit)
+    paths = ["/moves/2", "/moves/3", "/bars/3"]
+    shown = paths.map(path => vault.cy.get(path).body)
+
+    expect vault.correct(a, "RAND", "2001").status() == 201
+    expect column(vault.cy.get("/bars?serial=2001"), "id") == [a]
+    expect column(vault.cy.get("/bars"), "id") == [a, b]
+    expect paths.map(path => vault.cy.get(path).body) == shown
+    expect conflict(vault.correct(b, "RAND", "2001")) == "stamp_taken"
+    expect conflict(vault.deposit_one("2001")) == "bar_in_vault"
+
+    // A has been in the vault, so canceling its return doesn't free its stamp.
+    vault.complete(vault.request_withdrawal(11_988_000, 0, north))
+    back = vault.deposit_one("2001")
+    expect bar_ids(back) == [a]
+    vault.cancel(back)
+    expect conflict(vault.correct(b, "RAND", "2001")) == "stamp_taken"
+  })
+}
+
+test "a stamp can be taken from canceled deposits again, but not to get around a dispute" {
+  with_two_bars(vault => {
+    for _ in 0..2 {
+      vault.cancel(vault.deposit_one("2001"))
+      for serial in ["2001", "1010"] { expect vault.correct(a, "RAND", serial).status() == 201 }
+      expect column(vault.cy.get("/bars"), "id") == [a, b]
+    }
+
+    vault.cancel(vault.deposit_one("2001"))
+    expect vault.dispute(a).status() == 201
+    expect conflict(vault.correct(b, "RAND", "2001")) == "stamp_taken"
   })
 }
 
