@@ -60,6 +60,8 @@ data ModelCorrection { bar_id: Int, old_serial: Text, serial: Text }
 
 data Model {
   bars: Map<Int, ModelBar> = Map(),
+  arrived: Set<Int> = Set(),    // The bars that have ever been in the vault.
+  displaced: Set<Int> = Set(),  // Those that never were, and whose stamp another has taken.
   pending: Map<Int, ModelMove> = Map(),
   seals: Map<Int, Text> = Map(),
   depositor_ids: List<Int> = [house],
@@ -79,6 +81,10 @@ data Model {
 fn Model.move_of(self, bar_id: Int) -> Int? {
   @pending.keys().first_where(id => @pending[id].bar_ids.has(bar_id))
 }
+
+fn Model.known_ids(self) -> List<Int> { @bars.keys().filter(id => not @displaced.has(id)) }
+
+fn Model.keeps_its_stamp(self, id: Int) -> Bool { @arrived.has(id) or @move_of(id) is not none }
 
 fn Model.held_in(self, compartment_ids: [Int]) -> List<Int> {
   @bars.keys().filter(id => @bars[id].compartment_id is some(at) and compartment_ids.has(at))
@@ -234,7 +240,7 @@ fn Model.hand_over(edit self, vault: Vault, edit rng: random.Rng) {
 
 fn Model.deposit(edit self, vault: Vault, edit rng: random.Rng) {
   var arriving = List.filled_by(1 + rng.below(3), i => random_bar("S{@bars.size + i}", edit rng))
-  outside = @bars.keys().filter(id => @bars[id].compartment_id is none and @move_of(id) is none)
+  outside = @known_ids().filter(id => @bars[id].compartment_id is none and @move_of(id) is none)
   returning = if rng.below(2) == 0 { rng.choice(outside) } else { none }
   if returning is some(id) { arriving.push(random_bar(@bars[id].serial, edit rng)) }
 
@@ -342,6 +348,7 @@ fn Model.send_report(
   }
 
   for bar in move.bar_ids {
+    @arrived.add(bar)
     if not move.is_handover() { @bars[bar].compartment_id = move.to }
     if move.new_owner_id is some(owner_id) { @bars[bar].owner_id = owner_id }
   }
@@ -421,12 +428,13 @@ fn Model.correct(edit self, vault: Vault, edit rng: random.Rng) {
   unused: List<Text> = ["K{@corrections.size}"]
   freed = @corrections.map(each => each.old_serial)
   serial = rng.choice([unused, in_use, freed][rng.below(3)]) else return
+  holders = @known_ids().filter(other => @bars[other].serial == serial)
   reply = vault.correct(id, "RAND", serial)
   code = if @bars[id].compartment_id is none {
     "bar_not_in_vault"
   } else if @move_of(id) is not none {
     "bar_reserved"
-  } else if in_use.has(serial) {
+  } else if holders.any(other => @keeps_its_stamp(other)) {
     "stamp_taken"
   } else if @mistaken_for(id, serial) is some(other) {
     @refused.add(other)
@@ -436,6 +444,8 @@ fn Model.correct(edit self, vault: Vault, edit rng: random.Rng) {
     if freed.has(serial) { @seen.add("a stamp is used again") }
     @corrections.push(ModelCorrection { bar_id: id, old_serial: @bars[id].serial, serial })
     @bars[id].serial = serial
+    @displaced.extend(holders)
+    expect column(vault.cy.get("/bars?serial={serial}"), "id") == [id]
     return
   }
 
@@ -443,8 +453,13 @@ fn Model.correct(edit self, vault: Vault, edit rng: random.Rng) {
   @seen.add(code)
 }
 
-// Every correction is on record, and none has changed a move.
+// Every correction is on record, and none has changed a move or left two bars with one stamp.
 fn Model.expect_corrections(self, vault: Vault) {
+  known = vault.auditor.get("/bars")
+  ids = column(known, "id")
+  expect ids == @known_ids().sorted()
+  expect Set.of(List.filled_by(ids.size, i => known.text_at("items.{i}.serial"))).size == ids.size
+
   for id, _ in @bars {
     listed = vault.auditor.get("/bars/{id}/corrections")
     shown = List.filled_by(listed.int_at("items.size"), i => ModelCorrection {
@@ -461,6 +476,12 @@ fn Model.expect_corrections(self, vault: Vault) {
   }
 }
 
+fn Model.cancel(edit self, vault: Vault, edit rng: random.Rng) {
+  id = rng.choice(@pending.keys()) else return
+  expect vault.cy.post("/moves/{id}/cancel", "").text_at("cancel_reason") == "by_request"
+  _ = @pending.swap_remove(id)
+}
+
 fn Model.act(edit self, vault: Vault, edit rng: random.Rng) {
   match rng.below(30) {
     0 | 1 => @deposit(vault, edit rng)
@@ -474,9 +495,8 @@ fn Model.act(edit self, vault: Vault, edit rng: random.Rng) {
     11 => if rng.below(2) == 0 {
       to = 1 + rng.below(3)
       @add_move(vault.request_reseal(to), ModelMove { bar_ids: [], to })
-    } else if rng.choice(@pending.keys()) is some(id) {
-      expect vault.cy.post("/moves/{id}/cancel", "").text_at("cancel_reason") == "by_request"
-      _ = @pending.swap_remove(id)
+    } else {
+      @cancel(vault, edit rng)
     }
     12..=14 => @hand_over(vault, edit rng)
     else => @confirm(vault, edit rng)
@@ -727,14 +747,16 @@ test "when stamps pass from bar to bar, each correction gets the plain model's a
     for _ in 0..900 {
       match rng.below(30) {
         0 => model.doubt(vault, edit rng)
-        1..=9 => model.act(vault, edit rng)
+        1 => model.deposit(vault, edit rng)
+        2 => model.cancel(vault, edit rng)
+        3..=12 => model.act(vault, edit rng)
         else => model.correct(vault, edit rng)
       }
     }
 
     model.expect_books(vault, "")
     model.expect_corrections(vault)
-    expect model.seen.has("a stamp is used again")
+    expect model.seen.has("a stamp is used again") and not model.displaced.is_empty()
     expect model.refused.has("another depositor's bar") and model.refused.has("a disputed bar")
   })
 }
