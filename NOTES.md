@@ -39,7 +39,7 @@
     different custodians confirmed.
 11. On every date, each bar in the vault has exactly one owner, and the depositors' totals add up to the vault's.
 12. A statement's opening figure plus its changes is its closing figure, and a statement of past dates never changes.
-13. No two bars have the same refiner and serial number at once.
+13. Of the bars that have ever arrived, or are in a pending deposit, no two have the same stamp at once.
 14. A correction changes no bar's owner, compartment or figures.
 15. Every correction stays on record, with who made it and why.
 16. I'm never offered a bar that's known to hold no gold.
@@ -49,6 +49,8 @@
 - Refiners, serial numbers, seal numbers and compartments' names are 1 to 40 of A-Z, 0-9, `-`, `.` and `/`.
 - A bar is known by its refiner and serial number, as last corrected. One that leaves and comes back keeps
   its id and history.
+- A bar that never arrived is listed until a correction takes its stamp. From then on, only its canceled deposits
+  and `GET /bars/:id` show it, and no deposit gets its id again.
 - A correction leaves a bar's disputes open, and isn't in its history, the list of moves or any statement.
 - A depositor's name is only repeated if it's exactly the same, so "House" and "house" are two depositors.
 - A depositor is never renamed or removed. `unknown_depositor` comes after a 400, and before any refusal about bars.

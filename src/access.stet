@@ -218,6 +218,9 @@ Bars is tables.Shared { name = "bar" }
 pub fn bars() -> sql.Rows<Bars> { Bars.rows().read_only() }
 pub fn Turn.bars(self) -> Writable<Bars> { Bars.rows() }
 
+// This leaves out each bar that never arrived, and whose stamp a correction has given to another.
+pub fn known_bars() -> sql.Rows<Bars> { bars().where("displaced_by is null") }
+
 pub Bars is row_ids.Table {
   Key = Int
   fn column() -> row_ids.Column { Bars.whole().ids_in("id") }

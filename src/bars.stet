@@ -6,7 +6,7 @@ import server/db { Page, Tx }
 import server/http
 import server/owned
 import server/verbs { Verbs }
-import ./access { Bearer, Caller, Corrections, VaultStaff }
+import ./access { Bars, Bearer, Caller, Corrections, VaultStaff }
 import ./gold { Assay, FinenessPpm, GrossMg }
 
 pub fn add_routes(edit router: http.Router<Bearer>) {
@@ -50,12 +50,12 @@ data BarRow is Row {
   is_disputed: Bool,
 }
 
-fn rows() -> sql.Rows<BarRow> {
+fn rows(among: sql.Rows<Bars>) -> sql.Rows<BarRow> {
   """
     select bar.id, refiner, serial, owner_id, compartment_id, holding.gross_mg, holding.fineness_ppm,
       move_bar.move_id as reserved_by_move,
       exists (select 1 from {access.open_disputes()} where dispute.bar_id = bar.id) as is_disputed
-    from {access.bars()}
+    from {among}
       left join {access.current_holdings()} on holding.bar_id = bar.id
       left join {access.reservations()} on move_bar.bar_id = bar.id
     """
@@ -81,10 +81,18 @@ fn BarRow.bar(self) -> Bar {
 }
 
 // A bar that doesn't exist is a 404.
-pub fn find(edit tx: Tx, id: Int) -> Bar { error.found(tx.find<BarRow>(rows(), id)).bar() }
+pub fn find(edit tx: Tx, id: Int) -> Bar {
+  error.found(tx.find<BarRow>(rows(access.bars()), id)).bar()
+}
 
 pub fn with_ids(edit tx: Tx, ids: [Int]) -> List<Bar> {
-  tx.all<BarRow>("select * from {rows()} listed where id = any({ids})").map(found => found.bar())
+  tx.all<BarRow>("select * from {rows(access.bars())} listed where id = any({ids})")
+    .map(found => found.bar())
+}
+
+// It may have left again since.
+pub fn has_arrived(edit tx: Tx, id: Int) -> Bool {
+  tx.one<Int>("select id from {access.holdings()} where bar_id = {id} limit 1") is not none
 }
 
 // A bar is known by its refiner and serial number, so one that comes back keeps its id and history.
@@ -94,7 +102,7 @@ pub Stamp is Row
 pub fn with_stamps(edit tx: Tx, stamps: [Stamp]) -> List<Bar> {
   (serials, refiners) = (stamps.map(stamp => stamp.serial), stamps.map(stamp => stamp.refiner))
   found = tx.all<BarRow>("""
-    select * from {rows()} listed
+    select * from {rows(access.known_bars())} listed
     where (serial, refiner) in (select * from unnest({serials}::text[], {refiners}::text[]))
     """)
   found.map(each => each.bar())
@@ -132,7 +140,7 @@ fn list_bars(
   filter: Filter,
   paging: owned.Wanted<1000>,
 ) -> Page<Bar> {
-  var found = rows()
+  var found = rows(access.known_bars())
   if filter.serial is some(serial) { found = found.where("serial = {serial}") }
   if filter.compartment_id is some(id) { found = found.where("compartment_id = {id}") }
   page = tx.page<BarRow>(found, "id", paging.page())

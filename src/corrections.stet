@@ -56,8 +56,18 @@ fn correct(
   bar.check_not_reserved()
 
   stamp = Stamp { refiner: new.refiner, serial: new.serial }
-  if bars.with_stamps(edit tx, [stamp]).first() is some(holder) {
-    fail error.conflict("Bar {holder.id} has that refiner and serial number.", code: "stamp_taken")
+  holders = bars.with_stamps(edit tx, [stamp])
+  for at, holder in holders {
+    invariant every earlier in holders[..at] {
+      earlier.reserved_by_move is none and bars.has_arrived(id: earlier.id) returned false
+    }
+
+    if holder.reserved_by_move is not none or bars.has_arrived(edit tx, holder.id) {
+      fail error.conflict(
+        "Bar {holder.id} has that refiner and serial number.",
+        code: "stamp_taken",
+      )
+    }
   }
 
   if bars.once_stamped(edit tx, stamp).first_where(other => must_not_pass_for(other, bar))
@@ -86,6 +96,12 @@ fn save(edit tx: Tx, turn: Turn, bar: Bar, stamp: Stamp, reason: Str) -> Correct
       {turn.account_id}, {turn.now}, (select max(move.id) from {access.moves()}))
     returning *
     """))
+
+  // Any bar that has the stamp now was only named by canceled deposits.
+  tx.execute("""
+    update {turn.bars()} set displaced_by = {correction.id}
+    where serial = {stamp.serial} and refiner = {stamp.refiner} and displaced_by is null
+    """)
   tx.must_change("""
     update {turn.bars()}
     set refiner = {stamp.refiner}, serial = {stamp.serial}, correction_id = {correction.id}

@@ -1173,5 +1173,68 @@ pub Migrations is db.Schema {
           initially deferred for each row execute function stamp_misleads_nobody()
         """,
     ),
+
+    // A bar that only canceled deposits have named is displaced when a correction gives its stamp
+    // to another. Its row stays for those deposits to show. An older build would find two bars by
+    // it.
+    db.step(
+      "add_bar_displaced_by",
+      """
+        alter table bar
+          add column displaced_by bigint references correction,
+          drop constraint bar_serial_refiner_key;
+        create unique index bar_serial_refiner_key on bar (serial, refiner) where displaced_by is null
+        """,
+    ).block_rollback(),
+    db_rules.on_update(
+      "bar_changes_only_by_correction_2",
+      "bar",
+      """
+        new.id = old.id and old.displaced_by is null and case when new.displaced_by is null then
+          new.correction_id > coalesce(old.correction_id, 0)
+            and exists (select 1 from correction
+              where id = new.correction_id and bar_id = new.id
+                and (old_refiner, old_serial, refiner, serial)
+                  = (old.refiner, old.serial, new.refiner, new.serial))
+        else
+          (new.refiner, new.serial) = (old.refiner, old.serial) and new.correction_id is null
+            and exists (select 1 from correction
+              where id = new.displaced_by and (refiner, serial) = (new.refiner, new.serial))
+        end
+        """,
+    ),
+    db_rules.drop("bar_changes_only_by_correction"),
+
+    // So the unique index covers every bar that has arrived, or is in a pending deposit.
+    db.step(
+      "displaced_bar_never_arrives",
+      """
+        create function displaced_bar_never_arrives() returns trigger
+        language plpgsql set search_path from current set enable_seqscan = off set jit = off as $$
+        declare
+          is_broken boolean;
+        begin
+          if tg_table_name = 'move' then
+            is_broken = exists (select 1 from move_bar
+              where move_id = new.id and (select displaced_by from bar where id = bar_id) is not null);
+          else
+            is_broken = exists (select 1 from holding where bar_id = new.id)
+              or exists (select 1 from move_bar where bar_id = new.id and move_status = 'pending');
+          end if;
+
+          if is_broken then
+            raise check_violation using constraint = 'displaced_bar_never_arrives';
+          end if;
+          return null;
+        end $$;
+
+        create constraint trigger displaced_bar_never_arrives after insert on move
+          initially deferred for each row when (new.kind = 'deposit')
+          execute function displaced_bar_never_arrives();
+        create constraint trigger displaced_bar_never_arrives after update on bar
+          initially deferred for each row when (new.displaced_by is not null)
+          execute function displaced_bar_never_arrives()
+        """,
+    ),
   ]
 }

@@ -962,6 +962,41 @@ test "no bar gets a stamp that was once on a disputed bar, or on another deposit
   })
 }
 
+test "a bar only loses its stamp to a correction, and only if it never arrives" {
+  with_history(vault => {
+    for (id, serial) in [(1, "C1-0-1000"), (2, "C1-1-2000"), (4, "S4")] {
+      expect outcome(displacement(id, serial).map(((_, right)) => right))
+        .contains("displaced_bar_never_arrives")
+    }
+
+    expect vault.officer.post("/moves/3/cancel", "").status() == 200
+    expect_only_as_written(displacement(4, "S4"), [
+      ("bar_serial_refiner_key", "displace", left_out),
+      (
+        "bar_changes_only_by_correction",
+        "displace",
+        "update bar set displaced_by = 5, serial = 'Y' where id = 4",
+      ),
+    ])
+
+    expect outcome([
+      take_turn,
+      request_of_move_9("'deposit', 1, 2, null, null"),
+      line_of_move_9("4, null, 8000, 1000000, 8000"),
+    ]).contains("displaced_bar_never_arrives")
+  })
+}
+
+// Corrects bar 3 of `with_history` to the serial number that another bar has.
+fn displacement(bar_id: Int, serial: Str) -> List<(Str, Sql)> {
+  [
+    ("turn", take_turn),
+    ("record", correction("3, 'C1-2-4000', {serial}::text, 2, 4")),
+    ("displace", "update bar set displaced_by = 5 where id = {bar_id}"),
+    ("bar", new_stamp(3, serial)),
+  ]
+}
+
 test "a correction stays as it was made, and no later one goes before it" {
   with_history(_ => {
     expect outcome(correction_by_hand().map(((_, right)) => right)) == "it was saved"

@@ -28,7 +28,7 @@ fn request_deposit(officer: Caller<Officers>, edit tx: Tx, new: NewDeposit) -> C
 
   turn = access.take_turn(edit tx, officer)
   depositors.check_known(edit tx, new.owner_id)
-  _ = tx.insert_all(turn.bars(), stamps, "(serial, refiner) do nothing")
+  _ = tx.insert_all(turn.bars(), stamps, "(serial, refiner) where displaced_by is null do nothing")
   known = Map.of(
     bars.with_stamps(edit tx, stamps),
     bar => (Stamp { refiner: bar.refiner, serial: bar.serial }, bar),

@@ -124,13 +124,16 @@ claim never uses access.Turn.bars except [deposits.request_deposit, corrections.
 claim never uses access.Turn.corrections except [corrections.save]
 
 // No bar changes its stamp while custodians are moving it, and no bar takes another's. A bar
-// is only corrected if it was found in the vault and unreserved, and no bar had the new stamp.
+// is only corrected if it was found in the vault and unreserved, and no bar that has arrived
+// or is in a pending deposit had the new stamp.
 claim before corrections.save(_, _, bar, stamp, _) inside db.change {
   bar.held is not none
     and bar.reserved_by_move is none
     and any bars.find(_, _) returned found { found == bar }
     and any bars.with_stamps(_, stamps) returned holders {
-      stamps.has(stamp) and holders.is_empty()
+      stamps.has(stamp) and every holder in holders {
+        holder.reserved_by_move is none and bars.has_arrived(id: holder.id) returned false
+      }
     }
 }
 
@@ -151,6 +154,7 @@ claim before withdrawals.stock inside db.change { access.take_turn returned _ }
 claim before bars.with_ids inside db.change { access.take_turn returned _ }
 claim before bars.with_stamps inside db.change { access.take_turn returned _ }
 claim before bars.once_stamped inside db.change { access.take_turn returned _ }
+claim before bars.has_arrived inside db.change { access.take_turn returned _ }
 claim before moves.pending_view inside db.change { access.take_turn returned _ }
 claim before confirmations.find_doors inside db.change { access.take_turn returned _ }
 claim before confirmations.check_seals inside db.change { access.take_turn returned _ }
