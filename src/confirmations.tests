@@ -205,6 +205,22 @@ test "a custodian who is out of tries can't guess again, even with a new token" 
   })
 }
 
+test "a retest withdraws a move's reports, but gives nobody another try" {
+  with_vault(vault => {
+    vault.deposit(1, [1_000])
+    _ = vault.request_withdrawal(1_000, 10)
+    _ = outcome(vault.cy, 2, "M1-C1", "S-5")
+    for guess in 2..=4 {
+      expect outcome(vault.di, 2, "M1-C1", "S-{guess}") == "seals_disagree"
+    }
+
+    // The second retest puts the figures back, which doesn't bring the reports back.
+    for gross_mg in [999, 1_000] { expect vault.retest(1, gross_mg, 1_000_000).status() == 201 }
+    expect is_out_of_tries(report(vault.di, 2, [(1, "M1-C1", "S-5")]))
+    expect outcome(vault.ed, 2, "M1-C1", "S-5") == "awaiting_second_custodian"
+  })
+}
+
 test "running out of tries comes after the other refusals, and leaves other moves alone" {
   with_reseal(vault => {
     guess_three_times(vault)

@@ -1,6 +1,6 @@
 import keys
 import server/scenarios { day, move_clock }
-import ./helpers { bar_ids, with_vault }
+import ./helpers { bar_ids, north, report, south, with_vault }
 
 with scenarios, Keys, keys.KeyChecks = helpers.test_keys()
 
@@ -64,6 +64,36 @@ test "a bar that's retested on its way arrives with the new figures, and earlier
     vault.complete(transfer)
     expect vault.cy.get("/compartments/2").int_at("totals.pure_mg") == 0
     expect vault.cy.get("/moves/1").int_at("totals.pure_mg") == 1_000
+  })
+}
+
+test "a retest with new figures withdraws the reports of its bar's move, whatever its kind" {
+  kind = each("handover", "withdrawal", "transfer")
+  is_changed = each(true, false)
+  with_vault(vault => {
+    for name in ["North", "South"] { expect vault.add_depositor(name).status() == 201 }
+    vault.complete(vault.request_deposit(1, [("N1", 12_000_000, 1_000_000)], north))
+    move = match kind {
+      "handover" => vault.request_handover_of(north, south, [1])
+      "withdrawal" => vault.request_withdrawal(12_000_000, 50_000, north)
+      else => vault.request_transfer(2, [1])
+    }
+
+    both_doors: List<(Int, Text?, Text)> = [(1, "M1-C1", "X1"), (2, none, "X2")]
+    seals = both_doors[..move.int_at("opens.size")]
+    expect report(vault.cy, 2, seals).text_at("outcome") == "awaiting_second_custodian"
+    if not is_changed {
+      expect vault.retest(1, 12_000_000, 1_000_000).status() == 201
+      expect report(vault.di, 2, seals).text_at("outcome") == "completed"
+      return
+    }
+
+    fineness_ppm = if kind == "handover" { 500_000 } else { 999_000 }
+    expect vault.retest(1, 12_000_000, fineness_ppm).status() == 201
+    expect report(vault.di, 2, seals).text_at("outcome") == "awaiting_second_custodian"
+    expect report(vault.cy, 2, seals).text_at("outcome") == "completed"
+    expect vault.auditor.get("/moves/2/confirmations").int_at("items.size") == 3
+    if kind == "handover" { expect vault.totals_by_depositor() == [0, 0, 6_000_000] }
   })
 }
 
