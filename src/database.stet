@@ -1236,5 +1236,55 @@ pub Migrations is db.Schema {
           execute function displaced_bar_never_arrives()
         """,
     ),
+
+    // `last_report_id` is the latest report that had been made, which says what came first even if
+    // their times are the same. An older retest has only its time to go by. An older build would
+    // count the reports that a retest has withdrawn.
+    db.step(
+      "add_retest_last_report",
+      """
+        create function last_report_id() returns bigint
+        language sql set search_path from current as 'select max(id) from confirmation';
+        alter table retest add column last_report_id bigint references confirmation;
+        alter table retest alter column last_report_id set default last_report_id()
+        """,
+    ).block_rollback(),
+    db_rules.on_insert(
+      "retest_names_the_last_report",
+      "retest",
+      "new.last_report_id = (select max(id) from confirmation)",
+    ),
+
+    // Both of a move's reports were made since its bars' figures last changed.
+    db.step(
+      "reports_follow_the_figures",
+      """
+        create function reports_follow_the_figures() returns trigger
+        language plpgsql set search_path from current set enable_seqscan = off set jit = off as $$
+        declare
+          report confirmation;
+        begin
+          select * into report from (
+            select distinct on (custodian_id) * from confirmation
+            where move_id = new.id and custodian_id in (new.first_custodian_id, new.second_custodian_id)
+            order by custodian_id, id desc) latest
+          order by id limit 1;
+
+          if exists (
+            select 1 from move_bar join retest using (bar_id)
+            where move_id = new.id
+              and (gross_after_mg, fineness_after_ppm) <> (gross_before_mg, fineness_before_ppm)
+              and coalesce(last_report_id >= report.id, tested_at > report.confirmed_at))
+          then
+            raise check_violation using constraint = 'reports_follow_the_figures';
+          end if;
+          return null;
+        end $$;
+
+        create constraint trigger reports_follow_the_figures after update on move
+          initially deferred for each row when (new.status = 'completed')
+          execute function reports_follow_the_figures()
+        """,
+    ),
   ]
 }

@@ -550,6 +550,31 @@ test "a retest records the true totals, and revises its bar's pending move" {
   ]))
 }
 
+test "a report from before its bar's figures changed doesn't complete a move" {
+  renewed_id = each(3, 4)
+  with_history(vault => {
+    expect outcome([take_turn, reports(4, transfer_seals)]) == "it was saved"
+    for gross_mg in [1_990, 1_999] { expect vault.retest(2, gross_mg, 1_000_000).status() == 201 }
+    expect_only_as_written(transfer_by_hand(), [
+      ("reports_follow_the_figures", "reports", left_out),
+      ("reports_follow_the_figures", "reports", report_by(renewed_id, 4, transfer_seals)),
+    ])
+  })
+}
+
+test "a retest can't pass for one that came before a report" {
+  with_history(_ => {
+    first: List<(Str, Sql)> = [("first", left_out)]
+    expect_only_as_written(first + retest_by_hand(), [
+      (
+        "retest_names_the_last_report",
+        "first",
+        "alter table retest alter last_report_id set default 3",
+      ),
+    ])
+  })
+}
+
 // `values` are the move's kind, owner, compartment, amount and tolerance.
 fn request_of_move_9(values: Sql) -> Sql {
   """

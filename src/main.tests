@@ -5,7 +5,7 @@ import random
 import sim
 import server/access_test { Customer }
 import server/request_search
-import server/scenarios { Reply, day, move_clock }
+import server/scenarios { Reply, day, hour, move_clock }
 import server/test_db
 import ./helpers {
   Vault, admin, bar_ids, column, hire_staff, house, issue_token, north, report, with_server,
@@ -71,6 +71,7 @@ data Model {
   corrections: List<ModelCorrection> = [],
   requested: Map<Int, List<Text>> = Map(),  // The serial numbers that each move was requested with.
   kept: List<KeptReport> = [],
+  withdrawn_count: Int = 0,  // How many reports retests have withdrawn.
 
   // The outcomes that refused reports would have had, and the bars that refused stamps were once
   // on.
@@ -372,6 +373,11 @@ fn Model.retest(edit self, vault: Vault, id: Int, found: ModelBar) {
   before = copy self
   @bars[id].gross_mg = found.gross_mg
   @bars[id].fineness_ppm = found.fineness_ppm
+  if @bars[id] != before.bars[id] and @move_of(id) is some(move) {
+    @withdrawn_count += @pending[move].reports.size
+    @pending[move].reports = Map()
+  }
+
   reply = vault.retest(id, found.gross_mg, found.fineness_ppm)
   owner_id = @bars[id].owner_id else panic("a bar in the vault has an owner")
   expect reply.int_at("owner_id") == owner_id
@@ -696,7 +702,8 @@ test "when pending moves share compartments, each report gets the plain model's 
   })
 }
 
-// Retests a bar, which is usually reserved. It often finds no gold, or too little to count.
+// Retests a bar, which is usually reserved. It often finds no gold, or too little to count, and
+// sometimes the same figures, or others with the same pure content.
 fn Model.retest_harshly(edit self, vault: Vault, edit rng: random.Rng) {
   held = @held_in([1, 2, 3])
   reserved = held.filter(id => @move_of(id) is not none)
@@ -705,6 +712,7 @@ fn Model.retest_harshly(edit self, vault: Vault, edit rng: random.Rng) {
   match rng.below(6) {
     0 | 1 => found.fineness_ppm = rng.below(2)
     2 => found.gross_mg = 2 + rng.below(40)
+    3 => found.fineness_ppm = max(found.fineness_ppm - rng.below(2), 0)
     else => found = random_bar("", edit rng)
   }
 
@@ -718,7 +726,9 @@ test "when bars are retested during their moves, each move gets the plain model'
   with_vault(vault => {
     var model = Model {}
     model.depositor_ids.push(vault.add_depositor("North").int_at("id"))
-    for _ in 0..600 {
+    for step in 0..600 {
+      // From here on, a retest and a report have the same time.
+      if step == 300 { move_clock(-hour) }
       match rng.below(16) {
         0 => model.deposit(vault, edit rng)
 
@@ -732,6 +742,8 @@ test "when bars are retested during their moves, each move gets the plain model'
     }
 
     model.expect_books(vault, "")
+    model.expect_record(vault)
+    expect model.withdrawn_count > 0
     for event in ["bar_has_no_gold", "out_of_tolerance", "gold leaves"] {
       expect model.seen.has(event)
     }
