@@ -1,6 +1,9 @@
 # Notes
 
 ## Open questions about the spec
+- **Does an older database's report count, if a retest changed its move's figures before the upgrade?** No.
+  The ticket has reports open as they were, and this one stays on record, but rule 17 must hold. Only their
+  times say which came first, so it does count if those are the same, as when the clock had been set back.
 - **What if an older database's pending withdrawal already has a bar with no gold?** It stays pending and can
   be completed, since the ticket has such moves open as they were. So does a handover by amount. That's the one
   exception to rule 16. Cancel it, or retest that bar again.
@@ -43,6 +46,7 @@
 14. A correction changes no bar's owner, compartment or figures.
 15. Every correction stays on record, with who made it and why.
 16. I'm never offered a bar that's known to hold no gold.
+17. A move completes only on two reports made since its bars' figures last changed.
 
 ## Other rules
 - A move has at most 10,000 bars, a bar weighs at most a tonne, and a tolerance is less than the amount requested.
@@ -61,8 +65,9 @@
 - A handover's bars each have a `from_compartment_id`, which is where they stay.
 - A pending move never expires. Any officer or custodian can cancel it.
 - A compartment has no seal until its first move, so that move's report has no `old_seal`.
-- Each custodian's latest report of a move counts, until their account is closed, their token is replaced
-  or any of its old seals is. A report that doesn't count neither agrees nor disagrees with another.
+- Each custodian's latest report of a move counts, until their account is closed, their token or any of its old
+  seals is replaced, or a retest changes the move's figures. A report that doesn't count neither agrees nor
+  disagrees with another.
 - Leaving out `old_seal` for a sealed compartment is a `wrong_old_seal` warning too. A report with the wrong
   compartments, or a number that isn't spelled as above, is refused whatever its old seals are.
 - A warning doesn't stop two other custodians from completing the move, and a compartment can only be

@@ -165,7 +165,8 @@ fn count_disagreements(edit tx: Tx, move_id: Int, custodian_id: Int) -> Int {
 data Latest is Row { custodian_id: Int, seals: AsText<List<SealChange>> }
 
 // The reports that count. That's each custodian's latest, unless it's a warning, their account has
-// since been closed, or its token or one of its old seals has been replaced.
+// since been closed, its token or one of its old seals has been replaced, or a retest has changed
+// the figures of one of the move's bars.
 fn standing_confirmations(edit tx: Tx, move_id: Int, doors: [Door]) -> List<Confirmation> {
   latest = tx.all<Latest>("""
     select custodian_id, seals
@@ -175,6 +176,11 @@ fn standing_confirmations(edit tx: Tx, move_id: Int, doors: [Door]) -> List<Conf
     join {access.accounts()} on account.id = custodian_id
     where is_open and latest.token_id is not distinct from account.token_id
       and outcome is distinct from 'wrong_old_seal'
+      and not exists (
+        select 1 from {access.move_bars()} join {access.retests()} on retest.bar_id = move_bar.bar_id
+        where move_bar.move_id = {move_id}
+          and (gross_after_mg, fineness_after_ppm) <> (gross_before_mg, fineness_before_ppm)
+          and coalesce(last_report_id >= latest.id, tested_at > latest.confirmed_at))
     order by custodian_id
     """)
   latest

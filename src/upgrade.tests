@@ -112,6 +112,37 @@ test "an older database's gold is House's, and its pending withdrawal carries on
   })
 }
 
+test "an older database's report counts until its bar's figures change, before the upgrade or after" {
+  (before_ppm, after_ppm, outcome) = each(
+    (999_000, 999_000, "completed"),
+    (999_001, 999_001, "awaiting_second_custodian"),
+    (999_000, 999_001, "awaiting_second_custodian"),
+  )
+  changes: List<Sql> = [
+    "select old_deposit(1000, 999000)",
+    "select old_completion(1)",
+    "select old_withdrawal(1)",
+    "select old_report(2, 3, 'awaiting_second_custodian')",
+    """
+      do $$ begin
+        alter table vault disable trigger user;
+        update vault set clock = clock + interval '1 second';
+        alter table vault enable trigger user;
+      end $$
+      """,
+    """
+      with revised as (update move_bar set fineness_ppm = {before_ppm} where move_id = 2)
+      select old_retest(1, {before_ppm})
+      """,
+  ]
+  with_old_database(changes, () => {
+    figures = "\{\"gross_mg\":1000,\"fineness_ppm\":{after_ppm}}"
+    expect old_client("asa").post("/bars/1/retests", figures).status() == 201
+    expect report(old_client("di"), 2, [(1, "M1", "M2")]).text_at("outcome") == outcome
+    expect old_client("audrey").get("/moves/2/confirmations").int_at("items.size") == 2
+  })
+}
+
 test "an older database's bar can be corrected, and its deposit keeps the old stamp" {
   with_old_database(["select old_deposit(12000000, 999000)", "select old_completion(1)"], () => {
     officer = old_client("olga")
