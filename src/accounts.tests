@@ -24,6 +24,17 @@ test "a name has one account, and there's no second admin" {
   })
 }
 
+test "an account's name can't be blank" {
+  with_server(() => {
+    for (name, status) in [("", 400), (" ", 400), ("\t\n", 400), ("Night desk", 201)] {
+      body = json.object().put("name", name).put("role", "officer").finish()
+      expect admin().post("/accounts", body).status() == status
+    }
+
+    expect admin().get("/accounts").int_at("items.size") == 2
+  })
+}
+
 test "a closed account stays in the list, and can't be used again" {
   with_server(() => {
     (ann, bo) = (hire("ann", "auditor"), hire("bo", "auditor"))
