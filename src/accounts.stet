@@ -19,7 +19,8 @@ pub fn add_routes(edit router: http.Router<Bearer>) {
   router.query("GET /accounts/:id/tokens", list_tokens)
 }
 
-type Name = Text where 1 <= it.char_count() <= 100
+type Name = Text
+  where not it.is_blank() and it.char_count() <= 100, "must be 1 to 100 characters, and not blank"
 
 data NewAccount is Json { name: Name, role: Role }
 data Added is Json, Row { id: Int }

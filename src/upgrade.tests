@@ -143,6 +143,12 @@ test "an older database's report counts until its bar's figures change, before t
   })
 }
 
+test "an older database's account with a blank name still works" {
+  with_old_database(["insert into account (name, role) values (' ', 'auditor')"], () => {
+    expect helpers.issue_token("blank", 7).get("/accounts").text_at("items.6.name") == " "
+  })
+}
+
 test "an older database's bar can be corrected, and its deposit keeps the old stamp" {
   with_old_database(["select old_deposit(12000000, 999000)", "select old_completion(1)"], () => {
     officer = old_client("olga")
