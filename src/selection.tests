@@ -157,3 +157,22 @@ test "with two kinds of bar, it does as well as the bars that an order was made 
   demand = Demand { pure_mg, tolerance_mg: 10_000 }
   expect cost(choose(stock, demand), demand).0 <= cost(known, demand).0
 }
+
+// The compartments hold 400 oz bars, 100 oz bars and kilobars in turn.
+fn sorted_vault(compartment_count: Int, size: Int) -> List<StockBar> {
+  List.filled_by(compartment_count * size, k => {
+    (lightest, spread) = kinds[[0, 3, 4][k / size % 3]]
+    free_bar(k + 1, k / size + 1, lightest + k * 7_919 % spread)
+  })
+}
+
+test "when each compartment has one kind of bar, it opens the fewest" {
+  (compartment_count, size, pure_mg, tolerance_mg, fewest) = each(
+    (12, 10, 143_830_000, 10_000, 3),
+    (12, 10, 124_070_000, 10_000, 3),
+    (30, 10, 128_270_000, 100_000, 3),
+    (120, 15, 147_950_000, 50_000, 2),
+  )
+  demand = Demand { pure_mg, tolerance_mg }
+  expect cost(choose(sorted_vault(compartment_count, size), demand), demand).0 == fewest
+}
