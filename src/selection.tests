@@ -176,3 +176,42 @@ test "when each compartment has one kind of bar, it opens the fewest" {
   demand = Demand { pure_mg, tolerance_mg }
   expect cost(choose(sorted_vault(compartment_count, size), demand), demand).0 == fewest
 }
+
+// Up to 120 compartments and 1,800 bars. Some vaults have a kind of bar in each compartment, and
+// some have strays too. In some, all the bars of a kind weigh the same.
+fn random_vault(edit rng: random.Rng) -> List<StockBar> {
+  count = [3, 6, 12, 30, 60, 120, 1 + rng.below(120)][rng.below(7)]
+  size = if rng.below(2) == 0 { 1_800 / count } else { 1 + rng.below(1_800 / count) }
+  if rng.below(2) == 0 { return sorted_vault(count, size) }
+
+  (stray_percent, is_uniform) = ([0, 10, 100][rng.below(3)], rng.below(4) == 0)
+  vault(List.filled_by(count, _ => {
+    usual = rng.below(kinds.size)
+    List.filled_by(size, _ => {
+      (lightest, spread) =
+        kinds[if rng.below(100) < stray_percent { rng.below(kinds.size) } else { usual }]
+      if is_uniform { lightest } else { lightest + rng.below(spread) }
+    })
+  }))
+}
+
+test "an order that's drawn from up to three compartments opens no more than that" {
+  set_time_limit(120s)
+  var rng = random.new(each(0..600))
+  stock = random_vault(edit rng)
+  var known = List<StockBar>()
+  for _ in 0..[1, 2, 3, 3][rng.below(4)] {
+    first = stock[rng.below(stock.size)]
+    if known.any(bar => bar.compartment_id == first.compartment_id) { continue }
+    percent = rng.below(110)
+    known += stock.filter(bar => {
+      bar == first or (bar.compartment_id == first.compartment_id and rng.below(100) < percent)
+    })
+  }
+
+  // The known bars are often at the very edge of the tolerance.
+  tolerance_mg = if rng.below(2) == 0 { 10_000 } else { 10_000 + rng.below(90_001) }
+  off = [-tolerance_mg, tolerance_mg, rng.below(2 * tolerance_mg) - tolerance_mg][rng.below(3)]
+  demand = Demand { pure_mg: known.sum(bar => bar.pure_mg) + off, tolerance_mg }
+  expect cost(choose(stock, demand), demand).0 <= cost(known, demand).0
+}
