@@ -2,8 +2,9 @@
 // fewest compartments, then the smallest difference, and then the fewest bars.
 //
 // Its work is limited by a count of steps and not by the clock, so the same stock always gets the
-// same answer. In a small vault it tries everything, and in a large one it keeps the best it finds.
+// same answer. If the steps run out, it keeps the best that it has found.
 import ./gold { Demand }
+import ./reach
 import ./subset
 
 // A bar that may be chosen. `at` is how the caller knows it.
@@ -15,6 +16,14 @@ pub type Plan = found(List<Int>) | impossible | gave_up
 const whole_vault_steps = 3_000_000
 const narrowing_steps = 4_000_000
 const pool_steps = 6_000_000
+const reach_steps = 10_000_000
+
+// An order that README.md promises the fewest compartments gets more. Few of those need a tenth.
+const promised_reach_steps = 250_000_000
+
+fn is_promised(items: [Item], demand: Demand) -> Bool {
+  items.size <= 1_800 and demand.tolerance_mg >= 10_000
+}
 
 pub fn plan(items: [Item], demand: Demand, max_bars: Int) -> Plan {
   var planner = Planner { compartments: by_compartment(items), demand, max_bars }
@@ -26,6 +35,7 @@ pub fn plan(items: [Item], demand: Demand, max_bars: Int) -> Plan {
 
   planner.narrow(narrowing_steps)
   planner.try_smallest_pools(pool_steps)
+  planner.open_fewest(if is_promised(items, demand) { promised_reach_steps } else { reach_steps })
   best = planner.best else return :gave_up
   :found(best.items.map(item => item.at))
 }
@@ -69,18 +79,15 @@ fn Planner.search(edit self, pool: [Int], max_steps: Int) -> subset.Outcome {
   var items = pool.flat_map(at => @compartments[at].items)
   items.sort_by_int(item => item.weight)
   outcome = subset.closest(items.map(item => item.weight), @goal(pool.size), max(max_steps, 1))
-  if outcome.positions is some(positions) {
-    chosen = positions.map(at => items[at])
-    candidate = Candidate {
-      items: chosen,
-      opened: Set.of(chosen.map(item => item.compartment_id)),
-      difference: (chosen.sum(item => item.weight) - @demand.pure_mg).abs(),
-    }
-
-    if not (@best is some(best) and best.cost() <= candidate.cost()) { @best = candidate }
-  }
-
+  if outcome.positions is some(positions) { @offer(positions.map(at => items[at])) }
   subset.Outcome { ..outcome, steps: outcome.steps + items.size }
+}
+
+fn Planner.offer(edit self, take chosen: List<Item>) {
+  opened = Set.of(chosen.map(item => item.compartment_id))
+  difference = (chosen.sum(item => item.weight) - @demand.pure_mg).abs()
+  candidate = Candidate { items: chosen, opened, difference }
+  if not (@best is some(best) and best.cost() <= candidate.cost()) { @best = candidate }
 }
 
 fn Planner.best_pool(self) -> List<Int> {
@@ -147,4 +154,35 @@ fn advance(edit pool: List<Int>, totals: [Int], needed: Int) -> Bool {
   }
 
   false
+}
+
+// The pools that were tried are the fullest, but an order may need emptier compartments for their
+// smaller bars. So this asks whether any one compartment will do, then any two, and so on.
+fn Planner.open_fewest(edit self, max_steps: Int) {
+  groups = @compartments.map(compartment => compartment.items.map(item => item.weight))
+  var search = reach.Search.new(max_steps), most = 0
+  for size in 1..(@best?.opened.size else groups.size + 1) {
+    most += @compartments[size - 1].total
+    if most < @demand.pure_mg - @demand.tolerance_mg { continue }
+    found = search.find(groups, size, @demand) catch reach.GaveUp(_) { return }
+    if found is some(positions) and @adopt(positions) { return @come_closer(groups) }
+  }
+}
+
+// Looks for other compartments, as few as the best selection's, that have a smaller difference.
+fn Planner.come_closer(edit self, groups: [List<Int>]) {
+  var search = reach.Search.new(reach_steps)
+  while @best is some(best) and best.difference > 0 {
+    closer = Demand { ..@demand, tolerance_mg: best.difference - 1 }
+    found = search.find(groups, best.opened.size, closer) catch reach.GaveUp(_) { return }
+    if not @adopt(found else return) { return }
+  }
+}
+
+// Keeps these bars, or better ones from their compartments. Returns false if they're too many.
+fn Planner.adopt(edit self, positions: [reach.Position]) -> Bool {
+  if positions.size > @max_bars { return false }
+  @offer(positions.map(position => @compartments[position.group].items[position.at]))
+  _ = @search(Set.of(positions.map(position => position.group)).keys(), pool_steps / 16)
+  true
 }
