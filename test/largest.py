@@ -16,7 +16,7 @@ ADMIN = "the-admin-token-for-this-test"
 PORTS = [int(os.environ["PORT"]), int(os.environ["PORT"]) + 1]
 pure_by_serial = {}  # What the vault ought to hold.
 norths = set()  # The serial numbers of North's bars. The rest are House's.
-HOUSE, NORTH = 1, 2
+HOUSE, NORTH, BANK = 1, 2, 3
 
 
 def call(token, path, body=None, status=200, server=0):
@@ -56,15 +56,17 @@ def run():
     officer, assayer, auditor = (hire(role, role) for role in ["officer", "assayer", "auditor"])
     custodians = [hire(name, "custodian") for name in ["cy", "di"]]
 
-    def complete(move):
+    def report(move, custodian):
         seals = [
             {"compartment_id": id, "new_seal": f"M{move['id']}-C{id}",
              "old_seal": call(officer, f"/compartments/{id}").get("seal")}
             for id in move["opens"]
         ]
-        for server, custodian in enumerate(custodians):
-            reply = call(custodian, f"/moves/{move['id']}/confirmations", {"seals": seals}, 200, server)
-        assert reply["outcome"] == "completed"
+        path = f"/moves/{move['id']}/confirmations"
+        return call(custodians[custodian], path, {"seals": seals}, 200, server=custodian)["outcome"]
+
+    def complete(move):
+        assert [report(move, 0), report(move, 1)] == ["awaiting_second_custodian", "completed"]
 
     def withdraw(requested_mg, tolerance_mg, status=201, server=0):
         body = {"recipient": "A bank", "requested_mg": requested_mg, "tolerance_mg": tolerance_mg}
@@ -105,19 +107,25 @@ def run():
     for id in range(1, COMPARTMENTS + 1):
         call(officer, "/deposits", {"compartment_id": id, "bars": new_bars(COMPARTMENTS + id)}, 201)
 
+    # This deposit's stamps are free for the corrections below.
+    canceled = call(officer, "/deposits", {"compartment_id": 1, "bars": new_bars(0)}, 201)
+    canceled = call(officer, f"/moves/{canceled['id']}/cancel", {})
+
     # Postgres would soon do this by itself, and then plans for the tables' real sizes.
     analyze = "analyze bar, holding, move, move_bar"
     subprocess.run(["psql", "-Xqc", analyze, os.environ["DATABASE_URL"]], check=True)
 
     # One bar gets more than a page of the longest corrections, and ends with the stamp that it had.
     path = f"/bars/{bar_ids[0]}/corrections"
-    serials = [f"X{i:039}" for i in range(1000)] + [deposit["bars"][0]["serial"]]
+    serials = [f"X{i:039}" for i in range(1000)]
+    serials += [bar["serial"] for bar in canceled["bars"][:100] + deposit["bars"][:1]]
     for i, serial in enumerate(serials):
         call(officer, path, {"refiner": "R" * 40, "serial": serial, "reason": "\U0001F4DD" * 2000}, 201, i % 2)
     page = call(auditor, path)
     listed = page["items"] + call(auditor, f"{path}?after={page['next']}")["items"]
     assert [item["serial"] for item in listed] == serials
     assert call(auditor, f"/moves/{deposit['id']}")["bars"] == deposit["bars"]
+    assert call(auditor, f"/moves/{canceled['id']}") == canceled
 
     # North is given the most bars that a move may have, and pays back all but about a tonne.
     for name in ["North"] + [f"Bank {i}" for i in range(10)]:
@@ -137,6 +145,8 @@ def run():
         print(f"{len(move['bars'])} bars, {move['difference_mg']} mg over, from {move['opens']}")
         assert len(move["opens"]) == opened
 
+    # The retest withdraws this report.
+    assert report(move, 1) == "awaiting_second_custodian"
     first = move["bars"][0]
     pure_by_serial[first["serial"]] -= 1
     figures = {"gross_mg": pure_by_serial[first["serial"]], "fineness_ppm": 1_000_000}
@@ -168,6 +178,21 @@ def run():
         statement = call(auditor, f"/depositors/{id}/statement?from=2020-01-01&to={today}")
         changes = sum(item["change_mg"] for item in statement["items"])
         assert statement["opening_mg"] == 0 and changes == statement["closing_mg"] == totals[id - 1]
+
+    # Another bank has 1,800 bars, in 120 compartments of 400 oz bars, 100 oz bars and kilobars in turn.
+    for shelf in range(120):
+        id = call(custodians[0], "/compartments", {"name": f"S{shelf}"}, 201)["id"]
+        lightest, spread = [(12_440_000, 20_000), (3_110_000, 5_000), (999_900, 300)][shelf % 3]
+        bars = [
+            {"refiner": "RAND", "serial": str(k), "gross_mg": lightest + k * 7919 % spread, "fineness_ppm": 1_000_000}
+            for k in range(15 * shelf, 15 * shelf + 15)
+        ]
+        complete(call(officer, "/deposits", {"owner_id": BANK, "compartment_id": id, "bars": bars}, 201))
+    order = {"owner_id": BANK, "requested_mg": 147_950_000, "tolerance_mg": 50_000}
+    for path, to in [("/withdrawals", {"recipient": "A bank"}), ("/handovers", {"new_owner_id": NORTH})]:
+        move = call(officer, path, {**order, **to}, 201)
+        assert len({bar["from_compartment_id"] for bar in move["bars"]}) == 2
+        call(officer, f"/moves/{move['id']}/cancel", {})
 
 
 url = os.environ["DATABASE_URL"]
