@@ -165,6 +165,24 @@ test "a retest and a last confirmation race, and nothing leaves outside its tole
   })
 }
 
+test "a slight retest and a last confirmation race, and nothing leaves on unconfirmed figures" {
+  with_stock(vault => {
+    _ = vault.request_withdrawal(5_000, 10)
+    _ = report(vault.cy, 3, [(1, "M1-C1", "X1")])
+    assayer = each(0, 1)
+    replies = tasks.map_index(2, i => {
+      if i == assayer {
+        vault.retest(1, 4_999, 1_000_000)
+      } else {
+        report(vault.di, 3, [(1, "M1-C1", "X1")])
+      }
+    })
+
+    ending = (replies[assayer].status(), replies[1 - assayer].text_at("outcome"))
+    expect ending == (409, "completed") or ending == (201, "awaiting_second_custodian")
+  })
+}
+
 test "a retry doesn't reserve more gold, even if a reply is lost" {
   set_time_limit(120s)
   with_stock(vault => {
