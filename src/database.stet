@@ -1286,5 +1286,18 @@ pub Migrations is db.Schema {
           execute function reports_follow_the_figures()
         """,
     ),
+
+    // With no statistics for `displaced_by`, Postgres supposes that nearly every bar is displaced,
+    // and reads them all to list one compartment's. It analyzes a new table by itself.
+    db.step(
+      "analyze_bar_displaced_by",
+      """
+        do $$ begin
+          if (select reltuples from pg_class where oid = 'bar'::regclass) > 0 then
+            analyze bar (displaced_by);
+          end if;
+        end $$
+        """,
+    ),
   ]
 }
