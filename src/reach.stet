@@ -72,6 +72,9 @@ fn Search.last_group(
 // The positions of weights that take one of the amounts in `spans` to `wanted`, as some have to.
 // Keeping the spans after each weight would take too much memory, so it works them out again.
 fn Search.pick(edit self, spans: [Span], weights: [Int], wanted: Int) -> List<Int> {
+  require not weights.is_empty()
+  decreases weights.size
+
   if has_amount(spans, wanted) { return [] }
   if weights.size == 1 { return [0] }
 
