@@ -17,7 +17,8 @@
 - **What does "reserved" mean?** That the bar is in a move which is still pending. A bar has an
   owner, but can't be earmarked in any other way.
 - **What if a proposed bar is then disputed or retested?** The spec says "always", so a dispute cancels
-  the pending withdrawal or handover, and so does a retest that takes it outside its tolerance.
+  the pending withdrawal or handover, and so does a retest that takes it outside its tolerance, or that finds no
+  gold in a bar that was chosen for an amount.
 - **Who retests a bar?** An assayer, which is a role that the spec doesn't name. A retest moves
   nothing, so it needs no custodians.
 - **When does a date end?** At midnight UTC.
@@ -56,6 +57,7 @@
 - A bar that never arrived is listed until a correction takes its stamp. From then on, only its canceled deposits
   and `GET /bars/:id` show it, and no deposit gets its id again.
 - A correction leaves a bar's disputes open, and isn't in its history, the list of moves or any statement.
+- A new account's name can't be blank. One from an older database keeps its name, and still works.
 - A depositor's name is only repeated if it's exactly the same, so "House" and "house" are two depositors.
 - A depositor is never renamed or removed. `unknown_depositor` comes after a 400, and before any refusal about bars.
 - A transfer or a reseal is in nobody's name, and one transfer may take several depositors' bars.
