@@ -750,6 +750,13 @@ test "when bars are retested during their moves, each move gets the plain model'
   })
 }
 
+fn Model.dispute_corrected(edit self, vault: Vault, edit rng: random.Rng) {
+  held = @held_in([1, 2, 3])
+  id = rng.choice(held.filter(bar => @corrections.any(each => each.bar_id == bar))) else return
+  @bars[id].disputes.push(vault.dispute(id).int_at("id"))
+  @expect_any_cancellation(vault, id)
+}
+
 test "when stamps pass from bar to bar, each correction gets the plain model's answer" {
   set_time_limit(120s)
   var rng = random.new(each(1, 2, 3))
@@ -761,7 +768,8 @@ test "when stamps pass from bar to bar, each correction gets the plain model's a
         0 => model.doubt(vault, edit rng)
         1 => model.deposit(vault, edit rng)
         2 => model.cancel(vault, edit rng)
-        3..=12 => model.act(vault, edit rng)
+        3 => model.dispute_corrected(vault, edit rng)
+        4..=12 => model.act(vault, edit rng)
         else => model.correct(vault, edit rng)
       }
     }
