@@ -2,7 +2,7 @@ import keys
 import tasks
 import server/scenarios { anonymous, day, move_clock, served_routes, set_peer, wait }
 import server/test_db
-import ./helpers { admin, hire, with_vault }
+import ./helpers { admin, hire, refusal, with_vault }
 
 with scenarios, Keys, keys.KeyChecks = helpers.test_keys()
 
@@ -118,7 +118,7 @@ test "once the admin has ended a token, no route saves anything for it" {
       })
 
       set_peer("sql", :ok)
-      expect replies[1].status() == 401 and replies[1].text_at("code") == code
+      expect refusal(replies[1]) == "401 {code}"
     }
   })
 }
@@ -145,7 +145,7 @@ test "a route that's given a date either shows that date or refuses it" {
       if verb == "GET" and then.get(path) is some(body) {
         expect reply.body == body
       } else {
-        expect reply.status() == 400 and reply.text_at("code") == "date_not_allowed"
+        expect refusal(reply) == "400 date_not_allowed"
       }
     }
   })
@@ -197,7 +197,7 @@ test "every route either reads a query's name or refuses it" {
         // The library refuses a name that's sent twice only if the handler reads it.
         reply = caller.call(verb, "{path}?{name}=1&{name}=1", body)
         expect reply.status() == 400
-        expect reply.contains("unknown_query") != documented_names(route).words().has(name)
+        expect (refusal(reply) == "400 unknown_query") != documented_names(route).words().has(name)
       }
 
       expect test_db.rows("select clock from vault") == last_turn
@@ -208,7 +208,7 @@ test "every route either reads a query's name or refuses it" {
 test "a query's name is judged as it's read, however it's written" {
   with_vault(vault => {
     for query in ["limit=1&date", "date=&limit=1", "=1", "limit+=1", "%64ate=1"] {
-      expect vault.auditor.get("/compartments?{query}").text_at("code") == "unknown_query"
+      expect refusal(vault.auditor.get("/compartments?{query}")) == "400 unknown_query"
     }
 
     for query in ["%6Cimit=1", "limit=1&", "&limit=1"] {
@@ -222,6 +222,6 @@ test "a query's name is judged as it's read, however it's written" {
 
     // The refusals for a role and for a date come first.
     expect vault.cy.get("/retests?date=1").status() == 403
-    expect vault.cy.get("/bars?date=1&on=2027-03-01").text_at("code") == "date_not_allowed"
+    expect refusal(vault.cy.get("/bars?date=1&on=2027-03-01")) == "400 date_not_allowed"
   })
 }

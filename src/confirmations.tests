@@ -3,7 +3,7 @@ import tasks
 import server/scenarios { Reply, TestClient, set_peer, wait }
 import server/test_db
 import server/two_worlds
-import ./helpers { Vault, admin, hire_staff, issue_token, report, with_server, with_vault }
+import ./helpers { Vault, admin, hire_staff, issue_token, refusal, report, with_server, with_vault }
 
 with scenarios, Keys, keys.KeyChecks = helpers.test_keys()
 
@@ -44,8 +44,7 @@ fn has_taken_effect() -> Bool {
 test "a move takes effect with its second custodian, and not before" {
   with_deposit(vault => {
     for _ in 0..2 {
-      expect report(vault.cy, 1, [(1, none, "X1")]).text_at("outcome")
-        == "awaiting_second_custodian"
+      expect outcome(vault.cy, 1, none, "X1") == "awaiting_second_custodian"
     }
 
     expect report(vault.officer, 1, [(1, none, "X1")]).status() == 403
@@ -56,9 +55,9 @@ test "a move takes effect with its second custodian, and not before" {
     expect (done.int_at("move.first_custodian_id"), done.int_at("move.second_custodian_id"))
       == (3, 4)
     expect done.json_at("move.new_seals") == `[{"compartment_id":1,"number":"X1"}]`
-    expect report(vault.ed, 1, [(1, none, "X1")]).contains("not_pending")
-    expect vault.officer.post("/moves/1/cancel", "").contains("not_pending")
-    expect vault.request_deposit(2, [("S1", 1_000, 995_000)]).contains("bar_in_vault")
+    expect refusal(report(vault.ed, 1, [(1, none, "X1")])) == "409 not_pending"
+    expect refusal(vault.officer.post("/moves/1/cancel", "")) == "409 not_pending"
+    expect refusal(vault.request_deposit(2, [("S1", 1_000, 995_000)])) == "409 bar_in_vault"
   })
 }
 
@@ -69,7 +68,7 @@ test "custodians have to agree, and only each one's latest report counts" {
     disagreed = report(vault.di, 1, [(1, none, "X1")])
     expect disagreed.text_at("outcome") == "seals_disagree" and not disagreed.contains("X7")
     expect not has_taken_effect()
-    expect report(vault.cy, 1, [(1, none, "X1")]).text_at("outcome") == "completed"
+    expect outcome(vault.cy, 1, none, "X1") == "completed"
     expect vault.auditor.get("/moves/1/confirmations").text_at("items.1.seals.0.new_seal") == "X7"
   })
 }
@@ -78,9 +77,9 @@ test "a closed account's report no longer counts, and a canceled move can't be c
   with_deposit(vault => {
     _ = report(vault.cy, 1, [(1, none, "X1")])
     expect admin().delete("/accounts/3").status() == 204
-    expect report(vault.di, 1, [(1, none, "X1")]).text_at("outcome") == "awaiting_second_custodian"
+    expect outcome(vault.di, 1, none, "X1") == "awaiting_second_custodian"
     expect vault.officer.post("/moves/1/cancel", "").status() == 200
-    expect report(vault.ed, 1, [(1, none, "X1")]).contains("not_pending")
+    expect refusal(report(vault.ed, 1, [(1, none, "X1")])) == "409 not_pending"
     expect not has_taken_effect()
   })
 }
@@ -112,10 +111,10 @@ test "a compartment's seals form a chain, and none is used twice" {
 
     // The first report of move 2 is out of date, now that move 1 has changed the seal.
     expect outcome(vault.di, 2, none, "X2") == "wrong_old_seal"
-    expect report(vault.di, 2, [(1, "X1", "X1")]).contains("seal_used")
-    expect report(vault.di, 2, []).contains("wrong_compartments")
-    expect report(vault.di, 2, [(1, "X1", "X2")]).text_at("outcome") == "awaiting_second_custodian"
-    expect report(vault.cy, 2, [(1, "X1", "X2")]).text_at("outcome") == "completed"
+    expect refusal(report(vault.di, 2, [(1, "X1", "X1")])) == "409 seal_used"
+    expect refusal(report(vault.di, 2, [])) == "422 wrong_compartments"
+    expect outcome(vault.di, 2, "X1", "X2") == "awaiting_second_custodian"
+    expect outcome(vault.cy, 2, "X1", "X2") == "completed"
   })
 }
 
@@ -171,8 +170,8 @@ test "a warning has to list the right compartments, but may have any new seals" 
   with_vault(vault => {
     vault.deposit(1, [1_000])
     _ = vault.request_transfer(2, [1])
-    expect report(vault.cy, 2, [(1, "X-9", "X1"), (3, none, "X2")]).text_at("code")
-      == "wrong_compartments"
+    expect refusal(report(vault.cy, 2, [(1, "X-9", "X1"), (3, none, "X2")]))
+      == "422 wrong_compartments"
     _ = report(vault.cy, 2, [(1, "X-9", "X1"), (2, none, "X1")])
     _ = report(vault.cy, 2, [(1, none, "M1-C1"), (2, none, "X2")])
     expect recorded_outcomes(vault, 2) == ["wrong_old_seal", "wrong_old_seal"]
@@ -187,16 +186,12 @@ fn guess_three_times(vault: Vault) {
   }
 }
 
-fn is_out_of_tries(reply: Reply) -> Bool {
-  reply.status() == 409 and reply.text_at("code") == "too_many_tries"
-}
-
 test "a custodian who is out of tries can't guess again, even with a new token" {
   with_reseal(vault => {
     guess_three_times(vault)
-    expect is_out_of_tries(report(vault.di, 2, [(1, "S-1", "S-5")]))
+    expect refusal(report(vault.di, 2, [(1, "S-1", "S-5")])) == "409 too_many_tries"
     di = issue_token("di", 4)
-    expect is_out_of_tries(report(di, 2, [(1, "S-1", "S-5")]))
+    expect refusal(report(di, 2, [(1, "S-1", "S-5")])) == "409 too_many_tries"
     expect recorded_outcomes(vault, 2).size == 4
 
     expect outcome(di, 2, "X-9", "S-5") == "wrong_old_seal"
@@ -216,7 +211,7 @@ test "a retest withdraws a move's reports, but gives nobody another try" {
 
     // The second retest puts the figures back, which doesn't bring the reports back.
     for gross_mg in [999, 1_000] { expect vault.retest(1, gross_mg, 1_000_000).status() == 201 }
-    expect is_out_of_tries(report(vault.di, 2, [(1, "M1-C1", "S-5")]))
+    expect refusal(report(vault.di, 2, [(1, "M1-C1", "S-5")])) == "409 too_many_tries"
     expect outcome(vault.ed, 2, "M1-C1", "S-5") == "awaiting_second_custodian"
   })
 }
@@ -224,11 +219,11 @@ test "a retest withdraws a move's reports, but gives nobody another try" {
 test "running out of tries comes after the other refusals, and leaves other moves alone" {
   with_reseal(vault => {
     guess_three_times(vault)
-    expect is_out_of_tries(report(vault.di, 2, [(1, "S-1", "S-6")]))
-    expect report(vault.di, 2, []).text_at("code") == "wrong_compartments"
-    expect report(vault.di, 2, [(1, "S-1", "S-1")]).text_at("code") == "seal_used"
+    expect refusal(report(vault.di, 2, [(1, "S-1", "S-6")])) == "409 too_many_tries"
+    expect refusal(report(vault.di, 2, [])) == "422 wrong_compartments"
+    expect refusal(report(vault.di, 2, [(1, "S-1", "S-1")])) == "409 seal_used"
     _ = vault.officer.post("/moves/2/cancel", "")
-    expect report(vault.di, 2, [(1, "S-1", "S-5")]).text_at("code") == "not_pending"
+    expect refusal(report(vault.di, 2, [(1, "S-1", "S-5")])) == "409 not_pending"
 
     _ = vault.request_reseal(1)
     expect outcome(vault.di, 3, "S-1", "S-5") == "awaiting_second_custodian"
@@ -255,7 +250,7 @@ test "guesses that are sent at once get three tries in all, and a retry uses non
     for _ in 0..2 { expect outcome(di, 2, "S-1", "G-0") == "seals_disagree" }
 
     replies = tasks.map_index(8, i => report(vault.di, 2, [(1, "S-1", "G-{i + 1}")]))
-    expect replies.count(reply => is_out_of_tries(reply)) == 6
+    expect replies.count(reply => refusal(reply) == "409 too_many_tries") == 6
     expect recorded_outcomes(vault, 2).count(each => each == "seals_disagree") == 3
   })
 }
@@ -291,7 +286,7 @@ test "a custodian whose account is closed while they wait for their turn complet
     })
 
     set_peer("sql", :ok)
-    expect replies[0].status() == 204 and replies[1].text_at("code") == "account_closed"
+    expect replies[0].status() == 204 and refusal(replies[1]) == "401 account_closed"
     expect not has_taken_effect()
   })
 }
@@ -328,7 +323,8 @@ test "one seal can't go on two compartments" {
   with_vault(vault => {
     vault.deposit(1, [1_000])
     _ = vault.request_transfer(2, [1])
-    expect report(vault.cy, 2, [(1, "M1-C1", "X1"), (2, none, "X1")]).contains("repeated_seal")
+    expect refusal(report(vault.cy, 2, [(1, "M1-C1", "X1"), (2, none, "X1")]))
+      == "422 repeated_seal"
   })
 }
 
@@ -351,10 +347,10 @@ test "a colleague or an officer can't tell which seal a custodian has reported" 
     )
 
     // A colleague who doesn't have the number tries each refusal, a warning and a guess.
-    expect report(vault.di, 2, []).contains("wrong_compartments")
-    expect report(vault.di, 2, [(1, "OTHER", "GUESS")]).contains("wrong_old_seal")
-    expect report(vault.di, 2, [(1, "M1-C1", "M1-C1")]).contains("seal_used")
-    expect report(vault.di, 2, [(1, "M1-C1", "GUESS")]).text_at("outcome") == "seals_disagree"
+    expect refusal(report(vault.di, 2, [])) == "422 wrong_compartments"
+    expect outcome(vault.di, 2, "OTHER", "GUESS") == "wrong_old_seal"
+    expect refusal(report(vault.di, 2, [(1, "M1-C1", "M1-C1")])) == "409 seal_used"
+    expect outcome(vault.di, 2, "M1-C1", "GUESS") == "seals_disagree"
     handover = "\{\"owner_id\":1,\"new_owner_id\":{bank_id},\"bar_ids\":[1]}"
     expect [vault.di, vault.officer].map(each => each.post("/handovers", handover).status())
       == [403, 409]

@@ -2,7 +2,7 @@ import json
 import keys
 import tasks
 import server/scenarios { Reply, day, hour, move_clock }
-import ./helpers { Vault, bar_ids, column, north, south, with_vault }
+import ./helpers { Vault, bar_ids, column, north, refusal, south, with_vault }
 
 with scenarios, Keys, keys.KeyChecks = helpers.test_keys()
 
@@ -17,11 +17,6 @@ fn with_two_bars(scene: fn(Vault)) {
     vault.complete(vault.request_deposit(1, bars, north))
     scene(vault)
   })
-}
-
-fn conflict(reply: Reply) -> Text {
-  expect reply.status() == 409
-  reply.text_at("code")
 }
 
 fn Vault.deposit_one(self, serial: Str) -> Reply {
@@ -65,8 +60,8 @@ test "a corrected bar goes by its new stamp, and nothing else changes" {
 
 test "a stamp is taken if any bar has it, even the one that's being corrected" {
   with_two_bars(vault => {
-    expect conflict(vault.correct(a, "RAND", "1002")) == "stamp_taken"
-    expect conflict(vault.correct(a, "RAND", "1010")) == "stamp_taken"
+    expect refusal(vault.correct(a, "RAND", "1002")) == "409 stamp_taken"
+    expect refusal(vault.correct(a, "RAND", "1010")) == "409 stamp_taken"
     expect vault.correct(a, "PAMP", "1002").status() == 201
     expect column(vault.cy.get("/bars?serial=1002"), "id") == [a, b]
   })
@@ -75,17 +70,17 @@ test "a stamp is taken if any bar has it, even the one that's being corrected" {
 test "a bar that has left can't be corrected, and keeps its stamp" {
   with_two_bars(vault => {
     vault.complete(vault.request_withdrawal(12_450_000, 0, north))
-    expect conflict(vault.correct(b, "RAND", "1003")) == "bar_not_in_vault"
-    expect conflict(vault.correct(a, "RAND", "1002")) == "stamp_taken"
+    expect refusal(vault.correct(b, "RAND", "1003")) == "409 bar_not_in_vault"
+    expect refusal(vault.correct(a, "RAND", "1002")) == "409 stamp_taken"
   })
 }
 
 test "nor can one that hasn't arrived, whether or not its deposit is canceled" {
   with_two_bars(vault => {
     deposit = vault.deposit_one("1003")
-    expect conflict(vault.correct(a, "RAND", "1003")) == "stamp_taken"
+    expect refusal(vault.correct(a, "RAND", "1003")) == "409 stamp_taken"
     if each(true, false) { vault.cancel(deposit) }
-    expect conflict(vault.correct(bar_ids(deposit)[0], "RAND", "1002")) == "bar_not_in_vault"
+    expect refusal(vault.correct(bar_ids(deposit)[0], "RAND", "1002")) == "409 bar_not_in_vault"
   })
 }
 
@@ -93,7 +88,7 @@ test "a stamp that only canceled deposits have named is free for a correction" {
   with_two_bars(vault => {
     vault.cancel(vault.deposit_one("2001"))
     deposit = vault.deposit_one("2001")
-    expect conflict(vault.correct(a, "RAND", "2001")) == "stamp_taken"
+    expect refusal(vault.correct(a, "RAND", "2001")) == "409 stamp_taken"
     vault.cancel(deposit)
     paths = ["/moves/2", "/moves/3", "/bars/3"]
     shown = paths.map(path => vault.cy.get(path).body)
@@ -102,15 +97,15 @@ test "a stamp that only canceled deposits have named is free for a correction" {
     expect column(vault.cy.get("/bars?serial=2001"), "id") == [a]
     expect column(vault.cy.get("/bars"), "id") == [a, b]
     expect paths.map(path => vault.cy.get(path).body) == shown
-    expect conflict(vault.correct(b, "RAND", "2001")) == "stamp_taken"
-    expect conflict(vault.deposit_one("2001")) == "bar_in_vault"
+    expect refusal(vault.correct(b, "RAND", "2001")) == "409 stamp_taken"
+    expect refusal(vault.deposit_one("2001")) == "409 bar_in_vault"
 
     // A has been in the vault, so canceling its return doesn't free its stamp.
     vault.complete(vault.request_withdrawal(11_988_000, 0, north))
     back = vault.deposit_one("2001")
     expect bar_ids(back) == [a]
     vault.cancel(back)
-    expect conflict(vault.correct(b, "RAND", "2001")) == "stamp_taken"
+    expect refusal(vault.correct(b, "RAND", "2001")) == "409 stamp_taken"
   })
 }
 
@@ -124,7 +119,7 @@ test "a stamp can be taken from canceled deposits again, but not to get around a
 
     vault.cancel(vault.deposit_one("2001"))
     expect vault.dispute(a).status() == 201
-    expect conflict(vault.correct(b, "RAND", "2001")) == "stamp_taken"
+    expect refusal(vault.correct(b, "RAND", "2001")) == "409 stamp_taken"
   })
 }
 
@@ -136,7 +131,7 @@ test "a bar in a pending move can't be corrected" {
       vault.request_withdrawal(11_988_000, 0, north)
     }
 
-    expect conflict(vault.correct(a, "RAND", "1001")) == "bar_reserved"
+    expect refusal(vault.correct(a, "RAND", "1001")) == "409 bar_reserved"
     vault.cancel(move)
     expect vault.correct(a, "RAND", "1001").status() == 201
   })
@@ -145,7 +140,7 @@ test "a bar in a pending move can't be corrected" {
 test "a dispute frees a bar from its handover to be corrected, and stays open" {
   with_two_bars(vault => {
     expect vault.request_handover_of(north, south, [a]).status() == 201
-    expect conflict(vault.correct(a, "RAND", "1002")) == "bar_reserved"
+    expect refusal(vault.correct(a, "RAND", "1002")) == "409 bar_reserved"
     expect vault.dispute(a).status() == 201
     expect vault.correct(a, "RAND", "1001").status() == 201
     expect vault.cy.get("/bars/{a}").json_at("is_disputed") == "true"
@@ -155,7 +150,7 @@ test "a dispute frees a bar from its handover to be corrected, and stays open" {
 test "the old stamp is free, and the bar leaves and comes back by its new one" {
   with_two_bars(vault => {
     expect vault.correct(a, "RAND", "1001").status() == 201
-    expect conflict(vault.deposit_one("1001")) == "bar_in_vault"
+    expect refusal(vault.deposit_one("1001")) == "409 bar_in_vault"
     expect bar_ids(vault.deposit_one("1010"))[0] > b
 
     withdrawal = vault.request_withdrawal(11_988_000, 0, north)
@@ -191,12 +186,12 @@ test "two depositors' bars can't swap stamps" {
     expect vault.dispute(b).status() == 201
 
     expect vault.correct(a, "RAND", "TEMP").status() == 201
-    expect conflict(vault.correct(b, "RAND", "1010")) == "stamp_taken"
+    expect refusal(vault.correct(b, "RAND", "1010")) == "409 stamp_taken"
     expect vault.correct(b, "RAND", "1003").status() == 201
     expect vault.cy.get("/bars/{b}").json_at("is_disputed") == "true"
-    expect conflict(vault.correct(a, "RAND", "1002")) == "stamp_taken"
+    expect refusal(vault.correct(a, "RAND", "1002")) == "409 stamp_taken"
     expect vault.resolve(1).status() == 200
-    expect conflict(vault.correct(a, "RAND", "1002")) == "stamp_taken"
+    expect refusal(vault.correct(a, "RAND", "1002")) == "409 stamp_taken"
     expect vault.correct(a, "PAMP", "1002").status() == 201
     expect vault.deposit_one("1002").status() == 201
   })
@@ -212,7 +207,7 @@ test "one depositor's bars can't swap stamps while either is disputed" {
       expect vault.correct(b, "RAND", serial).status() == 201
     }
 
-    expect conflict(vault.correct(a, "RAND", "1002")) == "stamp_taken"
+    expect refusal(vault.correct(a, "RAND", "1002")) == "409 stamp_taken"
     expect vault.resolve(1).status() == 200
     expect vault.correct(a, "RAND", "1002").status() == 201
   })

@@ -10,8 +10,8 @@ import ./helpers {
 
 with scenarios, Keys, keys.KeyChecks = helpers.test_keys()
 
-// Sends the statements in one transaction.
-fn outcome(statements: [Sql]) -> Text {
+// Sends the statements in one transaction. Returns Postgres's error, or none if they were saved.
+fn database_error(statements: [Sql]) -> Text? {
   with db.Pool = db.new_pool(), db.Db = test_db.of_scene() {
     db.transaction(tx => {
       for statement in statements { tx.execute(db.unchecked(statement)) }
@@ -20,14 +20,18 @@ fn outcome(statements: [Sql]) -> Text {
     }
   }
 
-  "it was saved"
+  none
 }
 
-fn refusal(statement: Sql) -> Text { outcome([statement]) }
+fn expect_saved(statements: [Sql]) { expect database_error(statements) is none }
+
+fn expect_breaks(rule: Str, statements: [Sql]) {
+  expect database_error(statements) is some(detail) and detail.contains(rule)
+}
 
 // Each case is a rule, and a write that it has to refuse.
-fn expect_refusals(cases: [(Str, Sql)]) {
-  for (rule, statement) in cases { expect refusal(statement).contains(rule) }
+fn expect_each_breaks(cases: [(Str, Sql)]) {
+  for (rule, statement) in cases { expect_breaks(rule, [statement]) }
 }
 
 test "the database refuses a write that breaks a rule" {
@@ -78,7 +82,7 @@ test "the database refuses a write that breaks a rule" {
       ("seal_is_final", "update seal set number = 'X1'"),
       ("seal_is_kept", "delete from seal"),
     ]
-    expect_refusals(cases)
+    expect_each_breaks(cases)
   })
 }
 
@@ -101,7 +105,7 @@ fn with_history(scene: fn(Vault)) {
 }
 
 test "what has been recorded can't be edited" {
-  with_history(_ => expect_refusals([
+  with_history(_ => expect_each_breaks([
     ("bar_changes_only_by_correction", "update bar set serial = 'OTHER' where id = 1"),
     ("compartment_is_final", "update compartment set name = 'OTHER' where id = 1"),
     ("compartment_is_final", "update compartment set added_at = added_at - interval '1 day'"),
@@ -128,7 +132,7 @@ test "what has been recorded can't be edited" {
 
 // A foreign key doesn't notice if the same statement puts a row with that id back.
 test "what has been recorded can't be deleted, or swapped for something else" {
-  with_history(_ => expect_refusals([
+  with_history(_ => expect_each_breaks([
     ("move_bar_is_kept", "delete from move_bar where move_id = 1"),
     ("move_bar_is_kept", "delete from move_bar where move_id = 4"),
     ("entry_is_kept", "delete from entry where id = 2"),
@@ -191,7 +195,7 @@ const tables: List<Literal> = [
 
 test "no table can be emptied" {
   with_history(_ => {
-    expect outcome(correction_by_hand().map(((_, right)) => right)) == "it was saved"
+    expect_saved(as_written(correction_by_hand()))
 
     // A table that's added later fails this until it's listed above, unless it's the library's.
     found = test_db.rows("""
@@ -201,8 +205,8 @@ test "no table can be emptied" {
     expect found.filter_map(row => row[0]) == tables.map(table => Text(table))
 
     for table in tables {
-      expect refusal("delete from {Sql.name(table)}") != "it was saved"
-      expect refusal("truncate {Sql.name(table)} cascade") != "it was saved"
+      expect database_error(["delete from {Sql.name(table)}"]) is not none
+      expect database_error(["truncate {Sql.name(table)} cascade"]) is not none
     }
   })
 }
@@ -212,11 +216,13 @@ test "no table can be emptied" {
 fn expect_only_as_written(parts: [(Str, Sql)], cases: [(Str, Str, Sql)]) {
   for (rule, spoiled, wrong) in cases {
     statements = parts.map(((part, right)) => if part == spoiled { wrong } else { right })
-    expect outcome(statements).contains(rule)
+    expect_breaks(rule, statements)
   }
 
-  expect outcome(parts.map(((_, right)) => right)) == "it was saved"
+  expect_saved(as_written(parts))
 }
+
+fn as_written(parts: [(Str, Sql)]) -> List<Sql> { parts.map(((_, right)) => right) }
 
 const take_turn: Sql = "update vault set clock = greatest(clock, clock_timestamp())"
 const left_out: Sql = "select 1"
@@ -309,13 +315,11 @@ test "a completed move takes exactly its bars, as they are, to where it says" {
 
 test "a deposit or a withdrawal isn't completed with no bar moving" {
   with_history(vault => {
-    expect outcome([take_turn, reports(3, "[]"), completion(3)])
-      .contains("bars_arrive_with_their_move")
+    expect_breaks("bars_arrive_with_their_move", [take_turn, reports(3, "[]"), completion(3)])
 
     expect vault.resolve(2).status() == 200
     expect vault.request_withdrawal(4_000, 0).int_at("id") == 5
-    expect outcome([take_turn, reports(5, "[]"), completion(5)])
-      .contains("bars_leave_with_their_move")
+    expect_breaks("bars_leave_with_their_move", [take_turn, reports(5, "[]"), completion(5)])
   })
 }
 
@@ -323,7 +327,7 @@ test "an old move or retest can't be cited again, to bring back a bar that has l
   with_history(vault => {
     expect vault.officer.post("/moves/4/cancel", "").status() == 200
     vault.complete(vault.request_withdrawal(1_999, 0))
-    expect_refusals([
+    expect_each_breaks([
       ("bars_arrive_with_their_move", holding_again("begun_by_move = 1 and bar_id = 1")),
       ("retest_changes_one_holding", holding_again("begun_by_retest = 1")),
       (
@@ -393,7 +397,7 @@ fn report_by(custodian_id: Int, move_id: Int, listed: Str, told: Str = "seals_di
 test "a report whose token has been replaced doesn't complete a move" {
   custodian_id = each(3, 4)
   with_history(_ => {
-    expect outcome([take_turn, reports(4, transfer_seals)]) == "it was saved"
+    expect_saved([take_turn, reports(4, transfer_seals)])
     _ = issue_token("replaced", custodian_id)
     expect_only_as_written(transfer_by_hand(), [
       ("custodians_hold_their_tokens", "reports", left_out),
@@ -417,7 +421,7 @@ test "no token is issued without a record, and a report names the one that its c
       ("account", new_token(3)),
       ("report", report_by(3, 4, "[]")),
     ]
-    expect_refusals([
+    expect_each_breaks([
       ("new_token_is_recorded", "update account set token_hash = 'new' where id = 3"),
       ("account_starts_with_no_token", "insert into account values (9, 'bo', 'custodian', 'new')"),
     ])
@@ -451,22 +455,20 @@ test "a report isn't saved without its outcome" {
 
 test "after three disagreements, only a custodian's warnings are saved" {
   with_history(_ => {
-    for _ in 0..3 {
-      expect outcome([take_turn, report_by(3, 4, "[]")]) == "it was saved"
-    }
+    for _ in 0..3 { expect_saved([take_turn, report_by(3, 4, "[]")]) }
 
     for told in ["seals_disagree", "awaiting_second_custodian", "completed"] {
-      expect outcome([take_turn, report_by(3, 4, "[]", told)]).contains("custodian_has_three_tries")
+      expect_breaks("custodian_has_three_tries", [take_turn, report_by(3, 4, "[]", told)])
     }
 
-    expect outcome([take_turn, report_by(3, 4, "[]", "wrong_old_seal")]) == "it was saved"
+    expect_saved([take_turn, report_by(3, 4, "[]", "wrong_old_seal")])
   })
 }
 
 test "a move that has ended gets no more seals or reports, and none is added as ended" {
   with_history(vault => {
     expect vault.officer.post("/moves/3/cancel", "").status() == 200
-    expect_refusals([
+    expect_each_breaks([
       (
         "move_seals_what_it_opens",
         """
@@ -553,7 +555,7 @@ test "a retest records the true totals, and revises its bar's pending move" {
 test "a report from before its bar's figures changed doesn't complete a move" {
   renewed_id = each(3, 4)
   with_history(vault => {
-    expect outcome([take_turn, reports(4, transfer_seals)]) == "it was saved"
+    expect_saved([take_turn, reports(4, transfer_seals)])
     for gross_mg in [1_990, 1_999] { expect vault.retest(2, gross_mg, 1_000_000).status() == 201 }
     expect_only_as_written(transfer_by_hand(), [
       ("reports_follow_the_figures", "reports", left_out),
@@ -593,7 +595,7 @@ test "a withdrawal can only offer bars that are in the vault, as the books have 
       ("move", request_of_move_9("'withdrawal', 1, null, 2500, 2000")),
       ("line", line_of_move_9("3, 1, 4000, 1000000, 4000")),
     ]
-    expect outcome(parts.map(((_, right)) => right)).contains("disputed_bar_is_not_offered")
+    expect_breaks("disputed_bar_is_not_offered", as_written(parts))
     expect vault.resolve(2).status() == 200
 
     expect_only_as_written(parts, [
@@ -632,7 +634,7 @@ test "a bar with no gold isn't offered, or left on offer by the retest that find
         update move_bar set fineness_ppm = 0, pure_mg = 0 where move_id = 5 and bar_id = 2;
       end $$
       """
-    expect outcome([take_turn, finds_no_gold]).contains("offered_bars_hold_gold")
+    expect_breaks("offered_bars_hold_gold", [take_turn, finds_no_gold])
 
     expect vault.retest(2, 1_999, 0).status() == 201
     parts: List<(Str, Sql)> = [
@@ -648,7 +650,7 @@ test "a bar with no gold isn't offered, or left on offer by the retest that find
 }
 
 test "a pending move can't gain a bar, or new figures without a retest" {
-  with_history(_ => expect_refusals([
+  with_history(_ => expect_each_breaks([
     (
       "bars_come_in_the_same_transaction",
       "insert into move_bar values (3, 'pending', 1, null, 5, 0, 0)",
@@ -664,8 +666,9 @@ test "a pending move can't gain a bar, or new figures without a retest" {
 test "a pending move can't gain a bar while the clock is set back" {
   with_history(_ => {
     move_clock(-hour)
-    expect refusal("insert into move_bar values (4, 'pending', 3, 1, 4000, 1000000, 4000)")
-      .contains("bars_come_in_the_same_transaction")
+    expect_breaks("bars_come_in_the_same_transaction", [
+      "insert into move_bar values (4, 'pending', 3, 1, 4000, 1000000, 4000)",
+    ])
   })
 }
 
@@ -673,9 +676,12 @@ test "a transaction can't give a move a bar by writing to the move first" {
   with_history(_ => {
     line: Sql =
       "insert into move_bar select id, status, 3, 1, 4000, 1000000, 4000 from move where id = 4"
-    expect outcome([take_turn, completion(4), line]).contains("bars_come_in_the_same_transaction")
-    expect outcome([take_turn, "update move set status = status where id = 4", line])
-      .contains("move_ends_now")
+    expect_breaks("bars_come_in_the_same_transaction", [take_turn, completion(4), line])
+    expect_breaks("move_ends_now", [
+      take_turn,
+      "update move set status = status where id = 4",
+      line,
+    ])
   })
 }
 
@@ -692,7 +698,9 @@ test "whatever its kind or status, a move keeps the bars that it was requested w
     lines: List<Sql> = ["6, 3, 32000, 1000000, 32000", "6, 3, 1, 1000000, 1", "1, null, 5, 0, 0"]
     for id in 1..=8 {
       for line in lines {
-        _ = refusal("insert into move_bar select id, status, {line} from move where id = {id}")
+        _ = database_error([
+          "insert into move_bar select id, status, {line} from move where id = {id}",
+        ])
         expect vault.auditor.get("/moves/{id}").body == shown[id - 1]
       }
     }
@@ -715,17 +723,14 @@ test "a change has the date on the vault's clock, which can't be set ahead" {
   with_history(_ => {
     dates: List<Sql> = ["now() - interval '1 day'", "now() + interval '1 day'"]
     for date in dates {
-      for (rule, statement) in dated_changes(date) {
-        expect outcome([take_turn, statement]).contains(rule)
-      }
+      for (rule, statement) in dated_changes(date) { expect_breaks(rule, [take_turn, statement]) }
     }
 
-    expect refusal("update vault set clock = now() + interval '1 day'")
-      .contains("clock_never_runs_ahead")
-    expect outcome([
+    expect_breaks("clock_never_runs_ahead", ["update vault set clock = now() + interval '1 day'"])
+    expect_breaks("dispute_starts_open", [
       take_turn,
       "insert into dispute select 9, 2, 'Odd', 3, clock, 'Fine', 7, '2020-01-01' from vault",
-    ]).contains("dispute_starts_open")
+    ])
   })
 }
 
@@ -900,7 +905,7 @@ test "a pending handover or withdrawal has only its owner's undisputed bars, wit
       ("line", line_of_move_9("1, 1, 12000000, 999000, 11988000")),
     ]
     _ = vault.dispute(n1)
-    expect outcome(parts.map(((_, right)) => right)).contains("disputed_bar_is_not_handed_over")
+    expect_breaks("disputed_bar_is_not_handed_over", as_written(parts))
     expect vault.resolve(1).status() == 200
 
     expect_only_as_written(parts, [
@@ -967,8 +972,7 @@ test "a bar that has left, is reserved or hasn't arrived can't be corrected" {
   with_history(_ => {
     for (id, serial) in [(1, "C1-0-1000"), (2, "C1-1-2000"), (4, "S4")] {
       record = correction("{id}::bigint, {serial}::text, 'X', 2, 4")
-      expect outcome([take_turn, record, new_stamp(id, "X")])
-        .contains("corrected_bar_is_held_and_free")
+      expect_breaks("corrected_bar_is_held_and_free", [take_turn, record, new_stamp(id, "X")])
     }
   })
 }
@@ -978,11 +982,11 @@ test "no bar gets a stamp that was once on a disputed bar, or on another deposit
     for id in [n2, s1] { expect vault.correct(id, "RAND", "X{id}").status() == 201 }
     expect vault.dispute(n2).status() == 201
     for serial in ["N2", "S1"] {
-      expect outcome([
+      expect_breaks("stamp_misleads_nobody", [
         take_turn,
         correction("1, 'N1', {serial}::text, 2, 3"),
         new_stamp(n1, serial),
-      ]).contains("stamp_misleads_nobody")
+      ])
     }
   })
 }
@@ -990,8 +994,7 @@ test "no bar gets a stamp that was once on a disputed bar, or on another deposit
 test "a bar only loses its stamp to a correction, and only if it never arrives" {
   with_history(vault => {
     for (id, serial) in [(1, "C1-0-1000"), (2, "C1-1-2000"), (4, "S4")] {
-      expect outcome(displacement(id, serial).map(((_, right)) => right))
-        .contains("displaced_bar_never_arrives")
+      expect_breaks("displaced_bar_never_arrives", as_written(displacement(id, serial)))
     }
 
     expect vault.officer.post("/moves/3/cancel", "").status() == 200
@@ -1004,11 +1007,11 @@ test "a bar only loses its stamp to a correction, and only if it never arrives" 
       ),
     ])
 
-    expect outcome([
+    expect_breaks("displaced_bar_never_arrives", [
       take_turn,
       request_of_move_9("'deposit', 1, 2, null, null"),
       line_of_move_9("4, null, 8000, 1000000, 8000"),
-    ]).contains("displaced_bar_never_arrives")
+    ])
   })
 }
 
@@ -1024,8 +1027,8 @@ fn displacement(bar_id: Int, serial: Str) -> List<(Str, Sql)> {
 
 test "a correction stays as it was made, and no later one goes before it" {
   with_history(_ => {
-    expect outcome(correction_by_hand().map(((_, right)) => right)) == "it was saved"
-    expect_refusals([
+    expect_saved(as_written(correction_by_hand()))
+    expect_each_breaks([
       ("correction_is_final", "update correction set reason = 'Other'"),
       ("correction_is_final", "update correction set old_serial = 'OTHER'"),
       (
@@ -1034,8 +1037,11 @@ test "a correction stays as it was made, and no later one goes before it" {
       ),
       ("bar_changes_only_by_correction", "update bar set correction_id = null where id = 3"),
     ])
-    expect outcome([take_turn, correction("3, 'X', 'Y', 2, 4", id: 4), new_stamp(3, "Y", 4)])
-      .contains("bar_changes_only_by_correction")
+    expect_breaks("bar_changes_only_by_correction", [
+      take_turn,
+      correction("3, 'X', 'Y', 2, 4", id: 4),
+      new_stamp(3, "Y", 4),
+    ])
   })
 }
 

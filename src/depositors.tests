@@ -2,7 +2,7 @@ import keys
 import tasks
 import server/scenarios { day, move_clock }
 import ./helpers {
-  bar_ids, column, h1, house, n1, n2, north, s1, south, with_depositors, with_vault,
+  bar_ids, column, h1, house, n1, n2, north, refusal, s1, south, with_depositors, with_vault,
 }
 
 with scenarios, Keys, keys.KeyChecks = helpers.test_keys()
@@ -12,7 +12,7 @@ test "an officer adds depositors, each with a name of its own" {
     expect vault.add_depositor("North").body == `{"id":2,"name":"North"}`
     for name in ["North", "House"] {
       taken = vault.add_depositor(name)
-      expect taken.status() == 409 and taken.text_at("code") == "name_taken"
+      expect refusal(taken) == "409 name_taken"
     }
 
     for name in ["", " ", "\u{a0}\t", "a\u{0}", "é".repeat(101)] {
@@ -38,7 +38,7 @@ test "a deposit or a withdrawal shows its owner, who is House unless it names a 
       vault.request_deposit(1, [("X", 1, 1)], 9999),
       vault.request_withdrawal(12_000_000, 1_500_000, 9999),
     ] {
-      expect refused.status() == 422 and refused.text_at("code") == "unknown_depositor"
+      expect refusal(refused) == "422 unknown_depositor"
     }
 
     body = `{"owner_id":null,"recipient":"A bank","requested_mg":10945000,"tolerance_mg":0}`
@@ -48,9 +48,8 @@ test "a deposit or a withdrawal shows its owner, who is House unless it names a 
 
 test "a withdrawal is chosen, or refused, from its owner's bars alone" {
   with_depositors(vault => {
-    expect vault.request_withdrawal(12_400_000, 10_000, north).text_at("code") == "no_selection"
-    expect vault.request_withdrawal(30_000_000, 1_000_000, north).text_at("code")
-      == "not_enough_gold"
+    expect refusal(vault.request_withdrawal(12_400_000, 10_000, north)) == "409 no_selection"
+    expect refusal(vault.request_withdrawal(30_000_000, 1_000_000, north)) == "409 not_enough_gold"
 
     norths = vault.request_withdrawal(12_400_000, 60_000, north)
     expect bar_ids(norths) == [n2] and norths.int_at("difference_mg") == 50_000

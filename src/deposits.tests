@@ -1,6 +1,6 @@
 import keys
 import server/scenarios
-import ./helpers { with_vault }
+import ./helpers { refusal, with_vault }
 
 with scenarios, Keys, keys.KeyChecks = helpers.test_keys()
 
@@ -36,9 +36,9 @@ test "a deposit that makes no sense is refused" {
 test "a bar is in one pending move at a time, and canceling frees it" {
   with_vault(vault => {
     expect vault.request_deposit(1, [("S1", 100, 995_000)]).status() == 201
-    expect vault.request_deposit(2, [("S1", 100, 995_000)]).contains("bar_reserved")
+    expect refusal(vault.request_deposit(2, [("S1", 100, 995_000)])) == "409 bar_reserved"
     expect vault.cy.post("/moves/1/cancel", "").text_at("cancel_reason") == "by_request"
-    expect vault.officer.post("/moves/1/cancel", "").contains("not_pending")
+    expect refusal(vault.officer.post("/moves/1/cancel", "")) == "409 not_pending"
     expect vault.request_deposit(2, [("S1", 100, 995_000)]).int_at("bars.0.id") == 1
     expect vault.auditor.get("/moves?status=pending").int_at("items.size") == 1
   })

@@ -2,15 +2,14 @@ import keys
 import tasks
 import server/scenarios { Reply }
 import ./helpers {
-  Vault, bar_ids, column, house, issue_token, n1, n2, north, report, s1, south, with_depositors,
+  Vault, bar_ids, column, house, issue_token, n1, n2, north, refusal, report, s1, south,
+  with_depositors,
 }
 
 with scenarios, Keys, keys.KeyChecks = helpers.test_keys()
 
 // Requests move 4, which takes N1.
 fn pay_south(vault: Vault) -> Reply { vault.request_handover(north, south, 12_000_000, 20_000) }
-
-fn refusal(reply: Reply) -> Text { "{reply.status()} {reply.text_at("code")}" }
 
 test "a handover changes its bars' owner once two custodians confirm it, and opens nothing" {
   with_depositors(vault => {

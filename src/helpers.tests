@@ -35,6 +35,13 @@ pub fn with_token(name: Str, token: Str) -> TestClient {
 
 pub fn admin() -> TestClient { with_token("admin", admin_token) }
 
+// A reply's status and its error code, as in "409 not_pending". It's just the status if there's no
+// code.
+pub fn refusal(reply: Reply) -> Text {
+  code = json.parse(reply.body).at("code").opt_text() else return "{reply.status()}"
+  "{reply.status()} {code}"
+}
+
 pub fn hire(name: Str, role: Str) -> TestClient {
   body = json.object().put("name", name).put("role", role).finish()
   id = admin().post("/accounts", body).int_at("id")

@@ -8,8 +8,8 @@ import server/request_search
 import server/scenarios { Reply, day, hour, move_clock }
 import server/test_db
 import ./helpers {
-  Vault, admin, bar_ids, column, hire_staff, house, issue_token, north, report, with_server,
-  with_vault,
+  Vault, admin, bar_ids, column, hire_staff, house, issue_token, north, refusal, report,
+  with_server, with_vault,
 }
 
 with scenarios, Keys, keys.KeyChecks = helpers.test_keys()
@@ -190,7 +190,7 @@ fn Model.request_amount(
 
   best = @best_selection(owner_id, wanted, tolerance) else {
     code = if @pure_mg(free) < wanted - tolerance { "not_enough_gold" } else { "no_selection" }
-    expect reply.status() == 409 and reply.text_at("code") == code
+    expect refusal(reply) == "409 {code}"
     @seen.add(code)
     return
   }
@@ -236,7 +236,7 @@ fn Model.hand_over(edit self, vault: Vault, edit rng: random.Rng) {
     return @add_move(reply, ModelMove { bar_ids: ids, to: none, owner_id, new_owner_id })
   }
 
-  expect reply.status() == 409 and reply.text_at("code") == code
+  expect refusal(reply) == "409 {code}"
 }
 
 fn Model.deposit(edit self, vault: Vault, edit rng: random.Rng) {
@@ -318,7 +318,7 @@ fn Model.send_report(
   custodian = [vault.cy, vault.di, vault.ed][custodian_id - 3]
   reply = report(custodian, id, if rng.below(2) == 0 { seals } else { seals.reversed() })
   if not is_warning and @is_out_of_tries(id, custodian_id) {
-    expect reply.status() == 409 and reply.text_at("code") == "too_many_tries"
+    expect refusal(reply) == "409 too_many_tries"
     @refused.add(outcome)
     return
   }
@@ -455,7 +455,7 @@ fn Model.correct(edit self, vault: Vault, edit rng: random.Rng) {
     return
   }
 
-  expect reply.status() == 409 and reply.text_at("code") == code
+  expect refusal(reply) == "409 {code}"
   @seen.add(code)
 }
 

@@ -1,6 +1,6 @@
 import keys
 import server/scenarios { day, move_clock }
-import ./helpers { bar_ids, north, report, south, with_vault }
+import ./helpers { bar_ids, north, refusal, report, south, with_vault }
 
 with scenarios, Keys, keys.KeyChecks = helpers.test_keys()
 
@@ -101,7 +101,7 @@ test "only a bar in the vault can be retested" {
   with_vault(vault => {
     vault.deposit(1, [1_000])
     vault.complete(vault.request_withdrawal(1_000, 0))
-    expect vault.retest(1, 1_000, 995_000).contains("bar_not_in_vault")
+    expect refusal(vault.retest(1, 1_000, 995_000)) == "409 bar_not_in_vault"
     expect vault.retest(2, 1_000, 995_000).status() == 404
   })
 }

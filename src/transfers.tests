@@ -1,6 +1,6 @@
 import keys
 import server/scenarios { day, move_clock }
-import ./helpers { with_vault }
+import ./helpers { refusal, with_vault }
 
 with scenarios, Keys, keys.KeyChecks = helpers.test_keys()
 
@@ -30,11 +30,11 @@ test "a transfer takes only free bars that are somewhere else in the vault" {
     vault.deposit(1, [1_000, 2_000])
     _ = vault.request_deposit(1, [("S3", 1_000, 995_000)])
     expect vault.request_transfer(2, [1]).status() == 201
-    expect vault.request_transfer(3, [2, 1]).contains("bar_reserved")
-    expect vault.request_transfer(1, [2]).contains("already_there")
-    expect vault.request_transfer(2, [3]).contains("bar_not_in_vault")
-    expect vault.request_transfer(2, [9]).contains("unknown_bar")
-    expect vault.request_transfer(9, [2]).contains("unknown_compartment")
+    expect refusal(vault.request_transfer(3, [2, 1])) == "409 bar_reserved"
+    expect refusal(vault.request_transfer(1, [2])) == "409 already_there"
+    expect refusal(vault.request_transfer(2, [3])) == "409 bar_not_in_vault"
+    expect refusal(vault.request_transfer(2, [9])) == "422 unknown_bar"
+    expect refusal(vault.request_transfer(9, [2])) == "422 unknown_compartment"
     expect vault.request_transfer(2, [2, 2]).status() == 400
     expect vault.cy.get("/bars?serial=S3").json_at("items")
       == `[{"id":3,"refiner":"RAND","serial":"S3","reserved_by_move":2,"is_disputed":false}]`

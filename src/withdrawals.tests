@@ -2,7 +2,7 @@ import keys
 import tasks
 import server/scenarios
 import server/test_db
-import ./helpers { Vault, admin, bar_ids, house, north, report, with_token, with_vault }
+import ./helpers { Vault, admin, bar_ids, house, north, refusal, report, with_token, with_vault }
 
 with scenarios, Keys, keys.KeyChecks = helpers.test_keys()
 
@@ -25,7 +25,7 @@ test "a withdrawal is proposed from one compartment, and leaves when it's confir
     vault.complete(proposed)
     expect vault.cy.get("/vault").int_at("pure_mg") == 7_700
     expect not vault.cy.get("/bars/1").contains("held")
-    expect vault.request_withdrawal(10_000, 300).contains("not_enough_gold")
+    expect refusal(vault.request_withdrawal(10_000, 300)) == "409 not_enough_gold"
 
     // A bar that comes back is the same bar.
     expect bar_ids(vault.request_deposit(3, [("C1-0-5000", 4_999, 1_000_000)])) == [1]
@@ -41,8 +41,8 @@ test "the search goes by pure content, and not by weight" {
 
 test "a request that can't be met says why, and saves nothing" {
   with_stock(vault => {
-    expect vault.request_withdrawal(6_500, 100).contains("no_selection")
-    expect vault.request_withdrawal(1_000_000_000_000_000, 0).contains("not_enough_gold")
+    expect refusal(vault.request_withdrawal(6_500, 100)) == "409 no_selection"
+    expect refusal(vault.request_withdrawal(1_000_000_000_000_000, 0)) == "409 not_enough_gold"
     for (requested_mg, tolerance_mg) in [
       (0, 0),
       (5_000, -1),
@@ -95,7 +95,7 @@ test "disputing a proposed bar cancels the withdrawal, and frees its other bars"
     _ = report(vault.cy, 3, [(1, "M1-C1", "X1")])
     expect vault.dispute(1).status() == 201
     expect vault.cy.get("/moves/3").text_at("cancel_reason") == "bar_disputed"
-    expect report(vault.di, 3, [(1, "M1-C1", "X1")]).contains("not_pending")
+    expect refusal(report(vault.di, 3, [(1, "M1-C1", "X1")])) == "409 not_pending"
     expect bar_ids(vault.request_withdrawal(5_300, 0)) == [2]
   })
 }
@@ -138,7 +138,7 @@ test "a dispute and a request race, and the bar is never left on offer" {
     if replies[1 - disputer].status() == 201 {
       expect vault.cy.get("/moves/3").text_at("cancel_reason") == "bar_disputed"
     } else {
-      expect replies[1 - disputer].text_at("code") == "no_selection"
+      expect refusal(replies[1 - disputer]) == "409 no_selection"
     }
 
     expect not vault.cy.get("/bars/1").contains("reserved_by_move")
