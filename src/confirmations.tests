@@ -3,7 +3,9 @@ import tasks
 import server/scenarios { Reply, TestClient, set_peer, wait }
 import server/test_db
 import server/two_worlds
-import ./helpers { Vault, admin, hire_staff, issue_token, refusal, report, with_server, with_vault }
+import ./helpers {
+  Vault, admin, hire_staff, issue_token, refusal, report, request_cancel, with_server, with_vault,
+}
 
 with scenarios, Keys, keys.KeyChecks = helpers.test_keys()
 
@@ -56,7 +58,7 @@ test "a move takes effect with its second custodian, and not before" {
       == (3, 4)
     expect done.json_at("move.new_seals") == `[{"compartment_id":1,"number":"X1"}]`
     expect refusal(report(vault.ed, 1, [(1, none, "X1")])) == "409 not_pending"
-    expect refusal(vault.officer.post("/moves/1/cancel", "")) == "409 not_pending"
+    expect refusal(request_cancel(vault.officer, 1)) == "409 not_pending"
     expect refusal(vault.request_deposit(2, [("S1", 1_000, 995_000)])) == "409 bar_in_vault"
   })
 }
@@ -78,7 +80,7 @@ test "a closed account's report no longer counts, and a canceled move can't be c
     _ = report(vault.cy, 1, [(1, none, "X1")])
     expect admin().delete("/accounts/3").status() == 204
     expect outcome(vault.di, 1, none, "X1") == "awaiting_second_custodian"
-    expect vault.officer.post("/moves/1/cancel", "").status() == 200
+    vault.cancel(1)
     expect refusal(report(vault.ed, 1, [(1, none, "X1")])) == "409 not_pending"
     expect not has_taken_effect()
   })
@@ -222,7 +224,7 @@ test "running out of tries comes after the other refusals, and leaves other move
     expect refusal(report(vault.di, 2, [(1, "S-1", "S-6")])) == "409 too_many_tries"
     expect refusal(report(vault.di, 2, [])) == "422 wrong_compartments"
     expect refusal(report(vault.di, 2, [(1, "S-1", "S-1")])) == "409 seal_used"
-    _ = vault.officer.post("/moves/2/cancel", "")
+    vault.cancel(2)
     expect refusal(report(vault.di, 2, [(1, "S-1", "S-5")])) == "409 not_pending"
 
     _ = vault.request_reseal(1)

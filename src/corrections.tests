@@ -2,7 +2,7 @@ import json
 import keys
 import tasks
 import server/scenarios { Reply, day, hour, move_clock }
-import ./helpers { Vault, bar_ids, column, north, refusal, south, with_vault }
+import ./helpers { Vault, bar_ids, column, id_of, north, refusal, south, with_north_and_south }
 
 with scenarios, Keys, keys.KeyChecks = helpers.test_keys()
 
@@ -11,8 +11,7 @@ const b = 2
 
 // Move 1 brings North's bars into compartment 1. A is RAND 1010, and B is RAND 1002.
 fn with_two_bars(scene: fn(Vault)) {
-  with_vault(vault => {
-    for name in ["North", "South"] { expect vault.add_depositor(name).status() == 201 }
+  with_north_and_south(vault => {
     bars = [("1010", 12_000_000, 999_000), ("1002", 12_500_000, 996_000)]
     vault.complete(vault.request_deposit(1, bars, north))
     scene(vault)
@@ -79,17 +78,17 @@ test "nor can one that hasn't arrived, whether or not its deposit is canceled" {
   with_two_bars(vault => {
     deposit = vault.deposit_one("1003")
     expect refusal(vault.correct(a, "RAND", "1003")) == "409 stamp_taken"
-    if each(true, false) { vault.cancel(deposit) }
+    if each(true, false) { vault.cancel(id_of(deposit)) }
     expect refusal(vault.correct(bar_ids(deposit)[0], "RAND", "1002")) == "409 bar_not_in_vault"
   })
 }
 
 test "a stamp that only canceled deposits have named is free for a correction" {
   with_two_bars(vault => {
-    vault.cancel(vault.deposit_one("2001"))
+    vault.cancel(id_of(vault.deposit_one("2001")))
     deposit = vault.deposit_one("2001")
     expect refusal(vault.correct(a, "RAND", "2001")) == "409 stamp_taken"
-    vault.cancel(deposit)
+    vault.cancel(id_of(deposit))
     paths = ["/moves/2", "/moves/3", "/bars/3"]
     shown = paths.map(path => vault.cy.get(path).body)
 
@@ -104,7 +103,7 @@ test "a stamp that only canceled deposits have named is free for a correction" {
     vault.complete(vault.request_withdrawal(11_988_000, 0, north))
     back = vault.deposit_one("2001")
     expect bar_ids(back) == [a]
-    vault.cancel(back)
+    vault.cancel(id_of(back))
     expect refusal(vault.correct(b, "RAND", "2001")) == "409 stamp_taken"
   })
 }
@@ -112,12 +111,12 @@ test "a stamp that only canceled deposits have named is free for a correction" {
 test "a stamp can be taken from canceled deposits again, but not to get around a dispute" {
   with_two_bars(vault => {
     for _ in 0..2 {
-      vault.cancel(vault.deposit_one("2001"))
+      vault.cancel(id_of(vault.deposit_one("2001")))
       for serial in ["2001", "1010"] { expect vault.correct(a, "RAND", serial).status() == 201 }
       expect column(vault.cy.get("/bars"), "id") == [a, b]
     }
 
-    vault.cancel(vault.deposit_one("2001"))
+    vault.cancel(id_of(vault.deposit_one("2001")))
     expect vault.dispute(a).status() == 201
     expect refusal(vault.correct(b, "RAND", "2001")) == "409 stamp_taken"
   })
@@ -132,7 +131,7 @@ test "a bar in a pending move can't be corrected" {
     }
 
     expect refusal(vault.correct(a, "RAND", "1001")) == "409 bar_reserved"
-    vault.cancel(move)
+    vault.cancel(id_of(move))
     expect vault.correct(a, "RAND", "1001").status() == 201
   })
 }
@@ -179,8 +178,7 @@ test "two serial numbers can be swapped, and auditors see each bar's corrections
 }
 
 test "two depositors' bars can't swap stamps" {
-  with_vault(vault => {
-    for name in ["North", "South"] { expect vault.add_depositor(name).status() == 201 }
+  with_north_and_south(vault => {
     vault.complete(vault.deposit_one("1010"))
     vault.complete(vault.request_deposit(1, [("1002", 12_500_000, 996_000)], south))
     expect vault.dispute(b).status() == 201
@@ -287,7 +285,7 @@ test "a move keeps the stamps that it was requested with, even if the clock stan
   with_two_bars(vault => {
     move_clock(each(hour, -hour))
     expect vault.correct(a, "PAMP", "1001").status() == 201
-    vault.cancel(vault.request_transfer(2, [a]))
+    vault.cancel(id_of(vault.request_transfer(2, [a])))
     expect vault.correct(a, "RAND", "1001").status() == 201
     vault.complete(vault.request_withdrawal(11_988_000, 0, north))
     vault.complete(vault.deposit_one("1001"))

@@ -325,7 +325,7 @@ test "a deposit or a withdrawal isn't completed with no bar moving" {
 
 test "an old move or retest can't be cited again, to bring back a bar that has left" {
   with_history(vault => {
-    expect vault.officer.post("/moves/4/cancel", "").status() == 200
+    vault.cancel(4)
     vault.complete(vault.request_withdrawal(1_999, 0))
     expect_each_breaks([
       ("bars_arrive_with_their_move", holding_again("begun_by_move = 1 and bar_id = 1")),
@@ -467,7 +467,7 @@ test "after three disagreements, only a custodian's warnings are saved" {
 
 test "a move that has ended gets no more seals or reports, and none is added as ended" {
   with_history(vault => {
-    expect vault.officer.post("/moves/3/cancel", "").status() == 200
+    vault.cancel(3)
     expect_each_breaks([
       (
         "move_seals_what_it_opens",
@@ -615,7 +615,7 @@ test "a withdrawal can only offer bars that are in the vault, as the books have 
 
 test "a bar with no gold isn't offered, or left on offer by the retest that finds that" {
   with_history(vault => {
-    expect vault.officer.post("/moves/4/cancel", "").status() == 200
+    vault.cancel(4)
     expect vault.resolve(2).status() == 200
     expect vault.request_withdrawal(5_999, 1_999).int_at("bars.size") == 2
     finds_no_gold: Sql = """
@@ -690,8 +690,8 @@ test "whatever its kind or status, a move keeps the bars that it was requested w
     // Move 5 brings in bars 5 and 6, and then 6 is a pending withdrawal, 7 a reseal and 8 canceled.
     vault.deposit(3, [16_000, 32_000])
     expect vault.request_withdrawal(16_000, 15_999).int_at("id") == 6
-    for _ in 7..=8 { _ = vault.officer.post("/reseals", `{"compartment_id":1}`) }
-    expect vault.officer.post("/moves/8/cancel", "").status() == 200
+    for _ in 7..=8 { _ = vault.request_reseal(1) }
+    vault.cancel(8)
     shown = List.filled_by(8, i => vault.auditor.get("/moves/{i + 1}").body)
 
     move_clock(each(hour, -hour))
@@ -997,7 +997,7 @@ test "a bar only loses its stamp to a correction, and only if it never arrives" 
       expect_breaks("displaced_bar_never_arrives", as_written(displacement(id, serial)))
     }
 
-    expect vault.officer.post("/moves/3/cancel", "").status() == 200
+    vault.cancel(3)
     expect_only_as_written(displacement(4, "S4"), [
       ("bar_serial_refiner_key", "displace", left_out),
       (

@@ -1,6 +1,6 @@
 import keys
 import server/scenarios
-import ./helpers { refusal, with_vault }
+import ./helpers { refusal, request_cancel, with_vault }
 
 with scenarios, Keys, keys.KeyChecks = helpers.test_keys()
 
@@ -37,8 +37,8 @@ test "a bar is in one pending move at a time, and canceling frees it" {
   with_vault(vault => {
     expect vault.request_deposit(1, [("S1", 100, 995_000)]).status() == 201
     expect refusal(vault.request_deposit(2, [("S1", 100, 995_000)])) == "409 bar_reserved"
-    expect vault.cy.post("/moves/1/cancel", "").text_at("cancel_reason") == "by_request"
-    expect refusal(vault.officer.post("/moves/1/cancel", "")) == "409 not_pending"
+    expect request_cancel(vault.cy, 1).text_at("cancel_reason") == "by_request"
+    expect refusal(request_cancel(vault.officer, 1)) == "409 not_pending"
     expect vault.request_deposit(2, [("S1", 100, 995_000)]).int_at("bars.0.id") == 1
     expect vault.auditor.get("/moves?status=pending").int_at("items.size") == 1
   })

@@ -39,7 +39,7 @@ test "a handover needs a report that still counts, and can be canceled" {
     _ = report(vault.cy, 4, [])
     cy = issue_token("cy", 3)
     expect report(vault.di, 4, []).text_at("outcome") == "awaiting_second_custodian"
-    expect vault.officer.post("/moves/4/cancel", "").text_at("cancel_reason") == "by_request"
+    vault.cancel(4)
     expect refusal(report(cy, 4, [])) == "409 not_pending"
     expect bar_ids(pay_south(vault)) == [n1]
   })

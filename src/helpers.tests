@@ -146,8 +146,14 @@ pub fn Vault.complete(self, requested: Reply) {
   expect @di.post("/moves/{id}/confirmations", body).text_at("outcome") == "completed"
 }
 
-pub fn Vault.cancel(self, requested: Reply) {
-  expect @officer.post("/moves/{requested.int_at("id")}/cancel", "").status() == 200
+pub fn request_cancel(caller: TestClient, move_id: Int) -> Reply {
+  caller.post("/moves/{move_id}/cancel", "")
+}
+
+// Has the officer cancel a pending move.
+pub fn Vault.cancel(self, move_id: Int) {
+  reply = request_cancel(@officer, move_id)
+  expect reply.status() == 200 and reply.text_at("cancel_reason") == "by_request"
 }
 
 // Puts bars of pure gold in a compartment. They're given the next ids, in order.
@@ -206,6 +212,8 @@ pub fn Vault.request_handover_of(self, owner_id: Int, new_owner_id: Int, ids: [I
   @officer.post("/handovers", body.finish())
 }
 
+pub fn id_of(reply: Reply) -> Int { reply.int_at("id") }
+
 pub fn bar_ids(move: Reply) -> List<Int> {
   List.filled_by(move.int_at("bars.size"), i => move.int_at("bars.{i}.id"))
 }
@@ -220,10 +228,19 @@ pub fn Vault.correct(self, bar_id: Int, refiner: Str, serial: Str) -> Reply {
   @officer.post("/bars/{bar_id}/corrections", body.finish())
 }
 
-// The ids of the depositors and the bars of `with_depositors`.
 pub const house = 1
 pub const north = 2
 pub const south = 3
+
+// Starts an empty vault that has those three depositors.
+pub fn with_north_and_south(scene: fn(Vault)) {
+  with_vault(vault => {
+    for name in ["North", "South"] { expect vault.add_depositor(name).status() == 201 }
+    scene(vault)
+  })
+}
+
+// The ids of the bars of `with_depositors`.
 pub const n1 = 1
 pub const n2 = 2
 pub const s1 = 3
@@ -232,8 +249,7 @@ pub const h1 = 4
 // Moves 1 to 3 bring North's bars N1 and N2 and South's S1 into compartment 1, and House's H1
 // into 2.
 pub fn with_depositors(scene: fn(Vault)) {
-  with_vault(vault => {
-    for name in ["North", "South"] { expect vault.add_depositor(name).status() == 201 }
+  with_north_and_south(vault => {
     norths = [("N1", 12_000_000, 999_000), ("N2", 12_500_000, 996_000)]
     vault.complete(vault.request_deposit(1, norths, north))
     vault.complete(vault.request_deposit(1, [("S1", 12_400_000, 999_900)], south))

@@ -8,8 +8,8 @@ import server/request_search
 import server/scenarios { Reply, day, hour, move_clock }
 import server/test_db
 import ./helpers {
-  Vault, admin, bar_ids, column, hire_staff, house, issue_token, north, refusal, report,
-  with_server, with_vault,
+  Vault, admin, bar_ids, column, hire_staff, house, id_of, issue_token, north, refusal, report,
+  request_cancel, with_server, with_vault,
 }
 
 with scenarios, Keys, keys.KeyChecks = helpers.test_keys()
@@ -484,7 +484,7 @@ fn Model.expect_corrections(self, vault: Vault) {
 
 fn Model.cancel(edit self, vault: Vault, edit rng: random.Rng) {
   id = rng.choice(@pending.keys()) else return
-  expect vault.cy.post("/moves/{id}/cancel", "").text_at("cancel_reason") == "by_request"
+  expect request_cancel(vault.cy, id).text_at("cancel_reason") == "by_request"
   _ = @pending.swap_remove(id)
 }
 
@@ -641,7 +641,7 @@ fn Model.confirm_carelessly(edit self, vault: Vault, edit rng: random.Rng) {
 
   @send_report(vault, id, custodian_id, seals, edit rng)
   if @custodian_ids.all(each => @is_out_of_tries(id, each)) {
-    expect vault.officer.post("/moves/{id}/cancel", "").status() == 200
+    vault.cancel(id)
     _ = @pending.swap_remove(id)
   }
 }
@@ -819,9 +819,9 @@ fn set_up(name: Str) -> Customer {
   owner_id = vault.add_depositor(name).int_at("id")
   lodged = vault.request_deposit(from, [("{name.upper_ascii()}-OWN", 3_000, 995_000)], owner_id)
   vault.complete(lodged)
-  vault.cancel(vault.request_transfer(to, bar_ids(lodged)))
-  vault.cancel(vault.request_handover(owner_id, house, 3_000, 20))
-  vault.cancel(vault.request_handover_of(owner_id, house, bar_ids(lodged)))
+  vault.cancel(id_of(vault.request_transfer(to, bar_ids(lodged))))
+  vault.cancel(id_of(vault.request_handover(owner_id, house, 3_000, 20)))
+  vault.cancel(id_of(vault.request_handover_of(owner_id, house, bar_ids(lodged))))
   _ = vault.correct(bar_ids(lodged)[0], "RAND", "{name.upper_ascii()}-RIGHT")
 
   // This leaves a withdrawal that one more custodian can complete.

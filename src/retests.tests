@@ -1,6 +1,6 @@
 import keys
 import server/scenarios { day, move_clock }
-import ./helpers { bar_ids, north, refusal, report, south, with_vault }
+import ./helpers { bar_ids, north, refusal, report, south, with_north_and_south, with_vault }
 
 with scenarios, Keys, keys.KeyChecks = helpers.test_keys()
 
@@ -70,8 +70,7 @@ test "a bar that's retested on its way arrives with the new figures, and earlier
 test "a retest with new figures withdraws the reports of its bar's move, whatever its kind" {
   kind = each("handover", "withdrawal", "transfer")
   is_changed = each(true, false)
-  with_vault(vault => {
-    for name in ["North", "South"] { expect vault.add_depositor(name).status() == 201 }
+  with_north_and_south(vault => {
     vault.complete(vault.request_deposit(1, [("N1", 12_000_000, 1_000_000)], north))
     move = match kind {
       "handover" => vault.request_handover_of(north, south, [1])

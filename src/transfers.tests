@@ -44,7 +44,7 @@ test "a transfer takes only free bars that are somewhere else in the vault" {
 test "a reseal changes only the seal" {
   with_vault(vault => {
     vault.deposit(1, [1_000])
-    vault.complete(vault.officer.post("/reseals", `{"compartment_id":1}`))
+    vault.complete(vault.request_reseal(1))
     compartment = vault.cy.get("/compartments/1")
     expect compartment.text_at("seal") == "M2-C1" and compartment.int_at("totals.pure_mg") == 1_000
   })

@@ -2,7 +2,7 @@ import keys
 import tasks
 import server/scenarios
 import server/test_db
-import ./helpers { Vault, admin, bar_ids, house, north, refusal, report, with_token, with_vault }
+import ./helpers { Vault, bar_ids, house, id_of, issue_token, north, refusal, report, with_vault }
 
 with scenarios, Keys, keys.KeyChecks = helpers.test_keys()
 
@@ -64,7 +64,7 @@ test "reserved and disputed bars are passed over until they're free again" {
     expect vault.request_withdrawal(5_100, 500).status() == 409
     _ = vault.resolve(1)
     expect bar_ids(vault.request_withdrawal(5_100, 500)) == [2]
-    _ = vault.officer.post("/moves/3/cancel", "")
+    vault.cancel(3)
     expect bar_ids(vault.request_withdrawal(5_100, 500)) == [1]
   })
 }
@@ -78,12 +78,12 @@ test "a bar with no gold is never chosen, but can be handed over by name" {
       proposed = vault.request_withdrawal(kg * 1_000_000, 1_000_000)
       expect proposed.status() == 201 and not bar_ids(proposed).has(1)
       if kg == 183 { expect bar_ids(proposed).size == 15 }
-      vault.cancel(proposed)
+      vault.cancel(id_of(proposed))
     }
 
     handover = vault.request_handover(house, north, 183_000_000, 1_000_000)
     expect handover.status() == 201 and not bar_ids(handover).has(1)
-    vault.cancel(handover)
+    vault.cancel(id_of(handover))
     vault.complete(vault.request_handover_of(house, north, [1]))
     vault.complete(vault.request_transfer(2, [1]))
   })
@@ -197,7 +197,7 @@ test "a retry with a new token doesn't reserve more gold" {
   with_stock(vault => {
     first = Vault { ..vault, officer: vault.officer.with_header("idempotency-key", "k") }
     expect bar_ids(first.request_withdrawal(5_000, 300)) == [1]
-    officer = with_token("olga", admin().post("/accounts/2/token", "").text_at("token"))
+    officer = issue_token("olga", 2)
     retrying = Vault { ..vault, officer: officer.with_header("idempotency-key", "k") }
     expect bar_ids(retrying.request_withdrawal(5_000, 300)) == [1]
   })
