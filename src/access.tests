@@ -1,8 +1,7 @@
 import keys
-import tasks
-import server/scenarios { anonymous, day, move_clock, served_routes, set_peer, wait }
+import server/scenarios { anonymous, day, move_clock, served_routes }
 import server/test_db
-import ./helpers { admin, hire, refusal, with_vault }
+import ./helpers { TokenEnding, admin, dated_paths, hire, refusal, with_vault }
 
 with scenarios, Keys, keys.KeyChecks = helpers.test_keys()
 
@@ -96,8 +95,7 @@ fn readable_body(path: Str) -> Str {
 }
 
 test "once the admin has ended a token, no route saves anything for it" {
-  (method, suffix, code) =
-    each(("POST", "/token", "token_replaced"), ("DELETE", "", "account_closed"))
+  ending = each(TokenEnding.all)
   with_vault(vault => {
     vault.deposit(1, [1_000])
     var id = 7
@@ -106,30 +104,14 @@ test "once the admin has ended a token, no route saves anything for it" {
       if verb == "GET" or allowed == "admin" { continue }
       id += 1
       caller = hire("caller {id}", allowed.cut(' ').0)
-
-      // The caller signs in before the admin's change is saved, and gets the lock after it. The
-      // reads leave enough connections open that neither has to wait for a new one.
-      _ = tasks.map_index(16, _ => vault.cy.get("/vault"))
-      set_peer("sql", :slow(200ms))
-      replies = tasks.map_index(2, i => {
-        if i == 0 { return admin().call(method, "/accounts/{id}{suffix}", "") }
-        wait(100ms)
-        caller.call(verb, path, readable_body(path))
-      })
-
-      set_peer("sql", :ok)
-      expect refusal(replies[1]) == "401 {code}"
+      vault.end_token_during(id, ending, () => caller.call(verb, path, readable_body(path)))
     }
   })
 }
 
 test "a route that's given a date either shows that date or refuses it" {
   with_vault(vault => {
-    shows_a_date = [
-      "/vault", "/compartments", "/compartments/1", "/compartments/1/bars", "/depositors",
-      "/depositors/1", "/depositors/1/bars",
-    ]
-    then = Map.of(shows_a_date, path => (Text(path), vault.auditor.get(path).body))
+    then = Map.of(dated_paths, path => (path, vault.auditor.get(path).body))
     move_clock(day)
     vault.deposit(1, [1_000])
 

@@ -1,7 +1,7 @@
 import keys
 import tasks
-import server/scenarios { checkpoint, day, hour, move_clock, set_peer, wait }
-import ./helpers { report, with_vault }
+import server/scenarios { Reply, checkpoint, day, hour, move_clock, set_peer, wait }
+import ./helpers { Vault, dated_paths, report, with_vault }
 
 with scenarios, Keys, keys.KeyChecks = helpers.test_keys()
 
@@ -62,10 +62,25 @@ fn move_clock_to_midnight(less: Duration) {
   move_clock(day - Duration.from_ms(checkpoint().at % day.ms()) - less)
 }
 
-const dated_paths: List<Text> = [
-  "/vault", "/compartments", "/compartments/1", "/compartments/1/bars", "/depositors",
-  "/depositors/1", "/depositors/1/bars",
-]
+// Sends a write that gets its turn before midnight, and takes until after it to save. The auditor
+// reads `path` meanwhile, and has to be shown the same afterward. Returns both replies.
+fn read_during_midnight_write(
+  vault: Vault,
+  path: Str,
+  write: concurrent fn() -> Reply,
+) -> (Reply, Reply) {
+  set_peer("sql", :slow(200ms))
+  move_clock_to_midnight(less: 1s)
+  replies = tasks.map_index(2, i => {
+    if i == 0 { return write() }
+    wait(1s)
+    vault.auditor.get(path)
+  })
+
+  set_peer("sql", :ok)
+  expect replies[1].body == vault.auditor.get(path).body
+  (replies[0], replies[1])
+}
 
 test "a date doesn't change once it's been shown, though a move was being saved at midnight" {
   path = "{dated_paths[each(0..dated_paths.size)]}?on=2027-03-01"
@@ -74,18 +89,10 @@ test "a date doesn't change once it's been shown, though a move was being saved 
     _ = report(vault.cy, 1, [(1, none, "X1")])
     empty = vault.auditor.get(path).body
 
-    // The last confirmation gets its turn before midnight, and takes until after it to save.
-    set_peer("sql", :slow(200ms))
-    move_clock_to_midnight(less: 1s)
-    replies = tasks.map_index(2, i => {
-      if i == 0 { return report(vault.di, 1, [(1, none, "X1")]) }
-      wait(1s)
-      vault.auditor.get(path)
-    })
-
-    set_peer("sql", :ok)
-    expect replies[0].text_at("move.ended_at").starts_with("2027-03-01")
-    expect replies[1].body == vault.auditor.get(path).body and replies[1].body != empty
+    (written, shown) =
+      read_during_midnight_write(vault, path, () => report(vault.di, 1, [(1, none, "X1")]))
+    expect written.text_at("move.ended_at").starts_with("2027-03-01")
+    expect shown.body != empty
   })
 }
 
@@ -109,18 +116,10 @@ test "nor does it though a correction was being saved at midnight" {
   path = each("/compartments/1/bars?on=2027-03-01", "/depositors/1/bars?on=2027-03-01")
   with_vault(vault => {
     vault.deposit(1, [1_000])
-    set_peer("sql", :slow(200ms))
-    move_clock_to_midnight(less: 1s)
-    replies = tasks.map_index(2, i => {
-      if i == 0 { return vault.correct(1, "RAND", "1001") }
-      wait(1s)
-      vault.auditor.get(path)
-    })
-
-    set_peer("sql", :ok)
-    expect replies[0].text_at("corrected_at").starts_with("2027-03-01")
-    expect replies[1].body == vault.auditor.get(path).body
-      and replies[1].text_at("items.0.serial") == "1001"
+    (written, shown) =
+      read_during_midnight_write(vault, path, () => vault.correct(1, "RAND", "1001"))
+    expect written.text_at("corrected_at").starts_with("2027-03-01")
+    expect shown.text_at("items.0.serial") == "1001"
   })
 }
 
@@ -141,17 +140,9 @@ test "a statement waits for a move that was being saved at midnight, even if it 
   with_vault(vault => {
     _ = vault.request_deposit(1, [("S1", 1_000, 995_000)])
     _ = report(vault.cy, 1, [(1, none, "X1")])
-    set_peer("sql", :slow(200ms))
-    move_clock_to_midnight(less: 1s)
-    replies = tasks.map_index(2, i => {
-      if i == 0 { return report(vault.di, 1, [(1, none, "X1")]) }
-      wait(1s)
-      vault.auditor.get(path)
-    })
-
-    set_peer("sql", :ok)
-    expect replies[0].text_at("move.ended_at").starts_with("2027-03-01")
-    expect replies[1].body == vault.auditor.get(path).body
-      and replies[1].int_at("closing_mg") == 995
+    (written, shown) =
+      read_during_midnight_write(vault, path, () => report(vault.di, 1, [(1, none, "X1")]))
+    expect written.text_at("move.ended_at").starts_with("2027-03-01")
+    expect shown.int_at("closing_mg") == 995
   })
 }

@@ -1,10 +1,11 @@
 import keys
 import tasks
-import server/scenarios { Reply, TestClient, set_peer, wait }
+import server/scenarios { TestClient }
 import server/test_db
 import server/two_worlds
 import ./helpers {
-  Vault, admin, hire_staff, issue_token, refusal, report, request_cancel, with_server, with_vault,
+  TokenEnding, Vault, admin, hire_staff, issue_token, refusal, report, request_cancel, with_server,
+  with_vault,
 }
 
 with scenarios, Keys, keys.KeyChecks = helpers.test_keys()
@@ -273,39 +274,11 @@ test "one custodian who confirms twice at once is still one custodian" {
   })
 }
 
-test "a custodian whose account is closed while they wait for their turn completes nothing" {
+test "a custodian whose token is ended while their report waits for its turn completes nothing" {
+  ending = each(TokenEnding.all)
   with_deposit(vault => {
     _ = report(vault.cy, 1, [(1, none, "X1")])
-
-    // Di signs in before the admin's change is saved, and gets the lock after it. The reads leave
-    // enough connections open that neither has to wait for a new one.
-    _ = tasks.map_index(16, _ => vault.cy.get("/vault"))
-    set_peer("sql", :slow(200ms))
-    replies = tasks.map_index(2, i => {
-      if i == 0 { return admin().delete("/accounts/4") }
-      wait(100ms)
-      report(vault.di, 1, [(1, none, "X1")])
-    })
-
-    set_peer("sql", :ok)
-    expect replies[0].status() == 204 and refusal(replies[1]) == "401 account_closed"
-    expect not has_taken_effect()
-  })
-}
-
-test "a token that's replaced while its report waits for a turn completes nothing" {
-  with_deposit(vault => {
-    _ = report(vault.cy, 1, [(1, none, "X1")])
-    _ = tasks.map_index(16, _ => vault.cy.get("/vault"))
-    set_peer("sql", :slow(200ms))
-    replies = tasks.map_index(2, i => {
-      if i == 0 { return admin().post("/accounts/4/token", "") }
-      wait(100ms)
-      report(vault.di, 1, [(1, none, "X1")])
-    })
-
-    set_peer("sql", :ok)
-    expect replies.map(reply => reply.status()) == [201, 401]
+    vault.end_token_during(4, ending, () => report(vault.di, 1, [(1, none, "X1")]))
     expect not has_taken_effect()
   })
 }

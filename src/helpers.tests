@@ -3,8 +3,9 @@
 import json
 import keys { FakeKeys }
 import sql
+import tasks
 import server/db { Schema }
-import server/scenarios { Reply, TestClient, anonymous, as_user, becomes_true }
+import server/scenarios { Reply, TestClient, anonymous, as_user, becomes_true, set_peer, wait }
 import server/test_db
 import ./database
 import ./main
@@ -84,6 +85,37 @@ pub fn with_vault(scene: fn(Vault)) {
 
     scene(vault)
   })
+}
+
+pub type TokenEnding = replaced | account_closed
+
+// Sends a write that signs in before the admin has ended its token, and gets its turn after that.
+// It has to be refused.
+pub fn Vault.end_token_during(
+  self,
+  account_id: Int,
+  ending: TokenEnding,
+  write: concurrent fn() -> Reply,
+) {
+  (method, suffix, status, code) = match ending {
+    :replaced => ("POST", "/token", 201, "token_replaced")
+    :account_closed => ("DELETE", "", 204, "account_closed")
+  }
+
+  // These reads leave enough connections open that neither call has to wait for a new one.
+  _ = tasks.map_index(16, _ => @cy.get("/vault"))
+  set_peer("sql", :slow(200ms))
+  replies = tasks.map_index(2, i => {
+    if i == 0 {
+      return admin().call(method, "/accounts/{account_id}{suffix}", "")
+    }
+
+    wait(100ms)
+    write()
+  })
+
+  set_peer("sql", :ok)
+  expect replies[0].status() == status and refusal(replies[1]) == "401 {code}"
 }
 
 pub fn Vault.add_depositor(self, name: Str) -> Reply {
@@ -257,6 +289,12 @@ pub fn with_depositors(scene: fn(Vault)) {
     scene(vault)
   })
 }
+
+// The routes that take `?on=`.
+pub const dated_paths: List<Text> = [
+  "/vault", "/compartments", "/compartments/1", "/compartments/1/bars", "/depositors",
+  "/depositors/1", "/depositors/1/bars",
+]
 
 // One field of each of a page's items.
 pub fn column(page: Reply, field: Str) -> List<Int> {
