@@ -1,7 +1,9 @@
 import keys
 import server/scenarios { anonymous, day, move_clock, served_routes }
 import server/test_db
-import ./helpers { TokenEnding, admin, dated_paths, hire, refusal, with_vault }
+import ./helpers {
+  TokenEnding, admin, column, dated_paths, hire, north, refusal, with_north_and_south, with_vault,
+}
 
 with scenarios, Keys, keys.KeyChecks = helpers.test_keys()
 
@@ -205,5 +207,20 @@ test "a query's name is judged as it's read, however it's written" {
     // The refusals for a role and for a date come first.
     expect vault.cy.get("/retests?date=1").status() == 403
     expect refusal(vault.cy.get("/bars?date=1&on=2027-03-01")) == "400 date_not_allowed"
+  })
+}
+
+test "an empty filter is no filter, but an empty limit is refused" {
+  with_north_and_south(vault => {
+    ids = ["1001", "1002"].map(serial => vault.deposit_bar(serial, north))
+    for query in ["serial=", "compartment_id="] {
+      expect column(vault.cy.get("/bars?{query}"), "id") == ids
+    }
+
+    _ = vault.request_reseal(1)
+    expect column(vault.cy.get("/moves?status="), "id") == [1, 2, 3]
+    for query in ["compartment_id=x", "limit="] {
+      expect vault.cy.get("/bars?{query}").status() == 400
+    }
   })
 }

@@ -1,7 +1,7 @@
 import json
 import keys
 import server/scenarios { anonymous, day, move_clock }
-import ./helpers { hire, admin, with_server, with_vault }
+import ./helpers { admin, hire, id_of, with_server, with_token, with_vault }
 
 with scenarios, Keys, keys.KeyChecks = helpers.test_keys()
 
@@ -12,6 +12,18 @@ test "only the admin hands out tokens, and a new token ends the last one" {
     expect ann.post("/accounts/2/token", "").status() == 403
     expect admin().post("/accounts/2/token", "").status() == 201
     expect ann.post("/accounts/2/token", "").status() == 401
+  })
+}
+
+test "a retry of a token's issue gives a new token" {
+  with_server(() => {
+    expect id_of(admin().post("/accounts", `{"name":"cy","role":"custodian"}`)) == 2
+    retrying = admin().with_header("idempotency-key", "k")
+    issued = List.filled_by(2, _ => retrying.post("/accounts/2/token", ""))
+    expect issued.map(reply => reply.status()) == [201, 201]
+    expect issued.map(reply => with_token("cy", reply.text_at("token")).get("/vault").status())
+      == [401, 200]
+    expect admin().get("/accounts/2/tokens").int_at("items.size") == 2
   })
 }
 

@@ -211,6 +211,57 @@ test "one depositor's bars can't swap stamps while either is disputed" {
   })
 }
 
+test "another depositor's old stamp is free once that bar has left, or has changed hands" {
+  is_withdrawn = each(true, false)
+  with_north_and_south(vault => {
+    expect (vault.deposit_bar("1010", north), vault.deposit_bar("1002", south)) == (a, b)
+    expect vault.correct(b, "RAND", "1003").status() == 201
+    expect refusal(vault.correct(a, "RAND", "1002")) == "409 stamp_taken"
+
+    move = if is_withdrawn {
+      vault.request_withdrawal(12_000_000, 0, south)
+    } else {
+      vault.request_handover_of(south, north, [b])
+    }
+
+    expect refusal(vault.correct(a, "RAND", "1002")) == "409 stamp_taken"
+    vault.complete(move)
+    expect vault.correct(a, "RAND", "1002").status() == 201
+  })
+}
+
+test "a displaced bar stays displaced when its stamp is free again" {
+  with_north_and_south(vault => {
+    expect vault.deposit_bar("2010", north) == a
+    canceled = vault.request_deposit(1, [("2001", 12_000_000, 1_000_000)], north)
+    expect bar_ids(canceled) == [b]
+    vault.cancel(id_of(canceled))
+    for serial in ["2001", "2002"] { expect vault.correct(a, "RAND", serial).status() == 201 }
+    expect column(vault.cy.get("/bars?serial=2001"), "id") == []
+
+    new_id = vault.deposit_bar("2001", north)
+    expect new_id != a and new_id != b
+    expect column(vault.cy.get("/bars?serial=2001"), "id") == [new_id]
+    expect vault.cy.get("/bars/{b}").body
+      == `{"id":2,"refiner":"RAND","serial":"2001","is_disputed":false}`
+  })
+}
+
+test "a bar that's mistyped as one that has left takes its id, and a correction renames both" {
+  with_north_and_south(vault => {
+    expect vault.deposit_bar("3010", north) == a
+    vault.complete(vault.request_withdrawal(12_000_000, 0, north))
+    mistyped = vault.request_deposit(1, [("3010", 12_500_000, 1_000_000)], south)
+    expect bar_ids(mistyped) == [a]
+    vault.complete(mistyped)
+
+    expect vault.correct(a, "RAND", "3001").status() == 201
+    expect column(vault.cy.get("/bars?serial=3010"), "id") == []
+    expect vault.cy.get("/moves/2").text_at("bars.0.serial") == "3010"
+    expect column(vault.auditor.get("/bars/{a}/history"), "owner_id") == [north, south]
+  })
+}
+
 test "only an officer corrects a bar, and bad input is refused before an unknown bar" {
   with_two_bars(vault => {
     body = `{"refiner":"RAND","serial":"1001","reason":"Typed wrongly"}`

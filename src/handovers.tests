@@ -3,7 +3,7 @@ import tasks
 import server/scenarios { Reply }
 import ./helpers {
   Vault, bar_ids, column, house, issue_token, n1, n2, north, refusal, report, s1, south,
-  with_depositors,
+  with_depositors, with_north_and_south,
 }
 
 with scenarios, Keys, keys.KeyChecks = helpers.test_keys()
@@ -116,6 +116,24 @@ test "a retest revises a handover, and cancels it only if it was by an amount th
     _ = vault.retest(n1, 12_000_000, 500_000)
     named = vault.cy.get("/moves/5")
     expect named.text_at("status") == "pending" and named.int_at("totals.pure_mg") == 6_000_000
+  })
+}
+
+test "a bar with no gold cancels a handover by amount, and is handed over by name for 0 mg" {
+  with_north_and_south(vault => {
+    bars = [("1001", 12_000_000, 1_000_000), ("1002", 1_000_000, 1_000_000)]
+    vault.complete(vault.request_deposit(1, bars, north))
+    expect bar_ids(vault.request_handover(north, south, 13_000_000, 1_000_000)) == [1, 2]
+    expect vault.retest(2, 1_000_000, 0).status() == 201
+    expect vault.cy.get("/moves/2").text_at("cancel_reason") == "bar_has_no_gold"
+
+    vault.complete(vault.request_handover_of(north, south, [2]))
+    for (owner_id, balance_mg) in [(north, 12_000_000), (south, 0)] {
+      (_, items, _) = helpers.statement(vault.auditor, owner_id, "2027-03-01", "2027-03-01")
+      expect items.last() == "handover 3 0 {balance_mg}"
+    }
+
+    expect refusal(vault.request_withdrawal(1, 0, south)) == "409 not_enough_gold"
   })
 }
 

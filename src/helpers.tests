@@ -272,6 +272,13 @@ pub fn with_north_and_south(scene: fn(Vault)) {
   })
 }
 
+// Puts a bar of 12 kg of pure gold in compartment 1, and returns its id.
+pub fn Vault.deposit_bar(self, serial: Str, owner_id: Int) -> Int {
+  deposit = @request_deposit(1, [(serial, 12_000_000, 1_000_000)], owner_id)
+  @complete(deposit)
+  bar_ids(deposit)[0]
+}
+
 // The ids of the bars of `with_depositors`.
 pub const n1 = 1
 pub const n2 = 2

@@ -96,6 +96,20 @@ test "a retest with new figures withdraws the reports of its bar's move, whateve
   })
 }
 
+test "new figures with the same pure content withdraw reports too, but only of that bar's move" {
+  (retested_id, expected) = each((1, "awaiting_second_custodian"), (2, "completed"))
+  with_north_and_south(vault => {
+    bars = [("A", 12_000_000, 500_000), ("B", 12_000_000, 1_000_000)]
+    vault.complete(vault.request_deposit(1, bars, north))
+    _ = vault.request_handover_of(north, south, [1])
+    expect report(vault.cy, 2, []).text_at("outcome") == "awaiting_second_custodian"
+
+    change_mg = vault.retest(retested_id, 6_000_000, 1_000_000).int_at("change_mg")
+    expect change_mg == if retested_id == 1 { 0 } else { -6_000_000 }
+    expect report(vault.di, 2, []).text_at("outcome") == expected
+  })
+}
+
 test "only a bar in the vault can be retested" {
   with_vault(vault => {
     vault.deposit(1, [1_000])

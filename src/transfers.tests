@@ -32,6 +32,7 @@ test "a transfer takes only free bars that are somewhere else in the vault" {
     expect vault.request_transfer(2, [1]).status() == 201
     expect refusal(vault.request_transfer(3, [2, 1])) == "409 bar_reserved"
     expect refusal(vault.request_transfer(1, [2])) == "409 already_there"
+    expect refusal(vault.request_transfer(1, [2, 9])) == "409 already_there"
     expect refusal(vault.request_transfer(2, [3])) == "409 bar_not_in_vault"
     expect refusal(vault.request_transfer(2, [9])) == "422 unknown_bar"
     expect refusal(vault.request_transfer(9, [2])) == "422 unknown_compartment"
