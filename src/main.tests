@@ -58,6 +58,22 @@ data ModelEntry { owner_id: Int, text: Text }
 
 data ModelCorrection { bar_id: Int, old_serial: Text, serial: Text }
 
+// Something that a run has come across. Each run lists those that it needs, so that it can't pass
+// by being dull.
+type Event =
+  | report_kept(outcome: Text)
+  | out_of_tries(would_have_been: Text)
+  | refused(code: Text)
+  | canceled(reason: Text)
+  | retest_withdrew_report
+  | gold_left
+  | gold_changed_hands
+  | bar_came_back
+  | bar_displaced
+  | stamp_used_again
+  | stamp_was_on_disputed_bar
+  | stamp_was_another_depositors
+
 data Model {
   bars: Map<Int, ModelBar> = Map(),
   arrived: Set<Int> = Set(),    // The bars that have ever been in the vault.
@@ -71,12 +87,11 @@ data Model {
   corrections: List<ModelCorrection> = [],
   requested: Map<Int, List<Text>> = Map(),  // The serial numbers that each move was requested with.
   kept: List<KeptReport> = [],
-  withdrawn_count: Int = 0,  // How many reports retests have withdrawn.
+  seen: Set<Event> = Set(),
+}
 
-  // The outcomes that refused reports would have had, and the bars that refused stamps were once
-  // on.
-  refused: Set<Text> = Set(),
-  seen: Set<Text> = Set(),  // What has happened so far, so that a week can't pass by being dull.
+fn Model.expect_seen(self, events: [Event]) {
+  expect events.filter(event => not @seen.has(event)) == []
 }
 
 fn Model.move_of(self, bar_id: Int) -> Int? {
@@ -191,7 +206,7 @@ fn Model.request_amount(
   best = @best_selection(owner_id, wanted, tolerance) else {
     code = if @pure_mg(free) < wanted - tolerance { "not_enough_gold" } else { "no_selection" }
     expect refusal(reply) == "409 {code}"
-    @seen.add(code)
+    @seen.add(:refused(code))
     return
   }
 
@@ -258,7 +273,7 @@ fn Model.deposit(edit self, vault: Vault, edit rng: random.Rng) {
 
   if returning is some(id) {
     expect bar_ids(reply).has(id)
-    @seen.add("a bar comes back")
+    @seen.add(:bar_came_back)
   }
 
   @add_move(reply, ModelMove { bar_ids: bar_ids(reply), to, new_owner_id: owner_id })
@@ -319,12 +334,12 @@ fn Model.send_report(
   reply = report(custodian, id, if rng.below(2) == 0 { seals } else { seals.reversed() })
   if not is_warning and @is_out_of_tries(id, custodian_id) {
     expect refusal(reply) == "409 too_many_tries"
-    @refused.add(outcome)
+    @seen.add(:out_of_tries(outcome))
     return
   }
 
   expect reply.text_at("outcome") == outcome
-  @seen.add(outcome)
+  @seen.add(:report_kept(outcome))
   token = @reissued.count(each => each == custodian_id)
   @kept.push(KeptReport { move_id: id, custodian_id, token, seals, outcome })
   if is_warning {
@@ -364,7 +379,7 @@ fn Model.send_report(
   }
 
   if move.to is none {
-    @seen.add(if move.is_handover() { "gold changes hands" } else { "gold leaves" })
+    @seen.add(if move.is_handover() { :gold_changed_hands } else { :gold_left })
   }
 }
 
@@ -374,7 +389,7 @@ fn Model.retest(edit self, vault: Vault, id: Int, found: ModelBar) {
   @bars[id].gross_mg = found.gross_mg
   @bars[id].fineness_ppm = found.fineness_ppm
   if @bars[id] != before.bars[id] and @move_of(id) is some(move) {
-    @withdrawn_count += @pending[move].reports.size
+    if not @pending[move].reports.is_empty() { @seen.add(:retest_withdrew_report) }
     @pending[move].reports = Map()
   }
 
@@ -410,18 +425,18 @@ fn Model.doubt(edit self, vault: Vault, edit rng: random.Rng) {
 fn Model.expect_any_cancellation(edit self, vault: Vault, bar_id: Int) {
   if @move_of(bar_id) is some(move) and @cancel_reason(@pending[move]) is some(reason) {
     expect vault.auditor.get("/moves/{move}").text_at("cancel_reason") == reason
-    @seen.add(reason)
+    @seen.add(:canceled(reason))
     _ = @pending.swap_remove(move)
   }
 }
 
 // Why custodians who were sent for this bar by that serial number might fetch the wrong one.
-fn Model.mistaken_for(self, id: Int, serial: Str) -> Text? {
+fn Model.mistaken_for(self, id: Int, serial: Str) -> Event? {
   for other in @held_in([1, 2, 3]) {
     had_it = @corrections.any(each => each.bar_id == other and each.old_serial == serial)
     if other == id or not had_it { continue }
-    if @bars[other].owner_id != @bars[id].owner_id { return "another depositor's bar" }
-    if not @bars[other].disputes.is_empty() { return "a disputed bar" }
+    if @bars[other].owner_id != @bars[id].owner_id { return :stamp_was_another_depositors }
+    if not @bars[other].disputes.is_empty() { return :stamp_was_on_disputed_bar }
   }
 
   none
@@ -442,21 +457,22 @@ fn Model.correct(edit self, vault: Vault, edit rng: random.Rng) {
     "bar_reserved"
   } else if holders.any(other => @keeps_its_stamp(other)) {
     "stamp_taken"
-  } else if @mistaken_for(id, serial) is some(other) {
-    @refused.add(other)
+  } else if @mistaken_for(id, serial) is some(why) {
+    @seen.add(why)
     "stamp_taken"
   } else {
     expect reply.status() == 201
-    if freed.has(serial) { @seen.add("a stamp is used again") }
+    if freed.has(serial) { @seen.add(:stamp_used_again) }
     @corrections.push(ModelCorrection { bar_id: id, old_serial: @bars[id].serial, serial })
     @bars[id].serial = serial
     @displaced.extend(holders)
+    if not holders.is_empty() { @seen.add(:bar_displaced) }
     expect column(vault.cy.get("/bars?serial={serial}"), "id") == [id]
     return
   }
 
   expect refusal(reply) == "409 {code}"
-  @seen.add(code)
+  @seen.add(:refused(code))
 }
 
 // Every correction is on record, and none has changed a move or left two bars with one stamp.
@@ -600,22 +616,26 @@ test "after a random week, the books match a plain model for every day of it" {
     }
 
     model.expect_corrections(vault)
-    expect model.seen.keys().sorted() == [
-      "a bar comes back",
-      "a stamp is used again",
-      "awaiting_second_custodian",
-      "bar_disputed",
-      "bar_not_in_vault",
-      "bar_reserved",
-      "completed",
-      "gold changes hands",
-      "gold leaves",
-      "no_selection",
-      "not_enough_gold",
-      "out_of_tolerance",
-      "seals_disagree",
-      "stamp_taken",
-    ]
+    model.expect_seen([
+      :report_kept("awaiting_second_custodian"),
+      :report_kept("completed"),
+      :report_kept("seals_disagree"),
+      :refused("bar_not_in_vault"),
+      :refused("bar_reserved"),
+      :refused("no_selection"),
+      :refused("not_enough_gold"),
+      :refused("stamp_taken"),
+      :canceled("bar_disputed"),
+      :canceled("out_of_tolerance"),
+      :gold_left,
+      :gold_changed_hands,
+      :bar_came_back,
+      :stamp_used_again,
+    ])
+
+    // In this week, nobody misreads an old seal and every bar holds gold.
+    expect not model.seen.has(:report_kept("wrong_old_seal"))
+    expect not model.seen.has(:canceled("bar_has_no_gold"))
   })
 }
 
@@ -696,9 +716,14 @@ test "when pending moves share compartments, each report gets the plain model's 
 
     model.expect_books(vault, "")
     model.expect_record(vault)
-    expect Set.of(model.kept.map(each => each.outcome)).keys().sorted()
-      == ["awaiting_second_custodian", "completed", "seals_disagree", "wrong_old_seal"]
-    expect model.refused.has("completed") and model.refused.has("seals_disagree")
+    model.expect_seen([
+      :report_kept("awaiting_second_custodian"),
+      :report_kept("completed"),
+      :report_kept("seals_disagree"),
+      :report_kept("wrong_old_seal"),
+      :out_of_tries("completed"),
+      :out_of_tries("seals_disagree"),
+    ])
   })
 }
 
@@ -743,10 +768,12 @@ test "when bars are retested during their moves, each move gets the plain model'
 
     model.expect_books(vault, "")
     model.expect_record(vault)
-    expect model.withdrawn_count > 0
-    for event in ["bar_has_no_gold", "out_of_tolerance", "gold leaves"] {
-      expect model.seen.has(event)
-    }
+    model.expect_seen([
+      :retest_withdrew_report,
+      :canceled("bar_has_no_gold"),
+      :canceled("out_of_tolerance"),
+      :gold_left,
+    ])
   })
 }
 
@@ -776,8 +803,12 @@ test "when stamps pass from bar to bar, each correction gets the plain model's a
 
     model.expect_books(vault, "")
     model.expect_corrections(vault)
-    expect model.seen.has("a stamp is used again") and not model.displaced.is_empty()
-    expect model.refused.has("another depositor's bar") and model.refused.has("a disputed bar")
+    model.expect_seen([
+      :stamp_used_again,
+      :bar_displaced,
+      :stamp_was_another_depositors,
+      :stamp_was_on_disputed_bar,
+    ])
   })
 }
 
