@@ -3,6 +3,8 @@ import server/db
 import server/db_rules
 import server/idempotency_sql
 
+part database/retired
+
 pub type Migrations {}
 
 // At startup the server runs any of these that it hasn't run before. To change a table, add a step
@@ -235,19 +237,7 @@ pub Migrations is db.Schema {
           where id = new.move_id and status = 'completed' and ended_at = new.applied_at)
         """,
     ),
-    db_rules.on_insert(
-      "bar_arrives_for_a_reason",
-      "holding",
-      """
-        exists (select 1 from move join move_bar on move_bar.move_id = move.id
-          where move.id = new.begun_by_move and move.status = 'completed'
-            and move.ended_at = new.since and move.compartment_id = new.compartment_id
-            and move_bar.bar_id = new.bar_id and move_bar.pure_mg = new.pure_mg)
-        or exists (select 1 from retest
-          where id = new.begun_by_retest and tested_at = new.since and bar_id = new.bar_id
-            and compartment_id = new.compartment_id and pure_after_mg = new.pure_mg)
-        """,
-    ),
+    bar_arrives_for_a_reason,
     db_rules.on_update(
       "holding_only_ends",
       "holding",
@@ -257,19 +247,7 @@ pub Migrations is db.Schema {
             = (old.bar_id, old.compartment_id, old.gross_mg, old.fineness_ppm, old.since)
         """,
     ),
-    db_rules.on_update(
-      "bar_leaves_for_a_reason",
-      "holding",
-      """
-        exists (select 1 from move join move_bar on move_bar.move_id = move.id
-          where move.id = new.ended_by_move and move.status = 'completed'
-            and move.ended_at = new.until and move_bar.from_compartment_id = new.compartment_id
-            and move_bar.bar_id = new.bar_id and move_bar.pure_mg = new.pure_mg)
-        or exists (select 1 from retest
-          where id = new.ended_by_retest and tested_at = new.until and bar_id = new.bar_id
-            and pure_before_mg = new.pure_mg)
-        """,
-    ),
+    bar_leaves_for_a_reason,
     db_rules.on_delete("holding_is_kept", "holding", "false"),
     db_rules.on_update("seal_is_final", "seal", "false"),
     db_rules.on_delete("seal_is_kept", "seal", "false"),
@@ -287,7 +265,7 @@ pub Migrations is db.Schema {
     db_rules.on_delete("dispute_is_kept", "dispute", "false"),
     db_rules.on_delete("retest_is_kept", "retest", "false"),
     db_rules.on_update("compartment_is_final", "compartment", "false"),
-    db_rules.on_update("bar_is_final", "bar", "false"),
+    bar_is_final,
     db_rules.on_update("confirmation_is_final", "confirmation", "false"),
     db_rules.on_update("retest_is_final", "retest", "false"),
     db_rules.on_update("clock_never_runs_backward", "vault", "new.clock >= old.clock"),
@@ -359,18 +337,7 @@ pub Migrations is db.Schema {
         """,
     ),
     db_rules.on_insert("holding_starts_open", "holding", "new.until is null"),
-    db_rules.always(
-      "bars_arrive_with_their_move",
-      "move",
-      """
-        array(select row(bar_id, compartment_id, gross_mg, fineness_ppm, since)
-          from holding where begun_by_move = move.id order by bar_id)
-        = case when status = 'completed' and kind <> 'withdrawal' then
-          array(select row(bar_id, move.compartment_id, gross_mg, fineness_ppm, move.ended_at)
-            from move_bar where move_id = move.id order by bar_id)
-          else array[]::record[] end
-        """,
-    ),
+    bars_arrive_with_their_move,
     db_rules.always(
       "bars_leave_with_their_move",
       "move",
@@ -405,50 +372,15 @@ pub Migrations is db.Schema {
           is not distinct from (old.id, old.begun_by_move, old.begun_by_retest)
         """,
     ),
-
-    // The rules above refuse all that these did.
     db_rules.drop("bar_arrives_for_a_reason"),
     db_rules.drop("bar_leaves_for_a_reason"),
-
-    // A completed move puts a seal on each compartment that it opens. Both custodians' latest
-    // reports list just those seals, each with the one that it replaces.
-    db_rules.always(
-      "move_seals_what_it_opens",
-      "move",
-      """
-        array(select compartment_id from seal where move_id = move.id order by compartment_id)
-        = case when status = 'completed' then
-          array(select distinct door from unnest(
-              array(select from_compartment_id from move_bar where move_id = move.id)
-                || move.compartment_id) door
-            where door is not null order by door)
-          else array[]::bigint[] end
-        """,
-    ),
+    move_seals_what_it_opens,
     db_rules.on_insert(
       "new_seal_is_the_latest",
       "seal",
       "not exists (select 1 from seal where compartment_id = new.compartment_id and id > new.id)",
     ),
-    db_rules.on_update(
-      "seals_are_as_reported",
-      "move",
-      """
-        new.status <> 'completed' or (
-          select jsonb_agg(jsonb_strip_nulls(jsonb_build_object(
-            'compartment_id', seal.compartment_id,
-            'old_seal', (select broken.number from seal broken
-              where broken.compartment_id = seal.compartment_id and broken.id < seal.id
-              order by broken.id desc limit 1),
-            'new_seal', seal.number)) order by seal.compartment_id)
-          from seal where move_id = new.id)
-        = all (array[
-          (select seals from confirmation
-            where move_id = new.id and custodian_id = new.first_custodian_id order by id desc limit 1),
-          (select seals from confirmation
-            where move_id = new.id and custodian_id = new.second_custodian_id order by id desc limit 1)])
-        """,
-    ),
+    seals_are_as_reported,
     db_rules.on_update(
       "custodians_accounts_are_open",
       "move",
@@ -515,60 +447,8 @@ pub Migrations is db.Schema {
       "new.resolved_at = (select clock from vault where clock >= now())",
     ),
     db_rules.on_insert("dispute_starts_open", "dispute", "new.resolved_at is null"),
-
-    // A move gets all of its bars when it's requested, so custodians confirm what they were shown.
-    db_rules.on_insert(
-      "bars_come_with_the_request",
-      "move_bar",
-      "exists (select 1 from move where id = new.move_id and requested_at >= now())",
-    ),
-
-    // The next two checks read whole moves or the whole vault, but are rarely needed. They're plain
-    // triggers because db_rules would make a note for each bar that any move writes.
-    //
-    // A pending move lists each bar where it is, with the figures that it has. So a withdrawal's
-    // tolerance is judged by the books. A deposit lists only bars that aren't in the vault.
-    db.step(
-      "reserved_bars_are_as_held",
-      """
-        create function reserved_bars_are_as_held() returns trigger
-        language plpgsql set search_path from current set enable_seqscan = off set jit = off as $$
-        declare
-          checked move;
-        begin
-          if tg_table_name = 'move' then
-            select * into checked from move where id = new.id;
-          else
-            select * into checked from move where id = (
-              select move_id from move_bar where bar_id = new.bar_id and move_status = 'pending');
-          end if;
-
-          if exists (
-            select 1 from move_bar line left join lateral (
-              select * from holding where bar_id = line.bar_id and until is null limit 1) held on true
-            where line.move_id = checked.id and case checked.kind
-              when 'reseal' then true
-              when 'deposit' then held.id is not null or line.from_compartment_id is not null
-              else (held.compartment_id, held.gross_mg, held.fineness_ppm)
-                  is distinct from (line.from_compartment_id, line.gross_mg, line.fineness_ppm)
-                or held.compartment_id = checked.compartment_id
-            end)
-          then
-            raise check_violation using constraint = 'reserved_bars_are_as_held';
-          end if;
-          return null;
-        end $$;
-
-        create constraint trigger reserved_bars_are_as_held after insert on move
-          initially deferred for each row execute function reserved_bars_are_as_held();
-        create constraint trigger reserved_bars_are_as_held after insert on retest
-          initially deferred for each row execute function reserved_bars_are_as_held();
-        create constraint trigger reserved_bars_are_as_held after update on move_bar
-          initially deferred for each row
-          when ((new.gross_mg, new.fineness_ppm) <> (old.gross_mg, old.fineness_ppm))
-          execute function reserved_bars_are_as_held()
-        """,
-    ),
+    bars_come_with_the_request,
+    first_reserved_bars_are_as_held,
 
     // The totals that a retest records are the sums of the holdings.
     db.step(
@@ -615,8 +495,6 @@ pub Migrations is db.Schema {
           for each statement execute function bars_come_in_the_same_transaction()
         """,
     ),
-
-    // This went by the time, so it let in any transaction that began before the request.
     db_rules.drop("bars_come_with_the_request"),
 
     // An account has one role, so a custodian can't request a move or free a disputed bar for it.
@@ -1066,20 +944,7 @@ pub Migrations is db.Schema {
       "correction",
       "exists (select 1 from account where id = new.corrected_by and role = 'officer')",
     ),
-
-    // Each change to a bar is a new correction of it, and each correction is such a change. So none
-    // can give a false old stamp, which is what past dates are read from.
-    db_rules.on_update(
-      "bar_changes_only_by_correction",
-      "bar",
-      """
-        new.id = old.id and new.correction_id > coalesce(old.correction_id, 0)
-          and exists (select 1 from correction
-            where id = new.correction_id and bar_id = new.id
-              and (old_refiner, old_serial, refiner, serial)
-                = (old.refiner, old.serial, new.refiner, new.serial))
-        """,
-    ),
+    bar_changes_only_by_correction,
     db_rules.drop("bar_is_final"),
 
     // This is a plain trigger because db_rules would make a note for each bar that any move writes.
