@@ -5,6 +5,14 @@ import server/idempotency_sql
 
 part database/history
 part database/retired
+part database/tables/account
+part database/tables/bar
+part database/tables/compartment
+part database/tables/correction
+part database/tables/depositor
+part database/tables/dispute
+part database/tables/token_issue
+part database/tables/vault
 
 pub type Migrations {}
 
@@ -37,16 +45,7 @@ pub Migrations is db.Schema {
           - (select coalesce(sum(pure_mg), 0) from move_bar where move_id = move.id))
         """,
     ),
-    db_rules.always(
-      "disputed_bar_is_not_offered",
-      "dispute",
-      """
-        resolved_at is not null or not exists (
-          select 1 from move_bar join move on move.id = move_bar.move_id
-          where move_bar.bar_id = dispute.bar_id and move_bar.move_status = 'pending'
-            and move.kind = 'withdrawal')
-        """,
-    ),
+    disputed_bar_is_not_offered,
     db_rules.on_insert(
       "only_custodians_confirm",
       "confirmation",
@@ -86,29 +85,21 @@ pub Migrations is db.Schema {
     db_rules.on_delete("holding_is_kept", "holding", "false"),
     db_rules.on_update("seal_is_final", "seal", "false"),
     db_rules.on_delete("seal_is_kept", "seal", "false"),
-
-    // Nothing that has been recorded is deleted, and only these things are edited: a move or a
-    // holding ends, a dispute is resolved, an account is closed or gets a token, a retest changes
-    // the figures in a pending move, and a correction changes a bar's stamp.
-    db_rules.on_delete("vault_is_kept", "vault", "false"),
-    db_rules.on_delete("account_is_kept", "account", "false"),
-    db_rules.on_delete("compartment_is_kept", "compartment", "false"),
-    db_rules.on_delete("bar_is_kept", "bar", "false"),
+    vault_is_kept,
+    account_is_kept,
+    compartment_is_kept,
+    bar_is_kept,
     db_rules.on_delete("move_is_kept", "move", "false"),
     db_rules.on_delete("move_bar_is_kept", "move_bar", "false"),
     db_rules.on_delete("confirmation_is_kept", "confirmation", "false"),
-    db_rules.on_delete("dispute_is_kept", "dispute", "false"),
+    dispute_is_kept,
     db_rules.on_delete("retest_is_kept", "retest", "false"),
-    db_rules.on_update("compartment_is_final", "compartment", "false"),
+    compartment_is_final,
     bar_is_final,
     db_rules.on_update("confirmation_is_final", "confirmation", "false"),
     db_rules.on_update("retest_is_final", "retest", "false"),
-    db_rules.on_update("clock_never_runs_backward", "vault", "new.clock >= old.clock"),
-    db_rules.on_update(
-      "account_keeps_its_role",
-      "account",
-      "(new.id, new.name, new.role) = (old.id, old.name, old.role) and new.is_open <= old.is_open",
-    ),
+    clock_never_runs_backward,
+    account_keeps_its_role,
     db_rules.on_update(
       "request_is_final",
       "move",
@@ -131,15 +122,7 @@ pub Migrations is db.Schema {
             or (new.move_status = 'pending' and new.from_compartment_id is not null))
         """,
     ),
-    db_rules.on_update(
-      "dispute_only_resolves",
-      "dispute",
-      """
-        old.resolved_at is null and num_nulls(new.resolution, new.resolved_by, new.resolved_at) = 0
-          and (new.id, new.bar_id, new.reason, new.raised_by, new.raised_at)
-            = (old.id, old.bar_id, old.reason, old.raised_by, old.raised_at)
-        """,
-    ),
+    dispute_only_resolves,
     index_holding_by_arrival,
     index_holding_by_departure,
     index_holding_after_retest,
@@ -211,19 +194,8 @@ pub Migrations is db.Schema {
             and new.custodian_id in (first_custodian_id, second_custodian_id))))
         """,
     ),
-
-    // A change is dated by the vault's clock, which its transaction has brought up to date. So
-    // nothing can be written into the past. A holding or a seal has its move's or retest's date.
-    db_rules.on_update(
-      "clock_never_runs_ahead",
-      "vault",
-      "new.clock <= greatest(old.clock, now(), clock_timestamp())",
-    ),
-    db_rules.on_insert(
-      "compartment_is_added_now",
-      "compartment",
-      "new.added_at = (select clock from vault where clock >= now())",
-    ),
+    clock_never_runs_ahead,
+    compartment_is_added_now,
     db_rules.on_insert(
       "move_is_requested_now",
       "move",
@@ -244,17 +216,9 @@ pub Migrations is db.Schema {
       "retest",
       "new.tested_at = (select clock from vault where clock >= now())",
     ),
-    db_rules.on_insert(
-      "dispute_is_raised_now",
-      "dispute",
-      "new.raised_at = (select clock from vault where clock >= now())",
-    ),
-    db_rules.on_update(
-      "dispute_is_resolved_now",
-      "dispute",
-      "new.resolved_at = (select clock from vault where clock >= now())",
-    ),
-    db_rules.on_insert("dispute_starts_open", "dispute", "new.resolved_at is null"),
+    dispute_is_raised_now,
+    dispute_is_resolved_now,
+    dispute_starts_open,
     bars_come_with_the_request,
     first_reserved_bars_are_as_held,
 
@@ -316,35 +280,15 @@ pub Migrations is db.Schema {
       "retest",
       "exists (select 1 from account where id = new.assayer_id and role = 'assayer')",
     ),
-    db_rules.on_update(
-      "only_auditors_resolve",
-      "dispute",
-      "exists (select 1 from account where id = new.resolved_by and role = 'auditor')",
-    ),
+    only_auditors_resolve,
     create_token_issue,
     add_report_token,
-    db_rules.on_update("token_issue_is_final", "token_issue", "false"),
-    db_rules.on_delete("token_issue_is_kept", "token_issue", "false"),
-    db_rules.on_insert(
-      "token_is_issued_now",
-      "token_issue",
-      "new.issued_at = (select clock from vault where clock >= now())",
-    ),
-    db_rules.on_insert("account_starts_with_no_token", "account", "new.token_hash is null"),
-    db_rules.on_update(
-      "new_token_is_recorded",
-      "account",
-      """
-        case when new.token_hash is null or new.token_hash = old.token_hash
-          then new.token_id is not distinct from old.token_id
-          else new.token_id > coalesce(old.token_id, 0) end
-        """,
-    ),
-    db_rules.always(
-      "account_has_its_latest_token",
-      "account",
-      "token_id is not distinct from (select max(id) from token_issue where account_id = account.id)",
-    ),
+    token_issue_is_final,
+    token_issue_is_kept,
+    token_is_issued_now,
+    account_starts_with_no_token,
+    new_token_is_recorded,
+    account_has_its_latest_token,
     db_rules.on_insert(
       "report_names_its_token",
       "confirmation",
@@ -388,13 +332,9 @@ pub Migrations is db.Schema {
         """,
     ),
     create_depositor,
-    db_rules.on_update("depositor_is_final", "depositor", "false"),
-    db_rules.on_delete("depositor_is_kept", "depositor", "false"),
-    db_rules.on_insert(
-      "depositor_is_added_now",
-      "depositor",
-      "new.added_at = (select clock from vault where clock >= now())",
-    ),
+    depositor_is_final,
+    depositor_is_kept,
+    depositor_is_added_now,
     add_holding_owner,
     add_retest_owner,
     add_move_owner,
@@ -462,16 +402,7 @@ pub Migrations is db.Schema {
             - (select coalesce(sum(pure_mg), 0) from move_bar where move_id = move.id))
         """,
     ),
-    db_rules.always(
-      "disputed_bar_is_not_handed_over",
-      "dispute",
-      """
-        resolved_at is not null or not exists (
-          select 1 from move_bar join move on move.id = move_bar.move_id
-          where move_bar.bar_id = dispute.bar_id and move_bar.move_status = 'pending'
-            and move.kind = 'handover')
-        """,
-    ),
+    disputed_bar_is_not_handed_over,
 
     // This adds that a pending withdrawal or handover lists only its owner's bars.
     db.step(
@@ -580,47 +511,13 @@ pub Migrations is db.Schema {
         """,
     ),
     create_correction,
-    db_rules.on_update("correction_is_final", "correction", "false"),
-    db_rules.on_delete("correction_is_kept", "correction", "false"),
-    db_rules.on_insert(
-      "correction_is_made_now",
-      "correction",
-      """
-        new.corrected_at = (select clock from vault where clock >= now())
-          and new.last_move_id = (select max(id) from move)
-        """,
-    ),
-    db_rules.on_insert(
-      "only_officers_correct",
-      "correction",
-      "exists (select 1 from account where id = new.corrected_by and role = 'officer')",
-    ),
+    correction_is_final,
+    correction_is_kept,
+    correction_is_made_now,
+    only_officers_correct,
     bar_changes_only_by_correction,
     db_rules.drop("bar_is_final"),
-
-    // This is a plain trigger because db_rules would make a note for each bar that any move writes.
-    db.step(
-      "correction_fits_its_bar",
-      """
-        create function correction_fits_its_bar() returns trigger
-        language plpgsql set search_path from current set enable_seqscan = off set jit = off as $$
-        begin
-          if not exists (select 1 from bar where id = new.bar_id and correction_id = new.id) then
-            raise check_violation using constraint = 'correction_takes_effect';
-          end if;
-
-          if not exists (select 1 from holding where bar_id = new.bar_id and until is null)
-            or exists (select 1 from move_bar where bar_id = new.bar_id and move_status = 'pending')
-          then
-            raise check_violation using constraint = 'corrected_bar_is_held_and_free';
-          end if;
-          return null;
-        end $$;
-
-        create constraint trigger correction_fits_its_bar after insert on correction
-          initially deferred for each row execute function correction_fits_its_bar()
-        """,
-    ),
+    correction_fits_its_bar,
 
     // A move for an amount isn't requested with a bar that holds no gold, or left pending by a
     // retest that finds one. An older database may have such a move already, so a retest only
@@ -656,81 +553,11 @@ pub Migrations is db.Schema {
         """,
     ).block_rollback(),
     index_correction_by_old_stamp,
-    db.step(
-      "stamp_misleads_nobody",
-      """
-        create function stamp_misleads_nobody() returns trigger
-        language plpgsql set search_path from current set enable_seqscan = off set jit = off as $$
-        begin
-          if exists (
-            select 1 from correction earlier
-              join holding other on other.bar_id = earlier.bar_id and other.until is null
-              join holding own on own.bar_id = new.bar_id and own.until is null
-            where (earlier.old_serial, earlier.old_refiner) = (new.serial, new.refiner)
-              and other.bar_id <> own.bar_id
-              and (other.owner_id <> own.owner_id
-                or exists (select 1 from dispute where bar_id = other.bar_id and resolved_at is null)))
-          then
-            raise check_violation using constraint = 'stamp_misleads_nobody';
-          end if;
-          return null;
-        end $$;
-
-        create constraint trigger stamp_misleads_nobody after insert on correction
-          initially deferred for each row execute function stamp_misleads_nobody()
-        """,
-    ),
+    stamp_misleads_nobody,
     add_bar_displaced_by,
-    db_rules.on_update(
-      "bar_changes_only_by_correction_2",
-      "bar",
-      """
-        new.id = old.id and old.displaced_by is null and case when new.displaced_by is null then
-          new.correction_id > coalesce(old.correction_id, 0)
-            and exists (select 1 from correction
-              where id = new.correction_id and bar_id = new.id
-                and (old_refiner, old_serial, refiner, serial)
-                  = (old.refiner, old.serial, new.refiner, new.serial))
-        else
-          (new.refiner, new.serial) = (old.refiner, old.serial) and new.correction_id is null
-            and exists (select 1 from correction
-              where id = new.displaced_by and (refiner, serial) = (new.refiner, new.serial))
-        end
-        """,
-    ),
+    bar_changes_only_by_correction_2,
     db_rules.drop("bar_changes_only_by_correction"),
-
-    // So the unique index covers every bar that has arrived, or is in a pending deposit.
-    db.step(
-      "displaced_bar_never_arrives",
-      """
-        create function displaced_bar_never_arrives() returns trigger
-        language plpgsql set search_path from current set enable_seqscan = off set jit = off as $$
-        declare
-          is_broken boolean;
-        begin
-          if tg_table_name = 'move' then
-            is_broken = exists (select 1 from move_bar
-              where move_id = new.id and (select displaced_by from bar where id = bar_id) is not null);
-          else
-            is_broken = exists (select 1 from holding where bar_id = new.id)
-              or exists (select 1 from move_bar where bar_id = new.id and move_status = 'pending');
-          end if;
-
-          if is_broken then
-            raise check_violation using constraint = 'displaced_bar_never_arrives';
-          end if;
-          return null;
-        end $$;
-
-        create constraint trigger displaced_bar_never_arrives after insert on move
-          initially deferred for each row when (new.kind = 'deposit')
-          execute function displaced_bar_never_arrives();
-        create constraint trigger displaced_bar_never_arrives after update on bar
-          initially deferred for each row when (new.displaced_by is not null)
-          execute function displaced_bar_never_arrives()
-        """,
-    ),
+    displaced_bar_never_arrives,
     add_retest_last_report,
     db_rules.on_insert(
       "retest_names_the_last_report",
