@@ -11,6 +11,7 @@ part database/tables/compartment
 part database/tables/correction
 part database/tables/depositor
 part database/tables/dispute
+part database/tables/move
 part database/tables/token_issue
 part database/tables/vault
 
@@ -29,22 +30,12 @@ pub Migrations is db.Schema {
     close_accounts,
     create_compartment,
     create_move,
-    db_rules.on_update("ended_move_is_final", "move", "old.status = 'pending'"),
+    ended_move_is_final,
     create_holding,
     create_dispute,
     add_withdrawals,
     create_retest,
-
-    // The routes never try to break these, so one that does is a bug, and is rolled back with
-    // a 500.
-    db_rules.always(
-      "withdrawal_within_tolerance",
-      "move",
-      """
-        kind <> 'withdrawal' or status = 'canceled' or tolerance_mg >= abs(requested_mg
-          - (select coalesce(sum(pure_mg), 0) from move_bar where move_id = move.id))
-        """,
-    ),
+    withdrawal_within_tolerance,
     disputed_bar_is_not_offered,
     db_rules.on_insert(
       "only_custodians_confirm",
@@ -53,16 +44,7 @@ pub Migrations is db.Schema {
         exists (select 1 from account where id = new.custodian_id and role = 'custodian')
         """,
     ),
-    db_rules.always(
-      "custodians_agreed",
-      "move",
-      """
-        status <> 'completed' or exists (
-          select 1 from confirmation one join confirmation other on other.move_id = one.move_id
-          where one.move_id = move.id and one.custodian_id = move.first_custodian_id
-            and other.custodian_id = move.second_custodian_id and one.seals = other.seals)
-        """,
-    ),
+    custodians_agreed,
     db_rules.on_insert(
       "seal_follows_a_move",
       "seal",
@@ -89,7 +71,7 @@ pub Migrations is db.Schema {
     account_is_kept,
     compartment_is_kept,
     bar_is_kept,
-    db_rules.on_delete("move_is_kept", "move", "false"),
+    move_is_kept,
     db_rules.on_delete("move_bar_is_kept", "move_bar", "false"),
     db_rules.on_delete("confirmation_is_kept", "confirmation", "false"),
     dispute_is_kept,
@@ -100,17 +82,7 @@ pub Migrations is db.Schema {
     db_rules.on_update("retest_is_final", "retest", "false"),
     clock_never_runs_backward,
     account_keeps_its_role,
-    db_rules.on_update(
-      "request_is_final",
-      "move",
-      """
-        (new.id, new.kind, new.compartment_id, new.recipient, new.requested_mg, new.tolerance_mg,
-          new.requested_by, new.requested_at)
-        is not distinct from
-        (old.id, old.kind, old.compartment_id, old.recipient, old.requested_mg, old.tolerance_mg,
-          old.requested_by, old.requested_at)
-        """,
-    ),
+    request_is_final,
     db_rules.on_update(
       "move_bar_is_final",
       "move_bar",
@@ -129,18 +101,7 @@ pub Migrations is db.Schema {
     index_holding_before_retest,
     db_rules.on_insert("holding_starts_open", "holding", "new.until is null"),
     bars_arrive_with_their_move,
-    db_rules.always(
-      "bars_leave_with_their_move",
-      "move",
-      """
-        array(select row(bar_id, compartment_id, gross_mg, fineness_ppm, until)
-          from holding where ended_by_move = move.id order by bar_id)
-        = case when status = 'completed' and kind <> 'deposit' then
-          array(select row(bar_id, from_compartment_id, gross_mg, fineness_ppm, move.ended_at)
-            from move_bar where move_id = move.id order by bar_id)
-          else array[]::record[] end
-        """,
-    ),
+    bars_leave_with_their_move,
     db_rules.always(
       "retest_changes_one_holding",
       "retest",
@@ -172,17 +133,8 @@ pub Migrations is db.Schema {
       "not exists (select 1 from seal where compartment_id = new.compartment_id and id > new.id)",
     ),
     seals_are_as_reported,
-    db_rules.on_update(
-      "custodians_accounts_are_open",
-      "move",
-      """
-        not exists (select 1 from account
-          where id in (new.first_custodian_id, new.second_custodian_id) and not is_open)
-        """,
-    ),
-
-    // Otherwise a move could be added already completed, and skip the two rules above.
-    db_rules.on_insert("move_starts_pending", "move", "new.status = 'pending'"),
+    custodians_accounts_are_open,
+    move_starts_pending,
 
     // The report that completes a move is saved along with it.
     db_rules.on_insert(
@@ -196,16 +148,8 @@ pub Migrations is db.Schema {
     ),
     clock_never_runs_ahead,
     compartment_is_added_now,
-    db_rules.on_insert(
-      "move_is_requested_now",
-      "move",
-      "new.requested_at = (select clock from vault where clock >= now())",
-    ),
-    db_rules.on_update(
-      "move_ends_now",
-      "move",
-      "new.ended_at = (select clock from vault where clock >= now())",
-    ),
+    move_is_requested_now,
+    move_ends_now,
     db_rules.on_insert(
       "report_is_made_now",
       "confirmation",
@@ -268,13 +212,7 @@ pub Migrations is db.Schema {
         """,
     ),
     db_rules.drop("bars_come_with_the_request"),
-
-    // An account has one role, so a custodian can't request a move or free a disputed bar for it.
-    db_rules.on_insert(
-      "only_officers_request",
-      "move",
-      "exists (select 1 from account where id = new.requested_by and role = 'officer')",
-    ),
+    only_officers_request,
     db_rules.on_insert(
       "only_assayers_retest",
       "retest",
@@ -294,32 +232,10 @@ pub Migrations is db.Schema {
       "confirmation",
       "new.token_id is not distinct from (select token_id from account where id = new.custodian_id)",
     ),
-    db_rules.on_update(
-      "custodians_hold_their_tokens",
-      "move",
-      """
-        not exists (select 1 from account
-          where id in (new.first_custodian_id, new.second_custodian_id)
-            and token_id is distinct from (select report.token_id from confirmation report
-              where report.move_id = new.id and report.custodian_id = account.id
-              order by report.id desc limit 1))
-        """,
-    ),
+    custodians_hold_their_tokens,
     add_report_outcome,
     db_rules.on_insert("report_has_its_outcome", "confirmation", "new.outcome is not null"),
-
-    // A warning about a seal never counts, even if that seal later comes on record.
-    db_rules.on_update(
-      "warning_completes_nothing",
-      "move",
-      """
-        not exists (select 1 from account
-          where id in (new.first_custodian_id, new.second_custodian_id)
-            and 'wrong_old_seal' = (select report.outcome from confirmation report
-              where report.move_id = new.id and report.custodian_id = account.id
-              order by report.id desc limit 1))
-        """,
-    ),
+    warning_completes_nothing,
 
     // After three disagreements on a move, only a custodian's warnings are kept.
     db_rules.on_insert(
@@ -340,68 +256,13 @@ pub Migrations is db.Schema {
     add_move_owner,
     index_holding_by_owner,
     add_handovers,
-
-    // These three replace the rules of the same names, since a handover's bars stay where they are
-    // and it opens nothing. They say the same of every other move.
-    db_rules.always(
-      "bars_arrive_with_their_move_2",
-      "move",
-      """
-        array(select row(bar_id, compartment_id, gross_mg, fineness_ppm, since)
-          from holding where begun_by_move = move.id order by bar_id)
-        = case when status = 'completed' and kind <> 'withdrawal' then
-          array(select row(bar_id, coalesce(move.compartment_id, from_compartment_id),
-              gross_mg, fineness_ppm, move.ended_at)
-            from move_bar where move_id = move.id order by bar_id)
-          else array[]::record[] end
-        """,
-    ),
-    db_rules.always(
-      "move_seals_what_it_opens_2",
-      "move",
-      """
-        array(select compartment_id from seal where move_id = move.id order by compartment_id)
-        = case when status = 'completed' and kind <> 'handover' then
-          array(select distinct door from unnest(
-              array(select from_compartment_id from move_bar where move_id = move.id)
-                || move.compartment_id) door
-            where door is not null order by door)
-          else array[]::bigint[] end
-        """,
-    ),
-    db_rules.on_update(
-      "seals_are_as_reported_2",
-      "move",
-      """
-        new.status <> 'completed' or (
-          select coalesce(jsonb_agg(jsonb_strip_nulls(jsonb_build_object(
-            'compartment_id', seal.compartment_id,
-            'old_seal', (select broken.number from seal broken
-              where broken.compartment_id = seal.compartment_id and broken.id < seal.id
-              order by broken.id desc limit 1),
-            'new_seal', seal.number)) order by seal.compartment_id), '[]')
-          from seal where move_id = new.id)
-        = all (array[
-          (select seals from confirmation
-            where move_id = new.id and custodian_id = new.first_custodian_id order by id desc limit 1),
-          (select seals from confirmation
-            where move_id = new.id and custodian_id = new.second_custodian_id order by id desc limit 1)])
-        """,
-    ),
+    bars_arrive_with_their_move_2,
+    move_seals_what_it_opens_2,
+    seals_are_as_reported_2,
     db_rules.drop("bars_arrive_with_their_move"),
     db_rules.drop("move_seals_what_it_opens"),
     db_rules.drop("seals_are_as_reported"),
-
-    // A handover is held to what a withdrawal is.
-    db_rules.always(
-      "handover_within_tolerance",
-      "move",
-      """
-        kind <> 'handover' or requested_mg is null or status = 'canceled'
-          or tolerance_mg >= abs(requested_mg
-            - (select coalesce(sum(pure_mg), 0) from move_bar where move_id = move.id))
-        """,
-    ),
+    handover_within_tolerance,
     disputed_bar_is_not_handed_over,
 
     // This adds that a pending withdrawal or handover lists only its owner's bars.
@@ -443,25 +304,8 @@ pub Migrations is db.Schema {
     // rules above stop a move or a retest from gaining holdings later, so each is checked just
     // once.
     db_rules.on_update("holding_keeps_its_owner", "holding", "new.owner_id = old.owner_id"),
-    db_rules.on_update(
-      "move_keeps_its_owners",
-      "move",
-      "(new.owner_id, new.new_owner_id) is not distinct from (old.owner_id, old.new_owner_id)",
-    ),
-    db_rules.on_update(
-      "owners_are_as_the_move_says",
-      "move",
-      """
-        case when new.owner_id is null then
-          array(select row(bar_id, owner_id) from holding where begun_by_move = new.id order by bar_id)
-          = array(select row(bar_id, owner_id) from holding where ended_by_move = new.id order by bar_id)
-        else
-          new.owner_id = all (array(select owner_id from holding where ended_by_move = new.id))
-          and coalesce(new.new_owner_id, new.owner_id)
-            = all (array(select owner_id from holding where begun_by_move = new.id))
-        end
-        """,
-    ),
+    move_keeps_its_owners,
+    owners_are_as_the_move_says,
     db_rules.on_insert(
       "retest_keeps_the_owner",
       "retest",
@@ -471,14 +315,7 @@ pub Migrations is db.Schema {
         """,
     ),
     create_entry,
-    db_rules.on_update(
-      "move_has_its_entries",
-      "move",
-      """
-        new.status <> 'completed' or num_nonnulls(new.owner_id, new.new_owner_id)
-          = (select count(*) from entry where move_id = new.id)
-        """,
-    ),
+    move_has_its_entries,
     db_rules.on_insert(
       "retest_has_its_entry",
       "retest",
@@ -518,40 +355,7 @@ pub Migrations is db.Schema {
     bar_changes_only_by_correction,
     db_rules.drop("bar_is_final"),
     correction_fits_its_bar,
-
-    // A move for an amount isn't requested with a bar that holds no gold, or left pending by a
-    // retest that finds one. An older database may have such a move already, so a retest only
-    // answers for its own bar. An older build couldn't read the reason that a move is canceled
-    // with.
-    db.step(
-      "offered_bars_hold_gold",
-      """
-        create function offered_bars_hold_gold() returns trigger
-        language plpgsql set search_path from current set enable_seqscan = off set jit = off as $$
-        declare
-          is_broken boolean;
-        begin
-          if tg_table_name = 'move' then
-            is_broken = exists (select 1 from move_bar where move_id = new.id and pure_mg = 0);
-          else
-            is_broken = exists (select 1 from move_bar join move on move.id = move_id
-              where bar_id = new.bar_id and move_status = 'pending' and requested_mg is not null);
-          end if;
-
-          if is_broken then
-            raise check_violation using constraint = 'offered_bars_hold_gold';
-          end if;
-          return null;
-        end $$;
-
-        create constraint trigger offered_bars_hold_gold after insert on move
-          initially deferred for each row when (new.requested_mg is not null)
-          execute function offered_bars_hold_gold();
-        create constraint trigger offered_bars_hold_gold after insert on retest
-          initially deferred for each row when (new.pure_after_mg = 0)
-          execute function offered_bars_hold_gold()
-        """,
-    ).block_rollback(),
+    offered_bars_hold_gold,
     index_correction_by_old_stamp,
     stamp_misleads_nobody,
     add_bar_displaced_by,
@@ -564,38 +368,7 @@ pub Migrations is db.Schema {
       "retest",
       "new.last_report_id = (select max(id) from confirmation)",
     ),
-
-    // Both of a move's reports were made since its bars' figures last changed.
-    db.step(
-      "reports_follow_the_figures",
-      """
-        create function reports_follow_the_figures() returns trigger
-        language plpgsql set search_path from current set enable_seqscan = off set jit = off as $$
-        declare
-          report confirmation;
-        begin
-          select * into report from (
-            select distinct on (custodian_id) * from confirmation
-            where move_id = new.id and custodian_id in (new.first_custodian_id, new.second_custodian_id)
-            order by custodian_id, id desc) latest
-          order by id limit 1;
-
-          if exists (
-            select 1 from move_bar join retest using (bar_id)
-            where move_id = new.id
-              and (gross_after_mg, fineness_after_ppm) <> (gross_before_mg, fineness_before_ppm)
-              and coalesce(last_report_id >= report.id, tested_at > report.confirmed_at))
-          then
-            raise check_violation using constraint = 'reports_follow_the_figures';
-          end if;
-          return null;
-        end $$;
-
-        create constraint trigger reports_follow_the_figures after update on move
-          initially deferred for each row when (new.status = 'completed')
-          execute function reports_follow_the_figures()
-        """,
-    ),
+    reports_follow_the_figures,
     analyze_bar_displaced_by,
   ]
 }
