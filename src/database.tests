@@ -1,11 +1,12 @@
-// Sends the database writes that no route would, to see that it refuses them by itself.
+// Sends the database writes that no route would, to see that it refuses them by itself. It also
+// checks that the files in database/tables/ describe it as it is.
 import keys
 import sql
 import server/scenarios { TestClient, day, hour, move_clock }
 import server/test_db
 import ./helpers {
-  Vault, admin, house, issue_token, n1, n2, north, report, s1, south, with_depositors, with_token,
-  with_vault,
+  Vault, admin, house, issue_token, n1, n2, north, report, s1, south, with_depositors, with_server,
+  with_token, with_vault,
 }
 
 with scenarios, Keys, keys.KeyChecks = helpers.test_keys()
@@ -193,16 +194,18 @@ const tables: List<Literal> = [
   "holding", "move", "move_bar", "retest", "seal", "token_issue", "vault",
 ]
 
+fn first_column(query: Sql) -> List<Text> { test_db.rows(query).filter_map(row => row[0]) }
+
 test "no table can be emptied" {
   with_history(_ => {
     expect_saved(as_written(correction_by_hand()))
 
     // A table that's added later fails this until it's listed above, unless it's the library's.
-    found = test_db.rows("""
+    found = first_column("""
       select tablename from pg_tables
       where schemaname = 'public' and tablename !~ '^st_|^acted_once$' order by 1
       """)
-    expect found.filter_map(row => row[0]) == tables.map(table => Text(table))
+    expect found == tables.map(table => Text(table))
 
     for table in tables {
       expect database_error(["delete from {Sql.name(table)}"]) is not none
@@ -1095,5 +1098,53 @@ test "an older database's reports use up no tries" {
   with_old_database(() => {
     statuses = List.filled_by(4, i => report(old_client("di"), 1, [(1, none, "G{i}")]).status())
     expect statuses == [200, 200, 200, 409]
+  })
+}
+
+const table_files = embed "database/tables/"
+
+// The lines of a table's file that begin with `prefix`, without that.
+fn lines_about(table: Str, prefix: Str) -> List<Text> {
+  (_, bytes) = table_files.first_where(((name, _)) => name == "{table}.stet")
+    else panic("{table} needs a file in database/tables/")
+  bytes.utf8_lossy().lines().filter_map(line => Text(try line.strip_prefix(prefix)))
+}
+
+test "each table's file lists its present columns and constraints" {
+  with_server(() => {
+    for table in tables {
+      name = Text(table)
+      columns = first_column("""
+        select concat_ws(' ', attname,
+          replace(format_type(atttypid, null), 'timestamp with time zone', 'timestamptz'),
+          case when attnotnull then 'not null' end,
+          (select 'references ' || confrelid::regclass from pg_constraint
+            where conrelid = attrelid and contype = 'f' and attnum = any(conkey)))
+        from pg_attribute where attrelid = {name}::text::regclass and attnum > 0 and not attisdropped
+        order by attnum
+        """)
+      constraints = first_column("""
+        select conname::text from pg_constraint where conrelid = {name}::text::regclass and contype = 'c'
+        union all
+        select indexrelid::regclass::text from pg_index
+        where indrelid = {name}::text::regclass and indisunique and not indisprimary
+        """)
+      listed =
+        lines_about(name, "//   ").map(line => line.cut_text("--").0.words().list().join(" "))
+      expect listed == columns + constraints.sorted()
+    }
+  })
+}
+
+test "the tables' files have every rule that's in force, and no other" {
+  with_server(() => {
+    // Each rule has a function. db_rules puts st_rule_ before its name.
+    in_force = first_column("""
+      select regexp_replace(proname, '^st_rule_', '') from pg_proc
+      where pronamespace = 'public'::regnamespace
+        and (proname ~ '^st_rule_' or (proname !~ '^st_' and prorettype = 'trigger'::regtype))
+      """)
+    listed = tables.flat_map(table => lines_about(Text(table), "const "))
+    expect listed.map(line => Text(line.cut(' ').0)).sorted() == in_force.sorted()
   })
 }
