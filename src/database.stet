@@ -33,103 +33,110 @@ part database/tables/seal
 part database/tables/token_issue
 part database/tables/vault
 
+// upgrade.tests starts from the databases that this list and the next one leave.
+pub const before_token_records: List<db.Step> = [
+  // Another app has another id, so neither starts on the other's database. Only change it if you
+  // copy this project to begin a new app.
+  db.app_id("7bae363aa3282a78"),
+  idempotency_sql.create_table,
+  create_account,
+  create_vault,
+  close_accounts,
+  create_compartment,
+  create_move,
+  ended_move_is_final,
+  create_holding,
+  create_dispute,
+  add_withdrawals,
+  create_retest,
+  withdrawal_within_tolerance,
+  disputed_bar_is_not_offered,
+  only_custodians_confirm,
+  custodians_agreed,
+  seal_follows_a_move,
+  bar_arrives_for_a_reason,
+  holding_only_ends,
+  bar_leaves_for_a_reason,
+  holding_is_kept,
+  seal_is_final,
+  seal_is_kept,
+  vault_is_kept,
+  account_is_kept,
+  compartment_is_kept,
+  bar_is_kept,
+  move_is_kept,
+  move_bar_is_kept,
+  confirmation_is_kept,
+  dispute_is_kept,
+  retest_is_kept,
+  compartment_is_final,
+  bar_is_final,
+  confirmation_is_final,
+  retest_is_final,
+  clock_never_runs_backward,
+  account_keeps_its_role,
+  request_is_final,
+  move_bar_is_final,
+  dispute_only_resolves,
+  index_holding_by_arrival,
+  index_holding_by_departure,
+  index_holding_after_retest,
+  index_holding_before_retest,
+  holding_starts_open,
+  bars_arrive_with_their_move,
+  bars_leave_with_their_move,
+  retest_changes_one_holding,
+  holding_keeps_its_start,
+  db_rules.drop("bar_arrives_for_a_reason"),
+  db_rules.drop("bar_leaves_for_a_reason"),
+  move_seals_what_it_opens,
+  new_seal_is_the_latest,
+  seals_are_as_reported,
+  custodians_accounts_are_open,
+  move_starts_pending,
+  report_is_of_a_pending_move,
+  clock_never_runs_ahead,
+  compartment_is_added_now,
+  move_is_requested_now,
+  move_ends_now,
+  report_is_made_now,
+  retest_is_made_now,
+  dispute_is_raised_now,
+  dispute_is_resolved_now,
+  dispute_starts_open,
+  bars_come_with_the_request,
+  first_reserved_bars_are_as_held,
+  retest_adds_up,
+  bars_come_in_the_same_transaction,
+  db_rules.drop("bars_come_with_the_request"),
+  only_officers_request,
+  only_assayers_retest,
+  only_auditors_resolve,
+]
+
+pub const before_depositors: List<db.Step> = before_token_records + [
+  create_token_issue,
+  add_report_token,
+  token_issue_is_final,
+  token_issue_is_kept,
+  token_is_issued_now,
+  account_starts_with_no_token,
+  new_token_is_recorded,
+  account_has_its_latest_token,
+  report_names_its_token,
+  custodians_hold_their_tokens,
+  add_report_outcome,
+  report_has_its_outcome,
+  warning_completes_nothing,
+  custodian_has_three_tries,
+]
+
 pub type Migrations {}
 
 // At startup the server runs any of these that it hasn't run before. To change a table, add a step
 // at the end, and never edit one that has run.
 pub Migrations is db.Schema {
-  steps = [
-    // Another app has another id, so neither starts on the other's database. Only change it if you
-    // copy this project to begin a new app.
-    db.app_id("7bae363aa3282a78"),
-    idempotency_sql.create_table,
-    create_account,
-    create_vault,
-    close_accounts,
-    create_compartment,
-    create_move,
-    ended_move_is_final,
-    create_holding,
-    create_dispute,
-    add_withdrawals,
-    create_retest,
-    withdrawal_within_tolerance,
-    disputed_bar_is_not_offered,
-    only_custodians_confirm,
-    custodians_agreed,
-    seal_follows_a_move,
-    bar_arrives_for_a_reason,
-    holding_only_ends,
-    bar_leaves_for_a_reason,
-    holding_is_kept,
-    seal_is_final,
-    seal_is_kept,
-    vault_is_kept,
-    account_is_kept,
-    compartment_is_kept,
-    bar_is_kept,
-    move_is_kept,
-    move_bar_is_kept,
-    confirmation_is_kept,
-    dispute_is_kept,
-    retest_is_kept,
-    compartment_is_final,
-    bar_is_final,
-    confirmation_is_final,
-    retest_is_final,
-    clock_never_runs_backward,
-    account_keeps_its_role,
-    request_is_final,
-    move_bar_is_final,
-    dispute_only_resolves,
-    index_holding_by_arrival,
-    index_holding_by_departure,
-    index_holding_after_retest,
-    index_holding_before_retest,
-    holding_starts_open,
-    bars_arrive_with_their_move,
-    bars_leave_with_their_move,
-    retest_changes_one_holding,
-    holding_keeps_its_start,
-    db_rules.drop("bar_arrives_for_a_reason"),
-    db_rules.drop("bar_leaves_for_a_reason"),
-    move_seals_what_it_opens,
-    new_seal_is_the_latest,
-    seals_are_as_reported,
-    custodians_accounts_are_open,
-    move_starts_pending,
-    report_is_of_a_pending_move,
-    clock_never_runs_ahead,
-    compartment_is_added_now,
-    move_is_requested_now,
-    move_ends_now,
-    report_is_made_now,
-    retest_is_made_now,
-    dispute_is_raised_now,
-    dispute_is_resolved_now,
-    dispute_starts_open,
-    bars_come_with_the_request,
-    first_reserved_bars_are_as_held,
-    retest_adds_up,
-    bars_come_in_the_same_transaction,
-    db_rules.drop("bars_come_with_the_request"),
-    only_officers_request,
-    only_assayers_retest,
-    only_auditors_resolve,
-    create_token_issue,
-    add_report_token,
-    token_issue_is_final,
-    token_issue_is_kept,
-    token_is_issued_now,
-    account_starts_with_no_token,
-    new_token_is_recorded,
-    account_has_its_latest_token,
-    report_names_its_token,
-    custodians_hold_their_tokens,
-    add_report_outcome,
-    report_has_its_outcome,
-    warning_completes_nothing,
-    custodian_has_three_tries,
+  steps = before_depositors + [
     create_depositor,
     depositor_is_final,
     depositor_is_kept,

@@ -2,11 +2,11 @@
 // checks that the files in database/tables/ describe it as it is.
 import keys
 import sql
-import server/scenarios { TestClient, day, hour, move_clock }
+import server/scenarios { day, hour, move_clock }
 import server/test_db
 import ./helpers {
   Vault, admin, house, issue_token, n1, n2, north, report, s1, south, with_depositors, with_server,
-  with_token, with_vault,
+  with_vault,
 }
 
 with scenarios, Keys, keys.KeyChecks = helpers.test_keys()
@@ -1045,59 +1045,6 @@ test "a correction stays as it was made, and no later one goes before it" {
       correction("3, 'X', 'Y', 2, 4", id: 4),
       new_stamp(3, "Y", 4),
     ])
-  })
-}
-
-// A database from before tokens and outcomes were recorded. Move 1 is a pending reseal, which cy
-// has reported as X1. Di has disagreed three times, the last with X4.
-fn with_old_database(scene: fn()) {
-  rows: Sql = """
-    do $$ begin
-      update vault set clock = greatest(clock, now());
-      insert into account (name, role, token_hash)
-      select name, role, sha256(convert_to('the-old-token-of-' || name, 'utf8'))
-      from (values ('olga', 'officer'), ('cy', 'custodian'), ('di', 'custodian'),
-        ('ed', 'custodian'), ('audrey', 'auditor')) staff (name, role);
-      insert into compartment (name, added_at) select 'A', clock from vault;
-      insert into move (kind, compartment_id, requested_by, requested_at)
-      select 'reseal', 1, 2, clock from vault;
-      insert into confirmation (move_id, custodian_id, confirmed_at, seals)
-      select 1, custodian, clock,
-        jsonb_build_array(jsonb_build_object('compartment_id', 1, 'new_seal', seal))
-      from vault, (values (3, 'X1'), (4, 'X2'), (4, 'X3'), (4, 'X4')) sent (custodian, seal);
-    end $$
-    """
-  helpers.with_upgrade_from(75, [rows], scene)
-}
-
-fn old_client(name: Str) -> TestClient { with_token(name, "the-old-token-of-{name}") }
-
-test "an older database's tokens work, and its reports count until a token is replaced" {
-  (replaced_id, expected) = each((4, "completed"), (3, "seals_disagree"))
-  with_old_database(() => {
-    _ = issue_token("replaced", replaced_id)
-    expect report(old_client("ed"), 1, [(1, none, "X1")]).text_at("outcome") == expected
-  })
-}
-
-test "an older database's tokens aren't listed, and its reports show no outcome or token" {
-  with_old_database(() => {
-    auditor = old_client("audrey")
-    expect auditor.get("/accounts/3/tokens").json_at("items") == "[]"
-    before = auditor.get("/moves/1/confirmations")
-    expect before.int_at("items.size") == 4 and not before.body.contains("outcome")
-
-    _ = report(old_client("ed"), 1, [(1, none, "X1")])
-    after = auditor.get("/moves/1/confirmations")
-    expect after.text_at("items.4.outcome") == "completed"
-    expect not after.body.contains("token_issued_at")
-  })
-}
-
-test "an older database's reports use up no tries" {
-  with_old_database(() => {
-    statuses = List.filled_by(4, i => report(old_client("di"), 1, [(1, none, "G{i}")]).status())
-    expect statuses == [200, 200, 200, 409]
   })
 }
 

@@ -2,10 +2,9 @@
 // clock. The clock starts on 2027-03-01, just after 09:00 UTC.
 import json
 import keys { FakeKeys }
-import sql
 import tasks
 import server/db { Schema }
-import server/scenarios { Reply, TestClient, anonymous, as_user, becomes_true, set_peer, wait }
+import server/scenarios { Reply, TestClient, as_user, set_peer, wait }
 import server/test_db
 import ./database
 import ./main
@@ -18,17 +17,6 @@ pub fn test_keys() -> FakeKeys {
 }
 
 pub fn with_server(scene: fn()) { test_db.run(main.main, database.Migrations.steps, scene) }
-
-// Starts the server on a database that has had only the first migrations. Running the rest takes
-// longer, by the simulated clock, than a scene would wait by itself.
-pub fn with_upgrade_from(step_count: Int, inserts: [Sql], scene: fn()) {
-  steps = database.Migrations.steps[..step_count]
-  test_db.run(main.main, steps, autostart: false, inserts: inserts, () => {
-    scenarios.start([])
-    expect becomes_true(1m, () => anonymous().get("/healthz").end is :status(200))
-    scene()
-  })
-}
 
 pub fn with_token(name: Str, token: Str) -> TestClient {
   as_user(name).with_header("authorization", "Bearer {token}")

@@ -1,12 +1,82 @@
-// Starts the server on a database from before there were depositors.
+// Starts the server on databases that earlier versions wrote.
 import keys
 import random
 import sql
-import server/scenarios { TestClient }
+import server/db
+import server/scenarios { TestClient, anonymous, becomes_true }
 import server/test_db
-import ./helpers { column, house, report, with_token }
+import ./database
+import ./helpers { column, house, issue_token, report, with_token }
+import ./main
 
 with scenarios, Keys, keys.KeyChecks = helpers.test_keys()
+
+// Starts the server on a database that has had only these steps. Running the rest takes longer, by
+// the simulated clock, than a scene would wait by itself.
+fn with_upgrade(steps: [db.Step], inserts: [Sql], scene: fn()) {
+  test_db.run(main.main, steps, autostart: false, inserts: inserts, () => {
+    scenarios.start([])
+    expect becomes_true(1m, () => anonymous().get("/healthz").end is :status(200))
+    scene()
+  })
+}
+
+fn old_client(name: Str) -> TestClient { with_token(name, "the-old-token-of-{name}") }
+
+// ## From before tokens and outcomes were recorded
+
+// Move 1 is a pending reseal, which cy has reported as X1. Di has disagreed three times, the last
+// with X4.
+fn with_database_before_token_records(scene: fn()) {
+  rows: Sql = """
+    do $$ begin
+      update vault set clock = greatest(clock, now());
+      insert into account (name, role, token_hash)
+      select name, role, sha256(convert_to('the-old-token-of-' || name, 'utf8'))
+      from (values ('olga', 'officer'), ('cy', 'custodian'), ('di', 'custodian'),
+        ('ed', 'custodian'), ('audrey', 'auditor')) staff (name, role);
+      insert into compartment (name, added_at) select 'A', clock from vault;
+      insert into move (kind, compartment_id, requested_by, requested_at)
+      select 'reseal', 1, 2, clock from vault;
+      insert into confirmation (move_id, custodian_id, confirmed_at, seals)
+      select 1, custodian, clock,
+        jsonb_build_array(jsonb_build_object('compartment_id', 1, 'new_seal', seal))
+      from vault, (values (3, 'X1'), (4, 'X2'), (4, 'X3'), (4, 'X4')) sent (custodian, seal);
+    end $$
+    """
+  with_upgrade(database.before_token_records, [rows], scene)
+}
+
+test "an older database's tokens work, and its reports count until a token is replaced" {
+  (replaced_id, expected) = each((4, "completed"), (3, "seals_disagree"))
+  with_database_before_token_records(() => {
+    _ = issue_token("replaced", replaced_id)
+    expect report(old_client("ed"), 1, [(1, none, "X1")]).text_at("outcome") == expected
+  })
+}
+
+test "an older database's tokens aren't listed, and its reports show no outcome or token" {
+  with_database_before_token_records(() => {
+    auditor = old_client("audrey")
+    expect auditor.get("/accounts/3/tokens").json_at("items") == "[]"
+    before = auditor.get("/moves/1/confirmations")
+    expect before.int_at("items.size") == 4 and not before.body.contains("outcome")
+
+    _ = report(old_client("ed"), 1, [(1, none, "X1")])
+    after = auditor.get("/moves/1/confirmations")
+    expect after.text_at("items.4.outcome") == "completed"
+    expect not after.body.contains("token_issued_at")
+  })
+}
+
+test "an older database's reports use up no tries" {
+  with_database_before_token_records(() => {
+    statuses = List.filled_by(4, i => report(old_client("di"), 1, [(1, none, "G{i}")]).status())
+    expect statuses == [200, 200, 200, 409]
+  })
+}
+
+// ## From before there were depositors
 
 // These write what that version did, in its one compartment. The clock stands still throughout,
 // as it does once it has been set back.
@@ -78,11 +148,9 @@ const set_up: Sql = """
   end $$
   """
 
-fn with_old_database(changes: [Sql], scene: fn()) {
-  helpers.with_upgrade_from(89, [set_up] + changes, scene)
+fn with_database_before_depositors(changes: [Sql], scene: fn()) {
+  with_upgrade(database.before_depositors, [set_up] + changes, scene)
 }
-
-fn old_client(name: Str) -> TestClient { with_token(name, "the-old-token-of-{name}") }
 
 test "an older database's gold is House's, and its pending withdrawal carries on" {
   changes: List<Sql> = [
@@ -93,7 +161,7 @@ test "an older database's gold is House's, and its pending withdrawal carries on
     "select old_report(2, 3, 'awaiting_second_custodian')",
     "insert into move (kind, compartment_id, requested_by, requested_at) select 'reseal', 1, 2, clock from vault",
   ]
-  with_old_database(changes, () => {
+  with_database_before_depositors(changes, () => {
     auditor = old_client("audrey")
     for id in 1..=2 {
       expect auditor.get("/moves/{id}").int_at("owner_id") == house
@@ -135,7 +203,7 @@ test "an older database's report counts until its bar's figures change, before t
       select old_retest(1, {before_ppm})
       """,
   ]
-  with_old_database(changes, () => {
+  with_database_before_depositors(changes, () => {
     figures = "\{\"gross_mg\":1000,\"fineness_ppm\":{after_ppm}}"
     expect old_client("asa").post("/bars/1/retests", figures).status() == 201
     expect report(old_client("di"), 2, [(1, "M1", "M2")]).text_at("outcome") == outcome
@@ -144,19 +212,25 @@ test "an older database's report counts until its bar's figures change, before t
 }
 
 test "an older database's account with a blank name still works" {
-  with_old_database(["insert into account (name, role) values (' ', 'auditor')"], () => {
-    expect helpers.issue_token("blank", 7).get("/accounts").text_at("items.6.name") == " "
-  })
+  with_database_before_depositors(
+    ["insert into account (name, role) values (' ', 'auditor')"],
+    () => {
+      expect issue_token("blank", 7).get("/accounts").text_at("items.6.name") == " "
+    },
+  )
 }
 
 test "an older database's bar can be corrected, and its deposit keeps the old stamp" {
-  with_old_database(["select old_deposit(12000000, 999000)", "select old_completion(1)"], () => {
-    officer = old_client("olga")
-    body = `{"refiner":"RAND","serial":"1001","reason":"Typed wrongly"}`
-    expect officer.post("/bars/1/corrections", body).status() == 201
-    expect officer.get("/bars/1").text_at("serial") == "1001"
-    expect officer.get("/moves/1").text_at("bars.0.serial") == "B0"
-  })
+  with_database_before_depositors(
+    ["select old_deposit(12000000, 999000)", "select old_completion(1)"],
+    () => {
+      officer = old_client("olga")
+      body = `{"refiner":"RAND","serial":"1001","reason":"Typed wrongly"}`
+      expect officer.post("/bars/1/corrections", body).status() == 201
+      expect officer.get("/bars/1").text_at("serial") == "1001"
+      expect officer.get("/moves/1").text_at("bars.0.serial") == "B0"
+    },
+  )
 }
 
 test "an older database's withdrawal of a bar with no gold stays pending, until that bar is retested" {
@@ -172,7 +246,7 @@ test "an older database's withdrawal of a bar with no gold stays pending, until 
       end $$
       """,
   ]
-  with_old_database(changes, () => {
+  with_database_before_depositors(changes, () => {
     assayer = old_client("asa")
     expect assayer.post("/bars/1/retests", `{"gross_mg":12000000,"fineness_ppm":1000000}`).status()
       == 201
@@ -215,7 +289,7 @@ test "an older database's changes are entered in their order, though they all ha
     expected.push("{kind} {after_mg - before_mg} {after_mg}")
   }
 
-  with_old_database(changes, () => {
+  with_database_before_depositors(changes, () => {
     entered =
       test_db.rows("select concat_ws(' ', kind, change_mg, balance_mg) from entry order by at, id")
     expect entered.filter_map(row => row[0]) == expected
