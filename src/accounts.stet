@@ -5,9 +5,10 @@ import sql { Row }
 import server/auth
 import server/db { Page, Tx }
 import server/http { Created }
-import server/owned
 import server/verbs { Verbs }
 import ./access { Admins, AdminsAndAuditors, Bearer, Caller, Role }
+import ./queries { Paging }
+import ./texts { Name }
 
 pub fn add_routes(edit router: http.Router<Bearer>) {
   router.change("POST /accounts", add_account)
@@ -18,9 +19,6 @@ pub fn add_routes(edit router: http.Router<Bearer>) {
   router.change("POST /accounts/:id/token", replace_token, key: :ignored)
   router.query("GET /accounts/:id/tokens", list_tokens)
 }
-
-type Name = Text
-  where not it.is_blank() and it.char_count() <= 100, "must be 1 to 100 characters, and not blank"
 
 data NewAccount is Json { name: Name, role: Role }
 data Added is Json, Row { id: Int }
@@ -62,7 +60,7 @@ fn close_account(admin: Caller<Admins>, edit tx: Tx, id: Int) {
 
 data Account is Json, Row { id: Int, name: Text, role: Role, is_open: Bool }
 
-fn list_accounts(_: Caller<AdminsAndAuditors>, paging: owned.Wanted<1000>) -> Page<Account> {
+fn list_accounts(_: Caller<AdminsAndAuditors>, paging: Paging) -> Page<Account> {
   db.page<Account>(access.accounts(), "id", paging.page())
 }
 
@@ -72,7 +70,7 @@ fn list_tokens(
   _: Caller<AdminsAndAuditors>,
   edit tx: Tx,
   id: Int,
-  paging: owned.Wanted<1000>,
+  paging: Paging,
 ) -> Page<TokenIssue> {
   _ = error.found(tx.find<Account>(access.accounts(), id))
   tx.page<TokenIssue>(access.token_issues().where("account_id = {id}"), "id", paging.page())

@@ -4,10 +4,10 @@ import json { Json }
 import sql { Row }
 import server/db { Page, Tx }
 import server/http
-import server/owned
 import server/verbs { Verbs }
 import ./access { Bars, Bearer, Caller, Corrections, VaultStaff }
 import ./gold { Assay, FinenessPpm, GrossMg }
+import ./queries { Paging }
 
 pub fn add_routes(edit router: http.Router<Bearer>) {
   router.query("GET /bars", list_bars)
@@ -134,12 +134,7 @@ fn show_bar(_: Caller<VaultStaff>, edit tx: Tx, id: Int) -> Bar { find(edit tx, 
 
 data Filter is http.Query { serial: Text? = none, compartment_id: Int? = none }
 
-fn list_bars(
-  _: Caller<VaultStaff>,
-  edit tx: Tx,
-  filter: Filter,
-  paging: owned.Wanted<1000>,
-) -> Page<Bar> {
+fn list_bars(_: Caller<VaultStaff>, edit tx: Tx, filter: Filter, paging: Paging) -> Page<Bar> {
   var found = rows(access.known_bars())
   if filter.serial is some(serial) { found = found.where("serial = {serial}") }
   if filter.compartment_id is some(id) { found = found.where("compartment_id = {id}") }

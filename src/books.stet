@@ -5,12 +5,12 @@ import sql { Row }
 import time { Date }
 import server/db { Page, Tx }
 import server/http
-import server/owned
 import server/row
 import server/verbs { Verbs }
 import ./access { Auditors, Bearer, BookReaders, Caller, Cutoff, Depositors, Holdings }
 import ./bars
 import ./gold { Assay, Totals }
+import ./queries { Paging }
 
 pub fn add_routes(edit router: http.Router<Bearer>) {
   // These are writes only because the first look at a past date may have to close it.
@@ -81,8 +81,6 @@ fn compartments_at(cutoff: Cutoff?) -> sql.Rows<Compartment> {
       select {sums} from {holdings_at(cutoff)} where compartment_id = compartment.id) totals
     """
 }
-
-type Paging = owned.Wanted<1000>
 
 fn list_compartments(caller: Caller<BookReaders>, when: When, paging: Paging) -> Page<Compartment> {
   db.page<Compartment>(compartments_at(when.cutoff(caller)), "id", paging.page())

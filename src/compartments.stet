@@ -7,7 +7,7 @@ import server/http { Created }
 import server/row_ids { Id }
 import server/verbs { Verbs }
 import ./access { Bearer, Caller, Compartments, Custodians }
-import ./marks { Mark }
+import ./texts { Mark }
 
 pub fn add_routes(edit router: http.Router<Bearer>) {
   router.change("POST /compartments", add_compartment)

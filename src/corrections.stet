@@ -4,14 +4,13 @@ import json { Json }
 import sql { Row }
 import server/db { Page, Tx }
 import server/http { Created }
-import server/owned
 import server/row
 import server/row_ids { Id }
 import server/verbs { Verbs }
 import ./access { Auditors, Bearer, Caller, Corrections, Officers, Turn }
 import ./bars { Bar, Stamp }
-import ./disputes { Explanation }
-import ./marks { Mark }
+import ./queries { Paging }
+import ./texts { Explanation, Mark }
 
 pub fn add_routes(edit router: http.Router<Bearer>) {
   router.change("POST /bars/:id/corrections", correct)
@@ -110,12 +109,7 @@ fn save(edit tx: Tx, turn: Turn, bar: Bar, stamp: Stamp, reason: Str) -> Correct
   correction
 }
 
-fn list_corrections(
-  _: Caller<Auditors>,
-  edit tx: Tx,
-  id: Int,
-  paging: owned.Wanted<1000>,
-) -> Page<Correction> {
+fn list_corrections(_: Caller<Auditors>, edit tx: Tx, id: Int, paging: Paging) -> Page<Correction> {
   _ = bars.find(edit tx, id)
   tx.page<Correction>(access.corrections().where("bar_id = {id}"), "id", paging.page())
 }

@@ -1,7 +1,7 @@
 // The rules for confirming a move: what a custodian has to report, and when two of them agree.
 import json { Json }
 import sql { Row }
-import ./marks { Mark }
+import ./texts { Mark }
 
 // `old_seal` is the one that was broken, or none if the compartment had never been sealed.
 pub data SealChange { compartment_id: Int, old_seal: Mark?, new_seal: Mark }

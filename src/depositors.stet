@@ -7,6 +7,7 @@ import server/http { Created }
 import server/row_ids { Id }
 import server/verbs { Verbs }
 import ./access { Bearer, Caller, Depositors, Officers }
+import ./texts { Name }
 
 pub fn add_routes(edit router: http.Router<Bearer>) {
   router.change("POST /depositors", add_depositor)
@@ -14,9 +15,6 @@ pub fn add_routes(edit router: http.Router<Bearer>) {
 
 // The first migration of depositors adds this one. It's the owner if a request names none.
 pub const house_id = 1
-
-type Name = Text
-  where not it.is_blank() and it.char_count() <= 100, "must be 1 to 100 characters, and not blank"
 
 data NewDepositor is Json { name: Name }
 data Depositor is Json, Row { id: Id<Depositors>, name: Text }

@@ -8,9 +8,9 @@ import ./access { Bearer, Caller, Officers }
 import ./bars { Stamp }
 import ./depositors { house_id }
 import ./gold { Assay, FinenessPpm, GrossMg }
-import ./marks { Mark }
 import ./moves { MoveView, NewLine, NewMove }
 import ./selection { max_bars }
+import ./texts { Mark }
 
 pub fn add_routes(edit router: http.Router<Bearer>) {
   router.change("POST /deposits", request_deposit)

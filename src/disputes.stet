@@ -4,23 +4,20 @@ import json { Json }
 import sql { Row }
 import server/db { Page, Tx }
 import server/http { Created }
-import server/owned
 import server/row
 import server/row_ids { Id }
 import server/verbs { Verbs }
 import ./access { Auditors, Bearer, Caller, Disputes, VaultStaff }
 import ./bars
 import ./moves
+import ./queries { Paging }
+import ./texts { Explanation }
 
 pub fn add_routes(edit router: http.Router<Bearer>) {
   router.change("POST /bars/:id/disputes", raise)
   router.change("POST /disputes/:id/resolve", resolve)
   router.query("GET /disputes", list_disputes)
 }
-
-pub type Explanation = Text
-  where not it.is_blank() and it.char_count() <= 2_000,
-    "must be 1 to 2000 characters, and not blank"
 
 data Dispute is Json, Row {
   id: Id<Disputes>,
@@ -77,7 +74,7 @@ fn list_disputes(
   _: Caller<VaultStaff>,
   edit tx: Tx,
   filter: Filter,
-  paging: owned.Wanted<1000>,
+  paging: Paging,
 ) -> Page<Dispute> {
   var rows = access.disputes()
   if filter.bar_id is some(id) { rows = rows.where("bar_id = {id}") }

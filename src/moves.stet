@@ -6,7 +6,6 @@ import json { Json }
 import sql { Row }
 import server/db { Page, Tx }
 import server/http
-import server/owned
 import server/row
 import server/row_ids { Id }
 import server/verbs { Verbs }
@@ -16,6 +15,7 @@ import ./access {
 import ./bars { stamped_before }
 import ./compartments
 import ./gold { Assay, Demand, ToleranceMg, Totals, WantedMg }
+import ./queries { Paging }
 
 pub fn add_routes(edit router: http.Router<Bearer>) {
   router.query("GET /moves", list_moves)
@@ -213,12 +213,7 @@ fn show_move(_: Caller<VaultStaff>, edit tx: Tx, id: Int) -> MoveView { view(edi
 
 data Filter is http.Query { status: Status? = none }
 
-fn list_moves(
-  _: Caller<VaultStaff>,
-  edit tx: Tx,
-  filter: Filter,
-  paging: owned.Wanted<1000>,
-) -> Page<Move> {
+fn list_moves(_: Caller<VaultStaff>, edit tx: Tx, filter: Filter, paging: Paging) -> Page<Move> {
   var rows = access.moves()
   if filter.status is some(status) { rows = rows.where("status = {status}") }
   tx.page<Move>(rows, "id", paging.page())

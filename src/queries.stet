@@ -1,10 +1,14 @@
-// The names that each route's query may have. The library skips one that a handler doesn't read, so
-// without this a misspelled filter would get an unfiltered answer.
+// What a route's query may have.
 import error
 import url
 import server/http
+import server/owned
 
-// `on` isn't listed, since a caller's Group says whether it may be given.
+// A list's `after` and `limit`. A page has at most 1,000 items.
+pub type Paging = owned.Wanted<1000>
+
+// The library skips a name that a handler doesn't read, so without this list a misspelled filter
+// would get an unfiltered answer. `on` isn't here, since a caller's Group says if it may be given.
 table names_read_by_get(path: Str) -> Str {
   "/accounts"                 => "after limit"
   "/accounts/:id/tokens"      => "after limit"

@@ -3,7 +3,6 @@ import json { Json }
 import sql { Row }
 import server/db { Page, Tx }
 import server/http { Created }
-import server/owned
 import server/row
 import server/verbs { Verbs }
 import ./access { Assayers, Auditors, Bearer, Caller, Turn }
@@ -12,6 +11,7 @@ import ./books
 import ./gold { Assay, FinenessPpm, GrossMg }
 import ./ledger
 import ./moves
+import ./queries { Paging }
 
 pub fn add_routes(edit router: http.Router<Bearer>) {
   router.change("POST /bars/:id/retests", record_retest)
@@ -104,12 +104,7 @@ fn revise_move(edit tx: Tx, turn: Turn, move_id: Int, bar_id: Int, assay: Assay)
 
 data Filter is http.Query { bar_id: Int? = none, compartment_id: Int? = none }
 
-fn list_retests(
-  _: Caller<Auditors>,
-  edit tx: Tx,
-  filter: Filter,
-  paging: owned.Wanted<1000>,
-) -> Page<Retest> {
+fn list_retests(_: Caller<Auditors>, edit tx: Tx, filter: Filter, paging: Paging) -> Page<Retest> {
   var rows = access.retests()
   if filter.bar_id is some(id) { rows = rows.where("bar_id = {id}") }
   if filter.compartment_id is some(id) { rows = rows.where("compartment_id = {id}") }

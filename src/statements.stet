@@ -5,10 +5,10 @@ import sql { Row }
 import time { Date }
 import server/db
 import server/http
-import server/owned
 import server/verbs { Verbs }
 import ./access { Auditors, Bearer, Caller }
 import ./ledger
+import ./queries { Paging }
 
 pub fn add_routes(edit router: http.Router<Bearer>) {
   // This is a write only because the first look at a past date may have to close it.
@@ -29,12 +29,7 @@ data Item is Json, Row {
 
 data Statement is Json { opening_mg: Int, closing_mg: Int, items: List<Item>, next: Text? }
 
-fn show_statement(
-  _: Caller<Auditors>,
-  id: Int,
-  period: Period,
-  paging: owned.Wanted<1000>,
-) -> Statement {
+fn show_statement(_: Caller<Auditors>, id: Int, period: Period, paging: Paging) -> Statement {
   if period.from > period.to { fail error.bad_request("from can't be after to.") }
   cutoff = access.close_period(period.to) else fail error.bad_request("That date hasn't come yet.")
   start = period.from.start_of_day()
