@@ -90,6 +90,15 @@ pub fn with_ids(edit tx: Tx, ids: [Int]) -> List<Bar> {
     .map(found => found.bar())
 }
 
+// An id that no bar has is left out.
+pub fn by_id(edit tx: Tx, ids: [Int]) -> Map<Int, Bar> {
+  claim every id: Int {
+    if succeeds and result.get(id) is some(bar) { bar.id == id }
+  }
+
+  Map.of(with_ids(edit tx, ids), bar => (bar.id, bar))
+}
+
 // It may have left again since.
 pub fn has_arrived(edit tx: Tx, id: Int) -> Bool {
   tx.one<Int>("select id from {access.holdings()} where bar_id = {id} limit 1") is not none

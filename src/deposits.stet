@@ -9,6 +9,7 @@ import ./bars { Stamp }
 import ./depositors { house_id }
 import ./gold { Assay, FinenessPpm, GrossMg }
 import ./moves { MoveView, NewLine, NewMove }
+import ./picking
 import ./selection { max_bars }
 import ./texts { Mark }
 
@@ -24,7 +25,7 @@ fn NewBar.stamp(self) -> Stamp { Stamp { refiner: @refiner, serial: @serial } }
 
 fn request_deposit(officer: Caller<Officers>, edit tx: Tx, new: NewDeposit) -> Created<MoveView> {
   stamps = new.bars.map(bar => bar.stamp())
-  if Set.of(stamps).size < stamps.size { fail error.bad_request("A bar is listed twice.") }
+  picking.check_listed_once(stamps)
 
   turn = access.take_turn(edit tx, officer)
   depositors.check_known(edit tx, new.owner_id)

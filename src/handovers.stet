@@ -9,8 +9,7 @@ import ./bars { Bar }
 import ./depositors
 import ./gold { Demand, ToleranceMg, WantedMg }
 import ./moves { MoveView, NewLine, NewMove }
-import ./transfers { BarIds }
-import ./withdrawals
+import ./picking { BarIds }
 
 pub fn add_routes(edit router: http.Router<Bearer>) {
   router.change("POST /handovers", request_handover)
@@ -31,11 +30,11 @@ type Wanted = named(List<Int>) | amount(Demand)
 fn NewHandover.wanted(self) -> Wanted {
   match (@bar_ids, @requested_mg, @tolerance_mg) {
     (some(ids), none, none) => {
-      transfers.check_listed_once(ids)
+      picking.check_listed_once(ids)
       :named(ids)
     }
     (none, some(requested_mg), some(tolerance_mg)) =>
-      :amount(withdrawals.checked_demand(requested_mg, tolerance_mg))
+      :amount(picking.checked_demand(requested_mg, tolerance_mg))
     else => fail error.bad_request("Give either bar_ids, or requested_mg and tolerance_mg.")
   }
 }
@@ -63,7 +62,7 @@ fn request_handover(officer: Caller<Officers>, edit tx: Tx, new: NewHandover) ->
     :named(ids) => named_lines(edit tx, new.owner_id, ids)
     :amount(demand) => {
       move.demand = demand
-      withdrawals.choose_lines(edit tx, new.owner_id, demand)
+      picking.choose_lines(edit tx, new.owner_id, demand)
     }
   }
 
@@ -71,13 +70,10 @@ fn request_handover(officer: Caller<Officers>, edit tx: Tx, new: NewHandover) ->
 }
 
 fn named_lines(edit tx: Tx, owner_id: Int, ids: [Int]) -> List<NewLine> {
-  known = Map.of(bars.with_ids(edit tx, ids), bar => (bar.id, bar))
-  named: List<Bar> = ids.map(id => transfers.movable_bar(known, id))
+  known = bars.by_id(edit tx, ids)
+  named: List<Bar> = ids.map(id => picking.movable_bar(known, id))
   check_can_hand_over(named, owner_id)
-  named.map(bar => {
-    held = bar.in_vault()
-    NewLine { bar_id: bar.id, from_compartment_id: held.compartment_id, assay: held.assay }
-  })
+  named.map(bar => picking.line_for(bar))
 }
 
 fn check_can_hand_over(named: [Bar], owner_id: Int) {

@@ -21,6 +21,7 @@ import ./deposits
 import ./disputes
 import ./handovers
 import ./moves
+import ./picking
 import ./retests
 import ./selection
 import ./statements
@@ -92,7 +93,7 @@ claim never uses access.Turn.move_bars except [moves.request, retests.revise_mov
 // those are free and within tolerance.
 claim before moves.request(_, _, new, lines) inside db.change {
   if new.kind == :withdrawal or new.demand is not none {
-    any withdrawals.stock(_, owner_id) returned stock {
+    any picking.stock(_, owner_id) returned stock {
       any selection.choose(offered, demand) returned chosen {
         offered == stock
           and new.owner_id == owner_id
@@ -150,7 +151,7 @@ claim before corrections.save(_, _, bar, stamp, _) inside db.change {
 }
 
 // What a decision rests on is read after the vault's lock is taken, so it's still true when saved.
-claim before withdrawals.stock inside db.change { access.take_turn returned _ }
+claim before picking.stock inside db.change { access.take_turn returned _ }
 claim before bars.with_ids inside db.change { access.take_turn returned _ }
 claim before bars.with_stamps inside db.change { access.take_turn returned _ }
 claim before bars.once_stamped inside db.change { access.take_turn returned _ }
