@@ -7,10 +7,9 @@ import server/http
 import server/owned
 import server/row
 import server/verbs { Verbs }
-import ./access { Auditors, Bearer, Caller, Custodians, Holdings, Seals, Turn }
-import ./custody { Confirmation, Door, DualControl, SealChange }
-import ./gold { Assay }
-import ./ledger
+import ./access { Auditors, Bearer, Caller, Custodians, Turn }
+import ./completion { complete }
+import ./custody { Confirmation, Door, SealChange }
 import ./moves { MoveView }
 
 pub fn add_routes(edit router: http.Router<Bearer>) {
@@ -186,93 +185,6 @@ fn standing_confirmations(edit tx: Tx, move_id: Int, doors: [Door]) -> List<Conf
   latest
     .map(each => Confirmation { custodian_id: each.custodian_id, seals: each.seals.value })
     .filter(each => each.is_up_to_date(doors))
-}
-
-data NewHolding is Row {
-  bar_id: Int,
-  owner_id: Int,
-  compartment_id: Int,
-  assay: Assay,
-  since: Moment,
-  begun_by_move: Int,
-}
-
-data EndedHolding is Row { bar_id: Int, owner_id: Int }
-data NewSeal is Row { number: Text, compartment_id: Int, move_id: Int, applied_at: Moment }
-
-// This is the only place where bars move or change hands, or seals change.
-fn complete(edit tx: Tx, turn: Turn, view: MoveView, both: DualControl) {
-  // It adds the seals that both custodians reported, and no others.
-  claim if succeeds { Tx.insert_all<Seals, sql.Everyone, NewSeal> returned _ }
-  claim before Tx.insert_all<Seals, sql.Everyone, NewSeal>(_, _, added, _) {
-    added.size == both.seals.size and every i, seal in added {
-      seal.number == both.seals[i].new_seal and seal.compartment_id == both.seals[i].compartment_id
-    }
-  }
-
-  // Unless they leave the vault, all of the move's bars arrive where it says, with their figures.
-  // A deposit's are its depositor's. A handover's stay where they were, and are the new owner's.
-  claim if succeeds
-      and (view.move.value.compartment_id is not none or view.move.value.kind == :handover) {
-    Tx.insert_all<Holdings, sql.Everyone, NewHolding> returned _
-  }
-
-  claim before Tx.insert_all<Holdings, sql.Everyone, NewHolding>(_, _, added, _) {
-    added.size == view.bars.size and every i, holding in added {
-      holding.bar_id == view.bars[i].id.value
-        and holding.assay == view.bars[i].assay
-        and (view.move.value.compartment_id else view.bars[i].from_compartment_id)
-          == holding.compartment_id
-        and if (view.move.value.new_owner_id else view.move.value.owner_id) is some(owner_id) {
-          holding.owner_id == owner_id
-        }
-    }
-  }
-
-  move = view.move.value
-  move_id = move.id.value
-  tx.must_change("""
-    update {turn.moves()}
-    set status = 'completed', ended_at = {turn.now},
-      first_custodian_id = {both.first_id}, second_custodian_id = {both.second_id}
-    where id = {move_id} and status = 'pending'
-    """)
-
-  bar_ids = view.bars.map(bar => bar.id.value)
-  ended = tx.execute_all<EndedHolding>("""
-    update {turn.holdings()} set until = {turn.now}, ended_by_move = {move_id}
-    where bar_id = any({bar_ids}) and until is null returning bar_id, owner_id
-    """)
-  last_owners = Map.of(ended, holding => (holding.bar_id, holding.owner_id))
-  if move.compartment_id is not none or move.kind == :handover {
-    _ = tx.insert_all(
-      turn.holdings(),
-      view.bars.map(bar => NewHolding {
-        bar_id: bar.id.value,
-        owner_id: move.new_owner_id
-          else move.owner_id
-          else last_owners.get(bar.id.value)
-          else panic("a transfer's bars were in the vault"),
-        compartment_id: move.compartment_id
-          else bar.from_compartment_id
-          else panic("a handover's bars are in the vault"),
-        assay: bar.assay,
-        since: turn.now,
-        begun_by_move: move_id,
-      }),
-    )
-  }
-
-  _ = tx.insert_all(
-    turn.seals(),
-    both.seals.map(seal => NewSeal {
-      number: seal.new_seal,
-      compartment_id: seal.compartment_id,
-      move_id,
-      applied_at: turn.now,
-    }),
-  )
-  ledger.enter_move(edit tx, turn, view)
 }
 
 data Recorded is Json, Row {

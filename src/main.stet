@@ -13,6 +13,7 @@ import ./accounts
 import ./bars
 import ./books
 import ./compartments
+import ./completion
 import ./confirmations
 import ./corrections
 import ./database
@@ -32,17 +33,17 @@ import ./withdrawals
 
 // Seals change only when a move is completed. So do the bars and the depositors' balances, apart
 // from a retest's new figures.
-claim never uses access.Turn.seals except [confirmations.complete]
-claim never uses access.Turn.holdings except [confirmations.complete, retests.record_retest]
-claim never uses access.Turn.entries except [confirmations.complete, retests.record_retest]
+claim never uses access.Turn.seals except [completion.complete]
+claim never uses access.Turn.holdings except [completion.complete, retests.record_retest]
+claim never uses access.Turn.entries except [completion.complete, retests.record_retest]
 
 // Nothing else can change a move's status, so no route can get around the next claim.
-claim never uses access.Turn.moves except [moves.request, moves.cancel, confirmations.complete]
+claim never uses access.Turn.moves except [moves.request, moves.cancel, completion.complete]
 
 // A move is completed during a custodian's turn, and only if that custodian has just reported the
 // same seals that a different one did. It was still pending, and the seals were checked against the
 // compartments that it opens.
-claim before confirmations.complete(_, turn, view, both) inside db.change {
+claim before completion.complete(_, turn, view, both) inside db.change {
   any access.take_turn<access.Custodians>(_, custodian) returned taken {
     taken == turn and custodian.id == both.second_id
   }
