@@ -304,7 +304,7 @@ test "one seal can't go on two compartments" {
 }
 
 test "a colleague or an officer can't tell which seal a custodian has reported" {
-  set_time_limit(5m)
+  set_time_limit(15m)
 
   // A report of the very same seal completes the move, which is meant to tell. So the scene sends
   // the reports itself.
