@@ -42,11 +42,12 @@ pub fn seal_problem(doors: [Door], changes: [SealChange]) -> SealProblem? {
   none
 }
 
-pub data Confirmation { custodian_id: Int, seals: List<SealChange> }
+// What one custodian says of the seals on the compartments that a move opens.
+pub data Report { custodian_id: Int, seals: List<SealChange> }
 
 // A seal's number is never used again, so a report that's out of date stays that way. Both lists
 // are in order of their compartments.
-pub fn Confirmation.is_up_to_date(self, doors: [Door]) -> Bool {
+pub fn Report.is_up_to_date(self, doors: [Door]) -> Bool {
   @seals.size == doors.size and every i, door in doors { @seals[i].old_seal == door.seal }
 }
 
@@ -59,7 +60,7 @@ pub type DualControl {
 }
   claim @first_id != @second_id
 
-pub fn dual_control(earlier: [Confirmation], latest: Confirmation) -> DualControl? {
+pub fn dual_control(earlier: [Report], latest: Report) -> DualControl? {
   claim (result is not none) == earlier.any(other => {
     other.custodian_id != latest.custodian_id and other.seals == latest.seals
   })

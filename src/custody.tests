@@ -13,8 +13,8 @@ test "a report has each opened compartment once, with the seal that was on it" {
   expect seal_problem(doors, [first, change(2, none, "S2")]) == :repeated_seal
 }
 
-fn by(custodian_id: Int, new_seal: Mark) -> Confirmation {
-  Confirmation { custodian_id, seals: [change(1, none, new_seal)] }
+fn by(custodian_id: Int, new_seal: Mark) -> Report {
+  Report { custodian_id, seals: [change(1, none, new_seal)] }
 }
 
 test "a third custodian settles a disagreement" {

@@ -23,6 +23,7 @@ import ./disputes
 import ./handovers
 import ./moves
 import ./picking
+import ./reports
 import ./retests
 import ./selection
 import ./statements
@@ -54,8 +55,8 @@ claim before completion.complete(_, turn, view, both) inside db.change {
     }
     and any moves.pending_view(_, id) returned pending {
       pending == view
-        and confirmations.save_report(turn: turn, move_id: id, seals: both.seals) called
-        and any confirmations.standing_confirmations(_, move_id, _) returned earlier {
+        and reports.save(turn: turn, move_id: id, seals: both.seals) called
+        and any reports.standing(_, move_id, _) returned earlier {
           move_id == id and earlier.any(other => {
             other.custodian_id == both.first_id
               and other.custodian_id != turn.account_id
@@ -67,9 +68,9 @@ claim before completion.complete(_, turn, view, both) inside db.change {
 
 // A custodian who has been told three times that the seals disagree learns nothing more of the
 // others' reports of that move.
-claim before confirmations.standing_confirmations(_, id, _) inside db.change {
+claim before reports.standing(_, id, _) inside db.change {
   any access.take_turn<access.Custodians>(_, custodian) returned _ {
-    any confirmations.count_disagreements(_, move_id, custodian_id) returned told {
+    any reports.count_disagreements(_, move_id, custodian_id) returned told {
       move_id == id and custodian_id == custodian.id and told < 3
     }
   }
@@ -77,14 +78,14 @@ claim before confirmations.standing_confirmations(_, id, _) inside db.change {
 
 // Only a confirmation and the auditors' list can reach the custodians' reports.
 claim never uses access.confirmations except [
-  confirmations.count_disagreements,
-  confirmations.standing_confirmations,
-  confirmations.list_confirmations,
+  reports.count_disagreements,
+  reports.standing,
+  reports.list_reports,
 ]
 
-claim never uses confirmations.count_disagreements except [confirmations.confirm]
-claim never uses confirmations.standing_confirmations except [confirmations.confirm]
-claim never uses access.Turn.confirmations except [confirmations.save_report]
+claim never uses reports.count_disagreements except [confirmations.confirm]
+claim never uses reports.standing except [confirmations.confirm]
+claim never uses access.Turn.confirmations except [reports.save]
 
 // Bars are reserved only by requesting a move, and a retest only changes their figures.
 claim never uses access.Turn.move_bars except [moves.request, retests.revise_move]
@@ -160,8 +161,8 @@ claim before bars.has_arrived inside db.change { access.take_turn returned _ }
 claim before moves.pending_view inside db.change { access.take_turn returned _ }
 claim before confirmations.find_doors inside db.change { access.take_turn returned _ }
 claim before confirmations.check_seals inside db.change { access.take_turn returned _ }
-claim before confirmations.count_disagreements inside db.change { access.take_turn returned _ }
-claim before confirmations.standing_confirmations inside db.change { access.take_turn returned _ }
+claim before reports.count_disagreements inside db.change { access.take_turn returned _ }
+claim before reports.standing inside db.change { access.take_turn returned _ }
 
 // ## The server
 
@@ -185,6 +186,7 @@ fn add_routes(edit router: http.Router<Bearer>) {
     handovers.add_routes(edit group)
     moves.add_routes(edit group)
     confirmations.add_routes(edit group)
+    reports.add_routes(edit group)
   })
 
   router.health("/healthz", () => true)

@@ -59,6 +59,8 @@ fn record_retest(
   vault = books.totals(edit tx, everything)
   compartment = books.totals(edit tx, everything.where("compartment_id = {compartment_id}"))
 
+  // The database fills in `last_report_id`, by that column's default. If the figures have changed,
+  // that withdraws the reports of the bar's pending move (see reports.standing).
   retest = row.required(tx.execute_one<Retest>("""
     insert into {turn.retests()} (
       bar_id, owner_id, compartment_id, assayer_id, tested_at,
