@@ -218,8 +218,8 @@ Bars is tables.Shared { name = "bar" }
 pub fn bars() -> sql.Rows<Bars> { Bars.rows().read_only() }
 pub fn Turn.bars(self) -> Writable<Bars> { Bars.rows() }
 
-// This leaves out each bar that never arrived, and whose stamp a correction has given to another.
-pub fn known_bars() -> sql.Rows<Bars> { bars().where("displaced_by is null") }
+// A bar is displaced if it never arrived, and a correction has given its stamp to another.
+pub fn undisplaced_bars() -> sql.Rows<Bars> { bars().where("displaced_by is null") }
 
 pub Bars is row_ids.Table {
   Key = Int

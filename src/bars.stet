@@ -111,7 +111,7 @@ pub Stamp is Row
 pub fn with_stamps(edit tx: Tx, stamps: [Stamp]) -> List<Bar> {
   (serials, refiners) = (stamps.map(stamp => stamp.serial), stamps.map(stamp => stamp.refiner))
   found = tx.all<BarRow>("""
-    select * from {rows(access.known_bars())} listed
+    select * from {rows(access.undisplaced_bars())} listed
     where (serial, refiner) in (select * from unnest({serials}::text[], {refiners}::text[]))
     """)
   found.map(each => each.bar())
@@ -144,7 +144,7 @@ fn show_bar(_: Caller<VaultStaff>, edit tx: Tx, id: Int) -> Bar { find(edit tx, 
 data Filter is http.Query { serial: Text? = none, compartment_id: Int? = none }
 
 fn list_bars(_: Caller<VaultStaff>, edit tx: Tx, filter: Filter, paging: Paging) -> Page<Bar> {
-  var found = rows(access.known_bars())
+  var found = rows(access.undisplaced_bars())
   if filter.serial is some(serial) { found = found.where("serial = {serial}") }
   if filter.compartment_id is some(id) { found = found.where("compartment_id = {id}") }
   page = tx.page<BarRow>(found, "id", paging.page())

@@ -123,13 +123,13 @@ claim before moves.request(_, _, new, lines) inside db.change {
 }
 
 // Only a deposit adds a bar, and only a correction changes its stamp.
-claim never uses access.Turn.bars except [deposits.request_deposit, corrections.save]
-claim never uses access.Turn.corrections except [corrections.save]
+claim never uses access.Turn.bars except [deposits.request_deposit, corrections.apply]
+claim never uses access.Turn.corrections except [corrections.apply]
 
 // No bar changes its stamp while custodians are moving it, and no bar takes another's. A bar
 // is only corrected if it was found in the vault and unreserved, and no bar that has arrived
 // or is in a pending deposit had the new stamp.
-claim before corrections.save(_, _, bar, stamp, _) inside db.change {
+claim before corrections.apply(_, _, bar, stamp, _) inside db.change {
   bar.held is not none
     and bar.reserved_by_move is none
     and any bars.find(_, _) returned found { found == bar }
@@ -142,7 +142,7 @@ claim before corrections.save(_, _, bar, stamp, _) inside db.change {
 
 // Nor does a bar take a stamp that another in the vault once had, unless that one is undisputed
 // and the same depositor's.
-claim before corrections.save(_, _, bar, stamp, _) inside db.change {
+claim before corrections.apply(_, _, bar, stamp, _) inside db.change {
   any bars.once_stamped(_, looked_up) returned others {
     looked_up == stamp and every other in others {
       if other.id != bar.id and other.held is not none {
