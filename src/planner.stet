@@ -1,6 +1,18 @@
 // Decides which compartments to open. Of the selections that are within tolerance, it prefers the
 // fewest compartments, then the smallest difference, and then the fewest bars.
 //
+// `plan` has four stages. Each keeps the best selection so far, unless it finds a better one.
+// 1. `search` looks among all the bars at once, where a selection is easiest to find. Only this
+//    stage can say that there's none.
+// 2. `narrow` tries to do without some of that selection's compartments.
+// 3. `try_smallest_pools` starts from the other end, with the fullest compartment, then two, and so
+//    on up to as many as the best selection opens.
+// 4. `open_fewest` asks exactly whether any fewer will do, even if they aren't the fullest.
+//
+// The first three use subset.stet, which is quick in a vault of any size, but they only try some
+// sets of compartments. The last uses reach.stet, which covers every set but costs more for each
+// compartment that it may open. So it goes last, when the others have brought that number down.
+//
 // Its work is limited by a count of steps and not by the clock, so the same stock always gets the
 // same answer. If the steps run out, it keeps the best that it has found.
 import ./gold { Demand }
@@ -25,10 +37,23 @@ fn is_promised(items: [Item], demand: Demand) -> Bool {
   items.size <= 1_800 and demand.tolerance_mg >= 10_000
 }
 
+// A pool is some compartments whose bars are searched together. One with no selection can use every
+// step that it's given, so each search gets only a share of its stage's. Narrowing has many pools
+// to try, and needs just any selection from each, so its shares are small.
+const searches_to_narrow = 64
+
+// Pools of one size are tried fullest first, and the first few are the likeliest to do. So each
+// gets a larger share, which it can spend on a smaller difference.
+const searches_per_size = 8
+
+// The last stage searches the compartments of each selection that it finds, for a closer one. No
+// stage's limit counts those searches, so each gets as much as a pool of the third stage's first
+// size, which has half of that stage's steps.
+const refining_steps = pool_steps / 2 / searches_per_size
+
 pub fn plan(items: [Item], demand: Demand, max_bars: Int) -> Plan {
   var planner = Planner { compartments: by_compartment(items), demand, max_bars }
 
-  // With every compartment open, a selection is easiest to find, and can often be ruled out.
   everything = List.filled_by(planner.compartments.size, i => i)
   outcome = planner.search(everything, whole_vault_steps)
   if planner.best is none and outcome.is_exhaustive { return :impossible }
@@ -55,7 +80,7 @@ data Candidate { items: List<Item>, opened: Set<Int>, difference: Int }
 
 fn Candidate.cost(self) -> (Int, Int, Int) { (@opened.size, @difference, @items.size) }
 
-// A pool is some compartments whose bars are searched together, as positions in `compartments`.
+// Its methods take a pool as positions in `compartments`.
 type Planner {
   compartments: List<Compartment>,
   demand: Demand,
@@ -102,7 +127,7 @@ fn Planner.narrow(edit self, max_steps: Int) {
   var width = pool.size / 2, end = pool.size
   while width > 0 and steps < max_steps {
     start = max(end - width, 0)
-    steps += @search(pool[..start] + pool[end..], max_steps / 64).steps
+    steps += @search(pool[..start] + pool[end..], max_steps / searches_to_narrow).steps
     if @best is some(best) and best.opened.size < pool.size {
       pool = @best_pool()
       steps += @compartments.size
@@ -130,7 +155,7 @@ fn Planner.try_smallest_pools(edit self, max_steps: Int) {
     allowed = steps_left / 2
     var pool = List.filled_by(size, i => i), steps = 0
     loop {
-      steps += @search(pool, allowed / 8).steps
+      steps += @search(pool, allowed / searches_per_size).steps
       if steps >= allowed or not advance(edit pool, totals, needed) { break }
     }
 
@@ -183,6 +208,6 @@ fn Planner.come_closer(edit self, groups: [List<Int>]) {
 fn Planner.adopt(edit self, positions: [reach.Position]) -> Bool {
   if positions.size > @max_bars { return false }
   @offer(positions.map(position => @compartments[position.group].items[position.at]))
-  _ = @search(Set.of(positions.map(position => position.group)).keys(), pool_steps / 16)
+  _ = @search(Set.of(positions.map(position => position.group)).keys(), refining_steps)
   true
 }
