@@ -19,6 +19,7 @@ README.md explains the words that are used here.
    correction and why.
 9. Of the bars that have ever arrived, or are in a pending deposit, no two have the same stamp at once.
 10. A correction changes no bar's owner, compartment or figures.
+11. No custodian is told `seals_disagree` more than three times on one move.
 
 The only exceptions are in a database that an earlier version wrote:
 - **To rule 2.** A move for an amount that was already pending with a bar that holds no gold stays pending, and
