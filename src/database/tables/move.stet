@@ -1,4 +1,5 @@
-// A deposit, withdrawal, transfer, handover or reseal. Its bars are in `move_bar`.
+// A deposit, withdrawal, transfer, handover or reseal. Its bars are in `move_bar`, and
+// move_bar.stet, bar.stet and dispute.stet have more rules on which bars those may be.
 //
 // Columns:
 //   id                   bigint not null
